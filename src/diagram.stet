@@ -1,0 +1,144 @@
+// A protocol's states, events and arrows.
+//
+// The states are kept as an outline: each box is followed by everything inside it, one level
+// deeper. So a box can't be inside itself, and the state right after a box is its start state.
+// Functions take a state's position in the outline. An edit may change positions, so whatever has
+// to outlast one, such as an arrow, holds the state's name.
+import unicode
+
+// `ignored` answers an event by staying in whichever innermost state received it.
+pub type Target = state(Text) | ignored
+
+pub data Arrow { event: Text, target: Target }
+
+// `arrows` are those that leave this box.
+pub data State { name: Text, depth: Size, arrows: List<Arrow> = [] }
+
+pub type Diagram { pub readonly states: List<State> = [], pub readonly events: List<Text> = [] }
+
+// Why an edit was refused. A refused edit changes nothing.
+pub type Refusal = bad_name | state_exists(Text) | event_exists(Text) | arrow_exists
+
+pub fn Refusal.message(self) -> Text {
+  match self {
+    :bad_name => "A name has to be visible text on one line."
+    :state_exists(name) => "There's already a state named {name}."
+    :event_exists(name) => "There's already an event named {name}."
+    :arrow_exists => "That arrow is already there."
+  }
+}
+
+pub fn Diagram.new() -> Diagram { Diagram {} }
+
+// Returns the name as it's stored, so that two spellings that look the same are one name.
+pub fn clean_name(typed: Str) -> Text {
+  name = unicode.nfc(unicode.trim(typed))
+  if name.chars.any(char => char.is_unsafe_to_print())
+      or unicode.display_width(unicode.first_graphemes(name, 1)) == 0 {
+    fail Refusal.bad_name
+  }
+
+  name
+}
+
+// Whether `inner` is `outer` itself, or is inside it at any depth.
+pub spec fn is_within(states: [State], inner: Int, outer: Int) -> Bool {
+  0 <= outer <= inner < states.size
+    and every between in outer + 1..=inner { states[between].depth > states[outer].depth }
+}
+
+pub fn Diagram.find(self, name: Str) -> Size? { @states.find_where(state => state.name == name) }
+
+// For a name that came from this diagram, such as an arrow's target.
+pub fn Diagram.position(self, name: Str) -> Size {
+  claim result < @states.size and @states[result].name == name
+
+  @find(name) else panic("the diagram has no such state")
+}
+
+// Returns the position after the last state that's inside this one.
+pub fn Diagram.end_of(self, at: Size) -> Size {
+  require at < @states.size
+  claim at < result <= @states.size
+  claim every inner in 0..@states.size { is_within(@states, inner, at) == (at <= inner < result) }
+
+  var end = at + 1
+  while end < @states.size and @states[end].depth > @states[at].depth { end += 1 }
+  end
+}
+
+pub fn Diagram.contains(self, outer: Size, inner: Size) -> Bool {
+  require outer < @states.size and inner < @states.size
+  claim result == is_within(@states, inner, outer)
+
+  outer <= inner < @end_of(outer)
+}
+
+pub fn Diagram.is_innermost(self, at: Size) -> Bool {
+  require at < @states.size
+  claim result
+    == every inner in 0..@states.size { inner == at or not is_within(@states, inner, at) }
+
+  prove if at + 1 < @states.size {
+    is_within(@states, at + 1, at) == (@states[at + 1].depth > @states[at].depth)
+  }
+
+  at + 1 == @states.size or @states[at + 1].depth <= @states[at].depth
+}
+
+// Returns the box directly around this state, or none at the top level.
+pub fn Diagram.parent(self, at: Size) -> Size? {
+  require at < @states.size
+
+  @states[..at].find_last_where(state => state.depth < @states[at].depth)
+}
+
+// Returns the states directly inside a box, or those at the top level, with the start state first.
+pub fn Diagram.children(self, parent: Size?) -> List<Size> {
+  (first, end) = @inside(parent)
+  var children = List<Size>(), at = first
+  while at < end {
+    children.push(at)
+    at = @end_of(at)
+  }
+
+  children
+}
+
+// Returns the range of positions inside a box, or inside the top level.
+fn Diagram.inside(self, parent: Size?) -> (Size, Size) {
+  if parent is some(box) { (box + 1, @end_of(box)) } else { (0, @states.size) }
+}
+
+fn Diagram.depth_inside(self, parent: Size?) -> Size {
+  if parent is some(box) { @states[box].depth + 1 } else { 0 }
+}
+
+// Adds a state after those that are already in `parent`, and returns its position.
+pub fn Diagram.add_state(edit self, typed_name: Str, parent: Size?) -> Size {
+  name = clean_name(typed_name)
+  if @find(name) is not none { fail Refusal.state_exists(name) }
+
+  (_, end) = @inside(parent)
+  @states.insert(end, State { name, depth: @depth_inside(parent) })
+  end
+}
+
+pub fn Diagram.add_event(edit self, typed_name: Str) {
+  name = clean_name(typed_name)
+  if @events.has(name) { fail Refusal.event_exists(name) }
+
+  @events.push(name)
+}
+
+// Adds the event too, if it's new. With no `to`, the state ignores the event. An arrow that
+// competes with another is accepted, since a draft may have mistakes for the table to report.
+pub fn Diagram.add_arrow(edit self, from: Size, typed_event: Str, to: Size?) {
+  event = clean_name(typed_event)
+  target: Target = if to is some(at) { :state(@states[at].name) } else { :ignored }
+  arrow = Arrow { event, target }
+  if @states[from].arrows.has(arrow) { fail Refusal.arrow_exists }
+
+  @events.push_unique(event)
+  @states[from].arrows.push(arrow)
+}
