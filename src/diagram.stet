@@ -93,6 +93,58 @@ pub fn Diagram.parent(self, at: Size) -> Size? {
   @states[..at].find_last_where(state => state.depth < @states[at].depth)
 }
 
+// Returns this state and the boxes around it, innermost first.
+pub fn Diagram.levels(self, at: Size) -> List<Size> {
+  require at < @states.size
+  claim every box in result { is_within(@states, at, box) }
+  claim every box in 0..@states.size {
+    if is_within(@states, at, box) { result.has(box) }
+  }
+
+  claim every i in 0..result.size {
+    every j in i + 1..result.size { result[j] < result[i] }
+  }
+
+  var levels: List<Size> = [at], depth = @states[at].depth
+  for box in reverse 0..at {
+    invariant every between in box..=at { depth <= @states[between].depth }
+    invariant any between in box..=at { depth == @states[between].depth }
+    invariant every level in levels { box <= level and is_within(@states, at, level) }
+    invariant every level in box..=at {
+      if is_within(@states, at, level) { levels.has(level) }
+    }
+
+    invariant every i in 0..levels.size {
+      every j in i + 1..levels.size { levels[j] < levels[i] }
+    }
+
+    if @states[box].depth < depth {
+      levels.push(box)
+      depth = @states[box].depth
+    }
+  }
+
+  levels
+}
+
+// Returns the innermost state that's reached by entering this box, and each start state in turn.
+pub fn Diagram.landing(self, box: Size) -> Size {
+  require box < @states.size
+  claim is_within(@states, result, box) and @is_innermost(result)
+  claim every passed in box..result { is_within(@states, passed + 1, passed) }
+
+  var at = box
+  while not @is_innermost(at) {
+    invariant box <= at < @states.size and is_within(@states, at, box)
+    invariant @states[box].depth <= @states[at].depth
+    invariant every passed in box..at { is_within(@states, passed + 1, passed) }
+
+    at += 1
+  }
+
+  at
+}
+
 // Returns the states directly inside a box, or those at the top level, with the start state first.
 pub fn Diagram.children(self, parent: Size?) -> List<Size> {
   (first, end) = @inside(parent)

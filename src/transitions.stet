@@ -1,0 +1,127 @@
+// The table of what every event does in every innermost state.
+import ./diagram { Diagram, State, Target, is_within }
+
+// `source` is the box whose arrows decide the entry. Each Target names an innermost state.
+pub type Entry = unanswered | answered(source: Text, Target) | competing(source: Text, List<Target>)
+
+// `entries` has one entry for each of the table's events.
+pub data Row { state: Text, entries: List<Entry> }
+
+pub data Table { events: List<Text>, rows: List<Row> }
+
+// Whether this box is at or around the state, and has an arrow for the event.
+spec fn applies(states: [State], box: Int, at: Int, event: Str) -> Bool {
+  is_within(states, at, box) and any arrow in states[box].arrows { arrow.event == event }
+}
+
+// Whether this box's arrow applies, and it's inside every other box whose arrow does.
+spec fn wins(states: [State], box: Int, at: Int, event: Str) -> Bool {
+  applies(states, box, at, event) and every other in 0..states.size {
+    if applies(states, other, at, event) { is_within(states, box, other) }
+  }
+}
+
+// Returns the innermost box at or around a state that has an arrow for the event.
+fn deciding_box(drawn: Diagram, at: Size, event: Str) -> Size? {
+  require at < drawn.states.size
+  claim if result is some(box) { wins(drawn.states, box, at, event) }
+  claim if result is none {
+    every box in 0..drawn.states.size { not applies(drawn.states, box, at, event) }
+  }
+
+  for box in drawn.levels(at) {
+    if drawn.states[box].arrows.any(arrow => arrow.event == event) { return box }
+  }
+
+  none
+}
+
+// Follows an arrow to an outer box on to the innermost state that it leads to.
+fn outcome(drawn: Diagram, target: Target) -> Target {
+  claim match target {
+    :state(name) => result is :state(reached)
+      and reached == drawn.states[drawn.landing(drawn.position(name))].name
+    :ignored => result is :ignored
+  }
+
+  match target {
+    :state(name) => :state(drawn.states[drawn.landing(drawn.position(name))].name)
+    :ignored => :ignored
+  }
+}
+
+// Returns what one box's own arrows say about an event.
+fn own_entry(drawn: Diagram, box: Size, event: Str) -> Entry {
+  require box < drawn.states.size
+  spec own = drawn.states[box].arrows.filter(arrow => arrow.event == event)
+  claim match result {
+    :unanswered => own.size == 0
+    :answered(source, target) =>
+      own.size == 1 and source == drawn.states[box].name and target == outcome(drawn, own[0].target)
+    :competing(source, targets) => own.size > 1
+      and source == drawn.states[box].name
+      and targets.size == own.size
+      and every i in 0..own.size { targets[i] == outcome(drawn, own[i].target) }
+  }
+
+  state = drawn.states[box]
+  arrows = state.arrows.filter(arrow => arrow.event == event)
+  match arrows {
+    [] => :unanswered
+    [only] => :answered(state.name, outcome(drawn, only.target))
+    else => :competing(state.name, arrows.map(arrow => outcome(drawn, arrow.target)))
+  }
+}
+
+pub fn entry_for(drawn: Diagram, at: Size, event: Str) -> Entry {
+  require at < drawn.states.size
+
+  // The innermost arrow always wins.
+  claim every box in 0..drawn.states.size {
+    if wins(drawn.states, box, at, event) { result == own_entry(drawn, box, event) }
+  }
+
+  // An event is unanswered just when no box at or around the state has an arrow for it.
+  claim (result is :unanswered)
+    == every box in 0..drawn.states.size { not applies(drawn.states, box, at, event) }
+
+  box = deciding_box(drawn, at, event) else return :unanswered
+  own_entry(drawn, box, event)
+}
+
+// Returns the position of each innermost state, in order.
+pub fn innermost_states(drawn: Diagram) -> List<Size> {
+  claim every at in result { at < drawn.states.size and drawn.is_innermost(at) }
+  claim every at in 0..drawn.states.size {
+    if drawn.is_innermost(at) { result.has(at) }
+  }
+
+  claim every i in 0..result.size {
+    every j in i + 1..result.size { result[i] < result[j] }
+  }
+
+  var found = List<Size>()
+  for at in 0..drawn.states.size {
+    if drawn.is_innermost(at) { found.push(at) }
+  }
+
+  found
+}
+
+pub fn Table.of(drawn: Diagram) -> Table {
+  // There's exactly one entry for each innermost state and event.
+  spec innermost = innermost_states(drawn)
+  claim result.events == drawn.events and result.rows.size == innermost.size
+  claim every i, row in result.rows {
+    row.state == drawn.states[innermost[i]].name
+      and row.entries.size == drawn.events.size
+      and every j, entry in row.entries { entry == entry_for(drawn, innermost[i], drawn.events[j]) }
+  }
+
+  rows = innermost_states(drawn).map(at => Row {
+    state: drawn.states[at].name,
+    entries: drawn.events.map(event => entry_for(drawn, at, event)),
+  })
+
+  Table { events: drawn.events, rows }
+}
