@@ -15,9 +15,17 @@ pub data Arrow { event: Text, target: Target }
 pub data State { name: Text, depth: Size, arrows: List<Arrow> = [] }
 
 pub type Diagram { pub readonly states: List<State> = [], pub readonly events: List<Text> = [] }
+  // No two states or events share a name, so none has two rows or columns in the table.
+  claim every state in @states { @states.count(other => other.name == state.name) == 1 }
+  claim every event in @events { @events.count(other => other == event) == 1 }
+
+  // Every arrow's event has a column in the table.
+  claim every state in @states {
+    every arrow in state.arrows { @events.has(arrow.event) }
+  }
 
 // Why an edit was refused. A refused edit changes nothing.
-pub type Refusal = bad_name | state_exists(Text) | event_exists(Text) | arrow_exists
+pub type Refusal = bad_name | state_exists(Text) | event_exists(Text) | arrow_exists | inside_itself
 
 pub fn Refusal.message(self) -> Text {
   match self {
@@ -25,6 +33,7 @@ pub fn Refusal.message(self) -> Text {
     :state_exists(name) => "There's already a state named {name}."
     :event_exists(name) => "There's already an event named {name}."
     :arrow_exists => "That arrow is already there."
+    :inside_itself => "A box can't go inside itself."
   }
 }
 
@@ -193,4 +202,125 @@ pub fn Diagram.add_arrow(edit self, from: Size, typed_event: Str, to: Size?) {
 
   @events.push_unique(event)
   @states[from].arrows.push(arrow)
+}
+
+spec fn has_match(states: [State], wanted: State) -> Bool {
+  any state in states { state.name == wanted.name and state.arrows == wanted.arrows }
+}
+
+// Moves a state, with everything inside it, to the end of `parent`. If it's already directly in
+// there, it stays where it is, so that it doesn't stop being the start state.
+pub fn Diagram.move_state(edit self, at: Size, parent: Size?) {
+  require at < @states.size
+  claim if fails { self == old self }
+
+  // No state or arrow is lost or made up.
+  claim @events == old @events and @states.size == old @states.size
+  claim every before in old @states { has_match(@states, before) }
+
+  if parent is some(box) and @contains(at, box) { fail Refusal.inside_itself }
+  if parent == @parent(at) { return }
+
+  (_, destination) = @inside(parent)
+  @states = relocated(@states, at, @end_of(at), destination, @depth_inside(parent))
+}
+
+// Makes a state the one that's entered when the box around it is, or when the protocol begins.
+pub fn Diagram.make_start(edit self, at: Size) {
+  require at < @states.size
+
+  (first, _) = @inside(@parent(at))
+  @states = relocated(@states, at, @end_of(at), first, @states[at].depth)
+}
+
+// Returns the outline with the box at `first..end` moved to just before `destination`, at `depth`.
+fn relocated(
+  states: [State],
+  first: Size,
+  end: Size,
+  destination: Size,
+  depth: Size,
+) -> List<State> {
+  require first < end <= states.size and destination <= states.size
+  require destination <= first or end <= destination
+  claim result.size == states.size and every state in states { has_match(result, state) }
+  claim every name: Text {
+    result.count(state => state.name == name) == states.count(state => state.name == name)
+  }
+
+  claim every after in result { has_match(states, after) }
+
+  shift = depth - states[first].depth
+  moved = states[first..end].map(state => State { ..state, depth: state.depth + shift })
+  outline = if destination <= first {
+    states[..destination] + moved + states[destination..first] + states[end..]
+  } else {
+    states[..first] + states[end..destination] + moved + states[destination..]
+  }
+
+  prove every at in 0..states.size { has_match(outline, states[at]) } by {
+    spec to = position_after(at, first, end, destination)
+    prove outline[to].name == states[at].name and outline[to].arrows == states[at].arrows
+  }
+
+  outline
+}
+
+// Where `relocated` puts the state that was at this position.
+spec fn position_after(at: Int, first: Int, end: Int, destination: Int) -> Int {
+  if first <= at < end {
+    return at + destination - if destination <= first { first } else { end }
+  }
+
+  if destination <= at < first { return at + (end - first) }
+  if end <= at < destination { at - (end - first) } else { at }
+}
+
+pub fn Diagram.rename_state(edit self, at: Size, typed_name: Str) {
+  name = clean_name(typed_name)
+  if @find(name) is some(other) and other != at { fail Refusal.state_exists(name) }
+
+  former = Target.state(replace(edit @states[at].name, name))
+  for edit state in @states {
+    for edit arrow in state.arrows {
+      if arrow.target == former { arrow.target = :state(name) }
+    }
+  }
+}
+
+pub fn Diagram.rename_event(edit self, index: Size, typed_name: Str) {
+  name = clean_name(typed_name)
+  if @events.has(name) and @events[index] != name { fail Refusal.event_exists(name) }
+
+  former = replace(edit @events[index], name)
+  prove every event in old @events { event == former or @events.has(event) }
+  @states = @states.map(state => State {
+    ..state,
+    arrows: state.arrows.map(arrow => if arrow.event == former {
+      Arrow { ..arrow, event: name }
+    } else {
+      arrow
+    }),
+  })
+}
+
+// Removes everything inside the state too, and every arrow that leads to what's removed.
+pub fn Diagram.remove_state(edit self, at: Size) {
+  end = @end_of(at)
+  removed = Set.of(@states[at..end].map(state => state.name))
+  @states.remove_range(at, end)
+  for edit state in @states {
+    state.arrows.retain(arrow => not (arrow.target is :state(name) and removed.has(name)))
+  }
+}
+
+// Removes the event's arrows too.
+pub fn Diagram.remove_event(edit self, index: Size) {
+  event = @events.remove(index)
+  for edit state in @states { state.arrows.retain(arrow => arrow.event != event) }
+}
+
+// The event stays even if this was its last arrow, so that the table shows it as unanswered.
+pub fn Diagram.remove_arrow(edit self, from: Size, index: Size) {
+  _ = @states[from].arrows.remove(index)
 }

@@ -30,3 +30,51 @@ test "an arrow adds its event, and may compete with another but not repeat it" {
   edited.add_arrow(0, "open", 4)
   expect edited.states[0].arrows.map(arrow => arrow.target) == [:state("Open"), :state("Lost")]
 }
+
+test "a state moves with everything inside it" {
+  var moved = build(["A/B/C", "A/D", "E"])
+  moved.move_state(1, 4)
+  expect paths(moved) == ["A", "A/D", "E", "E/B", "E/B/C"]
+  moved.move_state(2, 1)
+  expect paths(moved) == ["A", "A/D", "A/D/E", "A/D/E/B", "A/D/E/B/C"]
+  moved.move_state(3, none)
+  expect paths(moved) == ["A", "A/D", "A/D/E", "B", "B/C"]
+}
+
+test "a box can't go inside itself, and one that's put back stays the start" {
+  var moved = link()
+  expect moved.move_state(1, each(1, 2, 3)) fails :inside_itself
+  moved.move_state(2, 1)
+  moved.move_state(0, none)
+  expect moved == link()
+}
+
+test "the start state comes first in its box" {
+  var edited = link()
+  edited.make_start(3)
+  edited.make_start(1)
+  expect paths(edited) == ["Open", "Open/Busy", "Open/Idle", "Closed", "Lost"]
+}
+
+test "arrows follow a state or an event that's renamed" {
+  var edited = link()
+  edited.rename_state(0, "Shut")
+  edited.rename_event(1, "shut")
+  expect edited.states[1].arrows == [Arrow { event: "shut", target: :state("Shut") }]
+  expect edited.rename_state(0, "Idle") fails :state_exists("Idle")
+  expect edited.rename_event(0, "send") fails :event_exists("send")
+}
+
+test "removing a box removes what's in it and the arrows to it, but no event" {
+  var edited = link()
+  edited.remove_state(1)
+  expect paths(edited) == ["Closed", "Lost"] and edited.states[0].arrows.is_empty()
+  expect edited.events == link().events
+}
+
+test "removing an event removes its arrows" {
+  var edited = link()
+  edited.remove_event(1)
+  expect edited.events == ["open", "send", "done"]
+  expect edited.states[1].arrows.is_empty() and edited.states[3].arrows.size == 1
+}
