@@ -125,3 +125,14 @@ pub fn Table.of(drawn: Diagram) -> Table {
 
   Table { events: drawn.events, rows }
 }
+
+// Returns none if the table has no such row.
+pub fn Table.row(self, state: Str) -> read Row? { @rows.first_where(row => row.state == state) }
+
+// Returns none if the table has no such row or column.
+pub fn Table.get(self, state: Str, event: Str) -> Entry? { @cell(@row(state), event) }
+
+pub fn Table.cell(self, row: read Row?, event: Str) -> Entry? {
+  column = try @events.find_where(each => each == event)
+  (try row).entries.get(column)
+}

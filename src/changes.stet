@@ -1,0 +1,82 @@
+// The entries that differ between two tables.
+import ./transitions { Entry, Table }
+
+// An entry is none where a table doesn't have it, as when a state becomes an outer box.
+pub data Change { state: Text, event: Text, before: Entry?, after: Entry? }
+
+spec fn lists(changes: [Change], state: Str, event: Str) -> Bool {
+  any change in changes { change.state == state and change.event == event }
+}
+
+// Returns the names in `first`, followed by those that are only in `second`.
+fn merged(first: [Text], second: [Text]) -> List<Text> {
+  claim every name: Text { result.has(name) == (first.has(name) or second.has(name)) }
+
+  first + second.filter(name => not first.has(name))
+}
+
+pub fn between(before: Table, after: Table) -> List<Change> {
+  // Whatever is listed did change, and is shown as it was and as it is.
+  claim every change in result {
+    change.before != change.after
+      and change.before == before.get(change.state, change.event)
+      and change.after == after.get(change.state, change.event)
+  }
+
+  // No change is left out.
+  claim every state: Text {
+    every event: Text {
+      if before.get(state, event) != after.get(state, event) { lists(result, state, event) }
+    }
+  }
+
+  states = merged(after.rows.map(row => row.state), before.rows.map(row => row.state))
+  events = merged(after.events, before.events)
+  var changes = List<Change>()
+  for done, state in states {
+    invariant every earlier in states[..done] {
+      every event in events {
+        if before.get(earlier, event) != after.get(earlier, event) {
+          lists(changes, earlier, event)
+        }
+      }
+    }
+
+    changes.append(in_row(before, after, state, events))
+  }
+
+  prove every state: Text {
+    every event: Text {
+      if before.get(state, event) != after.get(state, event) {
+        states.has(state) and events.has(event)
+      }
+    }
+  }
+
+  changes
+}
+
+fn in_row(before: Table, after: Table, state: Str, events: [Text]) -> List<Change> {
+  claim every change in result {
+    change.before != change.after
+      and change.before == before.get(change.state, change.event)
+      and change.after == after.get(change.state, change.event)
+  }
+
+  claim every event in events {
+    if before.get(state, event) != after.get(state, event) { lists(result, state, event) }
+  }
+
+  row_before = before.row(state)
+  row_after = after.row(state)
+  var changes = List<Change>()
+  for event in events {
+    was = before.cell(row_before, event)
+    now = after.cell(row_after, event)
+    if was != now {
+      changes.push(Change { state, event, before: was, after: now })
+    }
+  }
+
+  changes
+}
