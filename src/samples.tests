@@ -35,3 +35,50 @@ pub fn link() -> Diagram {
     ["Closed open Open", "Open close Closed", "Idle send Busy", "Busy done Idle", "Busy close"],
   )
 }
+
+// There are few names, so that generated steps often meet.
+pub type StateName = a | b | c | d | e | fin_wait_2
+pub type EventName = go | stop | retransmit_timeout
+
+pub type Step =
+  | add(StateName, StateName?)
+  | move(StateName, StateName?)
+  | make_start(StateName)
+  | connect(StateName, EventName, StateName?)
+  | remove(StateName)
+
+// Gives generated steps some states to work on.
+pub const first_steps: List<Step> = [
+  :add(:a, none),
+  :add(:b, :a),
+  :add(:c, :a),
+  :add(:d, none),
+  :add(:e, :c),
+]
+
+// Skips a step that names a state that isn't there, or that's refused.
+pub fn take_step(edit drawn: Diagram, step: Step) {
+  {
+    match step {
+      :add(state, box) => _ = drawn.add_state(state.name, place(drawn, box))
+      :move(state, box) => drawn.move_state(found(drawn, state), place(drawn, box))
+      :make_start(state) => drawn.make_start(found(drawn, state))
+      :connect(from, event, to) => drawn.add_arrow(found(drawn, from), event.name, place(drawn, to))
+      :remove(state) => drawn.remove_state(found(drawn, state))
+    }
+  } catch _ {}
+}
+
+pub fn after_steps(steps: [Step]) -> Diagram {
+  var drawn = Diagram.new()
+  for step in first_steps + steps { take_step(edit drawn, step) }
+  drawn
+}
+
+type NoSuchState {}
+
+fn found(drawn: Diagram, state: StateName) -> Size {
+  drawn.find(state.name) else fail NoSuchState {}
+}
+
+fn place(drawn: Diagram, state: StateName?) -> Size? { found(drawn, try state) }

@@ -1,0 +1,129 @@
+// Compares the diagram, its table and its problems with a plain model of the spec, which keeps a
+// parent for each state and shares no code with them.
+import ./diagram { Diagram, Target }
+import ./problems { Problems }
+import ./samples { Step, take_step }
+import ./transitions { Entry, Table }
+
+data ModelArrow { from: Text, event: Text, to: Text? }
+
+// `order` ranks the states, and the first in each box is its start. "" is the top level.
+data Model {
+  order: List<Text> = [],
+  parents: Map<Text, Text> = Map(),
+  events: List<Text> = [],
+  arrows: List<ModelArrow> = [],
+}
+
+fn Model.children(self, box: Str) -> List<Text> { @order.filter(state => @parents[state] == box) }
+
+fn Model.is_in(self, state: Str, box: Str) -> Bool {
+  state == box or (state != "" and @is_in(@parents[state], box))
+}
+
+fn Model.leaves(self, box: Str) -> List<Text> {
+  inside = @children(box)
+  if inside.is_empty() and box != "" { [box] } else { inside.flat_map(child => @leaves(child)) }
+}
+
+fn Model.own(self, state: Str, event: Str) -> List<ModelArrow> {
+  @arrows.filter(arrow => arrow.from == state and arrow.event == event)
+}
+
+fn Model.entry(self, state: Str, event: Str) -> Entry {
+  if state == "" { return :unanswered }
+  targets = @own(state, event).map(arrow => if arrow.to is some(box) {
+    Target.state(@leaves(box)[0])
+  } else {
+    Target.ignored
+  })
+
+  match targets.size {
+    0 => @entry(@parents[state], event)
+    1 => :answered(state, targets[0])
+    else => :competing(state, targets)
+  }
+}
+
+fn Model.leads(self, from: Str, to: Str) -> Bool {
+  @events.any(event => match @entry(from, event) {
+    :unanswered => false
+    :answered(_, target) => target == :state(to)
+    :competing(_, targets) => targets.has(:state(to))
+  })
+}
+
+fn Model.unreachable(self) -> Set<Text> {
+  leaves = @leaves("")
+  var reached = copy leaves.first_items(1)
+  for _ in leaves {
+    reached = leaves.filter(to => reached.any(from => from == to or @leads(from, to)))
+  }
+
+  Set.of(@order.filter(box => not reached.any(leaf => @is_in(leaf, box))))
+}
+
+fn Model.has_box(self, box: Str) -> Bool { box == "" or @order.has(box) }
+
+fn Model.take_step(edit self, step: Step) {
+  match step {
+    :add(state, box) => {
+      parent = box?.name else ""
+      if @order.has(state.name) or not @has_box(parent) { return }
+      @order.push(state.name)
+      @parents[state.name] = parent
+    }
+    :move(state, box) => {
+      parent = box?.name else ""
+      if not @order.has(state.name) or not @has_box(parent) { return }
+      if @is_in(parent, state.name) or @parents[state.name] == parent { return }
+      @order = @order.filter(other => other != state.name) + [state.name]
+      @parents[state.name] = parent
+    }
+    :make_start(state) => if @order.has(state.name) {
+      @order.retain(other => other != state.name)
+      @order.insert(0, state.name)
+    }
+    :connect(from, event, to) => {
+      arrow = ModelArrow { from: from.name, event: event.name, to: to?.name }
+      if not @order.has(from.name) or not @has_box(to?.name else "") { return }
+      @events.push_unique(event.name)
+      @arrows.push_unique(arrow)
+    }
+    :remove(state) => {
+      gone = @order.filter(other => @is_in(other, state.name))
+      @order.retain(other => not gone.has(other))
+      @arrows.retain(arrow => not gone.has(arrow.from) and not gone.has(arrow.to else ""))
+    }
+  }
+}
+
+fn expect_agreement(drawn: Diagram, model: Model) {
+  grid = Table.of(drawn)
+  expect grid.rows.map(row => row.state) == model.leaves("") and grid.events == model.events
+  var unanswered = List<(Text, Text)>(), competing = Set<(Text, Text)>()
+  for row in grid.rows {
+    expect row.entries == model.events.map(event => model.entry(row.state, event))
+    for event in model.events {
+      if model.entry(row.state, event) is :unanswered { unanswered.push((row.state, event)) }
+    }
+  }
+
+  for arrow in model.arrows {
+    if model.own(arrow.from, arrow.event).size > 1 { competing.add((arrow.from, arrow.event)) }
+  }
+
+  found = Problems.of(drawn, grid)
+  expect found.unanswered.map(case => (case.state, case.event)) == unanswered
+  expect Set.of(found.competing.map(case => (case.state, case.event))) == competing
+  expect found.unreachable == model.unreachable()
+}
+
+test "any edits give the table and the problems that the model does" (steps: List<Step>) {
+  var drawn = Diagram.new(), model = Model {}
+  for step in samples.first_steps + steps {
+    take_step(edit drawn, step)
+    model.take_step(step)
+    expect_agreement(drawn, model)
+  }
+}
