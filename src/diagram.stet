@@ -5,14 +5,15 @@
 // Functions take a state's position in the outline. An edit may change positions, so whatever has
 // to outlast one, such as an arrow, holds the state's name.
 import unicode
+import ./slots { Slot }
 
 // `ignored` answers an event by staying in whichever innermost state received it.
 pub type Target = state(Text) | ignored
 
 pub data Arrow { event: Text, target: Target }
 
-// `arrows` are those that leave this box.
-pub data State { name: Text, depth: Size, arrows: List<Arrow> = [] }
+// `slot` is where it's drawn in the box around it, and `arrows` are those that leave it.
+pub data State { name: Text, depth: Size, slot: Slot, arrows: List<Arrow> = [] }
 
 pub type Diagram { pub readonly states: List<State> = [], pub readonly events: List<Text> = [] }
   // No two states or events share a name, so none has two rows or columns in the table.
@@ -175,13 +176,50 @@ fn Diagram.depth_inside(self, parent: Size?) -> Size {
   if parent is some(box) { @states[box].depth + 1 } else { 0 }
 }
 
+// Returns the slot of each of `children(parent)`, with no empty column or row among them.
+pub fn Diagram.slots_in(self, parent: Size?) -> List<Slot> {
+  slots.packed(@children(parent).map(child => @states[child].slot))
+}
+
+fn Diagram.pack(edit self, parent: Size?) {
+  claim @events == old @events and @states.size == old @states.size
+  claim every at, state in @states { state == State { ..(old @states)[at], slot: state.slot } }
+
+  packed = @slots_in(parent)
+  for index, child in @children(parent) { @states[child].slot = packed[index] }
+}
+
+// Returns a free slot in this box.
+fn Diagram.make_room(edit self, parent: Size?) -> Slot {
+  @pack(parent)
+  slots.first_free(@slots_in(parent))
+}
+
+// Puts a state in this slot of its box. A state that's there already changes places with it.
+pub fn Diagram.set_slot(edit self, at: Size, slot: Slot) {
+  siblings = @children(@parent(at))
+  if siblings.first_where(other => @states[other].slot == slot) is some(other) {
+    @states[other].slot = @states[at].slot
+  }
+
+  @states[at].slot = slot
+}
+
+// Moves a state this many columns right and rows down, as they're drawn.
+pub fn Diagram.slide(edit self, at: Size, columns: Int, rows: Int) {
+  @pack(@parent(at))
+  slot = @states[at].slot
+  @set_slot(at, Slot { column: slot.column + columns, row: slot.row + rows })
+}
+
 // Adds a state after those that are already in `parent`, and returns its position.
 pub fn Diagram.add_state(edit self, typed_name: Str, parent: Size?) -> Size {
   name = clean_name(typed_name)
   if @find(name) is not none { fail Refusal.state_exists(name) }
 
+  slot = @make_room(parent)
   (_, end) = @inside(parent)
-  @states.insert(end, State { name, depth: @depth_inside(parent) })
+  @states.insert(end, State { name, depth: @depth_inside(parent), slot })
   end
 }
 
@@ -221,6 +259,7 @@ pub fn Diagram.move_state(edit self, at: Size, parent: Size?) {
   if parent is some(box) and @contains(at, box) { fail Refusal.inside_itself }
   if parent == @parent(at) { return }
 
+  @states[at].slot = @make_room(parent)
   (_, destination) = @inside(parent)
   @states = relocated(@states, at, @end_of(at), destination, @depth_inside(parent))
 }

@@ -78,3 +78,18 @@ test "removing an event removes its arrows" {
   expect edited.events == ["open", "send", "done"]
   expect edited.states[1].arrows.is_empty() and edited.states[3].arrows.size == 1
 }
+
+test "a state slides into a free slot, or changes places with its neighbor" {
+  var edited = build(["A", "B", "C"])
+  edited.slide(0, 1, 0)
+  edited.slide(2, 0, -1)
+  edited.slide(0, 0, -1)
+  expect edited.slots_in(none).map(slot => (slot.column, slot.row)) == [(1, 0), (0, 2), (0, 1)]
+  expect paths(edited) == ["A", "B", "C"]
+}
+
+test "no two states in a box share a slot" (steps: List<samples.Step>) {
+  edited = samples.after_steps(steps)
+  places = List.filled_by(edited.states.size, at => (edited.parent(at), edited.states[at].slot))
+  expect Set.of(places).size == places.size
+}

@@ -90,6 +90,7 @@ fn Model.take_step(edit self, step: Step) {
       @events.push_unique(event.name)
       @arrows.push_unique(arrow)
     }
+    :slide(_, _, _) => {}
     :remove(state) => {
       gone = @order.filter(other => @is_in(other, state.name))
       @order.retain(other => not gone.has(other))

@@ -40,12 +40,15 @@ pub fn link() -> Diagram {
 pub type StateName = a | b | c | d | e | fin_wait_2
 pub type EventName = go | stop | retransmit_timeout
 
+pub type Offset = Int where -1 <= it <= 1
+
 pub type Step =
   | add(StateName, StateName?)
   | move(StateName, StateName?)
   | make_start(StateName)
   | connect(StateName, EventName, StateName?)
   | remove(StateName)
+  | slide(StateName, Offset, Offset)
 
 // Gives generated steps some states to work on.
 pub const first_steps: List<Step> = [
@@ -65,6 +68,7 @@ pub fn take_step(edit drawn: Diagram, step: Step) {
       :make_start(state) => drawn.make_start(found(drawn, state))
       :connect(from, event, to) => drawn.add_arrow(found(drawn, from), event.name, place(drawn, to))
       :remove(state) => drawn.remove_state(found(drawn, state))
+      :slide(state, columns, rows) => drawn.slide(found(drawn, state), columns, rows)
     }
   } catch _ {}
 }
