@@ -1,5 +1,5 @@
 // Works out each box's size and place, from its slot and from the room that the arrows need.
-import unicode
+import ./captions
 import ./diagram { Diagram }
 import ./geometry { Extent, Point, Rect }
 import ./slots { Slot }
@@ -31,7 +31,7 @@ pub fn links(drawn: Diagram) -> List<Link> {
     for index, arrow in state.arrows {
       :state(name) = arrow.target else continue
       if name == state.name { continue }
-      label_width = unicode.display_width(arrow.event)
+      label_width = captions.label(state, arrow).width()
       found.push(Link { from, index, to: drawn.position(name), label_width })
     }
   }
@@ -39,9 +39,9 @@ pub fn links(drawn: Diagram) -> List<Link> {
   found
 }
 
-// `captions` has the size of each state's text. Its first line is the title, which an outer box has
+// `texts` has the size of each state's text. Its first line is the title, which an outer box has
 // in its border. `slack` widens every gap, for when the arrows didn't fit.
-pub fn arrange(drawn: Diagram, captions: [Extent], all_links: [Link], slack: Int) -> Layout {
+pub fn arrange(drawn: Diagram, texts: [Extent], all_links: [Link], slack: Int) -> Layout {
   count = drawn.states.size
 
   // The top level's grid and extent come last.
@@ -66,9 +66,9 @@ pub fn arrange(drawn: Diagram, captions: [Extent], all_links: [Link], slack: Int
   var corners = List.filled(count, Point { x: 0, y: 0 })
   for box in reverse 0..count {
     extents[box] = if drawn.is_innermost(box) {
-      innermost_extent(captions[box], ends[box], slack)
+      innermost_extent(texts[box], ends[box], slack)
     } else {
-      grids[box].place(slot_of, extents, captions[box], slack, edit corners)
+      grids[box].place(slot_of, extents, texts[box], slack, edit corners)
     }
   }
 
@@ -172,7 +172,7 @@ fn Grid.place(
   }
 
   across = @gaps_across.map(gap => max(gap.least, 2 + gap.lanes) + 2 * slack)
-  down = @gaps_down.map(gap => (if gap.lanes == 0 { 1 } else { 3 + gap.lanes / 2 }) + slack)
+  down = @gaps_down.map(gap => (if gap.lanes == 0 { 0 } else { 3 + gap.lanes / 2 }) + slack)
   content_width = widths.sum() + across.sum()
   width = 2 + max(content_width, max(@least_width + 2 * slack, caption.width + 4))
   lefts = starts((width - content_width) / 2, widths, across)

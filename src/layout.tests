@@ -1,8 +1,8 @@
 import ./samples { Step, after_steps, build }
 
 fn arranged(drawn: Diagram, slack: Int = 0) -> Layout {
-  captions = drawn.states.map(state => Extent { width: state.name.size, height: 1 })
-  arrange(drawn, captions, links(drawn), slack)
+  texts = drawn.states.map(state => Extent { width: state.name.size, height: 1 })
+  arrange(drawn, texts, links(drawn), slack)
 }
 
 fn is_inside(inner: Rect, outer: Rect) -> Bool { outer.union(inner.grown(1, 1)) == outer }
@@ -31,6 +31,6 @@ test "neighbors leave room for the label between them" {
 }
 
 test "an arrow that stays in its box isn't a link" {
-  expect links(build(["A", "B"], ["A go A", "A stop", "A go B"]))
+  expect links(build(["A", "B"], ["A wait A", "A stop", "A go B"]))
     == [Link { from: 0, index: 2, to: 1, label_width: 2 }]
 }

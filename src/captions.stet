@@ -1,0 +1,66 @@
+// The words in a drawing. Whatever the screen shows by a color is also written here, so that it
+// survives in plain text.
+import unicode
+import ./diagram { Arrow, Diagram, State }
+import ./geometry { Extent }
+import ./problems { Problems, is_competing }
+
+// What a piece of the drawing is, which decides its color.
+pub type Role = border | name | arrow | competing | unanswered | unreachable
+
+pub data Phrase { text: Text, role: Role }
+
+// The title is one line, and each note is a line below it.
+pub data Caption { title: List<Phrase>, notes: List<Phrase> }
+
+pub const legend = "● start state   ?2 two unanswered events   ! competing arrow"
+
+pub fn label(state: State, arrow: Arrow) -> Phrase {
+  if is_competing(state, arrow.event) { return Phrase { text: "!{arrow.event}", role: :competing } }
+  Phrase { text: arrow.event, role: :arrow }
+}
+
+// Returns a caption for each state.
+pub fn of(drawn: Diagram, found: Problems) -> List<Caption> {
+  var gaps = Map<Text, Int>()
+  for case in found.unanswered { gaps.increment(case.state) }
+
+  List.filled_by(drawn.states.size, at => {
+    state = drawn.states[at]
+    is_start = at == 0 or drawn.states[at - 1].depth < state.depth
+    var title: List<Phrase> = [
+      Phrase { text: if is_start { "● {state.name}" } else { state.name }, role: :name },
+    ]
+    if gaps.get(state.name) is some(count) {
+      title.push(Phrase { text: " ?{count}", role: :unanswered })
+    }
+
+    var notes = own_answers(state)
+    if found.unreachable.has(state.name) {
+      notes.push(Phrase { text: "(unreachable)", role: :unreachable })
+    }
+
+    Caption { title, notes }
+  })
+}
+
+// An arrow that doesn't leave its box is written inside it.
+fn own_answers(state: State) -> List<Phrase> {
+  state.arrows.filter_map(arrow => {
+    Phrase { text, role } = label(state, arrow)
+    match arrow.target {
+      :ignored => Phrase { text: "{text}: ignored", role }
+      :state(name) if name == state.name => Phrase { text: "{text}: to itself", role }
+      :state(_) => none
+    }
+  })
+}
+
+pub fn Phrase.width(self) -> Int { unicode.display_width(@text) }
+
+pub fn Caption.title_width(self) -> Int { @title.sum(phrase => phrase.width()) }
+
+pub fn Caption.extent(self) -> Extent {
+  widest_note = @notes.map(note => note.width()).max() else 0
+  Extent { width: max(@title_width(), widest_note), height: 1 + @notes.size }
+}
