@@ -3,9 +3,10 @@
 import extra/tui { Frame, Style }
 import ./captions { Caption, Phrase, Role }
 import ./diagram { Diagram }
-import ./geometry { Extent, Point, Rect }
-import ./layout { Link }
+import ./geometry { Direction, Extent, Point, Rect }
+import ./layout { Layout, Link }
 import ./problems { Problems }
+import ./routing { Board, Request, Route }
 
 // `owner` is the state that this is part of, or whose arrow it's part of.
 pub data Mark { at: Point, phrase: Phrase, owner: Size }
@@ -22,19 +23,132 @@ fn border_of(drawn: Diagram, at: Size) -> Border {
   if drawn.is_innermost(at) { :single } else { :double }
 }
 
+// Where a line leaves a border.
+table tail(border: Border, direction: Direction) -> Str {
+  :single | :right => "├"
+  :single | :down  => "┬"
+  :single | :left  => "┤"
+  :single | :up    => "┴"
+  :double | :right => "╟"
+  :double | :down  => "╤"
+  :double | :left  => "╢"
+  :double | :up    => "╧"
+}
+
+// A cell that a line enters going one way, and leaves going the same way or another.
+table bend(entering: Direction, leaving: Direction) -> Str {
+  :right | :down           => "╮"
+  :up    | :left           => "╮"
+  :right | :up             => "╯"
+  :down  | :left           => "╯"
+  :left  | :down           => "╭"
+  :up    | :right          => "╭"
+  :left  | :up             => "╰"
+  :down  | :right          => "╰"
+  _      | :left or :right => "─"
+  _      | :up or :down    => "│"
+}
+
+table head(direction: Direction) -> Str {
+  :right => "►"
+  :down  => "▼"
+  :left  => "◄"
+  :up    => "▲"
+}
+
+// If an arrow doesn't fit, the boxes are spread further apart and everything is drawn again.
+const slacks = [0, 1, 3]
+
+// `missing` are the arrows that had no room.
+data Attempt { drawing: Drawing, missing: List<Link> }
+
 pub fn Drawing.of(drawn: Diagram, found: Problems) -> Drawing {
   texts = captions.of(drawn, found)
   links = layout.links(drawn)
-  arranged = layout.arrange(drawn, texts.map(text => text.extent()), links, 0)
-  var marks = List<Mark>()
-  for at, box in arranged.boxes {
-    role: Role = if found.unreachable.has(drawn.states[at].name) { :unreachable } else { :border }
-    marks.append(border_marks(box, border_of(drawn, at), role, at))
-    marks.append(caption_marks(box, border_of(drawn, at), texts[at], at))
+  var best = attempt(drawn, found, texts, links, slacks[0])
+  for slack in slacks[1..] {
+    if best.missing.is_empty() { break }
+    roomier = attempt(drawn, found, texts, links, slack)
+    if roomier.missing.size < best.missing.size { best = roomier }
   }
 
-  marks.append(footnotes(drawn, links, bounds(marks)))
-  Drawing { page: bounds(marks), boxes: arranged.boxes, marks }
+  marks = best.drawing.marks + footnotes(drawn, best.missing, best.drawing.page)
+  Drawing { page: bounds(marks), boxes: best.drawing.boxes, marks }
+}
+
+fn attempt(
+  drawn: Diagram,
+  found: Problems,
+  texts: [Caption],
+  links: [Link],
+  slack: Int,
+) -> Attempt {
+  Layout { page, boxes } = layout.arrange(drawn, texts.map(text => text.extent()), links, slack)
+  var board = Board.new(page, boxes), marks = List<Mark>()
+  for at, box in boxes {
+    role: Role = if found.unreachable.has(drawn.states[at].name) { :unreachable } else { :border }
+    marks.append(border_marks(box, border_of(drawn, at), role, at))
+    for text in caption_marks(box, border_of(drawn, at), texts[at], at) {
+      board.block(text.area())
+      marks.push(text)
+    }
+  }
+
+  // Short arrows go first, since a long one has more ways around.
+  var missing = List<Link>(), lines = Set<Point>()
+  for link in links.sorted_by(link => distance(boxes[link.from], boxes[link.to])) {
+    request = request_for(drawn, link)
+    if board.connect(request) is some(route) {
+      marks.append(route_marks(drawn, link, route, request.crosses.map(at => boxes[at]), lines))
+      lines.extend(route.path)
+    } else {
+      missing.push(link)
+    }
+  }
+
+  Attempt { drawing: Drawing { page: bounds(marks), boxes, marks }, missing }
+}
+
+fn distance(a: Rect, b: Rect) -> Int {
+  (a.center().x - b.center().x).abs() + 2 * (a.center().y - b.center().y).abs()
+}
+
+fn request_for(drawn: Diagram, link: Link) -> Request {
+  (from, to) = (drawn.levels(link.from), drawn.levels(link.to))
+  crosses = from[1..].filter(box => not to.has(box)) + to[1..].filter(box => not from.has(box))
+  Request { from: link.from, to: link.to, crosses, label_width: link.label_width }
+}
+
+// `crossed` are the boxes whose borders it may cross, and `lines` the cells of earlier arrows.
+fn route_marks(
+  drawn: Diagram,
+  link: Link,
+  route: Route,
+  crossed: [Rect],
+  lines: Set<Point>,
+) -> List<Mark> {
+  source = drawn.states[link.from]
+  Phrase { text, role } = captions.label(source, source.arrows[link.index])
+  var marks = List<Mark>()
+  for index, at in route.path {
+    direction = route.direction_at(index)
+    glyph = if index == 0 {
+      tail(border_of(drawn, link.from), direction)
+    } else if index == route.path.size - 1 {
+      head(direction)
+    } else if crossed.any(box => box.has(at) and not box.grown(-1, -1).has(at)) {
+      if direction.is_horizontal { "╫" } else { "╪" }
+    } else if lines.has(at) {
+      "┼"
+    } else {
+      bend(route.direction_at(index - 1), direction)
+    }
+
+    marks.push(mark(at.x, at.y, glyph, role, link.from))
+  }
+
+  marks.push(mark(route.label.left, route.label.top, " {text} ", role, link.from))
+  marks
 }
 
 fn mark(x: Int, y: Int, text: Str, role: Role, owner: Size) -> Mark {

@@ -1,4 +1,4 @@
-import ./samples { build }
+import ./samples { Step, build }
 import ./transitions { Table }
 
 fn picture(drawn: Diagram) -> Text {
@@ -19,3 +19,136 @@ test "boxes are nested, with their problems and their own answers written in the
 }
 
 test "an empty diagram has an empty picture" { expect picture(Diagram.new()).is_blank() }
+
+test "arrows are labeled, and start and end at the box that they belong to" {
+  expect picture(build(["Closed", "Open/Idle"], ["Closed open Open", "Idle close Closed"])) == """
+    ┌─────────────┐              ╔ Open ═════════════╗
+    │ ● Closed ?1 ├─ open ──────►║   ┌───────────┐   ║
+    │             │◄───── close ─╫───┤ ● Idle ?1 │   ║
+    └─────────────┘              ║   └───────────┘   ║
+                                 ╚═══════════════════╝
+    """
+}
+
+// The rest reads the arrows back from the text, as a person would follow them by eye.
+
+const tails: List<(Char, Direction)> = [
+  ('├', :right),
+  ('╟', :right),
+  ('┬', :down),
+  ('╤', :down),
+  ('┤', :left),
+  ('╢', :left),
+  ('┴', :up),
+  ('╧', :up),
+]
+
+// Returns the way out of a cell of a line, or none if the line doesn't go on through this
+// character.
+table follow(char: Char, direction: Direction) -> Direction? {
+  '─' or '┼' or '╫' | :right => :right
+  '─' or '┼' or '╫' | :left  => :left
+  '│' or '┼' or '╪' | :down  => :down
+  '│' or '┼' or '╪' | :up    => :up
+  '╮'               | :right => :down
+  '╮'               | :up    => :left
+  '╯'               | :right => :up
+  '╯'               | :down  => :left
+  '╭'               | :left  => :down
+  '╭'               | :up    => :right
+  '╰'               | :left  => :up
+  '╰'               | :down  => :right
+  _                 | _      => none
+}
+
+data Page { rows: List<List<Char>>, origin: Point }
+
+fn Page.get(self, at: Point) -> Char { @rows[at.y - @origin.y].get(at.x - @origin.x) else ' ' }
+
+fn Page.word_around(self, inside: Point) -> Text {
+  var at = inside, word = ""
+  while @get(at.toward(:left)) != ' ' { at = at.toward(:left) }
+  while @get(at) != ' ' {
+    word.push_char(@get(at))
+    at = at.toward(:right)
+  }
+
+  word
+}
+
+// Follows a line from its tail, and returns its label and the cell that its head points at.
+fn Page.trace_line(self, start: Point, leaving: Direction) -> (Text, Point) {
+  var direction = leaving, at = start.toward(leaving), labels = List<Text>()
+  while "{@get(at)}" != head(direction) {
+    if follow(@get(at), direction) is some(onward) {
+      direction = onward
+    } else if direction.is_horizontal {
+      expect @get(at) == ' '
+      word = @word_around(at.toward(direction))
+      at = at.toward(direction, word.size + 1)
+      labels.push(word)
+    } else {
+      expect @get(at) != ' '
+      labels.push(@word_around(at))
+    }
+
+    at = at.toward(direction)
+  }
+
+  expect labels.size == 1
+  (labels[0].trim_prefix("!"), at.toward(direction))
+}
+
+fn expect_every_arrow_drawn(drawn: Diagram) {
+  shown = Drawing.of(drawn, Problems.of(drawn, Table.of(drawn)))
+  page = Page {
+    rows: shown.text().lines().map(line => line.char_list()),
+    origin: Point { x: shown.page.left, y: shown.page.top },
+  }
+
+  var read_back = List<Text>(), expected = List<Text>()
+  for y, row in page.rows {
+    for x, char in row {
+      (_, leaving) = tails.first_where(((glyph, _)) => glyph == char) else continue
+      start = Point { x: page.origin.x + x, y: page.origin.y + y }
+      (event, end) = page.trace_line(start, leaving)
+      read_back.push("{bordered_by(drawn, shown, start)} {event} {bordered_by(drawn, shown, end)}")
+    }
+  }
+
+  for state in drawn.states {
+    for arrow in state.arrows {
+      if arrow.target is :state(to) and to != state.name {
+        expected.push("{state.name} {arrow.event} {to}")
+      }
+    }
+  }
+
+  expect read_back.sorted() == expected.sorted()
+}
+
+fn bordered_by(drawn: Diagram, shown: Drawing, at: Point) -> Text {
+  box = shown.boxes.find_where(box => box.has(at) and not box.grown(-1, -1).has(at))
+  drawn.states[box else panic("a line ends away from any border")].name
+}
+
+test "every arrow of TCP can be followed to its target" { expect_every_arrow_drawn(samples.tcp()) }
+
+test "every arrow can be followed to its target" (steps: List<Step>) {
+  expect_every_arrow_drawn(samples.after_steps(steps))
+}
+
+test "every arrow can be followed where each box has one to every other" {
+  var dense = build(["A/B/C", "A/D", "E", "F/G"])
+  for from in 0..dense.states.size {
+    for to in 0..dense.states.size { dense.add_arrow(from, "event{to}", to) }
+  }
+
+  expect_every_arrow_drawn(dense)
+}
+
+test "an arrow that has no line is written below the picture" {
+  drawn = build(["A", "B"], ["A go B"])
+  notes = footnotes(drawn, layout.links(drawn), Rect { left: 0, top: 0, right: 9, bottom: 2 })
+  expect notes == [mark(0, 4, "No room to draw: A -- go --> B", :arrow, 0)]
+}

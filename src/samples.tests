@@ -86,3 +86,37 @@ fn found(drawn: Diagram, state: StateName) -> Size {
 }
 
 fn place(drawn: Diagram, state: StateName?) -> Size? { found(drawn, try state) }
+
+// Most of the connection diagram in RFC 9293.
+pub fn tcp() -> Diagram {
+  build(
+    [
+      "CLOSED", "Opening/LISTEN", "Opening/SYN-SENT", "Opening/SYN-RCVD",
+      "Synchronized/ESTABLISHED", "Synchronized/Passive/CLOSE-WAIT",
+      "Synchronized/Passive/LAST-ACK", "Synchronized/Active/FIN-WAIT-1",
+      "Synchronized/Active/FIN-WAIT-2", "Synchronized/Active/CLOSING",
+      "Synchronized/Active/TIME-WAIT",
+    ],
+    [
+      "CLOSED listen LISTEN",
+      "CLOSED connect SYN-SENT",
+      "Opening close CLOSED",
+      "LISTEN SYN SYN-RCVD",
+      "SYN-SENT SYN SYN-RCVD",
+      "SYN-SENT SYN+ACK ESTABLISHED",
+      "SYN-RCVD ACK ESTABLISHED",
+      "SYN-RCVD close FIN-WAIT-1",
+      "Synchronized RST CLOSED",
+      "ESTABLISHED FIN Passive",
+      "ESTABLISHED close Active",
+      "CLOSE-WAIT close LAST-ACK",
+      "LAST-ACK ACK CLOSED",
+      "FIN-WAIT-1 ACK FIN-WAIT-2",
+      "FIN-WAIT-1 FIN CLOSING",
+      "FIN-WAIT-2 FIN TIME-WAIT",
+      "CLOSING ACK TIME-WAIT",
+      "TIME-WAIT timeout CLOSED",
+      "Active close",
+    ],
+  )
+}
