@@ -24,6 +24,9 @@ data Grid {
   least_width: Int = 0,
 }
 
+// A box that has the columns `first..end` of its row to itself.
+data Span { first: Int, end: Int, width: Int }
+
 // Returns the arrows that are drawn as lines, which are all but those that stay in their own box.
 pub fn links(drawn: Diagram) -> List<Link> {
   var found = List<Link>()
@@ -164,15 +167,15 @@ fn Grid.place(
   slack: Int,
   edit corners: [Point],
 ) -> Extent {
-  var widths = List.filled(@gaps_across.size - 1, 0), heights = List.filled(@gaps_down.size - 1, 0)
+  across = @gaps_across.map(gap => max(gap.least, 2 + gap.lanes) + 2 * slack)
+  down = @gaps_down.map(gap => (if gap.lanes == 0 { 0 } else { 3 + gap.lanes / 2 }) + slack)
+  widths = column_widths(@children.map(child => (slot_of[child], extents[child].width)), across)
+  var heights = List.filled(down.size - 1, 0)
   for child in @children {
-    Slot { column, row } = slot_of[child]
-    widths[column] = max(widths[column], extents[child].width)
+    row = slot_of[child].row
     heights[row] = max(heights[row], extents[child].height)
   }
 
-  across = @gaps_across.map(gap => max(gap.least, 2 + gap.lanes) + 2 * slack)
-  down = @gaps_down.map(gap => (if gap.lanes == 0 { 0 } else { 3 + gap.lanes / 2 }) + slack)
   content_width = widths.sum() + across.sum()
   width = 2 + max(content_width, max(@least_width + 2 * slack, caption.width + 4))
   lefts = starts((width - content_width) / 2, widths, across)
@@ -180,12 +183,39 @@ fn Grid.place(
   for child in @children {
     Slot { column, row } = slot_of[child]
     corners[child] = Point {
-      x: lefts[column] + (widths[column] - extents[child].width) / 2,
+      x: lefts[column] + max(widths[column] - extents[child].width, 0) / 2,
       y: tops[row] + (heights[row] - extents[child].height) / 2,
     }
   }
 
   Extent { width, height: caption.height + heights.sum() + down.sum() + 1 }
+}
+
+// `boxes` has each box's slot and width. A wide box spreads over the empty slots to its right, so
+// that it doesn't push apart the boxes in other rows.
+fn column_widths(boxes: [(Slot, Int)], gaps: [Int]) -> List<Int> {
+  count = gaps.size - 1
+  taken = Set.of(boxes.map(((slot, _)) => slot))
+  spans = boxes.map(((slot, width)) => {
+    var end = slot.column + 1
+    while end < count and not taken.has(Slot { ..slot, column: end }) { end += 1 }
+    Span { first: slot.column, end, width }
+  })
+
+  // Each column starts as wide as its narrowest box, and is widened until every box fits.
+  var widths = List.filled_by(
+    count,
+    column => spans.filter_map(span => if span.first == column { span.width } else { none }).min()
+      else 0,
+  )
+  for span in spans.sorted_by(span => span.end - span.first) {
+    Span { first, end, width } = span
+    shortfall = width - widths[first..end].sum() - gaps[first + 1..end].sum()
+    if shortfall <= 0 { continue }
+    for column in first..end { widths[column] += shortfall.ceil_div(end - first) }
+  }
+
+  widths
 }
 
 // Returns where each column or row begins, when each has a gap before it.

@@ -34,3 +34,8 @@ test "an arrow that stays in its box isn't a link" {
   expect links(build(["A", "B"], ["A wait A", "A stop", "A go B"]))
     == [Link { from: 0, index: 2, to: 1, label_width: 2 }]
 }
+
+test "a wide box that's alone in its row doesn't push the row above apart" {
+  boxes = arranged(build(["A", "B", "Wide/Retransmitting", "Wide/Acknowledging"])).boxes
+  expect boxes[1].right < boxes[2].right
+}
