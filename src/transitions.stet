@@ -4,6 +4,13 @@ import ./diagram { Diagram, State, Target, is_within }
 // `source` is the box whose arrows decide the entry. Each Target names an innermost state.
 pub type Entry = unanswered | answered(source: Text, Target) | competing(source: Text, List<Target>)
 
+pub fn Entry.source(self) -> Str? {
+  match self {
+    :unanswered => none
+    :answered(source, _) | :competing(source, _) => source
+  }
+}
+
 // `entries` has one entry for each of the table's events.
 pub data Row { state: Text, entries: List<Entry> }
 

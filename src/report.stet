@@ -1,0 +1,106 @@
+// The words for entries and problems, and the plain text that's exported.
+import unicode
+import ./analysis { Analysis }
+import ./captions { Phrase }
+import ./diagram { Target }
+import ./problems { Problems }
+import ./transitions { Entry }
+
+// A problem, and the state that it's in.
+pub data Finding { state: Text, event: Text?, phrase: Phrase }
+
+pub fn target_text(target: Target) -> Text {
+  match target {
+    :state(name) => "→ {name}"
+    :ignored => "ignored"
+  }
+}
+
+pub fn entry_phrase(entry: Entry) -> Phrase {
+  match entry {
+    :unanswered => Phrase { text: "? unanswered", role: :unanswered }
+    :answered(_, target) => Phrase { text: target_text(target), role: :arrow }
+    :competing(_, targets) => Phrase {
+      text: "! " + targets.map(target_text).join(" or "),
+      role: :competing,
+    }
+  }
+}
+
+// The most serious come first.
+pub fn findings(analyzed: Analysis) -> List<Finding> {
+  drawn = analyzed.diagram
+  var found = List<Finding>()
+  for case in analyzed.problems.competing {
+    arrows =
+      drawn.states[drawn.position(case.state)].arrows.filter(arrow => arrow.event == case.event)
+    rivals = arrows.map(arrow => target_text(arrow.target)).join(" or ")
+    text = "{case.state} has competing arrows for {case.event}: {rivals}"
+    found.push(Finding {
+      state: case.state,
+      event: case.event,
+      phrase: Phrase { text, role: :competing },
+    })
+  }
+
+  for state in analyzed.problems.unreachable {
+    found.push(Finding {
+      state,
+      event: none,
+      phrase: Phrase { text: "{state} is unreachable", role: :unreachable },
+    })
+  }
+
+  for case in analyzed.problems.unanswered {
+    text = "{case.state} doesn't answer {case.event}"
+    found.push(Finding {
+      state: case.state,
+      event: case.event,
+      phrase: Phrase { text, role: :unanswered },
+    })
+  }
+
+  found
+}
+
+// Returns a count for each kind of problem that there is.
+pub fn totals(found: Problems) -> List<Phrase> {
+  counts = [
+    (found.competing.size, captions.Role.competing),
+    (found.unreachable.size, captions.Role.unreachable),
+    (found.unanswered.size, captions.Role.unanswered),
+  ]
+  counts.filter_map(((count, role)) => if count > 0 {
+    Phrase { text: "{count} {role.name}", role }
+  } else {
+    none
+  })
+}
+
+// Each entry has a line, so that the table stays narrow and two versions are easy to compare.
+fn table_text(analyzed: Analysis) -> Text {
+  var lines: List<List<Text>> = [["State", "Event", "Result", "Arrow from"]]
+  for row in analyzed.grid.rows {
+    for column, entry in row.entries {
+      source: List<Text> = if entry.source() is some(box) { [box] } else { [] }
+      cells: List<Text> = [row.state, analyzed.grid.events[column], entry_phrase(entry).text]
+      lines.push(cells + source)
+    }
+  }
+
+  unicode.format_table(lines, [])
+}
+
+pub fn export(analyzed: Analysis) -> Text {
+  listed = findings(analyzed).map(finding => finding.phrase.text)
+  sections: List<Text> = [
+    "DRAWING",
+    analyzed.drawing.text(),
+    captions.legend,
+    "TABLE",
+    table_text(analyzed),
+    "PROBLEMS",
+    if listed.is_empty() { "None" } else { listed.join("\n") },
+  ]
+  sections.map(section => section.trim_end()).join("\n\n") + "\n"
+}
