@@ -59,15 +59,18 @@ table head(direction: Direction) -> Str {
 // If an arrow doesn't fit, the boxes are spread further apart and everything is drawn again.
 const slacks = [0, 1, 3]
 
+// A drawing that took more search steps than this is too slow to repeat after every edit.
+const max_work_to_repeat = 1_000_000
+
 // `missing` are the arrows that had no room.
-data Attempt { drawing: Drawing, missing: List<Link> }
+data Attempt { drawing: Drawing, missing: List<Link>, work: Int }
 
 pub fn Drawing.of(drawn: Diagram, found: Problems) -> Drawing {
   texts = captions.of(drawn, found)
   links = layout.links(drawn)
   var best = attempt(drawn, found, texts, links, slacks[0])
   for slack in slacks[1..] {
-    if best.missing.is_empty() { break }
+    if best.missing.is_empty() or best.work > max_work_to_repeat { break }
     roomier = attempt(drawn, found, texts, links, slack)
     if roomier.missing.size < best.missing.size { best = roomier }
   }
@@ -106,7 +109,7 @@ fn attempt(
     }
   }
 
-  Attempt { drawing: Drawing { page: bounds(marks), boxes, marks }, missing }
+  Attempt { drawing: Drawing { page: bounds(marks), boxes, marks }, missing, work: board.work }
 }
 
 fn distance(a: Rect, b: Rect) -> Int {

@@ -24,7 +24,7 @@ test "arrows are labeled, and start and end at the box that they belong to" {
   expect picture(build(["Closed", "Open/Idle"], ["Closed open Open", "Idle close Closed"])) == """
     ┌─────────────┐              ╔ Open ═════════════╗
     │ ● Closed ?1 ├─ open ──────►║   ┌───────────┐   ║
-    │             │◄───── close ─╫───┤ ● Idle ?1 │   ║
+    │             │◄──── close ──╫───┤ ● Idle ?1 │   ║
     └─────────────┘              ║   └───────────┘   ║
                                  ╚═══════════════════╝
     """

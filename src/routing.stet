@@ -9,7 +9,14 @@ import ./geometry { Direction, Extent, Point, Rect, opposite }
 type Cell = open | border(box: u32, is_horizontal: Bool) | line(is_horizontal: Bool) | blocked
 
 // `open_runs` counts the open cells from each one rightward, to see quickly where a label fits.
-pub type Board { page: Extent, boxes: List<Rect>, cells: List<Cell>, open_runs: List<u32> }
+// `work` counts the steps that all searches have followed.
+pub type Board {
+  page: Extent,
+  boxes: List<Rect>,
+  cells: List<Cell>,
+  open_runs: List<u32>,
+  pub readonly work: Int = 0,
+}
 
 // `crosses` are the boxes that hold just one of the two ends.
 pub data Request { from: Size, to: Size, crosses: List<Size>, label_width: Int }
@@ -34,6 +41,14 @@ const vertical_label_cost = 30
 
 // A little for each cell before the label, which keeps that near the arrow's source.
 const unlabeled_cost = 2
+
+// A search overestimates the way that's left by `haste` tenths, and gives up after `max_steps`. A
+// careful one finds a neat line, but in a crowded drawing it would try most of the page for each
+// arrow. A hasty one heads straight for the target, and so has to be kept off other boxes' sides.
+table Pace | haste: Int | max_steps: Int {
+  careful  | 13         | 12_000
+  hasty    | 60         | 30_000
+}
 
 // How often a search is repeated because the line that it found ran into itself.
 const max_attempts = 6
@@ -108,9 +123,13 @@ pub fn Board.block(edit self, area: Rect) {
 
 // Finds a route and keeps later ones clear of it. Returns none if there's no room.
 pub fn Board.connect(edit self, request: Request) -> Route? {
+  @connect_at(:careful, request) else @connect_at(:hasty, request)
+}
+
+fn Board.connect_at(edit self, pace: Pace, request: Request) -> Route? {
   var avoided = List<Point>()
   for _ in 0..max_attempts {
-    route = try @search(request, avoided)
+    route = try @search(request, pace, avoided)
     overlaps = route.overlaps()
     if overlaps.is_empty() {
       @occupy(route)
@@ -162,6 +181,7 @@ fn Board.occupy(edit self, route: Route) {
 // The steps that have been found but not yet followed, with the most promising first.
 type Frontier {
   goal: Rect,
+  pace: Pace,
   visits: List<Visit> = [],
   best_costs: Map<Tip, Int> = Map(),
   queue: Heap<(Int, Size)> = Heap(),
@@ -173,7 +193,7 @@ fn Frontier.offer(edit self, visit: Visit) {
   best = visit.cost
 
   // Overestimating what's left finds a good line much sooner than the best one would be found.
-  estimate = visit.cost + distance_to_border(visit.tip.at, @goal) * 3 / 2
+  estimate = visit.cost + distance_to_border(visit.tip.at, @goal) * @pace.haste / 10
   @queue.push((estimate, @visits.size), (a, b) => a < b)
   @visits.push(visit)
 }
@@ -193,10 +213,9 @@ fn distance_to_border(at: Point, box: Rect) -> Int {
 }
 
 // From its label on, the line stays off the cells in `avoided`.
-fn Board.search(self, request: Request, avoided: [Point]) -> Route? {
+fn Board.search(edit self, request: Request, pace: Pace, avoided: [Point]) -> Route? {
   (source, target) = (@boxes[request.from], @boxes[request.to])
-  window = source.union(target).grown(request.label_width + 40, 20)
-  var frontier = Frontier { goal: target }
+  var frontier = Frontier { goal: target, pace }
   for (at, side) in sides(source) {
     if @get(at) is :blocked { continue }
     heading = if source.union(target) == source { opposite(side) } else { side }
@@ -209,7 +228,9 @@ fn Board.search(self, request: Request, avoided: [Point]) -> Route? {
     })
   }
 
-  while frontier.next() is some(index) {
+  for _ in 0..pace.max_steps {
+    index = try frontier.next()
+    @work += 1
     visit = frontier.visits[index]
     tip = visit.tip
     is_free = @get(tip.at) is :open
@@ -225,8 +246,8 @@ fn Board.search(self, request: Request, avoided: [Point]) -> Route? {
       if is_turn and (not is_free or heading == opposite(tip.heading)) { continue }
       cost = visit.cost + if is_turn { turn_cost } else { 0 }
       next = Tip { ..tip, at: tip.at.toward(heading), heading }
-      if not window.has(next.at) or (tip.has_label and avoided.has(next.at)) { continue }
-      if @step_cost(next, request) is some(step) {
+      if tip.has_label and avoided.has(next.at) { continue }
+      if @step_cost(next, request, pace) is some(step) {
         frontier.offer(Visit { tip: next, cost: cost + step, previous: index })
       }
 
@@ -244,12 +265,12 @@ fn Board.search(self, request: Request, avoided: [Point]) -> Route? {
 }
 
 // Returns none if the line can't enter this cell.
-fn Board.step_cost(self, tip: Tip, request: Request) -> Int? {
+fn Board.step_cost(self, tip: Tip, request: Request, pace: Pace) -> Int? {
   is_horizontal = tip.heading.is_horizontal
   cost = (if is_horizontal { column_cost } else { row_cost })
     + if tip.has_label { 0 } else { unlabeled_cost }
   match @get(tip.at) {
-    :open => cost + @crowding(tip.at, is_horizontal)
+    :open => cost + @crowding(tip.at, is_horizontal) * if pace is :hasty { 20 } else { 1 }
     :line(other) if other != is_horizontal => cost + crossing_cost
     :border(box, other) if other != is_horizontal and request.crosses.has(box) =>
       cost + crossing_cost
