@@ -27,9 +27,12 @@ const time_to_stop = 5s
 // Takes over the terminal, runs the view until it ends, and then puts the terminal back.
 fn run_on_screen(edit app: App) -> ui.Ending {
   (ending, received) = terminal.full_screen(time_to_stop, screen => with ScreenIo = screen.io() {
-    ui.run(edit app, (edit draft, edit provider) => with ui.View = edit provider {
-      view.show(edit draft)
-    })
+    // There are no Alt keys, so Esc is never taken for one.
+    ui.run(
+      edit app,
+      ui.Options { uses_alt: false },
+      (edit draft, edit provider) => with ui.View = edit provider { view.show(edit draft) },
+    )
   })
 
   // If a signal stopped the program, it exits by that signal once main has returned.
@@ -54,7 +57,7 @@ fn main() -> u8 {
   stored = storage.load(path) catch e { return complain(e.message) }
   if options.print { return print(path, stored) }
 
-  var app = App.new()
+  var app = App.new(stored.diagram, path.display())
   ending = run_on_screen(edit app) catch e { return complain("can't use the terminal: {e}") }
 
   // Save the user's work however it ended, but act on what they chose only after a quit.

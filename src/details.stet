@@ -1,0 +1,78 @@
+// The panel below each page.
+import extra/term_ui as ui
+import extra/tui
+import ./app { App }
+import ./captions { Phrase }
+import ./diagram { Diagram }
+import ./palette
+import ./report
+import ./transitions { Entry }
+
+pub fn show(app: App, height: Size) {
+  if app.editor.selected is some(at) {
+    state_panel(app, at, height)
+  } else {
+    ui.panel("No states yet", height: :fixed(height), () => ui.label("Press n to add the first."))
+  }
+}
+
+// Says which box an entry comes from, unless it's the state's own.
+pub fn entry_in(state: Str, entry: Entry) -> Phrase {
+  phrase = report.entry_phrase(entry)
+  if entry.source() is some(box) and box != state {
+    return Phrase { ..phrase, text: "{phrase.text} (from {box})" }
+  }
+
+  phrase
+}
+
+// Returns a line for each event of an innermost state, or for each arrow of an outer box.
+fn answers(drawn: Diagram, at: Size) -> List<Phrase> {
+  state = drawn.states[at]
+  if drawn.is_innermost(at) {
+    return drawn.events.map(event => {
+      Phrase { text, role } = entry_in(state.name, transitions.entry_for(drawn, at, event))
+      Phrase { text: "{event} {text}", role }
+    })
+  }
+
+  state.arrows.map(arrow => arrow_phrase(state, arrow))
+}
+
+pub fn arrow_phrase(state: diagram.State, arrow: diagram.Arrow) -> Phrase {
+  Phrase { text, role } = captions.label(state, arrow)
+  Phrase { text: "{text} {report.target_text(arrow.target)}", role }
+}
+
+fn state_panel(app: App, at: Size, height: Size) {
+  drawn = app.editor.current.diagram
+  path = drawn.levels(at).reversed().map(box => drawn.states[box].name).join(" / ")
+  ui.panel(path, height: :fixed(height), padding: (1, 0), () => {
+    phrases = answers(drawn, at)
+    if phrases.is_empty() {
+      ui.label("Press a to draw an arrow from here.", style: palette.muted)
+    } else {
+      in_columns(phrases)
+    }
+  })
+}
+
+// Fills the panel with as many as fit, and says how many more there are.
+fn in_columns(phrases: [Phrase]) {
+  ui.canvas((edit frame) => {
+    if frame.rows == 0 { return }
+    gap = 3
+    width = (phrases.map(phrase => phrase.width()).max() else 0) + gap
+    room = frame.rows * max((frame.columns + gap) / width, 1)
+    shown = if phrases.size <= room { phrases.size } else { room - 1 }
+    for index in 0..min(phrases.size, room) {
+      (column, row) = (index / frame.rows * width, index % frame.rows)
+      if index < shown {
+        text = tui.truncate(phrases[index].text, frame.columns)
+        frame.put(column, row, text, palette.style_of(phrases[index].role))
+      } else {
+        frame.put(column, row, "… {phrases.size - shown} more", palette.muted)
+      }
+    }
+  })
+}

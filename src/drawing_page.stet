@@ -1,0 +1,79 @@
+// The page that shows the drawing, and its keys.
+import extra/term_ui as ui
+import extra/tui { Key, Style }
+import ./app { App }
+import ./drawing { Mark }
+import ./geometry { Direction, Extent }
+import ./navigation
+import ./palette
+
+pub table arrow_key(direction: Direction) -> Key {
+  :right => :right
+  :down  => :down
+  :left  => :left
+  :up    => :up
+}
+
+table letter_key(direction: Direction) -> Char {
+  :left  => 'h'
+  :down  => 'j'
+  :up    => 'k'
+  :right => 'l'
+}
+
+table scroll_step(direction: Direction) -> Int {
+  :left or :right => 8
+  :up or :down    => 3
+}
+
+pub fn show(edit app: App) {
+  ui.with_size((columns, rows) => {
+    place_window(edit app, Extent { width: columns, height: rows })
+    ui.canvas((edit frame) => {
+      app.editor.current.drawing.paint(edit frame, app.origin, mark => style_of(app, mark))
+    })
+  })
+
+  cursor_keys(edit app)
+}
+
+fn place_window(edit app: App, window: Extent) {
+  shown = app.editor.current.drawing
+  var origin = app.origin
+  if app.follows_cursor and app.cursor() is some(at) {
+    origin = navigation.revealing(origin, window, shown.boxes[at].grown(2, 1))
+  }
+
+  app.origin = navigation.on_page(origin, window, shown.page)
+}
+
+// The selected box and the arrows that leave it stand out, but a problem keeps its own color.
+fn style_of(app: App, mark: Mark) -> Style {
+  role = mark.phrase.role
+  if role is :name and app.cursor() == mark.owner {
+    return Style { ..palette.selection, reverse: true }
+  }
+
+  if role is :name | :border | :arrow and app.editor.selected == mark.owner {
+    return palette.selection
+  }
+
+  palette.style_of(role)
+}
+
+fn cursor_keys(edit app: App) {
+  count = app.editor.current.diagram.states.size
+  if count == 0 { return }
+
+  for direction in Direction.all {
+    if ui.is_pressed(arrow_key(direction)) {
+      from = app.cursor() else 0
+      app.point_at(navigation.neighbor(app.editor.current.drawing.boxes, from, direction) else from)
+    }
+
+    if ui.is_pressed(:char(letter_key(direction))) { app.scroll(direction, scroll_step(direction)) }
+  }
+
+  if ui.is_pressed(:tab) { app.point_at(((app.cursor() else -1) + 1) % count) }
+  if ui.is_pressed(:tab, mods: :shift) { app.point_at(((app.cursor() else 0) + count - 1) % count) }
+}

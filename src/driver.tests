@@ -1,0 +1,36 @@
+// Runs the screen with no terminal, for the tests of each page.
+import extra/term_ui as ui
+import extra/tui { Frame }
+import ./app { App }
+import ./diagram { Diagram }
+import ./view
+
+pub const up = "\x1b[A"
+pub const down = "\x1b[B"
+pub const right = "\x1b[C"
+pub const left = "\x1b[D"
+pub const escape = "\x1b"
+
+pub data Driver { app: App, session: ui.Session, frame: Frame }
+
+pub fn Driver.new(take drawn: Diagram, size: (Int, Int) = (80, 24)) -> Driver {
+  var driver = Driver {
+    app: App.new(drawn, "link.json"),
+    session: ui.Session.new(size),
+    frame: Frame.new(size),
+  }
+
+  driver.press("")
+  driver
+}
+
+pub fn Driver.press(edit self, keys: Str) {
+  @session.send_keys(keys, uses_alt: false)
+  @frame = @session.render((edit provider) => with ui.View = edit provider { view.show(edit @app) })
+}
+
+pub fn Driver.shows(self, text: Str) -> Bool { @frame.text().contains(text) }
+
+pub fn Driver.highlighted(self) -> Text { ui.highlighted_text(@frame) }
+
+pub fn Driver.diagram(self) -> Diagram { @app.editor.current.diagram }
