@@ -1,10 +1,35 @@
 // The diagram that's being edited. This knows nothing about the screen.
 import ./analysis { Analysis }
+import ./changes { Change }
 import ./diagram { Diagram }
 
+// States, events and arrows are given by their positions.
+pub type Edit =
+  | add_state(name: Text, parent: Size?)
+  | rename_state(Size, name: Text)
+  | move_state(Size, parent: Size?)
+  | slide(Size, columns: Int, rows: Int)
+  | make_start(Size)
+  | remove_state(Size)
+  | add_event(Text)
+  | rename_event(Size, name: Text)
+  | remove_event(Size)
+  | add_arrow(from: Size, event: Text, to: Size?)
+  | remove_arrow(from: Size, index: Size)
+
+// A diagram to go back or forward to, across `step`.
+data Version { diagram: Diagram, selected: Size?, step: Edit }
+
 // The screen's state is copied for every key, so whatever is large is Frozen.
-// `selected` is none only when there are no states.
-pub type Editor { pub readonly current: Frozen<Analysis>, pub readonly selected: Size? }
+pub type Editor {
+  pub readonly current: Frozen<Analysis>,
+  // This is none only when there are no states.
+  pub readonly selected: Size?,
+  // The entries that the last edit, undo or redo changed.
+  pub readonly changes: Frozen<List<Change>> = Frozen.of([]),
+  past: List<Frozen<Version>> = [],
+  future: List<Frozen<Version>> = [],
+}
 
 pub fn Editor.new(take drawn: Diagram) -> Editor {
   selected: Size? = if drawn.states.is_empty() { none } else { 0 }
@@ -17,4 +42,72 @@ pub fn Editor.select(edit self, at: Size) {
   require at < @current.diagram.states.size
 
   @selected = at
+}
+
+// Returns the diagram after an edit, and the state that should then be selected.
+fn Editor.edited(self, step: Edit) -> (Diagram, Size?) {
+  var drawn = copy @current.diagram, selected = @selected
+  match step {
+    :add_state(name, parent) => selected = drawn.add_state(name, parent)
+    :rename_state(at, name) => drawn.rename_state(at, name)
+    :move_state(at, parent) => {
+      drawn.move_state(at, parent)
+      selected = drawn.position(@name(at))
+    }
+    :slide(at, columns, rows) => drawn.slide(at, columns, rows)
+    :make_start(at) => {
+      drawn.make_start(at)
+      selected = drawn.position(@name(at))
+    }
+    :remove_state(at) => {
+      drawn.remove_state(at)
+      selected = if drawn.states.is_empty() { none } else { max(at - 1, 0) }
+    }
+    :add_event(name) => drawn.add_event(name)
+    :rename_event(index, name) => drawn.rename_event(index, name)
+    :remove_event(index) => drawn.remove_event(index)
+    :add_arrow(from, event, to) => drawn.add_arrow(from, event, to)
+    :remove_arrow(from, index) => drawn.remove_arrow(from, index)
+  }
+
+  (drawn, selected)
+}
+
+// An edit that leaves the diagram as it was isn't a step to undo.
+pub fn Editor.apply(edit self, step: Edit) {
+  (drawn, selected) = @edited(step)
+  if drawn == @current.diagram {
+    @changes = Frozen.of([])
+    return
+  }
+
+  @past.push(@go_to(Version { diagram: drawn, selected, step }))
+  @future.clear()
+}
+
+// Returns false if there's nothing to undo.
+pub fn Editor.undo(edit self) -> Bool {
+  version = @past.pop() else return false
+  @future.push(@go_to(version.value))
+  true
+}
+
+// Returns false if there's nothing to redo.
+pub fn Editor.redo(edit self) -> Bool {
+  version = @future.pop() else return false
+  @past.push(@go_to(version.value))
+  true
+}
+
+// Returns the version that was left.
+fn Editor.go_to(edit self, version: Version) -> Frozen<Version> {
+  left = Version { diagram: @current.diagram, selected: @selected, step: version.step }
+  next = Analysis.of(version.diagram)
+
+  // Tables are compared by name, but a new name isn't a change in what the protocol does.
+  is_renaming = version.step is :rename_state(_, _) | :rename_event(_, _)
+  @changes = Frozen.of(if is_renaming { [] } else { changes.between(@current.grid, next.grid) })
+  @current = Frozen.of(next)
+  @selected = version.selected
+  Frozen.of(left)
 }
