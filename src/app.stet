@@ -1,11 +1,31 @@
 // All that the screen remembers between keys.
 import ./diagram { Diagram }
-import ./editor { Editor }
+import ./editor { Edit, Editor }
 import ./geometry { Direction, Point }
+
+// What a name is being typed for.
+pub type Purpose =
+  | new_state(parent: Size?)
+  | state_name(Size)
+  | arrow_event(from: Size)
+  | ignored_event(from: Size)
+
+pub data Prompt { purpose: Purpose, typed: Text, problem: Text = "" }
+
+pub type Mode =
+  | browsing
+  | naming(Prompt)
+  | aiming(from: Size, event: Text, to: Size)
+  | removing_arrow(from: Size, index: Size)
 
 pub data App {
   editor: Editor,
   title: Text,
+  mode: Mode = :browsing,
+  // This is shown until the next key.
+  notice: Text = "",
+  // After an edit, the panel lists the entries that changed, until the cursor moves.
+  shows_changes: Bool = false,
   // The top left of the part of the drawing that's shown, which follows the cursor until the user
   // scrolls.
   origin: Point = Point { x: 0, y: 0 },
@@ -15,14 +35,82 @@ pub data App {
 pub fn App.new(take drawn: Diagram, title: Str) -> App { App { editor: Editor.new(drawn), title } }
 
 // Returns the box that the keys move from.
-pub fn App.cursor(self) -> Size? { @editor.selected }
+pub fn App.cursor(self) -> Size? {
+  match @mode {
+    :aiming(_, _, to) => to
+    else => @editor.selected
+  }
+}
 
 pub fn App.point_at(edit self, at: Size) {
   @follows_cursor = true
-  @editor.select(at)
+  @shows_changes = false
+  match edit @mode {
+    :aiming(_, _, to) => to = at
+    else => @editor.select(at)
+  }
 }
 
 pub fn App.scroll(edit self, direction: Direction, cells: Int) {
   @origin = @origin.toward(direction, cells)
   @follows_cursor = false
+}
+
+// Returns the innermost state in which the protocol begins.
+fn App.start(self) -> Text? { @editor.current.grid.rows.first()?.state }
+
+fn App.try_edit(edit self, step: Edit) {
+  start = @start()
+  @editor.apply(step)
+  @mode = :browsing
+  @after_edit()
+
+  // No entry shows this, and moving one state can cause it.
+  if step is :move_state(_, _) | :make_start(_) | :remove_state(_)
+      and @start() is some(now)
+      and start != now {
+    @notice = "The protocol now starts in {now}."
+  }
+}
+
+fn App.after_edit(edit self) {
+  @follows_cursor = true
+  @shows_changes = not @editor.changes.value.is_empty()
+}
+
+// If the edit is refused, the mode stays, so that the user can choose again.
+pub fn App.perform(edit self, step: Edit) {
+  @try_edit(step) catch refusal { @notice = refusal.message() }
+}
+
+pub fn App.undo(edit self) {
+  if @editor.undo() { @after_edit() } else { @notice = "Nothing to undo." }
+}
+
+pub fn App.redo(edit self) {
+  if @editor.redo() { @after_edit() } else { @notice = "Nothing to redo." }
+}
+
+pub fn App.ask(edit self, purpose: Purpose, typed: Str = "") {
+  @mode = :naming(Prompt { purpose, typed })
+}
+
+// A name that's refused stays in the prompt, to be corrected.
+pub fn App.answer(edit self, prompt: Prompt) {
+  name = prompt.typed
+  {
+    match prompt.purpose {
+      :new_state(parent) => @try_edit(:add_state(name, parent))
+      :state_name(at) => @try_edit(:rename_state(at, name))
+      :arrow_event(from) => @mode = :aiming(from, diagram.clean_name(name), from)
+      :ignored_event(from) => @try_edit(:add_arrow(from, name, none))
+    }
+  } catch refusal {
+    @mode = :naming(Prompt { ..prompt, problem: refusal.message() })
+  }
+}
+
+pub fn App.cancel(edit self) {
+  @mode = :browsing
+  @follows_cursor = true
 }

@@ -3,13 +3,17 @@ import extra/term_ui as ui
 import extra/tui
 import ./app { App }
 import ./captions { Phrase }
+import ./changes { Change }
 import ./diagram { Diagram }
 import ./palette
 import ./report
 import ./transitions { Entry }
 
 pub fn show(app: App, height: Size) {
-  if app.editor.selected is some(at) {
+  if app.shows_changes {
+    changes = app.editor.changes.value
+    changes_panel("{entries(changes.size)} changed", changes, height)
+  } else if app.editor.selected is some(at) {
     state_panel(app, at, height)
   } else {
     ui.panel("No states yet", height: :fixed(height), () => ui.label("Press n to add the first."))
@@ -24,6 +28,26 @@ pub fn entry_in(state: Str, entry: Entry) -> Phrase {
   }
 
   phrase
+}
+
+pub fn entries(count: Size) -> Text { count.with_noun("entry", "entries") }
+
+pub fn change_phrase(change: Change) -> Phrase {
+  (before, after) = (side_of(change, change.before), side_of(change, change.after))
+  Phrase {
+    text: "{change.state} on {change.event}: {after.text}, was {before.text}",
+    role: after.role,
+  }
+}
+
+fn side_of(change: Change, entry: Entry?) -> Phrase {
+  entry_in(change.state, entry else return Phrase { text: "not in the table", role: :arrow })
+}
+
+fn changes_panel(title: Str, changes: [Change], height: Size) {
+  ui.panel(title, height: :fixed(height), padding: (1, 0), border_style: palette.changed, () => {
+    in_columns(changes.map(change_phrase))
+  })
 }
 
 // Returns a line for each event of an innermost state, or for each arrow of an outer box.

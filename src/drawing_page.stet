@@ -35,6 +35,13 @@ pub fn show(edit app: App) {
   })
 
   cursor_keys(edit app)
+  match app.mode {
+    :browsing => editing_keys(edit app)
+    :aiming(from, event, to) => if ui.is_pressed(:enter) {
+      app.perform(:add_arrow(from, event, to))
+    }
+    :naming(_) | :removing_arrow(_, _) => {}
+  }
 }
 
 fn place_window(edit app: App, window: Extent) {
@@ -76,4 +83,38 @@ fn cursor_keys(edit app: App) {
 
   if ui.is_pressed(:tab) { app.point_at(((app.cursor() else -1) + 1) % count) }
   if ui.is_pressed(:tab, mods: :shift) { app.point_at(((app.cursor() else 0) + count - 1) % count) }
+}
+
+fn editing_keys(edit app: App) {
+  at = app.editor.selected else {
+    if ui.is_pressed(:char('n')) { app.ask(:new_state(none)) }
+    return
+  }
+
+  current = copy app.editor.current
+  state = current.diagram.states[at]
+  if ui.is_pressed(:char('n')) { app.ask(:new_state(current.diagram.parent(at))) }
+  if ui.is_pressed(:char('N')) { app.ask(:new_state(at)) }
+  if ui.is_pressed(:char('r')) { app.ask(:state_name(at), state.name) }
+  if ui.is_pressed(:char('a')) { app.ask(:arrow_event(at)) }
+  if ui.is_pressed(:char('i')) { app.ask(:ignored_event(at)) }
+  if ui.is_pressed(:char('s')) { app.perform(:make_start(at)) }
+  if ui.is_pressed(:char('d')) {
+    app.perform(:remove_state(at))
+    app.notice = "Deleted {state.name}; u undoes that. {app.notice}"
+  }
+
+  if ui.is_pressed(:char('x')) {
+    if state.arrows.is_empty() {
+      app.notice = "No arrow leaves {state.name}."
+    } else {
+      app.mode = :removing_arrow(at, 0)
+    }
+  }
+
+  for direction in Direction.all {
+    if ui.is_pressed(:char(letter_key(direction).upper_ascii())) {
+      app.perform(:slide(at, direction.dx, direction.dy))
+    }
+  }
 }

@@ -1,5 +1,5 @@
-import ./driver { Driver, down, right }
-import ./samples { link }
+import ./driver { Driver, down, escape, right, up }
+import ./samples { build, link, paths }
 
 test "the drawing is shown with its problems, and the selected state's answers" {
   var screen = Driver.new(link())
@@ -28,4 +28,56 @@ test "the window follows the selection, and can be scrolled away from it" {
 
   screen.press("j".repeat(30))
   expect not screen.shows("● CLOSED") and screen.shows("CLOSING")
+}
+
+test "a diagram is drawn from nothing, by keys" {
+  var screen = Driver.new(build([]))
+  screen.press("nClosed\rnOpen\rNIdle\rnBusy\r")
+  screen.press("adone\r\x1b[Z\r")
+  screen.press("iping\r")
+  screen.press("\taopen\r{right}\r")
+  expect screen.diagram() == build(
+    ["Closed", "Open/Idle", "Open/Busy"],
+    ["Busy done Idle", "Busy ping", "Closed open Open"],
+  )
+  expect screen.shows("3 entries changed")
+    and screen.shows("Closed on open: → Idle, was not in the table")
+}
+
+test "Up recalls an event, and a competing arrow is reported at once" {
+  var screen = Driver.new(build(["A", "B"], ["A go B"]))
+  screen.press("i{up}\r")
+  expect screen.shows("1 competing") and screen.shows("!go: ignored")
+  screen.press("x\r")
+  expect screen.diagram() == build(["A", "B"], ["A go"]) and not screen.shows("competing")
+}
+
+test "a name that's refused stays in the prompt" {
+  var screen = Driver.new(link())
+  screen.press("nIdle\r")
+  expect screen.shows("There's already a state named Idle.")
+  screen.press("2\r")
+  expect paths(screen.diagram()).last() == "Idle2"
+}
+
+test "Esc cancels, and letters in a prompt aren't commands" {
+  var screen = Driver.new(link())
+  screen.press(each("nqdu", "rx", "ago\r\tdq", "x") + escape)
+  expect screen.diagram() == link()
+    and screen.app.mode is :browsing
+    and not screen.session.has_quit()
+}
+
+test "a state is renamed, made the start, slid and deleted, and all of it is undone" {
+  var screen = Driver.new(link())
+  screen.press("\tr\x15Up\rs")
+  expect screen.shows("The protocol now starts in Idle.")
+  screen.press("H")
+  expect screen.diagram().states[0].slot.column == 0
+  screen.press("d")
+  expect paths(screen.diagram()) == ["Closed", "Lost"] and screen.shows("Deleted Up")
+  screen.press("uuuuu")
+  expect screen.diagram() == link() and screen.shows("Nothing to undo.")
+  screen.press("U")
+  expect screen.shows("╔ Up ═")
 }

@@ -52,3 +52,5 @@ pub fn Rect.union(self, other: Rect) -> Rect {
     bottom: max(@bottom, other.bottom),
   }
 }
+
+pub fn Rect.covers(self, other: Rect) -> Bool { @union(other) == self }

@@ -13,7 +13,9 @@ pub fn neighbor(boxes: [Rect], from: Size, direction: Direction) -> Size? {
   })
 
   (_, _, nearest) = try candidates.min()
-  nearest
+
+  // On the way in, stop at each outer box, or it could be impossible to land on.
+  boxes.find_where(box => box.covers(boxes[nearest]) and not box.covers(boxes[from])) else nearest
 }
 
 // Returns the top left of a window that has moved as little as it can to show `box`. If the box

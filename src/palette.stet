@@ -5,6 +5,7 @@ import ./captions { Phrase, Role }
 
 pub const muted = Style { dim: true }
 pub const selection = Style { color: :cyan, bold: true }
+pub const changed = Style { color: :green, bold: true }
 
 pub table style_of(role: Role) -> Style {
   :border or :arrow => Style {}

@@ -218,7 +218,7 @@ fn Board.search(edit self, request: Request, pace: Pace, avoided: [Point]) -> Ro
   var frontier = Frontier { goal: target, pace }
   for (at, side) in sides(source) {
     if @get(at) is :blocked { continue }
-    heading = if source.union(target) == source { opposite(side) } else { side }
+    heading = if source.covers(target) { opposite(side) } else { side }
     middle = source.center()
     off_center = if side.is_horizontal { (at.y - middle.y).abs() } else { (at.x - middle.x).abs() }
     frontier.offer(Visit {

@@ -1,0 +1,61 @@
+// The dialogs that open over a page.
+import extra/term_ui as ui
+import ./app { App, Prompt, Purpose }
+import ./details
+import ./editor { Editor }
+import ./palette
+
+pub fn show(edit app: App) {
+  match app.mode {
+    :naming(prompt) => name_dialog(edit app, prompt)
+    :removing_arrow(from, index) => arrow_dialog(edit app, from, index)
+    :browsing | :aiming(_, _, _) => {}
+  }
+}
+
+fn title(editor: Editor, purpose: Purpose) -> Text {
+  match purpose {
+    :new_state(none) => "New state"
+    :new_state(some(box)) => "New state inside {editor.name(box)}"
+    :state_name(at) => "Rename {editor.name(at)}"
+    :arrow_event(from) => "Event for an arrow from {editor.name(from)}"
+    :ignored_event(from) => "Event that {editor.name(from)} ignores"
+  }
+}
+
+fn name_dialog(edit app: App, take prompt: Prompt) {
+  wants_event = prompt.purpose is :arrow_event(_) | :ignored_event(_)
+  known: List<Text> = if wants_event { copy app.editor.current.diagram.events } else { [] }
+  ui.dialog("name", title(app.editor, prompt.purpose), () => {
+    is_entered = ui.text_input("name", edit prompt.typed, history: known)
+    if not known.is_empty() {
+      ui.label("↑↓ {known.reversed().join(", ")}", style: palette.muted)
+    }
+
+    if not prompt.problem.is_empty() {
+      ui.text(prompt.problem, style: palette.style_of(:competing))
+    }
+
+    ui.label("Enter accept  Esc cancel", style: palette.muted)
+
+    if is_entered { app.answer(prompt) } else { app.mode = :naming(prompt) }
+    if ui.is_pressed(:escape) { app.cancel() }
+  })
+}
+
+fn arrow_dialog(edit app: App, from: Size, index: Size) {
+  current = copy app.editor.current
+  state = current.diagram.states[from]
+  ui.dialog("arrows", "Remove an arrow from {state.name}", () => {
+    count = state.arrows.size
+    chosen = ui.list("arrows", count, index, height: :fixed(min(count, 10)), at => {
+      palette.show(details.arrow_phrase(state, state.arrows[at]))
+    })
+
+    app.mode = :removing_arrow(from, chosen)
+    ui.label("Enter remove  Esc cancel", style: palette.muted)
+
+    if ui.is_pressed(:enter) { app.perform(:remove_arrow(from, chosen)) }
+    if ui.is_pressed(:escape) { app.cancel() }
+  })
+}
