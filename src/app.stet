@@ -1,4 +1,5 @@
 // All that the screen remembers between keys.
+import ./changes { Change }
 import ./diagram { Diagram }
 import ./editor { Edit, Editor }
 import ./geometry { Direction, Point }
@@ -12,10 +13,17 @@ pub type Purpose =
 
 pub data Prompt { purpose: Purpose, typed: Text, problem: Text = "" }
 
+// What would happen if the state were dropped here.
+pub type Preview = over_itself | refused(Text) | changes(Frozen<List<Change>>)
+
+// `over` is the box that the state would go into, or none for the top level.
+pub data Drag { state: Size, over: Size?, preview: Preview }
+
 pub type Mode =
   | browsing
   | naming(Prompt)
   | aiming(from: Size, event: Text, to: Size)
+  | dragging(Drag)
   | removing_arrow(from: Size, index: Size)
 
 pub data App {
@@ -38,6 +46,7 @@ pub fn App.new(take drawn: Diagram, title: Str) -> App { App { editor: Editor.ne
 pub fn App.cursor(self) -> Size? {
   match @mode {
     :aiming(_, _, to) => to
+    :dragging(drag) => drag.over
     else => @editor.selected
   }
 }
@@ -45,8 +54,9 @@ pub fn App.cursor(self) -> Size? {
 pub fn App.point_at(edit self, at: Size) {
   @follows_cursor = true
   @shows_changes = false
-  match edit @mode {
-    :aiming(_, _, to) => to = at
+  match @mode {
+    :aiming(from, event, _) => @mode = :aiming(from, event, at)
+    :dragging(drag) => @drag_over(drag.state, at)
     else => @editor.select(at)
   }
 }
@@ -113,4 +123,26 @@ pub fn App.answer(edit self, prompt: Prompt) {
 pub fn App.cancel(edit self) {
   @mode = :browsing
   @follows_cursor = true
+}
+
+pub fn App.drag_over(edit self, state: Size, over: Size?) {
+  if @mode is :dragging(drag) and drag.state == state and drag.over == over { return }
+
+  preview: Preview = if over == state {
+    :over_itself
+  } else {
+    Preview.changes(Frozen.of(@editor.preview_move(state, over))) catch refusal {
+      :refused(refusal.message())
+    }
+  }
+
+  @mode = :dragging(Drag { state, over, preview })
+}
+
+pub fn App.drop(edit self, drag: Drag) {
+  if drag.preview is :over_itself { return @cancel() }
+  @perform(:move_state(drag.state, drag.over))
+
+  // After a drop, it's worth saying even that nothing changed.
+  if @mode is :browsing { @shows_changes = true }
 }

@@ -1,7 +1,7 @@
 // The panel below each page.
 import extra/term_ui as ui
 import extra/tui
-import ./app { App }
+import ./app { App, Drag }
 import ./captions { Phrase }
 import ./changes { Change }
 import ./diagram { Diagram }
@@ -10,13 +10,15 @@ import ./report
 import ./transitions { Entry }
 
 pub fn show(app: App, height: Size) {
-  if app.shows_changes {
+  if app.mode is :dragging(drag) {
+    drag_panel(app, drag, height)
+  } else if app.shows_changes {
     changes = app.editor.changes.value
     changes_panel("{entries(changes.size)} changed", changes, height)
   } else if app.editor.selected is some(at) {
     state_panel(app, at, height)
   } else {
-    ui.panel("No states yet", height: :fixed(height), () => ui.label("Press n to add the first."))
+    message_panel("No states yet", "Press n to add the first.", height)
   }
 }
 
@@ -42,6 +44,22 @@ pub fn change_phrase(change: Change) -> Phrase {
 
 fn side_of(change: Change, entry: Entry?) -> Phrase {
   entry_in(change.state, entry else return Phrase { text: "not in the table", role: :arrow })
+}
+
+fn message_panel(title: Str, message: Str, height: Size) {
+  ui.panel(title, height: :fixed(height), padding: (1, 0), () => ui.text(message))
+}
+
+fn drag_panel(app: App, drag: Drag, height: Size) {
+  moving = "Moving {app.editor.name(drag.state)}"
+  place = if drag.over is some(box) { "into {app.editor.name(box)}" } else { "to the top level" }
+  match drag.preview {
+    :over_itself => message_panel(moving, "Choose the box to drop it into.", height)
+    :refused(reason) => message_panel("{moving} {place}", reason, height)
+    :changes(changes) => {
+      changes_panel("{moving} {place} changes {entries(changes.value.size)}", changes.value, height)
+    }
+  }
 }
 
 fn changes_panel(title: Str, changes: [Change], height: Size) {

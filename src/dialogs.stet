@@ -9,7 +9,7 @@ pub fn show(edit app: App) {
   match app.mode {
     :naming(prompt) => name_dialog(edit app, prompt)
     :removing_arrow(from, index) => arrow_dialog(edit app, from, index)
-    :browsing | :aiming(_, _, _) => {}
+    :browsing | :aiming(_, _, _) | :dragging(_) => {}
   }
 }
 

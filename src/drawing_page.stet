@@ -40,6 +40,11 @@ pub fn show(edit app: App) {
     :aiming(from, event, to) => if ui.is_pressed(:enter) {
       app.perform(:add_arrow(from, event, to))
     }
+    :dragging(drag) => if ui.is_pressed(:char('t')) {
+      app.drag_over(drag.state, none)
+    } else if ui.is_pressed(:enter) {
+      app.drop(drag)
+    }
     :naming(_) | :removing_arrow(_, _) => {}
   }
 }
@@ -54,18 +59,19 @@ fn place_window(edit app: App, window: Extent) {
   app.origin = navigation.on_page(origin, window, shown.page)
 }
 
-// The selected box and the arrows that leave it stand out, but a problem keeps its own color.
+// The selected box and the arrows that leave it stand out, and so does a box that's being chosen
+// as a target. A problem keeps its own color.
 fn style_of(app: App, mark: Mark) -> Style {
   role = mark.phrase.role
-  if role is :name and app.cursor() == mark.owner {
-    return Style { ..palette.selection, reverse: true }
+  is_selected = app.editor.selected == mark.owner
+  is_under_cursor = app.cursor() == mark.owner
+  accent = if is_selected { palette.selection } else { palette.changed }
+  match role {
+    :name if is_under_cursor => Style { ..accent, reverse: true }
+    :border if is_under_cursor => accent
+    :name | :border | :arrow if is_selected => accent
+    else => palette.style_of(role)
   }
-
-  if role is :name | :border | :arrow and app.editor.selected == mark.owner {
-    return palette.selection
-  }
-
-  palette.style_of(role)
 }
 
 fn cursor_keys(edit app: App) {
@@ -74,7 +80,7 @@ fn cursor_keys(edit app: App) {
 
   for direction in Direction.all {
     if ui.is_pressed(arrow_key(direction)) {
-      from = app.cursor() else 0
+      from = app.cursor() else app.editor.selected else 0
       app.point_at(navigation.neighbor(app.editor.current.drawing.boxes, from, direction) else from)
     }
 
@@ -98,6 +104,7 @@ fn editing_keys(edit app: App) {
   if ui.is_pressed(:char('r')) { app.ask(:state_name(at), state.name) }
   if ui.is_pressed(:char('a')) { app.ask(:arrow_event(at)) }
   if ui.is_pressed(:char('i')) { app.ask(:ignored_event(at)) }
+  if ui.is_pressed(:char('m')) { app.drag_over(at, at) }
   if ui.is_pressed(:char('s')) { app.perform(:make_start(at)) }
   if ui.is_pressed(:char('d')) {
     app.perform(:remove_state(at))

@@ -81,3 +81,31 @@ test "a state is renamed, made the start, slid and deleted, and all of it is und
   screen.press("U")
   expect screen.shows("╔ Up ═")
 }
+
+test "dragging shows the entries that would change, and dropping shows those that did" {
+  change = "Lost on close: → Closed (from Open), was ? unanswered"
+  var screen = Driver.new(link())
+  screen.press("{down}m\t\t")
+  expect screen.shows("Moving Lost into Open changes 1 entry") and screen.shows(change)
+  expect screen.diagram() == link()
+  screen.press("\r")
+  expect screen.shows("1 entry changed") and screen.shows(change)
+  expect paths(screen.diagram()).last() == "Open/Lost" and screen.highlighted().contains("Lost")
+  screen.press("mt\r")
+  expect screen.shows("Lost on close: ? unanswered, was → Closed (from Open)")
+  expect screen.diagram() == link()
+}
+
+test "a drop that changes no entry says so" {
+  var screen = Driver.new(build(["A/B", "C"], ["B go C"]))
+  screen.press("\t\tm\t\r")
+  expect paths(screen.diagram()) == ["A", "A/B", "A/C"] and screen.shows("0 entries changed")
+}
+
+test "a box can't be dropped inside itself, and a drag can be canceled" {
+  var screen = Driver.new(link())
+  screen.press("\tm\t\r")
+  expect screen.shows("A box can't go inside itself.") and screen.app.mode is :dragging(_)
+  screen.press("\t\t{escape}")
+  expect screen.diagram() == link() and screen.highlighted().contains("Open")
+}

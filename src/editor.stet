@@ -2,6 +2,7 @@
 import ./analysis { Analysis }
 import ./changes { Change }
 import ./diagram { Diagram }
+import ./transitions { Table }
 
 // States, events and arrows are given by their positions.
 pub type Edit =
@@ -71,6 +72,12 @@ fn Editor.edited(self, step: Edit) -> (Diagram, Size?) {
   }
 
   (drawn, selected)
+}
+
+// Returns the entries that moving a state would change.
+pub fn Editor.preview_move(self, at: Size, parent: Size?) -> List<Change> {
+  (drawn, _) = @edited(:move_state(at, parent))
+  changes.between(@current.grid, Table.of(drawn))
 }
 
 // An edit that leaves the diagram as it was isn't a step to undo.

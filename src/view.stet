@@ -39,7 +39,14 @@ fn footer(app: App) {
       arrow = "{app.editor.name(from)} ─ {event} ─► {app.editor.name(to)}"
       ui.label("{arrow}   ←↑↓→ Tab choose  Enter draw  Esc cancel", style: palette.selection)
     }
-    else => ui.label("n new  N new inside  a arrow  i ignore  u undo  q quit", style: palette.muted)
+    :dragging(_) => ui.label(
+      "←↑↓→ Tab choose a box  t top level  Enter drop  Esc cancel",
+      style: palette.selection,
+    )
+    else => ui.label(
+      "n new  N new inside  a arrow  i ignore  m move  u undo  q quit",
+      style: palette.muted,
+    )
   }
 }
 
