@@ -4,10 +4,17 @@ import ./diagram { Diagram }
 import ./editor { Edit, Editor }
 import ./geometry { Direction, Point }
 
+pub table Page | title: Str | key: Char {
+  drawing      | "Drawing"  | '1'
+  entries      | "Table"    | '2'
+}
+
 // What a name is being typed for.
 pub type Purpose =
   | new_state(parent: Size?)
   | state_name(Size)
+  | new_event
+  | event_name(Size)
   | arrow_event(from: Size)
   | ignored_event(from: Size)
 
@@ -29,6 +36,7 @@ pub type Mode =
 pub data App {
   editor: Editor,
   title: Text,
+  page: Page = :drawing,
   mode: Mode = :browsing,
   // This is shown until the next key.
   notice: Text = "",
@@ -38,6 +46,9 @@ pub data App {
   // scrolls.
   origin: Point = Point { x: 0, y: 0 },
   follows_cursor: Bool = true,
+  // The first column and row of the table that are shown, and the column of its cursor.
+  table_origin: Point = Point { x: 0, y: 0 },
+  table_column: Size = 0,
 }
 
 pub fn App.new(take drawn: Diagram, title: Str) -> App { App { editor: Editor.new(drawn), title } }
@@ -59,6 +70,36 @@ pub fn App.point_at(edit self, at: Size) {
     :dragging(drag) => @drag_over(drag.state, at)
     else => @editor.select(at)
   }
+}
+
+// An arrow's target is always chosen on the drawing, even if the arrow was begun in the table.
+pub fn App.shown_page(self) -> Page {
+  if @mode is :aiming(_, _, _) { :drawing } else { @page }
+}
+
+pub fn App.turn_to(edit self, page: Page) {
+  @page = page
+  @shows_changes = false
+}
+
+// Returns the cursor's column and row in the table, or none if the table has no entries. If an
+// outer box is selected, the row is that of its start state.
+pub fn App.table_cursor(self) -> Point? {
+  grid = @editor.current.grid
+  if grid.events.is_empty() { return none }
+  state = @editor.name(@editor.current.diagram.landing(try @editor.selected))
+  row = grid.rows.find_where(each => each.state == state) else panic("an innermost state has a row")
+
+  // The column may have gone, with its event.
+  Point { x: min(@table_column, grid.events.size - 1), y: row }
+}
+
+// Stops at the edges of the table.
+pub fn App.point_at_cell(edit self, cell: Point) {
+  current = copy @editor.current
+  row = current.grid.rows[cell.y.clamp(0, current.grid.rows.size - 1)]
+  @table_column = cell.x.clamp(0, current.grid.events.size - 1)
+  @point_at(current.diagram.position(row.state))
 }
 
 pub fn App.scroll(edit self, direction: Direction, cells: Int) {
@@ -112,6 +153,11 @@ pub fn App.answer(edit self, prompt: Prompt) {
     match prompt.purpose {
       :new_state(parent) => @try_edit(:add_state(name, parent))
       :state_name(at) => @try_edit(:rename_state(at, name))
+      :new_event => {
+        @try_edit(:add_event(name))
+        @table_column = @editor.current.grid.events.size - 1
+      }
+      :event_name(index) => @try_edit(:rename_event(index, name))
       :arrow_event(from) => @mode = :aiming(from, diagram.clean_name(name), from)
       :ignored_event(from) => @try_edit(:add_arrow(from, name, none))
     }

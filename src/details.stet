@@ -5,9 +5,10 @@ import ./app { App, Drag }
 import ./captions { Phrase }
 import ./changes { Change }
 import ./diagram { Diagram }
+import ./geometry { Point }
 import ./palette
 import ./report
-import ./transitions { Entry }
+import ./transitions { Entry, Table }
 
 pub fn show(app: App, height: Size) {
   if app.mode is :dragging(drag) {
@@ -15,6 +16,8 @@ pub fn show(app: App, height: Size) {
   } else if app.shows_changes {
     changes = app.editor.changes.value
     changes_panel("{entries(changes.size)} changed", changes, height)
+  } else if app.shown_page() is :entries and app.table_cursor() is some(cursor) {
+    entry_panel(app.editor.current.grid, cursor, height)
   } else if app.editor.selected is some(at) {
     state_panel(app, at, height)
   } else {
@@ -48,6 +51,12 @@ fn side_of(change: Change, entry: Entry?) -> Phrase {
 
 fn message_panel(title: Str, message: Str, height: Size) {
   ui.panel(title, height: :fixed(height), padding: (1, 0), () => ui.text(message))
+}
+
+fn entry_panel(grid: Table, cursor: Point, height: Size) {
+  row = grid.rows[cursor.y]
+  title = "{row.state} on {grid.events[cursor.x]} (event {cursor.x + 1} of {grid.events.size})"
+  message_panel(title, entry_in(row.state, row.entries[cursor.x]).text, height)
 }
 
 fn drag_panel(app: App, drag: Drag, height: Size) {

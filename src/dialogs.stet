@@ -18,6 +18,8 @@ fn title(editor: Editor, purpose: Purpose) -> Text {
     :new_state(none) => "New state"
     :new_state(some(box)) => "New state inside {editor.name(box)}"
     :state_name(at) => "Rename {editor.name(at)}"
+    :new_event => "New event"
+    :event_name(index) => "Rename the event {editor.current.diagram.events[index]}"
     :arrow_event(from) => "Event for an arrow from {editor.name(from)}"
     :ignored_event(from) => "Event that {editor.name(from)} ignores"
   }

@@ -1,11 +1,13 @@
 // The whole screen, and the keys that work on every page.
 import extra/term_ui as ui
-import ./app { App }
+import extra/tui { Style }
+import ./app { App, Page }
 import ./details
 import ./dialogs
 import ./drawing_page
 import ./palette
 import ./report
+import ./table_page
 
 // This runs again after every key, so it changes the state only inside a handler.
 pub fn show(edit app: App) {
@@ -16,12 +18,20 @@ pub fn show(edit app: App) {
 
   ui.with_size((_, rows) => {
     header(app)
-    drawing_page.show(edit app)
+    match app.shown_page() {
+      :drawing => drawing_page.show(edit app)
+      :entries => table_page.show(edit app)
+    }
+
     details.show(app, (rows / 4).clamp(3, 10))
     footer(app)
   })
 
   if app.mode is :browsing {
+    for page in Page.all {
+      if ui.is_pressed(:char(page.key)) { app.turn_to(page) }
+    }
+
     if ui.is_pressed(:char('u')) { app.undo() }
     if ui.is_pressed(:char('U')) { app.redo() }
     if ui.is_pressed(:char('q')) { ui.quit() }
@@ -43,16 +53,28 @@ fn footer(app: App) {
       "←↑↓→ Tab choose a box  t top level  Enter drop  Esc cancel",
       style: palette.selection,
     )
-    else => ui.label(
-      "n new  N new inside  a arrow  i ignore  m move  u undo  q quit",
-      style: palette.muted,
-    )
+    else => ui.label("{page_keys(app.page)}  q quit", style: palette.muted)
   }
+}
+
+table page_keys(page: Page) -> Str {
+  :drawing => "n new  N new inside  a arrow  i ignore  m move  u undo"
+  :entries => "a arrow  i ignore  e new event  Enter show source  u undo"
 }
 
 fn header(app: App) {
   ui.row(gap: 2, () => {
-    ui.label(app.title, style: palette.muted, width: :fill)
+    for page in Page.all {
+      style = if page == app.shown_page() {
+        Style { ..palette.selection, underline: true }
+      } else {
+        palette.muted
+      }
+
+      ui.label("{page.key} {page.title}", style: style)
+    }
+
+    ui.spacer()
     totals = report.totals(app.editor.current.problems)
     if totals.is_empty() {
       ui.label("no problems")
