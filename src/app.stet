@@ -7,6 +7,8 @@ import ./geometry { Direction, Point }
 pub table Page | title: Str | key: Char {
   drawing      | "Drawing"  | '1'
   entries      | "Table"    | '2'
+  problems     | "Problems" | '3'
+  changes      | "Changes"  | '4'
 }
 
 // What a name is being typed for.
@@ -32,6 +34,7 @@ pub type Mode =
   | aiming(from: Size, event: Text, to: Size)
   | dragging(Drag)
   | removing_arrow(from: Size, index: Size)
+  | reading_help
 
 pub data App {
   editor: Editor,
@@ -49,6 +52,7 @@ pub data App {
   // The first column and row of the table that are shown, and the column of its cursor.
   table_origin: Point = Point { x: 0, y: 0 },
   table_column: Size = 0,
+  list_row: Size = 0,
 }
 
 pub fn App.new(take drawn: Diagram, title: Str) -> App { App { editor: Editor.new(drawn), title } }
@@ -79,6 +83,7 @@ pub fn App.shown_page(self) -> Page {
 
 pub fn App.turn_to(edit self, page: Page) {
   @page = page
+  @list_row = 0
   @shows_changes = false
 }
 
@@ -100,6 +105,23 @@ pub fn App.point_at_cell(edit self, cell: Point) {
   row = current.grid.rows[cell.y.clamp(0, current.grid.rows.size - 1)]
   @table_column = cell.x.clamp(0, current.grid.events.size - 1)
   @point_at(current.diagram.position(row.state))
+}
+
+// Shows an entry in the table if it has one, and otherwise the state in the drawing.
+pub fn App.go_to(edit self, state: Str, event: Text?) {
+  current = copy @editor.current
+  at = current.diagram.find(state) else {
+    @notice = "{state} has been deleted."
+    return
+  }
+
+  @point_at(at)
+  @page = :drawing
+  if current.diagram.is_innermost(at)
+      and current.grid.events.find_where(each => each == event) is some(column) {
+    @table_column = column
+    @page = :entries
+  }
 }
 
 pub fn App.scroll(edit self, direction: Direction, cells: Int) {

@@ -1,14 +1,33 @@
 // The dialogs that open over a page.
 import extra/term_ui as ui
 import ./app { App, Prompt, Purpose }
+import ./captions
 import ./details
 import ./editor { Editor }
 import ./palette
+
+const help = """
+  Anywhere   1 2 3 4  drawing, table, problems, changes
+             u undo   U redo   q quit
+
+  Drawing    ←↑↓→ Tab  select a box      h j k l  scroll
+             n  new state beside it      N  new state inside it
+             a  draw an arrow from it    x  remove one of its arrows
+             i  ignore an event in it    s  make it the start state
+             m  move it into a box       H J K L  slide it in its box
+             r  rename it                d  delete it, with its contents
+
+  Table      ←↑↓→ PgUp PgDn  choose an entry
+             a  answer it with an arrow  i  ignore the event there
+             e  new event                r  d  rename or delete the event
+             Enter  show the box that the entry comes from
+  """
 
 pub fn show(edit app: App) {
   match app.mode {
     :naming(prompt) => name_dialog(edit app, prompt)
     :removing_arrow(from, index) => arrow_dialog(edit app, from, index)
+    :reading_help => help_dialog(edit app)
     :browsing | :aiming(_, _, _) | :dragging(_) => {}
   }
 }
@@ -59,5 +78,16 @@ fn arrow_dialog(edit app: App, from: Size, index: Size) {
 
     if ui.is_pressed(:enter) { app.perform(:remove_arrow(from, chosen)) }
     if ui.is_pressed(:escape) { app.cancel() }
+  })
+}
+
+fn help_dialog(edit app: App) {
+  ui.dialog("help", "Keys (Esc closes)", width: :fixed(78), () => {
+    for line in help.lines() { ui.label(line) }
+    ui.label("")
+    ui.label(captions.legend, style: palette.muted)
+    if ui.is_pressed(:escape) or ui.is_pressed(:char('?')) or ui.is_pressed(:char('q')) {
+      app.cancel()
+    }
   })
 }

@@ -45,7 +45,7 @@ pub fn show(edit app: App) {
     } else if ui.is_pressed(:enter) {
       app.drop(drag)
     }
-    :naming(_) | :removing_arrow(_, _) => {}
+    :naming(_) | :removing_arrow(_, _) | :reading_help => {}
   }
 }
 

@@ -5,6 +5,7 @@ import ./app { App, Page }
 import ./details
 import ./dialogs
 import ./drawing_page
+import ./list_pages
 import ./palette
 import ./report
 import ./table_page
@@ -21,9 +22,11 @@ pub fn show(edit app: App) {
     match app.shown_page() {
       :drawing => drawing_page.show(edit app)
       :entries => table_page.show(edit app)
+      :problems => list_pages.problems(edit app)
+      :changes => list_pages.changes(edit app)
     }
 
-    details.show(app, (rows / 4).clamp(3, 10))
+    if app.shown_page() is :drawing | :entries { details.show(app, (rows / 4).clamp(3, 10)) }
     footer(app)
   })
 
@@ -34,6 +37,7 @@ pub fn show(edit app: App) {
 
     if ui.is_pressed(:char('u')) { app.undo() }
     if ui.is_pressed(:char('U')) { app.redo() }
+    if ui.is_pressed(:char('?')) { app.mode = :reading_help }
     if ui.is_pressed(:char('q')) { ui.quit() }
   } else if ui.is_pressed(:escape) {
     app.cancel()
@@ -53,13 +57,14 @@ fn footer(app: App) {
       "←↑↓→ Tab choose a box  t top level  Enter drop  Esc cancel",
       style: palette.selection,
     )
-    else => ui.label("{page_keys(app.page)}  q quit", style: palette.muted)
+    else => ui.label("{page_keys(app.page)}  ? keys  q quit", style: palette.muted)
   }
 }
 
 table page_keys(page: Page) -> Str {
-  :drawing => "n new  N new inside  a arrow  i ignore  m move  u undo"
-  :entries => "a arrow  i ignore  e new event  Enter show source  u undo"
+  :drawing              => "n new  N new inside  a arrow  i ignore  m move  u undo"
+  :entries              => "a arrow  i ignore  e new event  Enter show source  u undo"
+  :problems or :changes => "↑↓ choose  Enter go there  u undo"
 }
 
 fn header(app: App) {

@@ -1,0 +1,27 @@
+import ./driver { Driver, escape }
+import ./samples { link }
+
+test "? lists the keys, and closing the list doesn't quit" {
+  var screen = Driver.new(link())
+  screen.press("?")
+  expect screen.shows("d  delete it, with its contents") and screen.shows("competing arrow")
+  screen.press(each("q", escape))
+  expect not screen.shows("Keys") and not screen.session.has_quit()
+}
+
+test "no keys break the screen, and all that they did can be undone" (
+  choices: List<u8>,
+  columns: u8,
+  rows: u8,
+) {
+  var screen = Driver.new(link(), (Int(columns), rows % 50))
+  for choice in choices.first_items(60) {
+    events = screen.session.active_events().filter(event => event is not :key(:char('q'), _))
+    screen.session.send_event(events[choice % events.size])
+    screen.press("")
+    expect (screen.app.editor.selected is none) == screen.diagram().states.is_empty()
+  }
+
+  while screen.app.editor.undo() {}
+  expect screen.diagram() == link()
+}
