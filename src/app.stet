@@ -39,6 +39,8 @@ pub type Mode =
 pub data App {
   editor: Editor,
   title: Text,
+  // Why the latest edits aren't in the file, if saving them has failed.
+  save_problem: Text? = none,
   page: Page = :drawing,
   mode: Mode = :browsing,
   // This is shown until the next key.

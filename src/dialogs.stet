@@ -8,7 +8,7 @@ import ./palette
 
 const help = """
   Anywhere   1 2 3 4  drawing, table, problems, changes
-             u undo   U redo   q quit
+             u undo   U redo   w export as text   q quit (edits are saved)
 
   Drawing    ←↑↓→ Tab  select a box      h j k l  scroll
              n  new state beside it      N  new state inside it

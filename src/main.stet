@@ -9,6 +9,8 @@ import terminal
 import extra/term_ui as ui
 import ./analysis { Analysis }
 import ./app { App }
+import ./diagram { Diagram }
+import ./file_format
 import ./report
 import ./storage { Stored }
 import ./view
@@ -24,15 +26,44 @@ Options is cli.Cli { file as "FILE" }
 // How long the program has to finish after a signal such as SIGTERM.
 const time_to_stop = 5s
 
+// How soon an edit is saved, and how often a save that fails is tried again.
+const save_interval = 300ms
+
+type State { app: App, stored: Frozen<Stored> }
+
+fn State.has_unsaved_edits(self) -> Bool { @app.editor.current.diagram != @stored.diagram }
+
+fn State.save(edit self, path: Path) {
+  @stored = Frozen.of(storage.save(path, @stored.value, @app.editor.current.diagram))
+}
+
+// The part of the screen's behavior that needs files.
+fn use_files(path: Path, edit state: State) {
+  if not state.has_unsaved_edits() {
+    state.app.save_problem = none
+  } else if ui.every("save", save_interval) {
+    state.save(path) catch failure { state.app.save_problem = failure.message }
+  }
+
+  if state.app.mode is :browsing and ui.is_pressed(:char('w')) {
+    text = report.export(state.app.editor.current.value)
+    state.app.notice = (
+      "Exported the drawing and the table to " + storage.export(path, text)
+    ) catch e {
+      "Can't export: {e.unquoted()}"
+    }
+  }
+}
+
 // Takes over the terminal, runs the view until it ends, and then puts the terminal back.
-fn run_on_screen(edit app: App) -> ui.Ending {
+fn run_on_screen(path: Path, edit state: State) -> ui.Ending {
+  // There are no Alt keys, so Esc is never taken for one.
+  options = ui.Options { uses_alt: false }
   (ending, received) = terminal.full_screen(time_to_stop, screen => with ScreenIo = screen.io() {
-    // There are no Alt keys, so Esc is never taken for one.
-    ui.run(
-      edit app,
-      ui.Options { uses_alt: false },
-      (edit draft, edit provider) => with ui.View = edit provider { view.show(edit draft) },
-    )
+    ui.run(edit state, options, (edit draft, edit provider) => with ui.View = edit provider {
+      use_files(path, edit draft)
+      view.show(edit draft.app)
+    })
   })
 
   // If a signal stopped the program, it exits by that signal once main has returned.
@@ -51,18 +82,40 @@ fn print(path: Path, stored: Stored) -> u8 {
   0
 }
 
+// Keeps the user's work somewhere else, when it can't be saved in its own file.
+fn rescue(path: Path, drawn: Diagram, reason: Str) -> u8 {
+  name = storage.rescue(path, drawn) catch _ {
+    Console.print(file_format.encode(drawn))
+    return complain("not saved: {reason}. Your diagram is printed above.")
+  }
+
+  complain("not saved: {reason}. Your diagram is in {name}.")
+}
+
+table exit_code_for(ending: ui.Ending) -> u8 {
+  :quit        => 0
+  :interrupted => 130  // as a shell reports Ctrl-C
+}
+
+fn run_editor(path: Path, take stored: Stored) -> u8 {
+  var state = State { app: App.new(stored.diagram, path.display()), stored: Frozen.of(stored) }
+  exit_code = exit_code_for(run_on_screen(path, edit state)) catch e {
+    complain("can't use the terminal: {e}")
+  }
+
+  // The last edits are saved however the screen ended.
+  if state.has_unsaved_edits() {
+    state.save(path) catch failure {
+      return rescue(path, state.app.editor.current.diagram, failure.message)
+    }
+  }
+
+  exit_code
+}
+
 fn main() -> u8 {
   options = cli.read<Options>("statenest") catch e { return cli.report(e) }
   path = options.file.path()
   stored = storage.load(path) catch e { return complain(e.message) }
-  if options.print { return print(path, stored) }
-
-  var app = App.new(stored.diagram, path.display())
-  ending = run_on_screen(edit app) catch e { return complain("can't use the terminal: {e}") }
-
-  // Save the user's work however it ended, but act on what they chose only after a quit.
-  match ending {
-    :quit => 0
-    :interrupted => 130  // as a shell reports Ctrl-C
-  }
+  if options.print { print(path, stored) } else { run_editor(path, stored) }
 }

@@ -1,9 +1,9 @@
 // These tests run the real main on a fake terminal. Time is simulated, so waiting takes no time.
 import sockets { FakeSignals }
 import system { FakeDisk, FakeEnv, FakeLog, FakeStdin, FakeStdout }
+import tasks
 import unix { FakeTerminal }
-import ./file_format
-import ./samples
+import ./samples { paths }
 
 with Env = FakeEnv { vars: Map(), arguments: ["link.json"] },
   Fs, Disk, FileInfo, FileControl = FakeDisk.new(),
@@ -56,4 +56,70 @@ test "a file that isn't a diagram is left alone" {
   Stdin.after(1s, "nA\rq")
   expect main() == 1 and Fs.files["link.json"] == "shopping list"
   expect Log.lines.any(line => line.contains("link.json doesn't hold a diagram"))
+}
+
+fn states_in(name: Str) -> List<Text> { paths(file_format.decode(Fs.files[name])) }
+
+test "edits are saved however the program ends, and are there the next time" {
+  run_as_written()
+  Stdin.after(1s, "nA\rNB\r")
+  match each(0..3) {
+    0 => Stdin.after(1010ms, "q")
+    1 => Stdin.after(1010ms, "\x03")
+    else => Signals.after(1010ms, :hup)
+  }
+
+  _ = main()
+  expect states_in("link.json") == ["A", "A/B"]
+  Stdin.after(1s, "nC\rq")
+  expect main() == 0 and states_in("link.json") == ["A", "A/B", "C"]
+}
+
+test "an edit is saved while the program runs, and looking makes no file" {
+  run_as_written()
+  Stdin.after(2s, "nA\r")
+  Stdin.after(5s, "q")
+  tasks.all(
+    () => { expect main() == 0 },
+    () => {
+      _ = tasks.sleep(1s)
+      expect not Fs.files.has("link.json")
+      _ = tasks.sleep(2s)
+      expect states_in("link.json") == ["A"]
+    },
+  )
+}
+
+test "someone else's change isn't overwritten, and neither version is lost" {
+  run_as_written()
+  Fs.files["link.json.unsaved1"] = copy "from an earlier day".bytes
+  Stdin.after(2s, "nMine\r")
+  Stdin.after(5s, "q")
+  tasks.all(
+    () => { expect main() == 1 },
+    () => {
+      _ = tasks.sleep(1s)
+      io.save("link.json", file_format.encode(samples.build(["Theirs"])))
+    },
+  )
+  expect Stdout.out.contains("NOT SAVED: someone else has changed the file")
+  expect states_in("link.json") == ["Theirs"] and states_in("link.json.unsaved2") == ["Mine"]
+  expect Fs.files["link.json.unsaved1"] == "from an earlier day"
+}
+
+test "with a full disk, the diagram is printed at the end" {
+  run_as_written()
+  Fs.free_bytes = 0
+  Stdin.after(1s, "nA\rw")
+  Stdin.after(2s, "q")
+  expect main() == 1 and Stdout.out.contains("NOT SAVED") and Stdout.out.contains("Can't export")
+  expect Stdout.out.contains(file_format.encode(samples.build(["A"])))
+}
+
+test "w exports the drawing and the table" {
+  run_as_written()
+  Fs.files["link.json"] = file_format.encode(samples.link()).into_bytes()
+  Stdin.after(1s, "w")
+  Stdin.after(2s, "q")
+  expect main() == 0 and Fs.files["link.json.txt"] == report.export(Analysis.of(samples.link()))
 }

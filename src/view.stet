@@ -19,6 +19,13 @@ pub fn show(edit app: App) {
 
   ui.with_size((_, rows) => {
     header(app)
+    if app.save_problem is some(reason) {
+      ui.label("NOT SAVED: {reason}", style: Style {
+        ..palette.style_of(:competing),
+        reverse: true,
+      })
+    }
+
     match app.shown_page() {
       :drawing => drawing_page.show(edit app)
       :entries => table_page.show(edit app)
@@ -62,8 +69,8 @@ fn footer(app: App) {
 }
 
 table page_keys(page: Page) -> Str {
-  :drawing              => "n new  N new inside  a arrow  i ignore  m move  u undo"
-  :entries              => "a arrow  i ignore  e new event  Enter show source  u undo"
+  :drawing              => "n new  N new inside  a arrow  i ignore  m move  w export"
+  :entries              => "a arrow  i ignore  e new event  Enter source  w export"
   :problems or :changes => "↑↓ choose  Enter go there  u undo"
 }
 
@@ -79,7 +86,7 @@ fn header(app: App) {
       ui.label("{page.key} {page.title}", style: style)
     }
 
-    ui.spacer()
+    ui.label(app.title, width: :fill)
     totals = report.totals(app.editor.current.problems)
     if totals.is_empty() {
       ui.label("no problems")
