@@ -51,6 +51,8 @@ pub data App {
   // scrolls.
   origin: Point = Point { x: 0, y: 0 },
   follows_cursor: Bool = true,
+  // The state on which the mouse button went down, for as long as it's held.
+  grabbed: Size? = none,
   // The first column and row of the table that are shown, and the column of its cursor.
   table_origin: Point = Point { x: 0, y: 0 },
   table_column: Size = 0,
@@ -149,6 +151,7 @@ fn App.try_edit(edit self, step: Edit) {
 }
 
 fn App.after_edit(edit self) {
+  @grabbed = none
   @follows_cursor = true
   @shows_changes = not @editor.changes.value.is_empty()
 }
@@ -192,6 +195,7 @@ pub fn App.answer(edit self, prompt: Prompt) {
 
 pub fn App.cancel(edit self) {
   @mode = :browsing
+  @grabbed = none
   @follows_cursor = true
 }
 

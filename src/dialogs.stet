@@ -16,6 +16,7 @@ const help = """
              i  ignore an event in it    s  make it the start state
              m  move it into a box       H J K L  slide it in its box
              r  rename it                d  delete it, with its contents
+             The mouse selects, drags and scrolls too.
 
   Table      ←↑↓→ PgUp PgDn  choose an entry
              a  answer it with an arrow  i  ignore the event there

@@ -4,6 +4,7 @@ import extra/tui { Key, Style }
 import ./app { App }
 import ./drawing { Mark }
 import ./geometry { Direction, Extent }
+import ./mouse
 import ./navigation
 import ./palette
 
@@ -28,7 +29,9 @@ table scroll_step(direction: Direction) -> Int {
 
 pub fn show(edit app: App) {
   ui.with_size((columns, rows) => {
-    place_window(edit app, Extent { width: columns, height: rows })
+    window = Extent { width: columns, height: rows }
+    ui.on_event(event => event is :mouse(action) and mouse.handle(edit app, action, window))
+    place_window(edit app, window)
     ui.canvas((edit frame) => {
       app.editor.current.drawing.paint(edit frame, app.origin, mark => style_of(app, mark))
     })

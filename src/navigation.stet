@@ -1,5 +1,6 @@
 // Moving around a drawing.
 import ./geometry { Direction, Extent, Point, Rect }
+import ./slots { Slot }
 
 // Returns the nearest box in this direction. Boxes are compared by their top left corners, where
 // their names are, so that the keys also lead into a box and out of it.
@@ -33,4 +34,37 @@ pub fn on_page(origin: Point, window: Extent, page: Rect) -> Point {
     x: max(min(origin.x, page.right + 1 - window.width), page.left),
     y: max(min(origin.y, page.bottom + 1 - window.height), page.top),
   }
+}
+
+// Returns the innermost box at this place.
+pub fn box_at(boxes: [Rect], place: Point) -> Size? { boxes.find_last_where(box => box.has(place)) }
+
+// Returns the slot that's nearest to a place among these boxes, which have these slots. Past their
+// edge, it's in a new column or row.
+pub fn slot_at(boxes: [Rect], taken: [Slot], place: Point) -> Slot {
+  require boxes.size == taken.size and boxes.size > 0
+
+  Slot {
+    column: nearest_line(
+      List.filled_by(boxes.size, at => (boxes[at].left, boxes[at].right, taken[at].column)),
+      place.x,
+    ),
+    row: nearest_line(
+      List.filled_by(boxes.size, at => (boxes[at].top, boxes[at].bottom, taken[at].row)),
+      place.y,
+    ),
+  }
+}
+
+// Each span is where a box begins and ends, and the number of its column or row.
+fn nearest_line(spans: [(Int, Int, Int)], position: Int) -> Int {
+  if spans.all(((first, _, _)) => position < first) { return -1 }
+  if spans.all(((_, last, _)) => position > last) {
+    return 1 + (spans.map(span => span.2).max() else 0)
+  }
+
+  nearest = spans.min_by(
+    ((first, last, _)) => (max(max(first - position, position - last), 0), last - first)
+  )
+  nearest?.2 else panic("there's at least one box")
 }

@@ -1,0 +1,70 @@
+// What the mouse does on the drawing. The keys can do all of it too.
+import extra/tui { MouseEvent }
+import ./app { App, Drag }
+import ./geometry { Extent, Point, Rect }
+import ./navigation
+
+const wheel_step = 3
+
+// `window` is the part of the screen that shows the drawing. Returns whether the event was used.
+pub fn handle(edit app: App, event: MouseEvent, window: Extent) -> Bool {
+  place = Point { x: app.origin.x + event.column, y: app.origin.y + event.row }
+  box = navigation.box_at(app.editor.current.drawing.boxes, place)
+  match event.act {
+    :scroll_up => app.scroll(if event.mods.has_shift { :left } else { :up }, wheel_step)
+    :scroll_down => app.scroll(if event.mods.has_shift { :right } else { :down }, wheel_step)
+    :scroll_left => app.scroll(:left, wheel_step)
+    :scroll_right => app.scroll(:right, wheel_step)
+    :press(:left) => press(edit app, box)
+    :drag(:left) => if app.grabbed is some(state) and app.mode is :browsing | :dragging(_) {
+      app.drag_over(state, box)
+    }
+    :release(_) => {
+      is_on_drawing = Rect.at(app.origin, window).has(place)
+      if app.grabbed.take() is not none and app.mode is :dragging(drag) {
+        if is_on_drawing { release(edit app, drag, place) } else { app.cancel() }
+      }
+    }
+    else => return false
+  }
+
+  true
+}
+
+fn press(edit app: App, box: Size?) {
+  app.notice.clear()
+  match app.mode {
+    :browsing => if box is some(at) {
+      app.point_at(at)
+      app.grabbed = at
+    }
+    :aiming(from, event, _) => if box is some(to) { app.perform(:add_arrow(from, event, to)) }
+    :dragging(drag) => {
+      app.grabbed = drag.state
+      app.drag_over(drag.state, box)
+    }
+    :naming(_) | :removing_arrow(_, _) | :reading_help => {}
+  }
+
+  // The drawing has to hold still under the pointer.
+  if app.grabbed is not none { app.follows_cursor = false }
+}
+
+// A state that's dropped in the box that it's already in goes to the slot under the pointer.
+fn release(edit app: App, drag: Drag, place: Point) {
+  current = copy app.editor.current
+  parent = current.diagram.parent(drag.state)
+  if drag.over != parent {
+    app.drop(drag)
+
+    // Even a drop that's refused ends the drag, since the button is no longer held.
+    app.mode = :browsing
+    return
+  }
+
+  siblings = current.diagram.children(parent)
+  taken = current.diagram.slots_in(parent)
+  from = taken[siblings.find(drag.state) else panic("a state is among its parent's children")]
+  to = navigation.slot_at(siblings.map(at => current.drawing.boxes[at]), taken, place)
+  app.perform(:slide(drag.state, to.column - from.column, to.row - from.row))
+}
