@@ -1,9 +1,9 @@
 // The page that shows the drawing, and its keys.
 import extra/term_ui as ui
-import extra/tui { Key, Style }
+import extra/tui { Frame, Key, Style }
 import ./app { App }
 import ./drawing { Mark }
-import ./geometry { Direction, Extent }
+import ./geometry { Direction, Extent, Rect }
 import ./mouse
 import ./navigation
 import ./palette
@@ -34,6 +34,7 @@ pub fn show(edit app: App) {
     place_window(edit app, window)
     ui.canvas((edit frame) => {
       app.editor.current.drawing.paint(edit frame, app.origin, mark => style_of(app, mark))
+      scroll_hint(edit frame, app.editor.current.drawing.page, Rect.at(app.origin, window))
     })
   })
 
@@ -60,6 +61,21 @@ fn place_window(edit app: App, window: Extent) {
   }
 
   app.origin = navigation.on_page(origin, window, shown.page)
+}
+
+// Names the keys that scroll to the parts of the page that are out of sight.
+fn scroll_hint(edit frame: Frame, page: Rect, shown: Rect) {
+  sides = [
+    (page.left < shown.left, " h←"),
+    (page.bottom > shown.bottom, " j↓"),
+    (page.top < shown.top, " k↑"),
+    (page.right > shown.right, " l→"),
+  ]
+  keys = sides.filter_map(((is_hidden, key)) => if is_hidden { key } else { none }).join("")
+  if keys.is_empty() { return }
+
+  hint = " more:{keys}"
+  frame.put(frame.columns - tui.display_width(hint), frame.rows - 1, hint, palette.muted)
 }
 
 // The selected box and the arrows that leave it stand out, and so does a box that's being chosen

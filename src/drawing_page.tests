@@ -28,6 +28,7 @@ test "the window follows the selection, and can be scrolled away from it" {
 
   screen.press("j".repeat(30))
   expect not screen.shows("● CLOSED") and screen.shows("CLOSING")
+  expect screen.frame.text().lines()[16].ends_with("more: h← k↑ l→")
 }
 
 test "a diagram is drawn from nothing, by keys" {

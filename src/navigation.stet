@@ -10,7 +10,8 @@ pub fn neighbor(boxes: [Rect], from: Size, direction: Direction) -> Size? {
     (across, down) = (boxes[at].left - boxes[from].left, 2 * (boxes[at].top - boxes[from].top))
     ahead = across * direction.dx + down * direction.dy
     aside = (if direction.is_horizontal { down } else { across }).abs()
-    if ahead > 0 { (aside > 2 * ahead, ahead + aside, at) } else { none }
+    is_off_course = aside > 2 * ahead and not boxes[from].covers(boxes[at])
+    if ahead > 0 { (is_off_course, ahead + aside, at) } else { none }
   })
 
   (_, _, nearest) = try candidates.min()

@@ -17,3 +17,9 @@ test "the window moves just far enough, and shows the name of a box that's too l
   expect revealing(Point { x: 0, y: 5 }, window, boxes[1]) == Point { x: 20, y: 0 }
   expect on_page(Point { x: 99, y: -9 }, window, boxes[1]) == Point { x: 30, y: 0 }
 }
+
+test "Right leads into a box even if its first state is far down" {
+  low = Rect { left: 23, top: 6, right: 32, bottom: 8 }
+  high = Rect { left: 43, top: 1, right: 52, bottom: 3 }
+  expect neighbor([boxes[1], low, high], 0, :right) == 1
+}

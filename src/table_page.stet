@@ -88,9 +88,14 @@ fn paint(edit frame: Frame, app: App, cursor: Point) {
   }
 
   for column in origin.x..analyzed.grid.events.size {
-    if x >= frame.columns { break }
-    (event, width) = (analyzed.grid.events[column], cell_width(analyzed, column))
     x += cell_margin
+    if x >= frame.columns {
+      frame.put(frame.columns - 1, 0, "►", palette.muted)
+      break
+    }
+
+    event = analyzed.grid.events[column]
+    width = min(cell_width(analyzed, column), frame.columns - x)
     frame.put(x, 0, tui.truncate(event, width), Style { bold: true, underline: true })
     for index, row in rows {
       Phrase { text, role } = details.entry_in(row.state, row.entries[column])
