@@ -1,7 +1,8 @@
 // Types into the built program, PROGRAM, on a terminal of its own, and checks what it draws.
 //
-// Keep this to starting, a key or two and quitting. Test whole screens with a ui.Session.
+// It draws a diagram, drags a state, exports and quits. Whole screens are tested in src/.
 import exec
+import io
 import net
 import settings
 import tasks
@@ -29,9 +30,21 @@ fn main() {
   terminal = Exec.stream(child, :input) else panic("it has no terminal")
   var screen = tui.Pane.new(80, 24, 0)
   wait_for(terminal, edit screen, "No states yet")
+  terminal.add("nClosed\rnOpen\rNIdle\r\x1b[Zaclose\r\x1b[Z\rnLost\r".bytes)
+  wait_for(terminal, edit screen, "─ close ─")
+  terminal.add("m\t\t".bytes)
+  wait_for(terminal, edit screen, "Lost on close: → Closed (from Open), was ? unanswered")
+  terminal.add("\r".bytes)
+  wait_for(terminal, edit screen, "1 entry changed")
+  terminal.add("w".bytes)
+  wait_for(terminal, edit screen, "Exported")
   terminal.add("q".bytes)
 
   // Read to the end, since it can't end while the terminal's buffer is full.
   while tasks.limit_waits(10s, () => terminal.next()) is not none {}
   if not exec.wait_for_end(child) is :exited(0) { panic("it didn't end cleanly") }
+  if not io.read_text("new.json").contains(`"name": "Lost"`) { panic("it didn't save") }
+  if not io.read_text("new.json.txt").contains("Lost    close  → Closed") {
+    panic("it didn't export")
+  }
 }

@@ -1,0 +1,77 @@
+#!/usr/bin/env python3
+"""Prints large and odd diagrams with the built program, and checks the whole table of each."""
+import json
+import os
+import random
+import re
+import subprocess
+
+
+def expected_table(parents, events, arrows):
+    first_child = {}
+    for state, parent in parents.items():
+        first_child.setdefault(parent, state)
+
+    def landing(state):
+        while state in first_child:
+            state = first_child[state]
+        return state
+
+    targets = {}
+    for source, event, target in arrows:
+        targets.setdefault((source, event), []).append("→ " + landing(target))
+
+    for state in parents:
+        if state in first_child:
+            continue
+        for event in events:
+            box = state
+            while box is not None and (box, event) not in targets:
+                box = parents[box]
+            if box is None:
+                yield [state, event, "? unanswered"]
+            else:
+                found = targets[box, event]
+                yield [state, event, ("! " if len(found) > 1 else "") + " or ".join(found), box]
+
+
+def check(parents, events, arrows):
+    states, counts = [], {}
+    for name, parent in parents.items():
+        row, column = divmod(counts.get(parent, 0), 3)
+        counts[parent] = counts.get(parent, 0) + 1
+        states.append({"name": name, "inside": parent, "column": column, "row": row})
+    saved_arrows = [{"from": a, "event": event, "to": b} for a, event, b in arrows]
+    with open("large.json", "w") as file:
+        json.dump({"events": events, "states": states, "arrows": saved_arrows}, file)
+
+    command = [os.environ["PROGRAM"], "large.json", "--print"]
+    printed = subprocess.run(command, check=True, capture_output=True, timeout=120).stdout.decode()
+    drawing, table = printed.split("\nPROBLEMS\n")[0].split("\nTABLE\n")
+    entries = [re.split(r" {2,}", line) for line in table.strip().splitlines()[1:]]
+    assert sorted(entries) == sorted(expected_table(parents, events, arrows))
+
+    # Every arrow is in the drawing once: as a line, inside its box, or written below.
+    heads = len(re.findall("[►◄▲▼]", drawing))
+    assert heads + drawing.count(": to itself") + drawing.count("No room to draw") == len(arrows)
+
+
+def crowded(state_count, event_count, arrow_count):
+    rng = random.Random(1)
+    parents, boxes = {}, [None]
+    for number in range(state_count):
+        parents[f"S{number}"] = rng.choice(boxes)
+        if rng.random() < 0.15:
+            boxes.append(f"S{number}")
+    names, events = list(parents), [f"e{number}" for number in range(event_count)]
+    arrows = {(rng.choice(names), rng.choice(events), rng.choice(names)) for _ in range(arrow_count)}
+    return parents, events, sorted(arrows)
+
+
+check(*crowded(200, 40, 600))
+
+deep = {f"S{level}": f"S{level - 1}" if level else None for level in range(200)}
+check(deep, ["in", "out"], [("S0", "in", "S199"), ("S199", "out", "S0")])
+
+long_name = "待機" * 1000
+check({"A": None, long_name: None}, [long_name], [("A", long_name, long_name)])
