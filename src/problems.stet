@@ -10,6 +10,15 @@ pub data Problems { competing: List<Case>, unreachable: Set<Text>, unanswered: L
 
 // `grid` is the diagram's table.
 pub fn Problems.of(drawn: Diagram, grid: Table) -> Problems {
+  // Every arrow that has a rival in its own box is reported.
+  claim every state in drawn.states {
+    every arrow in state.arrows {
+      if is_competing(state, arrow.event) {
+        result.competing.has(Case { state: state.name, event: arrow.event })
+      }
+    }
+  }
+
   Problems {
     competing: competing_cases(drawn),
     unreachable: unreachable_states(drawn, grid),

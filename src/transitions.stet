@@ -125,6 +125,11 @@ pub fn Table.of(drawn: Diagram) -> Table {
       and every j, entry in row.entries { entry == entry_for(drawn, innermost[i], drawn.events[j]) }
   }
 
+  // No state has two rows.
+  claim every i in 0..result.rows.size {
+    every j in i + 1..result.rows.size { result.rows[i].state != result.rows[j].state }
+  }
+
   rows = innermost_states(drawn).map(at => Row {
     state: drawn.states[at].name,
     entries: drawn.events.map(event => entry_for(drawn, at, event)),
