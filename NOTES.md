@@ -13,3 +13,17 @@
 5. Dragging a state shows exactly the entries that changed, and loses no state or arrow.
 6. The drawing tells the truth: a box is drawn inside just the boxes that hold it, and no arrow is left out or joins the wrong boxes.
 7. My work isn't lost: a saved diagram opens as I left it, and a file that's damaged, or that someone else has changed, isn't overwritten.
+
+## Other rules
+- A state's name is unique in the whole diagram, and so is an event's. Names are trimmed, case matters, and control characters are refused.
+- An arrow that competes is accepted and reported, but an exact copy of an arrow is refused.
+- An outer box's arrow to itself leads to its start state, while an ignored event leaves the protocol where it is.
+- A state is reachable if the table leads to it from the start, by any of the arrows that compete. An outer box is reachable if anything inside it is. An unreachable state's unanswered events still count.
+- An event keeps its column after its last arrow is removed, until it's deleted in the table.
+- The first state in a box is its start state, and one that's moved in comes last. A notice says so when a move or a deletion changes where the protocol begins.
+- An entry has changed if its result or the box that it comes from has, or if it was added or removed. Renaming changes no entry.
+- Deleting a box deletes what's inside it, and the arrows that lead there. Undo goes back to when the file was opened.
+- A state that the mouse drops in the box it's already in goes to the place under the pointer. One that's dropped outside the drawing stays where it was.
+- A new file is made at the first edit. A file that isn't a valid diagram is refused, with exit code 1.
+- While a save is failing, the screen says so. If it still fails at the end, the diagram goes to `FILE.unsaved1` (or the next free number) in the working folder, or else to standard output, and the exit code is 1.
+- An export is UTF-8, has a line for each entry, and replaces the previous export.
