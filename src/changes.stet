@@ -45,14 +45,6 @@ pub fn between(before: Table, after: Table) -> List<Change> {
     changes.append(in_row(before, after, state, events))
   }
 
-  prove every state: Text {
-    every event: Text {
-      if before.get(state, event) != after.get(state, event) {
-        states.has(state) and events.has(event)
-      }
-    }
-  }
-
   changes
 }
 

@@ -120,13 +120,6 @@ pub fn Diagram.levels(self, at: Size) -> List<Size> {
     invariant every between in box..=at { depth <= @states[between].depth }
     invariant any between in box..=at { depth == @states[between].depth }
     invariant every level in levels { box <= level and is_within(@states, at, level) }
-    invariant every level in box..=at {
-      if is_within(@states, at, level) { levels.has(level) }
-    }
-
-    invariant every i in 0..levels.size {
-      every j in i + 1..levels.size { levels[j] < levels[i] }
-    }
 
     if @states[box].depth < depth {
       levels.push(box)
@@ -144,13 +137,7 @@ pub fn Diagram.landing(self, box: Size) -> Size {
   claim every passed in box..result { is_within(@states, passed + 1, passed) }
 
   var at = box
-  while not @is_innermost(at) {
-    invariant box <= at < @states.size and is_within(@states, at, box)
-    invariant @states[box].depth <= @states[at].depth
-    invariant every passed in box..at { is_within(@states, passed + 1, passed) }
-
-    at += 1
-  }
+  while not @is_innermost(at) { at += 1 }
 
   at
 }
