@@ -96,10 +96,59 @@ fn Model.take_step(edit self, step: Step) {
       @order.retain(other => not gone.has(other))
       @arrows.retain(arrow => not gone.has(arrow.from) and not gone.has(arrow.to else ""))
     }
+    :rename(state, to) => if not @order.has(to.name) { @rename_state(state.name, to.name) }
+    :disconnect(from, event) => if @own(from.name, event.name).last() is some(last) {
+      @arrows = @arrows.filter(arrow => arrow != last)
+    }
+    :add_event(event) => @events.push_unique(event.name)
+    :rename_event(event, to) => if not @events.has(to.name) {
+      @events = @events.map(each => renamed(each, event.name, to.name))
+      for edit arrow in @arrows { arrow.event = renamed(arrow.event, event.name, to.name) }
+    }
+    :remove_event(event) => {
+      @events.retain(other => other != event.name)
+      @arrows.retain(arrow => arrow.event != event.name)
+    }
   }
 }
 
+fn renamed(name: Str, from: Str, to: Str) -> Text {
+  if name == from { to } else { name }
+}
+
+fn Model.rename_state(edit self, from: Str, to: Str) {
+  @parents = Map.of(@order, state => (renamed(state, from, to), renamed(@parents[state], from, to)))
+  @order = @order.map(state => renamed(state, from, to))
+  for edit arrow in @arrows {
+    arrow.from = renamed(arrow.from, from, to)
+    arrow.to = arrow.to.map(state => renamed(state, from, to))
+  }
+}
+
+// Returns each state in this box at any depth, with its own depth and its arrows.
+fn Model.outline(self, box: Str = "", depth: Int = 0) -> List<(Text, Int, List<ModelArrow>)> {
+  var lines = List<(Text, Int, List<ModelArrow>)>()
+  for child in @children(box) {
+    lines.push((child, depth, @arrows.filter(arrow => arrow.from == child)))
+    lines.append(@outline(child, depth + 1))
+  }
+
+  lines
+}
+
+fn arrows_of(state: diagram.State) -> List<ModelArrow> {
+  state.arrows.map(arrow => ModelArrow {
+    from: state.name,
+    event: arrow.event,
+    to: if arrow.target is :state(name) { name } else { none },
+  })
+}
+
 fn expect_agreement(drawn: Diagram, model: Model) {
+  // The table doesn't show an arrow that's overridden, or which box an arrow points at.
+  expect drawn.states.map(state => (state.name, Int(state.depth), arrows_of(state)))
+    == model.outline()
+
   grid = Table.of(drawn)
   expect grid.rows.map(row => row.state) == model.leaves("") and grid.events == model.events
   var unanswered = List<(Text, Text)>(), competing = Set<(Text, Text)>()

@@ -49,17 +49,26 @@ pub type Step =
   | connect(StateName, EventName, StateName?)
   | remove(StateName)
   | slide(StateName, Offset, Offset)
+  | rename(StateName, StateName)
+  | disconnect(StateName, EventName)
+  | add_event(EventName)
+  | rename_event(EventName, EventName)
+  | remove_event(EventName)
 
-// Gives generated steps some states to work on.
+// Gives generated steps some states and arrows to work on.
 pub const first_steps: List<Step> = [
   :add(:a, none),
   :add(:b, :a),
   :add(:c, :a),
   :add(:d, none),
   :add(:e, :c),
+  :connect(:a, :go, :d),
+  :connect(:d, :go, :c),
+  :connect(:b, :stop, :e),
+  :connect(:e, :go, none),
 ]
 
-// Skips a step that names a state that isn't there, or that's refused.
+// Skips a step that names something that isn't there, or that's refused.
 pub fn take_step(edit drawn: Diagram, step: Step) {
   {
     match step {
@@ -69,6 +78,12 @@ pub fn take_step(edit drawn: Diagram, step: Step) {
       :connect(from, event, to) => drawn.add_arrow(found(drawn, from), event.name, place(drawn, to))
       :remove(state) => drawn.remove_state(found(drawn, state))
       :slide(state, columns, rows) => drawn.slide(found(drawn, state), columns, rows)
+      :rename(state, to) => drawn.rename_state(found(drawn, state), to.name)
+      :disconnect(from, event) =>
+        drawn.remove_arrow(found(drawn, from), last_arrow(drawn, from, event))
+      :add_event(event) => drawn.add_event(event.name)
+      :rename_event(event, to) => drawn.rename_event(column(drawn, event), to.name)
+      :remove_event(event) => drawn.remove_event(column(drawn, event))
     }
   } catch _ {}
 }
@@ -79,13 +94,20 @@ pub fn after_steps(steps: [Step]) -> Diagram {
   drawn
 }
 
-type NoSuchState {}
+type Missing {}
 
-fn found(drawn: Diagram, state: StateName) -> Size {
-  drawn.find(state.name) else fail NoSuchState {}
-}
+fn found(drawn: Diagram, state: StateName) -> Size { drawn.find(state.name) else fail Missing {} }
 
 fn place(drawn: Diagram, state: StateName?) -> Size? { found(drawn, try state) }
+
+fn column(drawn: Diagram, event: EventName) -> Size {
+  drawn.events.find_where(each => each == event.name) else fail Missing {}
+}
+
+fn last_arrow(drawn: Diagram, from: StateName, event: EventName) -> Size {
+  arrows = drawn.states[found(drawn, from)].arrows
+  arrows.find_last_where(arrow => arrow.event == event.name) else fail Missing {}
+}
 
 // Most of the connection diagram in RFC 9293.
 pub fn tcp() -> Diagram {
