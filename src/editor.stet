@@ -45,25 +45,15 @@ pub fn Editor.select(edit self, at: Size) {
   @selected = at
 }
 
-// Returns the diagram after an edit, and the state that should then be selected.
-fn Editor.edited(self, step: Edit) -> (Diagram, Size?) {
-  var drawn = copy @current.diagram, selected = @selected
+// Returns the diagram after an edit.
+pub fn edited(take drawn: Diagram, step: Edit) -> Diagram {
   match step {
-    :add_state(name, parent) => selected = drawn.add_state(name, parent)
+    :add_state(name, parent) => _ = drawn.add_state(name, parent)
     :rename_state(at, name) => drawn.rename_state(at, name)
-    :move_state(at, parent) => {
-      drawn.move_state(at, parent)
-      selected = drawn.position(@name(at))
-    }
+    :move_state(at, parent) => drawn.move_state(at, parent)
     :slide(at, columns, rows) => drawn.slide(at, columns, rows)
-    :make_start(at) => {
-      drawn.make_start(at)
-      selected = drawn.position(@name(at))
-    }
-    :remove_state(at) => {
-      drawn.remove_state(at)
-      selected = if drawn.states.is_empty() { none } else { max(at - 1, 0) }
-    }
+    :make_start(at) => drawn.make_start(at)
+    :remove_state(at) => drawn.remove_state(at)
     :add_event(name) => drawn.add_event(name)
     :rename_event(index, name) => drawn.rename_event(index, name)
     :remove_event(index) => drawn.remove_event(index)
@@ -71,23 +61,33 @@ fn Editor.edited(self, step: Edit) -> (Diagram, Size?) {
     :remove_arrow(from, index) => drawn.remove_arrow(from, index)
   }
 
-  (drawn, selected)
+  drawn
+}
+
+// Returns the state to select once `step` has turned the current diagram into `after`.
+fn Editor.selection_after(self, step: Edit, after: Diagram) -> Size? {
+  match step {
+    :add_state(_, _) => after.states.find_where(state => @current.diagram.find(state.name) is none)
+    :move_state(at, _) | :make_start(at) => after.position(@name(at))
+    :remove_state(at) => if after.states.is_empty() { none } else { max(at - 1, 0) }
+    else => @selected
+  }
 }
 
 // Returns the entries that moving a state would change.
 pub fn Editor.preview_move(self, at: Size, parent: Size?) -> List<Change> {
-  (drawn, _) = @edited(:move_state(at, parent))
-  changes.between(@current.grid, Table.of(drawn))
+  changes.between(@current.grid, Table.of(edited(@current.diagram, :move_state(at, parent))))
 }
 
 // An edit that leaves the diagram as it was isn't a step to undo.
 pub fn Editor.apply(edit self, step: Edit) {
-  (drawn, selected) = @edited(step)
+  drawn = edited(@current.diagram, step)
   if drawn == @current.diagram {
     @changes = Frozen.of([])
     return
   }
 
+  selected = @selection_after(step, drawn)
   @past.push(@go_to(Version { diagram: drawn, selected, step }))
   @future.clear()
 }

@@ -1,6 +1,8 @@
-// Compares the diagram, its table and its problems with a plain model of the spec, which keeps a
-// parent for each state and shares no code with them.
+// Compares the diagram, its table, its problems and the editor's changes with a plain model of the
+// spec, which keeps a parent for each state and shares no code with them.
+import ./changes { Change }
 import ./diagram { Diagram, Target }
+import ./editor { Editor }
 import ./problems { Problems }
 import ./samples { Step, take_step }
 import ./transitions { Entry, Table }
@@ -144,12 +146,11 @@ fn arrows_of(state: diagram.State) -> List<ModelArrow> {
   })
 }
 
-fn expect_agreement(drawn: Diagram, model: Model) {
+fn expect_agreement(drawn: Diagram, grid: Table, found: Problems, model: Model) {
   // The table doesn't show an arrow that's overridden, or which box an arrow points at.
   expect drawn.states.map(state => (state.name, Int(state.depth), arrows_of(state)))
     == model.outline()
 
-  grid = Table.of(drawn)
   expect grid.rows.map(row => row.state) == model.leaves("") and grid.events == model.events
   var unanswered = List<(Text, Text)>(), competing = Set<(Text, Text)>()
   for row in grid.rows {
@@ -163,7 +164,6 @@ fn expect_agreement(drawn: Diagram, model: Model) {
     if model.own(arrow.from, arrow.event).size > 1 { competing.add((arrow.from, arrow.event)) }
   }
 
-  found = Problems.of(drawn, grid)
   expect found.unanswered.map(case => (case.state, case.event)) == unanswered
   expect Set.of(found.competing.map(case => (case.state, case.event))) == competing
   expect found.unreachable == model.unreachable()
@@ -174,6 +174,125 @@ test "any edits give the table and the problems that the model does" (steps: Lis
   for step in samples.first_steps + steps {
     take_step(edit drawn, step)
     model.take_step(step)
-    expect_agreement(drawn, model)
+    grid = Table.of(drawn)
+    expect_agreement(drawn, grid, Problems.of(drawn, grid), model)
   }
+}
+
+fn Model.cell(self, state: Str, event: Str) -> Entry? {
+  if @leaves("").has(state) and @events.has(event) { @entry(state, event) } else { none }
+}
+
+// `step` leads from one model to the other, in either direction.
+fn expect_changes(listed: [Change], before: Model, after: Model, step: Step) {
+  if step is :rename(_, _) | :rename_event(_, _) {
+    expect listed.is_empty()
+    return
+  }
+
+  var expected = List<Change>()
+  for state in samples.StateName.all {
+    for event in samples.EventName.all {
+      (was, now) = (before.cell(state.name, event.name), after.cell(state.name, event.name))
+      if was != now {
+        expected.push(Change { state: state.name, event: event.name, before: was, after: now })
+      }
+    }
+  }
+
+  expect listed.size == expected.size and expected.all(change => listed.has(change))
+}
+
+// `step` led here from the version before. The model has no slots, so `diagram` is kept to check
+// that undo and redo restore those too.
+data Version { model: Model, diagram: Diagram, step: Step }
+
+// An editor, beside every version that it can undo or redo to. `at` is the current one.
+data Session { editor: Editor, versions: List<Version>, at: Size = 0 }
+
+fn Session.new() -> Session {
+  var model = Model {}
+  for step in samples.first_steps { model.take_step(step) }
+  drawn = samples.after_steps([])
+  first = Version { model, diagram: drawn, step: samples.first_steps[0] }
+  Session { editor: Editor.new(drawn), versions: [first] }
+}
+
+fn Session.expect_current(self) {
+  current = @editor.current
+  expect current.diagram == @versions[@at].diagram
+  expect_agreement(current.diagram, current.grid, current.problems, @versions[@at].model)
+}
+
+fn Session.take_step(edit self, step: Step) {
+  before = copy @versions[@at]
+  var after = copy before.model
+  after.take_step(step)
+  is_same = after.outline() == before.model.outline() and after.events == before.model.events
+
+  {
+    wanted = samples.edit_for(before.diagram, step) else return
+    if wanted is :move_state(at, parent) {
+      expect_changes(@editor.preview_move(at, parent), before.model, after, step)
+    }
+
+    @editor.apply(wanted)
+  } catch _ {
+    expect is_same
+    return @expect_current()
+  }
+
+  expect_changes(@editor.changes.value, before.model, after, step)
+  drawn = copy @editor.current.diagram
+  if not is_same or (step is :slide(_, _, _) and drawn != before.diagram) {
+    @at += 1
+    @versions = @versions[..@at] + [Version { model: after, diagram: drawn, step }]
+  }
+
+  @expect_current()
+}
+
+fn Session.undo(edit self) {
+  expect @editor.undo() == (@at > 0)
+  if @at > 0 {
+    left = copy @versions[@at]
+    @at -= 1
+    expect_changes(@editor.changes.value, left.model, @versions[@at].model, left.step)
+  }
+
+  @expect_current()
+}
+
+fn Session.redo(edit self) {
+  expect @editor.redo() == (@at + 1 < @versions.size)
+  if @versions.get(@at + 1) is some(next) {
+    expect_changes(@editor.changes.value, @versions[@at].model, next.model, next.step)
+    @at += 1
+  }
+
+  @expect_current()
+}
+
+type Few = Int where 0 <= it <= 3
+type Steps = List<Step> where it.size <= 6
+data Round { steps: Steps, undos: Few, redos: Few }
+type Rounds = List<Round> where it.size <= 8
+
+test "any edits, undos and redos give the diagram and the changes that the model does" (
+  rounds: Rounds,
+) {
+  var session = Session.new()
+  for round in rounds {
+    for step in round.steps { session.take_step(step) }
+    for _ in 0..round.undos { session.undo() }
+    for _ in 0..round.redos { session.redo() }
+  }
+}
+
+test "every move of one state previews and lists the changes that the model does" {
+  var session = Session.new()
+  box: samples.StateName? = each(none, :a, :b, :c, :d, :e)
+  session.take_step(:move(each(samples.StateName.all), box))
+  session.undo()
+  session.redo()
 }

@@ -1,5 +1,6 @@
 // Diagrams for the other tests.
 import ./diagram { Diagram }
+import ./editor { Edit }
 
 // Builds a diagram from paths such as "Open/Idle", and arrows such as "Idle send Busy". An arrow
 // with no target, such as "Idle ping", ignores its event.
@@ -68,24 +69,31 @@ pub const first_steps: List<Step> = [
   :connect(:e, :go, none),
 ]
 
-// Skips a step that names something that isn't there, or that's refused.
-pub fn take_step(edit drawn: Diagram, step: Step) {
+// Returns none if the step names something that isn't there.
+pub fn edit_for(drawn: Diagram, step: Step) -> Edit? {
   {
     match step {
-      :add(state, box) => _ = drawn.add_state(state.name, place(drawn, box))
-      :move(state, box) => drawn.move_state(found(drawn, state), place(drawn, box))
-      :make_start(state) => drawn.make_start(found(drawn, state))
-      :connect(from, event, to) => drawn.add_arrow(found(drawn, from), event.name, place(drawn, to))
-      :remove(state) => drawn.remove_state(found(drawn, state))
-      :slide(state, columns, rows) => drawn.slide(found(drawn, state), columns, rows)
-      :rename(state, to) => drawn.rename_state(found(drawn, state), to.name)
+      :add(state, box) => Edit.add_state(state.name, place(drawn, box))
+      :move(state, box) => Edit.move_state(found(drawn, state), place(drawn, box))
+      :make_start(state) => Edit.make_start(found(drawn, state))
+      :connect(from, event, to) => Edit.add_arrow(found(drawn, from), event.name, place(drawn, to))
+      :remove(state) => Edit.remove_state(found(drawn, state))
+      :slide(state, columns, rows) => Edit.slide(found(drawn, state), columns, rows)
+      :rename(state, to) => Edit.rename_state(found(drawn, state), to.name)
       :disconnect(from, event) =>
-        drawn.remove_arrow(found(drawn, from), last_arrow(drawn, from, event))
-      :add_event(event) => drawn.add_event(event.name)
-      :rename_event(event, to) => drawn.rename_event(column(drawn, event), to.name)
-      :remove_event(event) => drawn.remove_event(column(drawn, event))
+        Edit.remove_arrow(found(drawn, from), last_arrow(drawn, from, event))
+      :add_event(event) => Edit.add_event(event.name)
+      :rename_event(event, to) => Edit.rename_event(column(drawn, event), to.name)
+      :remove_event(event) => Edit.remove_event(column(drawn, event))
     }
-  } catch _ {}
+  } catch _ {
+    none
+  }
+}
+
+// Skips a step that names something that isn't there, or that's refused.
+pub fn take_step(edit drawn: Diagram, step: Step) {
+  drawn = editor.edited(drawn, edit_for(drawn, step) else return) catch _ { return }
 }
 
 pub fn after_steps(steps: [Step]) -> Diagram {
