@@ -25,6 +25,29 @@ pub type Diagram { pub readonly states: List<State> = [], pub readonly events: L
     every arrow in state.arrows { @events.has(arrow.event) }
   }
 
+  // So each state's depth is the number of boxes around it.
+  claim is_outline(@states)
+
+  // Every arrow leads to a state that exists.
+  claim every state in @states {
+    every arrow in state.arrows { has_target(@states, arrow.target) }
+  }
+
+// Whether the states begin at depth 0, and each is at most one level deeper than the one before.
+pub spec fn is_outline(states: [State]) -> Bool {
+  every at in 0..states.size {
+    states[at].depth <= if at == 0 { 0 } else { states[at - 1].depth + 1 }
+  }
+}
+
+pub spec fn has_target(states: [State], target: Target) -> Bool {
+  if target is :state(name) {
+    any state in states { state.name == name }
+  } else {
+    true
+  }
+}
+
 // Why an edit was refused. A refused edit changes nothing.
 pub type Refusal = bad_name | state_exists(Text) | event_exists(Text) | arrow_exists | inside_itself
 
@@ -69,7 +92,7 @@ pub fn Diagram.position(self, name: Str) -> Size {
 // Returns the position after the last state that's inside this one.
 pub fn Diagram.end_of(self, at: Size) -> Size {
   require at < @states.size
-  claim at < result <= @states.size
+  claim at < result <= @states.size and is_box(@states, at, result)
   claim every inner in 0..@states.size { is_within(@states, inner, at) == (at <= inner < result) }
 
   var end = at + 1
@@ -99,6 +122,8 @@ pub fn Diagram.is_innermost(self, at: Size) -> Bool {
 // Returns the box directly around this state, or none at the top level.
 pub fn Diagram.parent(self, at: Size) -> Size? {
   require at < @states.size
+  claim @states[at].depth == @depth_inside(result)
+  claim if result is some(box) { box < at and is_within(@states, at, box) }
 
   @states[..at].find_last_where(state => state.depth < @states[at].depth)
 }
@@ -269,15 +294,36 @@ fn relocated(
 ) -> List<State> {
   require first < end <= states.size and destination <= states.size
   require destination <= first or end <= destination
+  proved require is_outline(states) and is_box(states, first, end)
+  proved require destination == states.size or states[destination].depth <= depth
+  proved require depth <= if destination == 0 { 0 } else { states[destination - 1].depth + 1 }
+  proved require if destination == end { depth <= states[first].depth }
   claim result.size == states.size and every state in states { has_match(result, state) }
   claim every name: Text {
     result.count(state => state.name == name) == states.count(state => state.name == name)
   }
 
   claim every after in result { has_match(states, after) }
+  claim is_outline(result)
+  claim every target: Target {
+    if has_target(states, target) { has_target(result, target) }
+  }
 
   shift = depth - states[first].depth
   moved = states[first..end].map(state => State { ..state, depth: state.depth + shift })
+  prove every name: Text {
+    moved.count(state => state.name == name)
+      == states[first..end].count(state => state.name == name)
+  }
+
+  prove if destination <= first {
+    states
+      == states[..destination] + states[destination..first] + states[first..end] + states[end..]
+  } else {
+    states
+      == states[..first] + states[first..end] + states[end..destination] + states[destination..]
+  }
+
   outline = if destination <= first {
     states[..destination] + moved + states[destination..first] + states[end..]
   } else {
@@ -290,6 +336,12 @@ fn relocated(
   }
 
   outline
+}
+
+// Whether `first..end` is a state with everything inside it.
+pub spec fn is_box(states: [State], first: Int, end: Int) -> Bool {
+  is_within(states, end - 1, first)
+    and (end == states.size or states[end].depth <= states[first].depth)
 }
 
 // Where `relocated` puts the state that was at this position.
@@ -307,11 +359,14 @@ pub fn Diagram.rename_state(edit self, at: Size, typed_name: Str) {
   if @find(name) is some(other) and other != at { fail Refusal.state_exists(name) }
 
   former = Target.state(replace(edit @states[at].name, name))
-  for edit state in @states {
-    for edit arrow in state.arrows {
-      if arrow.target == former { arrow.target = :state(name) }
-    }
-  }
+  @states = @states.map(state => State {
+    ..state,
+    arrows: state.arrows.map(arrow => if arrow.target == former {
+      Arrow { ..arrow, target: :state(name) }
+    } else {
+      arrow
+    }),
+  })
 }
 
 pub fn Diagram.rename_event(edit self, index: Size, typed_name: Str) {
@@ -335,8 +390,32 @@ pub fn Diagram.remove_state(edit self, at: Size) {
   end = @end_of(at)
   removed = Set.of(@states[at..end].map(state => state.name))
   @states.remove_range(at, end)
-  for edit state in @states {
-    state.arrows.retain(arrow => not (arrow.target is :state(name) and removed.has(name)))
+  spec kept = @states
+  prove is_box(old @states, at, end)
+  prove is_outline(kept)
+  prove every name: Text {
+    kept.count(state => state.name == name) <= (old @states).count(state => state.name == name)
+  }
+
+  prove every state in kept { (old @states).has(state) }
+  prove every state in kept { kept.count(other => other.name == state.name) == 1 }
+  prove every state in old @states {
+    removed.has(state.name) or has_target(kept, :state(state.name))
+  }
+
+  @states = @states.map(state => State {
+    ..state,
+    arrows: state.arrows.filter(arrow => not (arrow.target is :state(name) and removed.has(name))),
+  })
+
+  prove every index in 0..kept.size { has_target(@states, :state(kept[index].name)) } by {
+    prove @states[index].name == kept[index].name
+  }
+
+  prove every state in kept {
+    every arrow in state.arrows {
+      if arrow.target is :state(name) and not removed.has(name) { has_target(kept, arrow.target) }
+    }
   }
 }
 

@@ -116,6 +116,9 @@ pub fn innermost_states(drawn: Diagram) -> List<Size> {
 }
 
 pub fn Table.of(drawn: Diagram) -> Table {
+  claim never panics
+  claim terminates
+
   // There's exactly one entry for each innermost state and event.
   spec innermost = innermost_states(drawn)
   claim result.events == drawn.events and result.rows.size == innermost.size
