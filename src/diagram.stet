@@ -7,6 +7,8 @@
 import unicode
 import ./slots { Slot }
 
+part moving_proofs
+
 // `ignored` answers an event by staying in whichever innermost state received it.
 pub type Target = state(Text) | ignored
 
@@ -122,7 +124,7 @@ pub fn Diagram.is_innermost(self, at: Size) -> Bool {
 // Returns the box directly around this state, or none at the top level.
 pub fn Diagram.parent(self, at: Size) -> Size? {
   require at < @states.size
-  claim @states[at].depth == @depth_inside(result)
+  claim @states[at].depth == depth_in(@states, result)
   claim if result is some(box) { box < at and is_within(@states, at, box) }
 
   @states[..at].find_last_where(state => state.depth < @states[at].depth)
@@ -182,6 +184,10 @@ pub fn Diagram.children(self, parent: Size?) -> List<Size> {
 // Returns the range of positions inside a box, or inside the top level.
 fn Diagram.inside(self, parent: Size?) -> (Size, Size) {
   if parent is some(box) { (box + 1, @end_of(box)) } else { (0, @states.size) }
+}
+
+pub spec fn depth_in(states: [State], parent: Size?) -> Int {
+  if parent is some(box) and box < states.size { states[box].depth + 1 } else { 0 }
 }
 
 fn Diagram.depth_inside(self, parent: Size?) -> Size {
@@ -258,30 +264,106 @@ spec fn has_match(states: [State], wanted: State) -> Bool {
   any state in states { state.name == wanted.name and state.arrows == wanted.arrows }
 }
 
+// Where the state that was at this position is after an edit.
+pub spec fn place_in(after: [State], before: [State], was: Int) -> Int {
+  if not 0 <= was < before.size { return after.size }
+  after.find_where(state => state.name == before[was].name) else after.size
+}
+
+// Whether the box at `at` and its contents are now inside `parent` and the boxes around that, in
+// place of those that were around it. Otherwise each state is inside just what it was inside
+// before.
+pub spec fn is_regrouped(before: [State], after: [State], at: Int, parent: Size?) -> Bool {
+  every inner in 0..before.size {
+    every outer in 0..before.size {
+      is_within(after, place_in(after, before, inner), place_in(after, before, outer))
+        == belongs_within(before, inner, outer, at, parent)
+    }
+  }
+}
+
+pub spec fn belongs_within(
+  before: [State],
+  inner: Int,
+  outer: Int,
+  at: Int,
+  parent: Size?,
+) -> Bool {
+  if is_within(before, inner, at) and not is_within(before, outer, at) {
+    parent is some(box) and is_within(before, box, outer)
+  } else {
+    is_within(before, inner, outer)
+  }
+}
+
+// Whether the states in the box at `at` are in the order that they were in, and so are all the
+// others. The order decides which is each box's start state.
+pub spec fn keeps_order(before: [State], after: [State], at: Int) -> Bool {
+  every later in 0..before.size {
+    every earlier in 0..later {
+      if is_within(before, earlier, at) == is_within(before, later, at) {
+        place_in(after, before, earlier) < place_in(after, before, later)
+      }
+    }
+  }
+}
+
+// Whether the box at `at` now comes after all that was in `parent`.
+pub spec fn comes_last(before: [State], after: [State], at: Int, parent: Size?) -> Bool {
+  every other in 0..before.size {
+    if not is_within(before, other, at)
+        and if parent is some(box) { is_within(before, other, box) } else { true } {
+      place_in(after, before, other) < place_in(after, before, at)
+    }
+  }
+}
+
 // Moves a state, with everything inside it, to the end of `parent`. If it's already directly in
 // there, it stays where it is, so that it doesn't stop being the start state.
 pub fn Diagram.move_state(edit self, at: Size, parent: Size?) {
   require at < @states.size
-  claim if fails { self == old self }
+  require if parent is some(box) { box < @states.size }
+  claim fails == (parent is some(box) and is_within(old @states, box, at))
+  claim if fails or parent == (old self).parent(at) { self == old self }
 
   // No state or arrow is lost or made up.
   claim @events == old @events and @states.size == old @states.size
   claim every before in old @states { has_match(@states, before) }
+
+  // It takes its contents into `parent`, and nothing else changes its box or its order.
+  claim if succeeds and parent != (old self).parent(at) {
+    is_regrouped(old @states, @states, at, parent)
+      and keeps_order(old @states, @states, at)
+      and comes_last(old @states, @states, at, parent)
+  }
 
   if parent is some(box) and @contains(at, box) { fail Refusal.inside_itself }
   if parent == @parent(at) { return }
 
   @states[at].slot = @make_room(parent)
   (_, destination) = @inside(parent)
-  @states = relocated(@states, at, @end_of(at), destination, @depth_inside(parent))
+  end = @end_of(at)
+  @states = relocated(@states, at, end, destination, @depth_inside(parent))
+  proof relocation_moves(old @states, @states, at, end, destination, parent)
 }
 
 // Makes a state the one that's entered when the box around it is, or when the protocol begins.
 pub fn Diagram.make_start(edit self, at: Size) {
   require at < @states.size
 
-  (first, _) = @inside(@parent(at))
-  @states = relocated(@states, at, @end_of(at), first, @states[at].depth)
+  claim @events == old @events and @states.size == old @states.size
+  claim every before in old @states { has_match(@states, before) }
+
+  // It comes first in the box that it was in, and nothing else changes its box or its order.
+  spec around = (old self).parent(at)
+  claim place_in(@states, old @states, at) == if around is some(box) { box + 1 } else { 0 }
+  claim is_regrouped(old @states, @states, at, around) and keeps_order(old @states, @states, at)
+
+  parent = @parent(at)
+  (first, _) = @inside(parent)
+  end = @end_of(at)
+  @states = relocated(@states, at, end, first, @states[at].depth)
+  proof relocation_moves(old @states, @states, at, end, first, parent)
 }
 
 // Returns the outline with the box at `first..end` moved to just before `destination`, at `depth`.
@@ -305,6 +387,7 @@ fn relocated(
 
   claim every after in result { has_match(states, after) }
   claim is_outline(result)
+  claim is_relocation(states, result, first, end, destination, depth)
   claim every target: Target {
     if has_target(states, target) { has_target(result, target) }
   }
@@ -342,16 +425,6 @@ fn relocated(
 pub spec fn is_box(states: [State], first: Int, end: Int) -> Bool {
   is_within(states, end - 1, first)
     and (end == states.size or states[end].depth <= states[first].depth)
-}
-
-// Where `relocated` puts the state that was at this position.
-spec fn position_after(at: Int, first: Int, end: Int, destination: Int) -> Int {
-  if first <= at < end {
-    return at + destination - if destination <= first { first } else { end }
-  }
-
-  if destination <= at < first { return at + (end - first) }
-  if end <= at < destination { at - (end - first) } else { at }
 }
 
 pub fn Diagram.rename_state(edit self, at: Size, typed_name: Str) {
