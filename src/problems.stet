@@ -1,16 +1,25 @@
 // What a diagram has forgotten or left in doubt.
 import graph
 import ./diagram { Diagram, State, Target }
-import ./transitions { Table }
+import ./transitions { Table, applies }
 
 // An event in a state or an outer box.
 pub data Case { state: Text, event: Text }
 
 pub data Problems { competing: List<Case>, unreachable: Set<Text>, unanswered: List<Case> }
 
-// `grid` is the diagram's table.
+// Whether this is an innermost state, and no box at or around it has an arrow for the event.
+pub spec fn is_gap(drawn: Diagram, at: Size, event: Str) -> Bool {
+  at < drawn.states.size
+    and drawn.is_innermost(at)
+    and drawn.events.has(event)
+    and every box in 0..drawn.states.size { not applies(drawn.states, box, at, event) }
+}
+
 pub fn Problems.of(drawn: Diagram, grid: Table) -> Problems {
-  // Every arrow that has a rival in its own box is reported.
+  proved require grid == Table.of(drawn)
+
+  // Every arrow that has a rival in its own box is reported, and nothing else is.
   claim every state in drawn.states {
     every arrow in state.arrows {
       if is_competing(state, arrow.event) {
@@ -18,6 +27,28 @@ pub fn Problems.of(drawn: Diagram, grid: Table) -> Problems {
       }
     }
   }
+
+  claim every case in result.competing {
+    any state in drawn.states { state.name == case.state and is_competing(state, case.event) }
+  }
+
+  // Every unanswered event is reported, and nothing else is.
+  claim every at in 0..drawn.states.size {
+    every event in drawn.events {
+      if is_gap(drawn, at, event) {
+        result.unanswered.has(Case { state: drawn.states[at].name, event })
+      }
+    }
+  }
+
+  claim every case in result.unanswered {
+    any at in 0..drawn.states.size {
+      drawn.states[at].name == case.state and is_gap(drawn, at, case.event)
+    }
+  }
+
+  // None is listed twice, so the totals are right too.
+  claim result.competing.all_distinct(case => case) and result.unanswered.all_distinct(case => case)
 
   Problems {
     competing: competing_cases(drawn),
@@ -44,9 +75,23 @@ fn competing_cases(drawn: Diagram) -> List<Case> {
     any state in drawn.states { state.name == case.state and is_competing(state, case.event) }
   }
 
+  claim result.all_distinct(case => case)
+
   var cases = List<Case>()
-  for state in drawn.states {
-    for event in drawn.events {
+  for at, state in drawn.states {
+    invariant every case in cases {
+      any done in 0..at { drawn.states[done].name == case.state }
+    }
+
+    prove every done in 0..at { drawn.states[done].name != state.name }
+    for column, event in drawn.events {
+      invariant every case in cases {
+        (any done in 0..at { drawn.states[done].name == case.state })
+          or (case.state == state.name
+            and any done in 0..column { drawn.events[done] == case.event })
+      }
+
+      prove every done in 0..column { drawn.events[done] != event }
       if is_competing(state, event) { cases.push(Case { state: state.name, event }) }
     }
   }
@@ -55,9 +100,39 @@ fn competing_cases(drawn: Diagram) -> List<Case> {
 }
 
 fn unanswered_cases(grid: Table) -> List<Case> {
+  proved require grid.rows.all_distinct(row => row.state)
+    and grid.events.all_distinct(event => event)
+  proved require every row in grid.rows { row.entries.size == grid.events.size }
+  claim every row in grid.rows {
+    every column, entry in row.entries {
+      if entry is :unanswered {
+        result.has(Case { state: row.state, event: grid.events[column] })
+      }
+    }
+  }
+
+  claim every case in result {
+    any row in grid.rows {
+      row.state == case.state and any column, entry in row.entries {
+        entry is :unanswered and grid.events[column] == case.event
+      }
+    }
+  }
+
+  claim result.all_distinct(case => case)
+
   var cases = List<Case>()
-  for row in grid.rows {
+  for at, row in grid.rows {
+    invariant every case in cases {
+      any done in 0..at { grid.rows[done].state == case.state }
+    }
+
     for column, entry in row.entries {
+      invariant every case in cases {
+        (any done in 0..at { grid.rows[done].state == case.state })
+          or (case.state == row.state and any done in 0..column { grid.events[done] == case.event })
+      }
+
       if entry is :unanswered {
         cases.push(Case { state: row.state, event: grid.events[column] })
       }

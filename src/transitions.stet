@@ -17,7 +17,7 @@ pub data Row { state: Text, entries: List<Entry> }
 pub data Table { events: List<Text>, rows: List<Row> }
 
 // Whether this box is at or around the state, and has an arrow for the event.
-spec fn applies(states: [State], box: Int, at: Int, event: Str) -> Bool {
+pub spec fn applies(states: [State], box: Int, at: Int, event: Str) -> Bool {
   is_within(states, at, box) and any arrow in states[box].arrows { arrow.event == event }
 }
 
