@@ -1,6 +1,6 @@
 // What a diagram has forgotten or left in doubt.
-import graph
-import ./diagram { Diagram, State, Target }
+import ./diagram { Diagram, State, is_within }
+import ./reachability { is_reachable, reachable_states }
 import ./transitions { Table, applies }
 
 // An event in a state or an outer box.
@@ -14,6 +14,18 @@ pub spec fn is_gap(drawn: Diagram, at: Size, event: Str) -> Bool {
     and drawn.is_innermost(at)
     and drawn.events.has(event)
     and every box in 0..drawn.states.size { not applies(drawn.states, box, at, event) }
+}
+
+// Whether `names` are just the states that aren't reachable, and have nothing reachable in them.
+pub spec fn are_unreachable(names: Set<Text>, states: [State], grid: Table) -> Bool {
+  (every name in names {
+    any state in states { state.name == name }
+  })
+    and every at, state in states {
+      names.has(state.name) == every inner in 0..states.size {
+        if is_within(states, inner, at) { not is_reachable(grid, states[inner].name) }
+      }
+    }
 }
 
 pub fn Problems.of(drawn: Diagram, grid: Table) -> Problems {
@@ -46,6 +58,8 @@ pub fn Problems.of(drawn: Diagram, grid: Table) -> Problems {
       drawn.states[at].name == case.state and is_gap(drawn, at, case.event)
     }
   }
+
+  claim are_unreachable(result.unreachable, drawn.states, grid)
 
   // None is listed twice, so the totals are right too.
   claim result.competing.all_distinct(case => case) and result.unanswered.all_distinct(case => case)
@@ -143,27 +157,29 @@ fn unanswered_cases(grid: Table) -> List<Case> {
 }
 
 // Returns the states that no run of events leads to from the start, and the boxes that hold only
-// those. It follows the table, so an arrow that's overridden everywhere leads nowhere. It follows
-// all the arrows that compete, so that one mistake isn't reported as two.
+// those.
 fn unreachable_states(drawn: Diagram, grid: Table) -> Set<Text> {
-  start = grid.rows.first() else return Set()
-  reached = graph.reachable([start.state], state => next_states(grid, state))
+  proved require grid == Table.of(drawn)
+  claim are_unreachable(result, drawn.states, grid)
+
+  reached = reachable_states(grid)
   var unreachable = Set<Text>()
   for at, state in drawn.states {
+    invariant every name in unreachable {
+      any done in 0..at { drawn.states[done].name == name }
+    }
+
+    invariant every done in 0..at {
+      unreachable.has(drawn.states[done].name) == every inner in 0..drawn.states.size {
+        if is_within(drawn.states, inner, done) { not reached.has(drawn.states[inner].name) }
+      }
+    }
+
+    prove every done in 0..at { drawn.states[done].name != state.name }
+
     is_reached = drawn.states[at..drawn.end_of(at)].any(inner => reached.has(inner.name))
     if not is_reached { unreachable.add(state.name) }
   }
 
   unreachable
-}
-
-fn next_states(grid: Table, state: Str) -> List<Text> {
-  row = grid.row(state) else panic("an entry leads only to a state that has a row")
-  targets: List<Target> = row.entries.flat_map(entry => match entry {
-    :unanswered => List<Target>()
-    :answered(_, target) => [target]
-    :competing(_, rivals) => rivals
-  })
-
-  targets.filter_map(target => if target is :state(name) { Text(name) } else { none })
 }

@@ -11,6 +11,15 @@ pub fn Entry.source(self) -> Str? {
   }
 }
 
+// Whether this is where the entry leads, or where one of its competing arrows does.
+pub spec fn leads_to(entry: Entry, state: Str) -> Bool {
+  match entry {
+    :unanswered => false
+    :answered(_, target) => target is :state(name) and name == state
+    :competing(_, rivals) => any target in rivals { target is :state(name) and name == state }
+  }
+}
+
 // `entries` has one entry for each of the table's events.
 pub data Row { state: Text, entries: List<Entry> }
 
@@ -80,6 +89,15 @@ fn own_entry(drawn: Diagram, box: Size, event: Str) -> Entry {
   }
 }
 
+// Whether the entry leads only to innermost states.
+spec fn leads_inward(drawn: Diagram, entry: Entry) -> Bool {
+  every state: Text {
+    if leads_to(entry, state) {
+      any at in 0..drawn.states.size { drawn.is_innermost(at) and drawn.states[at].name == state }
+    }
+  }
+}
+
 pub fn entry_for(drawn: Diagram, at: Size, event: Str) -> Entry {
   require at < drawn.states.size
 
@@ -91,6 +109,8 @@ pub fn entry_for(drawn: Diagram, at: Size, event: Str) -> Entry {
   // An event is unanswered just when no box at or around the state has an arrow for it.
   claim (result is :unanswered)
     == every box in 0..drawn.states.size { not applies(drawn.states, box, at, event) }
+
+  claim leads_inward(drawn, result)
 
   box = deciding_box(drawn, at, event) else return :unanswered
   own_entry(drawn, box, event)
@@ -133,10 +153,36 @@ pub fn Table.of(drawn: Diagram) -> Table {
     every j in i + 1..result.rows.size { result.rows[i].state != result.rows[j].state }
   }
 
+  // The first row is the state in which the protocol begins.
+  claim if drawn.states.size > 0 {
+    result.rows.size > 0 and result.rows[0].state == drawn.states[drawn.landing(0)].name
+  }
+
+  // Wherever an entry leads has a row.
+  claim every row in result.rows {
+    every entry in row.entries {
+      every state: Text {
+        if leads_to(entry, state) {
+          any other in result.rows { other.state == state }
+        }
+      }
+    }
+  }
+
   rows = innermost_states(drawn).map(at => Row {
     state: drawn.states[at].name,
     entries: drawn.events.map(event => entry_for(drawn, at, event)),
   })
+
+  prove every row in rows {
+    every entry in row.entries { leads_inward(drawn, entry) }
+  }
+
+  prove every at in 0..drawn.states.size {
+    if drawn.is_innermost(at) {
+      any row in rows { row.state == drawn.states[at].name }
+    }
+  }
 
   Table { events: drawn.events, rows }
 }
