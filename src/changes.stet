@@ -1,5 +1,5 @@
 // The entries that differ between two tables.
-import ./transitions { Entry, Table }
+import ./transitions { Entry, Table, is_grid }
 
 // An entry is none where a table doesn't have it, as when a state becomes an outer box.
 pub data Change { state: Text, event: Text, before: Entry?, after: Entry? }
@@ -11,6 +11,9 @@ spec fn lists(changes: [Change], state: Str, event: Str) -> Bool {
 // Returns the names in `first`, followed by those that are only in `second`.
 fn merged(first: [Text], second: [Text]) -> List<Text> {
   claim every name: Text { result.has(name) == (first.has(name) or second.has(name)) }
+  claim if first.all_distinct(name => name) and second.all_distinct(name => name) {
+    result.all_distinct(name => name)
+  }
 
   first + second.filter(name => not first.has(name))
 }
@@ -30,6 +33,11 @@ pub fn between(before: Table, after: Table) -> List<Change> {
     }
   }
 
+  // None is listed twice.
+  claim if is_grid(before) and is_grid(after) {
+    result.all_distinct(change => (change.state, change.event))
+  }
+
   states = merged(after.rows.map(row => row.state), before.rows.map(row => row.state))
   events = merged(after.events, before.events)
   var changes = List<Change>()
@@ -40,6 +48,11 @@ pub fn between(before: Table, after: Table) -> List<Change> {
           lists(changes, earlier, event)
         }
       }
+    }
+
+    invariant every change in changes { states[..done].has(change.state) }
+    invariant if states.all_distinct(name => name) and events.all_distinct(name => name) {
+      changes.all_distinct(change => (change.state, change.event))
     }
 
     changes.append(in_row(before, after, state, events))
@@ -59,10 +72,15 @@ fn in_row(before: Table, after: Table, state: Str, events: [Text]) -> List<Chang
     if before.get(state, event) != after.get(state, event) { lists(result, state, event) }
   }
 
+  claim every change in result { change.state == state }
+  claim if events.all_distinct(name => name) { result.all_distinct(change => change.event) }
+
   row_before = before.row(state)
   row_after = after.row(state)
   var changes = List<Change>()
-  for event in events {
+  for done, event in events {
+    invariant every change in changes { events[..done].has(change.event) }
+
     was = before.cell(row_before, event)
     now = after.cell(row_after, event)
     if was != now {

@@ -1,7 +1,7 @@
 // What a diagram has forgotten or left in doubt.
 import ./diagram { Diagram, State, is_within }
 import ./reachability { is_reachable, reachable_states }
-import ./transitions { Table, applies }
+import ./transitions { Table, applies, is_grid }
 
 // An event in a state or an outer box.
 pub data Case { state: Text, event: Text }
@@ -114,9 +114,7 @@ fn competing_cases(drawn: Diagram) -> List<Case> {
 }
 
 fn unanswered_cases(grid: Table) -> List<Case> {
-  proved require grid.rows.all_distinct(row => row.state)
-    and grid.events.all_distinct(event => event)
-  proved require every row in grid.rows { row.entries.size == grid.events.size }
+  proved require is_grid(grid)
   claim every row in grid.rows {
     every column, entry in row.entries {
       if entry is :unanswered {

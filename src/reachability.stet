@@ -4,7 +4,7 @@
 // the arrows that compete, so that one mistake isn't reported as two.
 import graph
 import ./diagram { Target }
-import ./transitions { Row, Table, leads_to }
+import ./transitions { Row, Table, is_grid, leads_to }
 
 // Whether a run of this many events can take the protocol from its start to this state.
 pub spec fn is_reached_after(grid: Table, state: Str, events: Int) -> Bool {
@@ -25,7 +25,7 @@ pub spec fn is_reachable(grid: Table, state: Str) -> Bool {
 }
 
 pub fn reachable_states(grid: Table) -> Set<Text> {
-  proved require grid.rows.all_distinct(row => row.state)
+  proved require is_grid(grid)
   claim every state: Text { result.has(state) == is_reachable(grid, state) }
 
   start = grid.rows.first() else return Set()

@@ -25,6 +25,14 @@ pub data Row { state: Text, entries: List<Entry> }
 
 pub data Table { events: List<Text>, rows: List<Row> }
 
+// Whether no state has two rows, no event has two columns, and each row has an entry in each
+// column.
+pub spec fn is_grid(grid: Table) -> Bool {
+  grid.rows.all_distinct(row => row.state)
+    and grid.events.all_distinct(event => event)
+    and every row in grid.rows { row.entries.size == grid.events.size }
+}
+
 // Whether this box is at or around the state, and has an arrow for the event.
 pub spec fn applies(states: [State], box: Int, at: Int, event: Str) -> Bool {
   is_within(states, at, box) and any arrow in states[box].arrows { arrow.event == event }
@@ -153,6 +161,8 @@ pub fn Table.of(drawn: Diagram) -> Table {
     every j in i + 1..result.rows.size { result.rows[i].state != result.rows[j].state }
   }
 
+  claim is_grid(result)
+
   // The first row is the state in which the protocol begins.
   claim if drawn.states.size > 0 {
     result.rows.size > 0 and result.rows[0].state == drawn.states[drawn.landing(0)].name
@@ -191,7 +201,21 @@ pub fn Table.of(drawn: Diagram) -> Table {
 pub fn Table.row(self, state: Str) -> read Row? { @rows.first_where(row => row.state == state) }
 
 // Returns none if the table has no such row or column.
-pub fn Table.get(self, state: Str, event: Str) -> Entry? { @cell(@row(state), event) }
+pub fn Table.get(self, state: Str, event: Str) -> Entry? {
+  claim if is_grid(self) {
+    every row in @rows {
+      every column, entry in row.entries {
+        if row.state == state and @events[column] == event { result == entry }
+      }
+    }
+  }
+
+  claim if result is not none {
+    @events.has(event) and any row in @rows { row.state == state }
+  }
+
+  @cell(@row(state), event)
+}
 
 pub fn Table.cell(self, row: read Row?, event: Str) -> Entry? {
   column = try @events.find_where(each => each == event)
