@@ -4,15 +4,20 @@ import ./drawing { Drawing }
 import ./problems { Problems }
 import ./transitions { Table }
 
-// The fields are set only together, so none can be out of date.
 pub type Analysis {
   pub readonly diagram: Diagram,
   pub readonly grid: Table,
   pub readonly problems: Problems,
   pub readonly drawing: Drawing,
 }
+  // None of these can be out of date, or belong to another diagram.
+  claim @grid == Table.of(@diagram)
+  claim identical(@problems, Problems.of(@diagram, @grid))
+  claim @drawing == Drawing.of(@diagram, @problems)
 
 pub fn Analysis.of(take drawn: Diagram) -> Analysis {
+  claim result.diagram == old drawn
+
   grid = Table.of(drawn)
   found = Problems.of(drawn, grid)
   Analysis { drawing: Drawing.of(drawn, found), diagram: drawn, grid, problems: found }

@@ -18,6 +18,9 @@ pub type Edit =
   | add_arrow(from: Size, event: Text, to: Size?)
   | remove_arrow(from: Size, index: Size)
 
+// Tables are compared by name, but a new name isn't a change in what the protocol does.
+fn Edit.is_renaming(self) -> Bool { self is :rename_state(_, _) | :rename_event(_, _) }
+
 // A diagram to go back or forward to, across `step`.
 data Version { diagram: Diagram, selected: Size?, step: Edit }
 
@@ -76,11 +79,35 @@ fn Editor.selection_after(self, step: Edit, after: Diagram) -> Size? {
 
 // Returns the entries that moving a state would change.
 pub fn Editor.preview_move(self, at: Size, parent: Size?) -> List<Change> {
+  claim if succeeds {
+    result == changes.between(
+      Table.of(@current.diagram),
+      Table.of(edited(@current.diagram, :move_state(at, parent))),
+    )
+  }
+
   changes.between(@current.grid, Table.of(edited(@current.diagram, :move_state(at, parent))))
+}
+
+// Whether the editor lists just the entries that `step` changed, on the way here from `before`.
+spec fn Editor.lists_changes(self, before: Editor, step: Edit) -> Bool {
+  if step.is_renaming() { return @changes.value.is_empty() }
+  @changes.value == changes.between(before.current.grid, @current.grid)
 }
 
 // An edit that leaves the diagram as it was isn't a step to undo.
 pub fn Editor.apply(edit self, step: Edit) {
+  claim if fails { identical(self, old self) }
+  claim succeeds == (edited(old @current.diagram, step) returns _)
+  claim if succeeds {
+    @current.diagram == edited(old @current.diagram, step) and @lists_changes(old self, step)
+  }
+
+  // A drop changes just what its preview said that it would.
+  claim if succeeds and step is :move_state(at, parent) {
+    if (old self).preview_move(at, parent) returns preview { @changes.value == preview }
+  }
+
   drawn = edited(@current.diagram, step)
   if drawn == @current.diagram {
     @changes = Frozen.of([])
@@ -94,6 +121,11 @@ pub fn Editor.apply(edit self, step: Edit) {
 
 // Returns false if there's nothing to undo.
 pub fn Editor.undo(edit self) -> Bool {
+  claim result == not (old @past).is_empty()
+  claim if (old @past).last() is some(back) {
+    @current.diagram == back.diagram and @lists_changes(old self, back.step)
+  }
+
   version = @past.pop() else return false
   @future.push(@go_to(version.value))
   true
@@ -101,6 +133,11 @@ pub fn Editor.undo(edit self) -> Bool {
 
 // Returns false if there's nothing to redo.
 pub fn Editor.redo(edit self) -> Bool {
+  claim result == not (old @future).is_empty()
+  claim if (old @future).last() is some(next) {
+    @current.diagram == next.diagram and @lists_changes(old self, next.step)
+  }
+
   version = @future.pop() else return false
   @past.push(@go_to(version.value))
   true
@@ -110,10 +147,9 @@ pub fn Editor.redo(edit self) -> Bool {
 fn Editor.go_to(edit self, version: Version) -> Frozen<Version> {
   left = Version { diagram: @current.diagram, selected: @selected, step: version.step }
   next = Analysis.of(version.diagram)
-
-  // Tables are compared by name, but a new name isn't a change in what the protocol does.
-  is_renaming = version.step is :rename_state(_, _) | :rename_event(_, _)
-  @changes = Frozen.of(if is_renaming { [] } else { changes.between(@current.grid, next.grid) })
+  @changes = Frozen.of(
+    if version.step.is_renaming() { [] } else { changes.between(@current.grid, next.grid) }
+  )
   @current = Frozen.of(next)
   @selected = version.selected
   Frozen.of(left)
