@@ -36,30 +36,41 @@ pub type Mode =
   | removing_arrow(from: Size, index: Size)
   | reading_help
 
-pub data App {
-  editor: Editor,
-  title: Text,
+pub type App {
+  pub readonly editor: Editor,
+  pub title: Text,
   // Why the latest edits aren't in the file, if saving them has failed.
-  save_problem: Text? = none,
-  page: Page = :drawing,
-  mode: Mode = :browsing,
+  pub save_problem: Text? = none,
+  pub page: Page = :drawing,
+  pub readonly mode: Mode = :browsing,
   // This is shown until the next key.
-  notice: Text = "",
+  pub notice: Text = "",
   // After an edit, the panel lists the entries that changed, until the cursor moves.
-  shows_changes: Bool = false,
+  pub shows_changes: Bool = false,
   // The top left of the part of the drawing that's shown, which follows the cursor until the user
   // scrolls.
-  origin: Point = Point { x: 0, y: 0 },
-  follows_cursor: Bool = true,
+  pub origin: Point = Point { x: 0, y: 0 },
+  pub follows_cursor: Bool = true,
   // The state on which the mouse button went down, for as long as it's held.
-  grabbed: Size? = none,
+  pub grabbed: Size? = none,
   // The first column and row of the table that are shown, and the column of its cursor.
-  table_origin: Point = Point { x: 0, y: 0 },
-  table_column: Size = 0,
-  list_row: Size = 0,
+  pub table_origin: Point = Point { x: 0, y: 0 },
+  pub table_column: Size = 0,
+  pub list_row: Size = 0,
 }
+  // A preview is worked out once for each box that the state is over, but it's never out of date.
+  claim if @mode is :dragging(drag) and drag.preview is :changes(listed) {
+    listed.value == @editor.preview_move(drag.state, drag.over)
+  }
 
 pub fn App.new(take drawn: Diagram, title: Str) -> App { App { editor: Editor.new(drawn), title } }
+
+// A drag is begun by `drag_over`, which works out its preview.
+pub fn App.set_mode(edit self, take mode: Mode) {
+  proved require mode is not :dragging(_)
+
+  @mode = mode
+}
 
 // Returns the box that the keys move from.
 pub fn App.cursor(self) -> Size? {
@@ -158,14 +169,24 @@ fn App.after_edit(edit self) {
 
 // If the edit is refused, the mode stays, so that the user can choose again.
 pub fn App.perform(edit self, step: Edit) {
+  claim if editor.edited(old @editor.current.diagram, step) returns after {
+    @editor.current.diagram == after and @mode is :browsing
+  }
+
+  claim if step is :move_state(at, parent) {
+    if (old @editor).preview_move(at, parent) returns preview { @editor.changes.value == preview }
+  }
+
   @try_edit(step) catch refusal { @notice = refusal.message() }
 }
 
 pub fn App.undo(edit self) {
+  @mode = :browsing
   if @editor.undo() { @after_edit() } else { @notice = "Nothing to undo." }
 }
 
 pub fn App.redo(edit self) {
+  @mode = :browsing
   if @editor.redo() { @after_edit() } else { @notice = "Nothing to redo." }
 }
 
@@ -200,6 +221,8 @@ pub fn App.cancel(edit self) {
 }
 
 pub fn App.drag_over(edit self, state: Size, over: Size?) {
+  claim @mode is :dragging(drag) and drag.state == state and drag.over == over
+
   if @mode is :dragging(drag) and drag.state == state and drag.over == over { return }
 
   preview: Preview = if over == state {
@@ -213,7 +236,18 @@ pub fn App.drag_over(edit self, state: Size, over: Size?) {
   @mode = :dragging(Drag { state, over, preview })
 }
 
-pub fn App.drop(edit self, drag: Drag) {
+pub fn App.drop(edit self) {
+  // If the drag showed changes, the drop makes that move, and lists the same ones.
+  claim if old @mode is :dragging(drag) and drag.preview is :changes(listed) {
+    if (old @editor).preview_move(drag.state, drag.over) returns _ {
+      @editor.current.diagram
+          == editor.edited(old @editor.current.diagram, :move_state(drag.state, drag.over))
+        and @editor.changes.value == listed.value
+        and @shows_changes
+    }
+  }
+
+  :dragging(drag) = @mode else panic("only a state that's being dragged is dropped")
   if drag.preview is :over_itself { return @cancel() }
   @perform(:move_state(drag.state, drag.over))
 

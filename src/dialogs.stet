@@ -60,7 +60,7 @@ fn name_dialog(edit app: App, take prompt: Prompt) {
 
     ui.label("Enter accept  Esc cancel", style: palette.muted)
 
-    if is_entered { app.answer(prompt) } else { app.mode = :naming(prompt) }
+    if is_entered { app.answer(prompt) } else { app.set_mode(:naming(prompt)) }
     if ui.is_pressed(:escape) { app.cancel() }
   })
 }
@@ -74,7 +74,7 @@ fn arrow_dialog(edit app: App, from: Size, index: Size) {
       palette.show(details.arrow_phrase(state, state.arrows[at]))
     })
 
-    app.mode = :removing_arrow(from, chosen)
+    app.set_mode(:removing_arrow(from, chosen))
     ui.label("Enter remove  Esc cancel", style: palette.muted)
 
     if ui.is_pressed(:enter) { app.perform(:remove_arrow(from, chosen)) }

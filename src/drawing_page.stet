@@ -47,7 +47,7 @@ pub fn show(edit app: App) {
     :dragging(drag) => if ui.is_pressed(:char('t')) {
       app.drag_over(drag.state, none)
     } else if ui.is_pressed(:enter) {
-      app.drop(drag)
+      app.drop()
     }
     :naming(_) | :removing_arrow(_, _) | :reading_help => {}
   }
@@ -134,7 +134,7 @@ fn editing_keys(edit app: App) {
     if state.arrows.is_empty() {
       app.notice = "No arrow leaves {state.name}."
     } else {
-      app.mode = :removing_arrow(at, 0)
+      app.set_mode(:removing_arrow(at, 0))
     }
   }
 

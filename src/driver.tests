@@ -34,3 +34,9 @@ pub fn Driver.shows(self, text: Str) -> Bool { @frame.text().contains(text) }
 pub fn Driver.highlighted(self) -> Text { ui.highlighted_text(@frame) }
 
 pub fn Driver.diagram(self) -> Diagram { @app.editor.current.diagram }
+
+pub fn Driver.diagram_with_all_undone(self) -> Diagram {
+  var rewound = copy @app.editor
+  while rewound.undo() {}
+  rewound.current.diagram
+}

@@ -55,10 +55,10 @@ fn release(edit app: App, drag: Drag, place: Point) {
   current = copy app.editor.current
   parent = current.diagram.parent(drag.state)
   if drag.over != parent {
-    app.drop(drag)
+    app.drop()
 
     // Even a drop that's refused ends the drag, since the button is no longer held.
-    app.mode = :browsing
+    app.set_mode(:browsing)
     return
   }
 

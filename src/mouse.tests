@@ -89,6 +89,5 @@ test "no mix of mouse and keys breaks the screen" (inputs: List<Input>) {
     }
   }
 
-  while screen.app.editor.undo() {}
-  expect screen.diagram() == link()
+  expect screen.diagram_with_all_undone() == link()
 }

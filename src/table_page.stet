@@ -126,7 +126,7 @@ fn cursor_keys(edit app: App, cursor: Point, page_rows: Int) {
 fn editing_keys(edit app: App, analyzed: Analysis, cursor: Point) {
   (row, event) = (analyzed.grid.rows[cursor.y], analyzed.grid.events[cursor.x])
   at = analyzed.diagram.position(row.state)
-  if ui.is_pressed(:char('a')) { app.mode = :aiming(at, event, at) }
+  if ui.is_pressed(:char('a')) { app.set_mode(:aiming(at, event, at)) }
   if ui.is_pressed(:char('i')) { app.perform(:add_arrow(at, event, none)) }
   if ui.is_pressed(:char('r')) { app.ask(:event_name(cursor.x), event) }
   if ui.is_pressed(:char('d')) {

@@ -44,7 +44,7 @@ pub fn show(edit app: App) {
 
     if ui.is_pressed(:char('u')) { app.undo() }
     if ui.is_pressed(:char('U')) { app.redo() }
-    if ui.is_pressed(:char('?')) { app.mode = :reading_help }
+    if ui.is_pressed(:char('?')) { app.set_mode(:reading_help) }
     if ui.is_pressed(:char('q')) { ui.quit() }
   } else if ui.is_pressed(:escape) {
     app.cancel()

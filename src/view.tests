@@ -22,6 +22,5 @@ test "no keys break the screen, and all that they did can be undone" (
     expect (screen.app.editor.selected is none) == screen.diagram().states.is_empty()
   }
 
-  while screen.app.editor.undo() {}
-  expect screen.diagram() == link()
+  expect screen.diagram_with_all_undone() == link()
 }
