@@ -31,10 +31,16 @@ const save_interval = 300ms
 
 type State { app: App, stored: Frozen<Stored> }
 
-fn State.has_unsaved_edits(self) -> Bool { @app.editor.current.diagram != @stored.diagram }
+fn State.has_unsaved_edits(self) -> Bool { not @stored.holds(@app.editor.current.diagram) }
 
 fn State.save(edit self, path: Path) {
-  @stored = Frozen.of(storage.save(path, @stored.value, @app.editor.current.diagram))
+  var stored = copy @stored.value
+  stored.save(path, @app.editor.current.diagram) catch failure {
+    @stored = Frozen.of(stored)
+    fail failure
+  }
+
+  @stored = Frozen.of(stored)
 }
 
 // The part of the screen's behavior that needs files.

@@ -107,6 +107,26 @@ test "someone else's change isn't overwritten, and neither version is lost" {
   expect Fs.files["link.json.unsaved1"] == "from an earlier day"
 }
 
+test "an edit or an undo is saved after a save that replaced the file and then failed" {
+  run_as_written()
+  (keys, expected) = each(("u", "A"), ("nC\r", "A B C"))
+  Fs.files["link.json"] = file_format.encode(samples.build(["A"])).into_bytes()
+  Fs.syncs_before_failure = 1
+  Stdin.after(1s, "nB\r")
+  Stdin.after(3s, keys)
+  Stdin.after(5s, "q")
+  tasks.all(
+    () => { expect main() == 0 },
+    () => {
+      _ = tasks.sleep(2s)
+      expect states_in("link.json") == ["A", "B"] and Stdout.out.contains("NOT SAVED")
+      _ = tasks.sleep(2s)
+      Fs.syncs_before_failure = none
+    },
+  )
+  expect states_in("link.json").join(" ") == expected
+}
+
 test "with a full disk, the diagram is printed at the end" {
   run_as_written()
   Fs.free_bytes = 0

@@ -9,7 +9,12 @@ const lock_wait = 1s
 pub data Failure { message: Text }
 
 // What the file held when it was last read or written. `contents` is none if it wasn't there.
-pub type Stored { pub readonly diagram: Diagram, contents: List<u8>? }
+pub type Stored {
+  pub readonly diagram: Diagram,
+  contents: List<u8>?,
+  // A save can fail after it has replaced the file, so the file may hold one of these instead.
+  unconfirmed: List<List<u8>> = [],
+}
 
 // A missing file holds an empty diagram.
 pub fn load(path: Path) -> Stored {
@@ -27,20 +32,32 @@ pub fn load(path: Path) -> Stored {
 
 pub fn Stored.exists(self) -> Bool { @contents is not none }
 
-// Fails if someone else has changed the file since `stored`, so that their work isn't lost.
-pub fn save(path: Path, stored: Stored, drawn: Diagram) -> Stored {
+// Whether the file is known to hold this diagram.
+pub fn Stored.holds(self, drawn: Diagram) -> Bool { @unconfirmed.is_empty() and @diagram == drawn }
+
+// Fails if someone else has changed the file, so that their work isn't lost.
+pub fn Stored.save(edit self, path: Path, drawn: Diagram) {
   contents = file_format.encode(drawn).into_bytes()
   io.update(path, wait: lock_wait, current => {
-    if current is some(found) and found != contents and stored.contents != found {
+    if current is some(found) and found != contents and not @is_own(found) {
       fail Failure { message: "someone else has changed the file" }
     }
 
     contents
   }) catch io.Error(e) {
+    if may_hold(path, contents) { @unconfirmed.push_unique(contents) }
     fail Failure { message: "{e.unquoted()}" }
   }
 
-  Stored { diagram: drawn, contents }
+  self = Stored { diagram: drawn, contents }
+}
+
+fn Stored.is_own(self, found: [u8]) -> Bool {
+  @contents == found or @unconfirmed.any(written => written == found)
+}
+
+fn may_hold(path: Path, contents: [u8]) -> Bool {
+  (io.read(path) == contents) catch e { e.reason is not :missing }
 }
 
 // Saves a diagram that can't go in its own file under a new name, in the working folder. Returns
