@@ -96,16 +96,24 @@ fn Page.trace_line(self, start: Point, leaving: Direction) -> (Text, Point) {
   }
 
   expect labels.size == 1
-  (labels[0].trim_prefix("!"), at.toward(direction))
+  (labels[0], at.toward(direction))
+}
+
+fn Page.of(shown: Drawing) -> Page {
+  Page {
+    rows: shown.text().lines().map(line => line.char_list()),
+    origin: Point { x: shown.page.left, y: shown.page.top },
+  }
+}
+
+fn expected_label(state: diagram.State, arrow: diagram.Arrow) -> Text {
+  has_rival = state.arrows.any(other => other.event == arrow.event and other != arrow)
+  if has_rival { "!{arrow.event}" } else { arrow.event }
 }
 
 fn expect_every_arrow_drawn(drawn: Diagram) {
   shown = Drawing.of(drawn, Problems.of(drawn, Table.of(drawn)))
-  page = Page {
-    rows: shown.text().lines().map(line => line.char_list()),
-    origin: Point { x: shown.page.left, y: shown.page.top },
-  }
-
+  page = Page.of(shown)
   var read_back = List<Text>(), expected = List<Text>()
   for y, row in page.rows {
     for x, char in row {
@@ -119,7 +127,7 @@ fn expect_every_arrow_drawn(drawn: Diagram) {
   for state in drawn.states {
     for arrow in state.arrows {
       if arrow.target is :state(to) and to != state.name {
-        expected.push("{state.name} {arrow.event} {to}")
+        expected.push("{state.name} {expected_label(state, arrow)} {to}")
       }
     }
   }
@@ -151,4 +159,50 @@ test "an arrow that has no line is written below the picture" {
   drawn = build(["A", "B"], ["A go B"])
   notes = footnotes(drawn, layout.links(drawn), Rect { left: 0, top: 0, right: 9, bottom: 2 })
   expect notes == [mark(0, 4, "No room to draw: A -- go --> B", :arrow, 0)]
+}
+
+fn Page.text_at(self, start: Point, width: Int) -> Text {
+  var text = ""
+  for offset in 0..width { text.push_char(@get(start.toward(:right, offset))) }
+  text
+}
+
+// Returns a box's title with the space after it, and then its notes, which a line may touch.
+fn expected_caption(drawn: Diagram, found: Problems, at: Size) -> List<Text> {
+  state = drawn.states[at]
+  start = if drawn.children(drawn.parent(at))[0] == at { "● " } else { "" }
+  gaps = found.unanswered.count(case => case.state == state.name)
+  var lines: List<Text> = [start + state.name + if gaps > 0 { " ?{gaps} " } else { " " }]
+  for arrow in state.arrows {
+    if arrow.target is :ignored { lines.push("{expected_label(state, arrow)}: ignored") }
+    if arrow.target == :state(state.name) {
+      lines.push("{expected_label(state, arrow)}: to itself")
+    }
+  }
+
+  if found.unreachable.has(state.name) { lines.push("(unreachable)") }
+  lines
+}
+
+test "each box shows its own problems and answers, and no others" (steps: List<Step>) {
+  drawn = samples.after_steps(steps)
+  found = Problems.of(drawn, Table.of(drawn))
+  shown = Drawing.of(drawn, found)
+  page = Page.of(shown)
+  var all_captions = ""
+  for at, box in shown.boxes {
+    top = if drawn.is_innermost(at) { box.top + 1 } else { box.top }
+    for index, line in expected_caption(drawn, found, at) {
+      expect page.text_at(Point { x: box.left + 2, y: top + index }, line.char_count()) == line
+      all_captions.add(line)
+    }
+
+    corner = Point { x: box.left, y: box.top }
+    border = shown.marks.first_where(each => each.at == corner) else panic("a box has a border")
+    expect (border.phrase.role is :unreachable) == found.unreachable.has(drawn.states[at].name)
+  }
+
+  for sign in ["●", "?", "(unreachable)", ": ignored", ": to itself"] {
+    expect shown.text().count(sign) == all_captions.count(sign)
+  }
 }

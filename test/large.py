@@ -1,5 +1,5 @@
 #!/usr/bin/env python3
-"""Prints large and odd diagrams with the built program, and checks the whole table of each."""
+"""Prints large and odd diagrams with the built program, and checks the table and the problems of each."""
 import json
 import os
 import random
@@ -35,6 +35,33 @@ def expected_table(parents, events, arrows):
                 yield [state, event, ("! " if len(found) > 1 else "") + " or ".join(found), box]
 
 
+def expected_problems(parents, arrows, table):
+    targets = {}
+    for source, event, target in arrows:
+        targets.setdefault((source, event), []).append("→ " + target)
+    for (source, event), rivals in targets.items():
+        if len(rivals) > 1:
+            yield f"{source} has competing arrows for {event}: {' or '.join(rivals)}"
+
+    leads = {}
+    for state, event, result, *_ in table:
+        leads.setdefault(state, []).extend(re.findall(r"→ (\S+)", result))
+        if result == "? unanswered":
+            yield f"{state} doesn't answer {event}"
+
+    start = None
+    while start in parents.values():
+        start = next(state for state, parent in parents.items() if parent == start)
+    reached, waiting = set(), [start]
+    while waiting:
+        state = waiting.pop()
+        if state is not None and state not in reached:
+            reached.add(state)
+            waiting += leads.get(state, []) + [parents[state]]
+    for state in parents.keys() - reached:
+        yield f"{state} is unreachable"
+
+
 def check(parents, events, arrows):
     states, counts = [], {}
     for name, parent in parents.items():
@@ -47,13 +74,18 @@ def check(parents, events, arrows):
 
     command = [os.environ["PROGRAM"], "large.json", "--print"]
     printed = subprocess.run(command, check=True, capture_output=True, timeout=120).stdout.decode()
-    drawing, table = printed.split("\nPROBLEMS\n")[0].split("\nTABLE\n")
+    drawing, table, problems = re.split("\nTABLE\n|\nPROBLEMS\n", printed)
     entries = [re.split(r" {2,}", line) for line in table.strip().splitlines()[1:]]
-    assert sorted(entries) == sorted(expected_table(parents, events, arrows))
+    expected = list(expected_table(parents, events, arrows))
+    assert sorted(entries) == sorted(expected)
+    findings = sorted(expected_problems(parents, arrows, expected))
+    assert sorted(problems.strip().splitlines()) == (findings or ["None"])
 
     # Every arrow is in the drawing once: as a line, inside its box, or written below.
     heads = len(re.findall("[►◄▲▼]", drawing))
     assert heads + drawing.count(": to itself") + drawing.count("No room to draw") == len(arrows)
+    written = re.findall(r"No room to draw: (\S+) -- !?(\S+) --> (\S+)", drawing)
+    assert len(set(written) & set(arrows)) == drawing.count("No room to draw")
 
 
 def crowded(state_count, event_count, arrow_count):
