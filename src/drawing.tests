@@ -146,6 +146,14 @@ test "every arrow can be followed to its target" (steps: List<Step>) {
   expect_every_arrow_drawn(samples.after_steps(steps))
 }
 
+test "long labels between a box and a state inside it all find room" {
+  expect_every_arrow_drawn(samples.after_steps([
+    :connect(:e, :retransmit_timeout, :c),
+    :connect(:c, :stop, :e),
+    :connect(:c, :retransmit_timeout, :e),
+  ]))
+}
+
 test "every arrow can be followed where each box has one to every other" {
   var dense = build(["A/B/C", "A/D", "E", "F/G"])
   for from in 0..dense.states.size {

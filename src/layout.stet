@@ -61,7 +61,7 @@ pub fn arrange(drawn: Diagram, texts: [Extent], all_links: [Link], slack: Int) -
   for link in all_links {
     ends[link.from] += 1
     ends[link.to] += 1
-    reserve_room(edit grids, slot_of, drawn.levels(link.from), drawn.levels(link.to), link)
+    reserve_room(edit grids, slot_of, drawn.levels(link.from), drawn.levels(link.to), link, slack)
   }
 
   // Sizes go from the inside out, and places from the outside in.
@@ -114,6 +114,7 @@ fn reserve_room(
   take from: List<Size>,
   take to: List<Size>,
   link: Link,
+  slack: Int,
 ) {
   var common = grids.size - 1
   while from.last() is some(box) and to.last() == box {
@@ -135,6 +136,12 @@ fn reserve_room(
     // One end is this box itself, so the line comes from its border.
     inner = from.last() else to.last() else panic("a link joins two different boxes")
     grid.gaps_down[slot_of[inner].row].lanes += 1
+
+    // Such lines can leave no room above for each other's labels, so a later try has room beside.
+    if slack > 0 {
+      edit beside = grid.gaps_across[slot_of[inner].column]
+      beside.least = max(beside.least, link.label_width + arrow_overhead)
+    }
   }
 }
 
