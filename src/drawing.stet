@@ -68,10 +68,12 @@ data Attempt { drawing: Drawing, missing: List<Link>, work: Int }
 pub fn Drawing.of(drawn: Diagram, found: Problems) -> Drawing {
   texts = captions.of(drawn, found)
   links = layout.links(drawn)
-  var best = attempt(drawn, found, texts, links, slacks[0])
+  var best = attempt(drawn, found, texts, links, slacks[0], [])
+  var crowded_out = copy best.missing
   for slack in slacks[1..] {
     if best.missing.is_empty() or best.work > max_work_to_repeat { break }
-    roomier = attempt(drawn, found, texts, links, slack)
+    roomier = attempt(drawn, found, texts, links, slack, crowded_out)
+    crowded_out.append(roomier.missing)
     if roomier.missing.size < best.missing.size { best = roomier }
   }
 
@@ -85,6 +87,7 @@ fn attempt(
   texts: [Caption],
   links: [Link],
   slack: Int,
+  crowded_out: [Link],
 ) -> Attempt {
   Layout { page, boxes } = layout.arrange(drawn, texts.map(text => text.extent()), links, slack)
   var board = Board.new(page, boxes), marks = List<Mark>()
@@ -97,9 +100,12 @@ fn attempt(
     }
   }
 
-  // Short arrows go first, since a long one has more ways around.
+  // Short arrows go first, since a long one has more ways around. But those that an earlier try
+  // left out go before them all.
   var missing = List<Link>(), lines = Set<Point>()
-  for link in links.sorted_by(link => distance(boxes[link.from], boxes[link.to])) {
+  for link in links.sorted_by(
+    link => (not crowded_out.has(link), distance(boxes[link.from], boxes[link.to]))
+  ) {
     request = request_for(drawn, link)
     if board.connect(request) is some(route) {
       marks.append(route_marks(drawn, link, route, request.crosses.map(at => boxes[at]), lines))

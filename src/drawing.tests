@@ -1,4 +1,5 @@
 import ./samples { Step, build }
+import ./tangles
 import ./transitions { Table }
 
 fn picture(drawn: Diagram) -> Text {
@@ -111,7 +112,8 @@ fn expected_label(state: diagram.State, arrow: diagram.Arrow) -> Text {
   if has_rival { "!{arrow.event}" } else { arrow.event }
 }
 
-fn expect_every_arrow_drawn(drawn: Diagram) {
+// In a crowded drawing, an arrow may be written below the picture in place of its line.
+fn expect_every_arrow_drawn(drawn: Diagram, is_crowded: Bool = false) {
   shown = Drawing.of(drawn, Problems.of(drawn, Table.of(drawn)))
   page = Page.of(shown)
   var read_back = List<Text>(), expected = List<Text>()
@@ -122,6 +124,12 @@ fn expect_every_arrow_drawn(drawn: Diagram) {
       (event, end) = page.trace_line(start, leaving)
       read_back.push("{bordered_by(drawn, shown, start)} {event} {bordered_by(drawn, shown, end)}")
     }
+  }
+
+  for line in shown.text().lines() {
+    note = line.trim().strip_prefix("No room to draw: ") else continue
+    expect is_crowded
+    read_back.push(note.replace(" --> ", " ").replace(" -- ", " "))
   }
 
   for state in drawn.states {
@@ -143,7 +151,8 @@ fn bordered_by(drawn: Diagram, shown: Drawing, at: Point) -> Text {
 test "every arrow of TCP can be followed to its target" { expect_every_arrow_drawn(samples.tcp()) }
 
 test "every arrow can be followed to its target" (steps: List<Step>) {
-  expect_every_arrow_drawn(samples.after_steps(steps))
+  drawn = samples.after_steps(steps)
+  expect_every_arrow_drawn(drawn, is_crowded: layout.links(drawn).size > 20)
 }
 
 test "long labels between a box and a state inside it all find room" {
@@ -161,6 +170,14 @@ test "every arrow can be followed where each box has one to every other" {
   }
 
   expect_every_arrow_drawn(dense)
+}
+
+test "an arrow that the others shut out gets its line on a later try" {
+  expect_every_arrow_drawn(samples.after_steps(each(tangles.shut_out, tangles.shut_out_of_many)))
+}
+
+test "no arrow is left out where there's no room for all the lines" {
+  expect_every_arrow_drawn(samples.after_steps(tangles.crowded), is_crowded: true)
 }
 
 test "an arrow that has no line is written below the picture" {
