@@ -51,9 +51,6 @@ pub fn between(before: Table, after: Table) -> List<Change> {
     }
 
     invariant every change in changes { states[..done].has(change.state) }
-    invariant if states.all_distinct(name => name) and events.all_distinct(name => name) {
-      changes.all_distinct(change => (change.state, change.event))
-    }
 
     changes.append(in_row(before, after, state, events))
   }

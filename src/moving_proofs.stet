@@ -63,13 +63,6 @@ proof fn relocation_moves(
 
   claim is_regrouped(before, after, first, parent) and keeps_order(before, after, first)
 
-  prove every at in 0..before.size {
-    place_in(after, before, at) == position_after(at, first, end, destination)
-  } by {
-    found_by_name(before, after, at, position_after(at, first, end, destination))
-  }
-
-  prove every at in 0..before.size { is_within(before, at, first) == (first <= at < end) }
   prove every inner in 0..before.size {
     every outer in 0..before.size {
       is_within(
@@ -81,12 +74,6 @@ proof fn relocation_moves(
   } by {
     nesting_after(before, after, first, end, destination, parent, inner, outer)
   }
-}
-
-proof fn found_by_name(before: [State], after: [State], was: Int, now: Int) {
-  require 0 <= was < before.size and 0 <= now < after.size and after[now].name == before[was].name
-  require every state in after { after.count(other => other.name == state.name) == 1 }
-  claim place_in(after, before, was) == now
 }
 
 proof fn nesting_after(
@@ -112,7 +99,6 @@ proof fn nesting_after(
   (from, to) =
     (position_after(outer, first, end, destination), position_after(inner, first, end, destination))
   if belongs_within(before, inner, outer, first, parent) {
-    prove from <= to
     prove every between in from + 1..=to { after[between].depth > after[from].depth } by {
       was = position_before(between, first, end, destination)
       prove 0 <= was < before.size and position_after(was, first, end, destination) == between

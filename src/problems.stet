@@ -93,10 +93,6 @@ fn competing_cases(drawn: Diagram) -> List<Case> {
 
   var cases = List<Case>()
   for at, state in drawn.states {
-    invariant every case in cases {
-      any done in 0..at { drawn.states[done].name == case.state }
-    }
-
     prove every done in 0..at { drawn.states[done].name != state.name }
     for column, event in drawn.events {
       invariant every case in cases {
@@ -105,7 +101,6 @@ fn competing_cases(drawn: Diagram) -> List<Case> {
             and any done in 0..column { drawn.events[done] == case.event })
       }
 
-      prove every done in 0..column { drawn.events[done] != event }
       if is_competing(state, event) { cases.push(Case { state: state.name, event }) }
     }
   }
@@ -135,10 +130,6 @@ fn unanswered_cases(grid: Table) -> List<Case> {
 
   var cases = List<Case>()
   for at, row in grid.rows {
-    invariant every case in cases {
-      any done in 0..at { grid.rows[done].state == case.state }
-    }
-
     for column, entry in row.entries {
       invariant every case in cases {
         (any done in 0..at { grid.rows[done].state == case.state })

@@ -61,7 +61,6 @@ pub fn reachable_states(grid: Table) -> Set<Text> {
   })
 
   prove is_closed(grid, reached)
-  prove is_searched(grid, reached.keys())
   proof all_reachable(grid, reached.keys(), reached.size)
   prove every state: Text {
     if is_reachable(grid, state) { reached.has(state) }
@@ -118,6 +117,7 @@ proof fn all_reachable(grid: Table, found: [Text], count: Int) {
     all_reachable(grid, found, count - 1)
     state = found[count - 1]
     if state == grid.rows[0].state {
+      // The start is reached by no events at all.
       reached_by(grid, state, Run { events: 0 })
     } else {
       prove every earlier in 0..count - 1 {
