@@ -59,8 +59,12 @@ pub type App {
   pub list_row: Size = 0,
 }
   // A preview is worked out once for each box that the state is over, but it's never out of date.
-  claim if @mode is :dragging(drag) and drag.preview is :changes(listed) {
-    listed.value == @editor.preview_move(drag.state, drag.over)
+  claim if @mode is :dragging(drag) {
+    match drag.preview {
+      :over_itself => drag.over == drag.state
+      :refused(_) => not (@editor.preview_move(drag.state, drag.over) returns _)
+      :changes(listed) => listed.value == @editor.preview_move(drag.state, drag.over)
+    }
   }
 
 pub fn App.new(take drawn: Diagram, title: Str) -> App { App { editor: Editor.new(drawn), title } }
