@@ -44,20 +44,37 @@ states and 900 arrows. In a crowded drawing, an arrow that finds no room is writ
 ## How sure it is
 
 Proved, for every diagram:
+- After any edit, the boxes nest properly, no two states or events share a name, and every arrow
+  leads to a state that exists.
 - The innermost arrow for an event wins. An entry is unanswered just when no box at or around the
   state has an arrow for the event.
-- The table has exactly one entry for each innermost state and event.
-- If the winning box has several arrows for an event, the entry holds them all and picks none. Every
-  such clash is among the problems, even if inner arrows hide it.
-- Comparing two tables lists every entry that differs, and no other.
-- Moving a state loses no state or arrow.
+- The table has exactly one entry for each innermost state and event, and every state that an entry
+  leads to has a row. Building it always ends, without a panic.
+- If the winning box has several arrows for an event, the entry holds them all and picks none.
+- The problems are every such clash (even if inner arrows hide it), every unanswered event, and every
+  state that no run of events reaches from the start. Each is listed once, and nothing else is.
+- A move is refused just when a box would go inside itself, and one into the box that a state is
+  already in changes nothing. Otherwise the state goes last in its new box, with its contents. No
+  state or arrow is lost, and nothing else changes its box or its order. Making a state the start
+  puts it first in its box, and loses or reorders nothing else.
+- The editor's table, problems and drawing are always those of its current diagram.
+- An edit, an undo or a redo lists every entry that differs between the tables before and after it,
+  once, and no other. Renaming lists none.
+- A drag's preview is never out of date, and the drop lists the same changes.
 
-Checked as it runs, and tested: every arrow leads to a state that exists.
+Apart from building the table, the proofs are about calls that finish, so they don't rule out a
+panic. They stop at the lists above, before anything is put into words or drawn.
 
 Only tested:
-- That a moved state ends up in the right box, and that the lists of unanswered events and
-  unreachable states are right. These are compared with a plain model, on generated edits.
-- The drawing. A test follows each arrow through the text, and compares what it reads with the diagram.
-- The keys, the mouse, undo, the words on the screen and in the export, and which two tables are
-  compared for a drag.
-- Saving and opening, including a crash during a save, a full disk and several editors on one file.
+- That each of the other edits does what it says, that the editor makes the edit that it's asked
+  for, and that undo and redo come to the right version. Generated runs of every kind of edit, with
+  undos and redos, are compared with a plain model: the states, arrows, table, problems and changes.
+- The drawing. Tests follow each arrow through the text and read each box's marks, and compare what
+  they read with the diagram and its problems.
+- The keys, the mouse, and the words on the screen and in the export. A script checks the printed
+  table and problems of large diagrams against a second model.
+- Saving and opening, including a crash during a save, a save that fails after it has replaced the
+  file, a full disk and several editors on one file.
+
+Checked as it runs: a file is opened by making the edits that would build it, so one that breaks a
+rule is refused.
