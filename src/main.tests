@@ -143,3 +143,13 @@ test "w exports the drawing and the table" {
   Stdin.after(2s, "q")
   expect main() == 0 and Fs.files["link.json.txt"] == report.export(Analysis.of(samples.link()))
 }
+
+test "w doesn't replace a file that isn't an export" {
+  run_as_written()
+  Env.arguments = ["draft"]
+  Fs.files["draft.txt"] = copy "The working group's draft".bytes
+  Stdin.after(1s, "nA\rw")
+  Stdin.after(2s, "q")
+  expect main() == 0 and Fs.files["draft.txt"] == "The working group's draft"
+  expect Stdout.out.contains("Can't export")
+}
