@@ -153,3 +153,46 @@ test "w doesn't replace a file that isn't an export" {
   expect main() == 0 and Fs.files["draft.txt"] == "The working group's draft"
   expect Stdout.out.contains("Can't export")
 }
+
+type Bystander = text(Text) | bytes(List<u8>) | diagram | quoted_export
+type Trouble = no_trouble | outside_change | full_disk
+
+fn Bystander.contents(self) -> List<u8> {
+  match self {
+    :text(text) => copy text.bytes
+    :bytes(bytes) => bytes
+    :diagram => file_format.encode(samples.link()).into_bytes()
+    :quoted_export => concat(["Minutes\n\n", report.export(Analysis.of(samples.link()))])
+  }
+}
+
+test "whatever else is in the working folder is left as it was" (
+  other: Bystander,
+  trouble: Trouble,
+) {
+  run_as_written()
+  names = ["link.json.txt", "link.json.unsaved1", "link.txt"]
+  for name in names { Fs.files[name] = other.contents() }
+  Stdin.after(2s, "nA\rw")
+  Stdin.after(3s, "wq")
+  tasks.all(
+    () => {
+      expect main() == if trouble is :no_trouble { 0 } else { 1 }
+    },
+    () => {
+      _ = tasks.sleep(1s)
+      if trouble is :outside_change { io.save("link.json", "theirs") }
+      if trouble is :full_disk { Fs.free_bytes = 0 }
+    },
+  )
+  for name in names { expect Fs.files[name] == other.contents() }
+}
+
+test "w replaces the previous export" {
+  run_as_written()
+  earlier = each(samples.link(), Diagram.new())
+  Fs.files["link.json.txt"] = report.export(Analysis.of(earlier)).into_bytes()
+  Stdin.after(1s, "nA\rwq")
+  expect main() == 0
+  expect Fs.files["link.json.txt"] == report.export(Analysis.of(samples.build(["A"])))
+}
