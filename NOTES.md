@@ -12,7 +12,7 @@
 4. Every unanswered event and unreachable state is highlighted, and nothing else is.
 5. Dragging a state shows exactly the entries that changed, and loses no state or arrow.
 6. The drawing tells the truth: a box is drawn inside just the boxes that hold it, and no arrow is left out or joins the wrong boxes.
-7. My work isn't lost: a saved diagram opens as I left it, and a file that's damaged, or that someone else has changed, isn't overwritten.
+7. My work isn't lost: a saved diagram opens as I left it, and a file that's damaged, or that someone else has changed, isn't overwritten. Nor is any other file of mine.
 
 ## Other rules
 - A state's name is unique in the whole diagram, and so is an event's. Names are trimmed, case matters, and control characters are refused.
@@ -27,4 +27,4 @@
 - A new file is made at the first edit. A file that isn't a valid diagram is refused, with exit code 1.
 - A save that fails may still have replaced the file. That isn't taken for someone else's change, and an undo after it is saved too.
 - While a save is failing, the screen says so. If it still fails at the end, the diagram goes to `FILE.unsaved1` (or the next free number) in the working folder, or else to standard output, and the exit code is 1.
-- An export is UTF-8, has a line for each entry, and replaces the previous export.
+- An export is UTF-8, has a line for each entry, and replaces the previous export. It's refused if any other file has its name.

@@ -55,8 +55,8 @@ fn use_files(path: Path, edit state: State) {
     text = report.export(state.app.editor.current.value)
     state.app.notice = (
       "Exported the drawing and the table to " + storage.export(path, text)
-    ) catch e {
-      "Can't export: {e.unquoted()}"
+    ) catch failure {
+      "Can't export: {failure.message}"
     }
   }
 }

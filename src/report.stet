@@ -104,3 +104,8 @@ pub fn export(analyzed: Analysis) -> Text {
   ]
   sections.map(section => section.trim_end()).join("\n\n") + "\n"
 }
+
+// Whether a file looks like one that `export` wrote, for any diagram.
+pub fn is_export(contents: [u8]) -> Bool {
+  contents.starts_with("DRAWING\n\n") and contents.contains("\n\nPROBLEMS\n\n")
+}

@@ -2,6 +2,7 @@
 import io
 import ./diagram { Diagram }
 import ./file_format { Unreadable }
+import ./report
 
 // The screen is frozen while a save waits for another editor's.
 const lock_wait = 1s
@@ -70,10 +71,20 @@ pub fn rescue(path: Path, drawn: Diagram) -> Text {
   name
 }
 
-// Saves the text in the working folder, and returns the file's name.
+// Saves the text in the working folder, and returns the file's name. The user didn't choose that
+// name, so only an earlier export is replaced.
 pub fn export(path: Path, text: Str) -> Text {
   name = "{file_name(path)}.txt"
-  io.save("./{name}", text)
+  io.update("./{name}", wait: lock_wait, current => {
+    if current is some(found) and not report.is_export(found) {
+      fail Failure { message: "{name} is there already, and isn't an export" }
+    }
+
+    copy text.bytes
+  }) catch io.Error(e) {
+    fail Failure { message: "{e.unquoted()}" }
+  }
+
   name
 }
 
