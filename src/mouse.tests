@@ -65,6 +65,17 @@ test "Esc ends a drag even while the button is held" {
   expect screen.diagram() == link()
 }
 
+test "a state isn't dragged after its button was let go on another page" {
+  var screen = Driver.new(link())
+  (lost, open) = (find(screen, "Lost"), find(screen, "Open"))
+  send(edit screen, :press(:left), lost)
+  screen.press("2")
+  send(edit screen, :release(:left), lost)
+  screen.press("1")
+  drag(edit screen, Point { x: 60, y: each(0, 12) }, open)
+  expect screen.diagram() == link()
+}
+
 test "a click chooses an arrow's target" {
   var screen = Driver.new(link())
   screen.press("alose\r")
