@@ -1,3 +1,4 @@
+import ./diagram { Diagram }
 import ./driver { Driver, escape }
 import ./samples { link, paths }
 import ./slots
@@ -76,6 +77,16 @@ test "a state isn't dragged after its button was let go on another page" {
   expect screen.diagram() == link()
 }
 
+test "a click of another button doesn't drop the state that's being held" {
+  var screen = Driver.new(link())
+  (lost, open) = (find(screen, "Lost"), find(screen, "Open"))
+  send(edit screen, :press(:left), lost)
+  send(edit screen, :drag(:left), open)
+  send(edit screen, :press(:right), open)
+  send(edit screen, :release(:right), open)
+  expect screen.diagram() == link() and screen.app.mode is :dragging(_)
+}
+
 test "a click chooses an arrow's target" {
   var screen = Driver.new(link())
   screen.press("alose\r")
@@ -101,4 +112,88 @@ test "no mix of mouse and keys breaks the screen" (inputs: List<Input>) {
   }
 
   expect screen.diagram_with_all_undone() == link()
+}
+
+// A place on the screen: the name of one of the boxes, or anywhere at all.
+type Spot = on_box(u8) | anywhere(Column, Row)
+
+// What else the user does while the left button is down.
+type Aside = wander(Spot) | right_click | other_page | help
+
+type Asides = List<Aside> where it.size <= 4
+data Gesture { from: Spot, asides: Asides }
+type Gestures = List<Gesture> where it.size <= 5
+
+// The drawing is on these rows of the screen.
+const drawing_area = Rect { left: 0, top: 1, right: 79, bottom: 16 }
+
+fn place_of(screen: Driver, spot: Spot) -> Point {
+  match spot {
+    :anywhere(x, y) => Point { x, y }
+    :on_box(choice) => {
+      boxes = screen.app.editor.current.drawing.boxes
+      box = boxes[choice % boxes.size]
+      Point {
+        x: (box.left + 1 - screen.app.origin.x).clamp(0, 79),
+        y: (box.top + drawing_area.top - screen.app.origin.y).clamp(0, 23),
+      }
+    }
+  }
+}
+
+// Returns the name of the smallest box that's shown at this place.
+fn state_under(screen: Driver, at: Point) -> Text? {
+  if not drawing_area.has(at) { return none }
+  place = Point { x: screen.app.origin.x + at.x, y: screen.app.origin.y + at.y - drawing_area.top }
+  size_and_name = List.filled_by(screen.diagram().states.size, index => {
+    box = screen.app.editor.current.drawing.boxes[index]
+    (not box.has(place), box.right - box.left, screen.diagram().states[index].name)
+  })
+
+  (is_elsewhere, _, name) = try size_and_name.min()
+  if is_elsewhere { none } else { name }
+}
+
+fn parents(drawn: Diagram) -> Map<Text, Text?> {
+  Map.of(
+    drawn.states,
+    state => (
+      state.name,
+      drawn.parent(drawn.position(state.name)).map(box => drawn.states[box].name),
+    ),
+  )
+}
+
+test "the mouse moves only the state that it holds, and only when it lets go" (gestures: Gestures) {
+  var screen = Driver.new(link())
+  for gesture in gestures {
+    before = screen.diagram()
+    var pointer = place_of(screen, gesture.from)
+    held = state_under(screen, pointer)
+    send(edit screen, :press(:left), pointer)
+    for aside in gesture.asides {
+      match aside {
+        :wander(spot) => {
+          pointer = place_of(screen, spot)
+          send(edit screen, :drag(:left), pointer)
+        }
+        :right_click => {
+          send(edit screen, :press(:right), pointer)
+          send(edit screen, :release(:right), pointer)
+        }
+        :other_page => screen.press("2")
+        :help => screen.press("?")
+      }
+    }
+
+    expect screen.diagram() == before
+    send(edit screen, :release(:left), pointer)
+    if screen.app.mode is :reading_help { screen.press(escape) }
+    screen.press("1")
+    expect screen.app.mode is :browsing
+
+    for state, parent in parents(screen.diagram()) {
+      expect state == held or parent == parents(before)[state]
+    }
+  }
 }
