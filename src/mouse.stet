@@ -19,7 +19,8 @@ pub fn handle(edit app: App, event: MouseEvent, window: Extent) -> Bool {
     :drag(:left) => if app.grabbed is some(state) and app.mode is :browsing | :dragging(_) {
       app.drag_over(state, box)
     }
-    :release(_) => {
+    // The oldest terminals don't say which button it was.
+    :release(some(:left) | none) => {
       is_on_drawing = Rect.at(app.origin, window).has(place)
       if app.grabbed.take() is not none and app.mode is :dragging(drag) {
         if is_on_drawing { release(edit app, drag, place) } else { app.cancel() }
@@ -31,12 +32,20 @@ pub fn handle(edit app: App, event: MouseEvent, window: Extent) -> Bool {
   true
 }
 
+// For the events that the drawing doesn't use. A release on another page, or of another button,
+// lets go of the state without moving it.
+pub fn handle_elsewhere(edit app: App, event: MouseEvent) -> Bool {
+  lets_go = event.act is :release(_) and app.grabbed is not none
+  if lets_go { app.cancel() }
+  lets_go
+}
+
 fn press(edit app: App, box: Size?) {
   app.notice.clear()
   match app.mode {
-    :browsing => if box is some(at) {
-      app.point_at(at)
-      app.grabbed = at
+    :browsing => {
+      if box is some(at) { app.point_at(at) }
+      app.grabbed = box
     }
     :aiming(from, event, _) => if box is some(to) { app.perform(:add_arrow(from, event, to)) }
     :dragging(drag) => {

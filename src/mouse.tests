@@ -70,7 +70,7 @@ test "a state isn't dragged after its button was let go on another page" {
   var screen = Driver.new(link())
   (lost, open) = (find(screen, "Lost"), find(screen, "Open"))
   send(edit screen, :press(:left), lost)
-  screen.press("2")
+  screen.press(each("2", "3", "4"))
   send(edit screen, :release(:left), lost)
   screen.press("1")
   drag(edit screen, Point { x: 60, y: each(0, 12) }, open)
@@ -82,9 +82,11 @@ test "a click of another button doesn't drop the state that's being held" {
   (lost, open) = (find(screen, "Lost"), find(screen, "Open"))
   send(edit screen, :press(:left), lost)
   send(edit screen, :drag(:left), open)
-  send(edit screen, :press(:right), open)
-  send(edit screen, :release(:right), open)
-  expect screen.diagram() == link() and screen.app.mode is :dragging(_)
+  at = each(open, Point { x: 0, y: 0 })
+  send(edit screen, :press(:right), at)
+  send(edit screen, :release(:right), at)
+  send(edit screen, :release(:left), at)
+  expect screen.diagram() == link() and screen.app.mode is :browsing
 }
 
 test "a click chooses an arrow's target" {

@@ -6,6 +6,7 @@ import ./details
 import ./dialogs
 import ./drawing_page
 import ./list_pages
+import ./mouse
 import ./palette
 import ./report
 import ./table_page
@@ -37,6 +38,7 @@ pub fn show(edit app: App) {
     footer(app)
   })
 
+  ui.on_event(event => event is :mouse(action) and mouse.handle_elsewhere(edit app, action))
   if app.mode is :browsing {
     for page in Page.all {
       if ui.is_pressed(:char(page.key)) { app.turn_to(page) }
