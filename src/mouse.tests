@@ -89,6 +89,26 @@ test "a click of another button doesn't drop the state that's being held" {
   expect screen.diagram() == link() and screen.app.mode is :browsing
 }
 
+// This is taller than the screen.
+fn tall() -> Diagram {
+  samples.build(["A/B", "A/C", "D", "E/F", "G", "H", "I/J", "K", "L"])
+}
+
+test "a state is dropped in the box that has scrolled under the pointer" {
+  var screen = Driver.new(tall())
+  pointer = find(screen, "● F")
+  send(edit screen, :press(:left), find(screen, "│ D"))
+  send(edit screen, :drag(:left), pointer)
+  uses_wheel = each(true, false)
+  for _ in 0..3 {
+    if uses_wheel { send(edit screen, :scroll_down, pointer) } else { screen.press("j") }
+  }
+
+  expect state_under(screen, pointer) == "H" and screen.shows("Moving D into H")
+  send(edit screen, :release(:left), pointer)
+  expect paths(screen.diagram()).has("H/D")
+}
+
 test "a click chooses an arrow's target" {
   var screen = Driver.new(link())
   screen.press("alose\r")
