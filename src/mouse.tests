@@ -219,3 +219,34 @@ test "the mouse moves only the state that it holds, and only when it lets go" (g
     }
   }
 }
+
+type Motion = wander(Spot) | wheel(is_down: Bool) | scroll_key(is_down: Bool)
+type Motions = List<Motion> where it.size <= 6
+
+test "a state lands in the box that's under the pointer, however it got there" (
+  choice: u8,
+  first: Spot,
+  motions: Motions,
+) {
+  var screen = Driver.new(tall()), pointer = place_of(screen, :on_box(choice))
+  held = state_under(screen, pointer) else return
+  send(edit screen, :press(:left), pointer)
+  for motion in [Motion.wander(first)] + motions {
+    match motion {
+      :wander(spot) => {
+        pointer = place_of(screen, spot)
+        send(edit screen, :drag(:left), pointer)
+      }
+      :wheel(is_down) => send(edit screen, if is_down { :scroll_down } else { :scroll_up }, pointer)
+      :scroll_key(is_down) => screen.press(if is_down { "j" } else { "k" })
+    }
+  }
+
+  var expected = parents(tall())
+  box = state_under(screen, pointer)
+  is_own = box is some(name) and tall().contains(tall().position(held), tall().position(name))
+  if drawing_area.has(pointer) and not is_own { expected[held] = box }
+
+  send(edit screen, :release(:left), pointer)
+  expect parents(screen.diagram()) == expected
+}
