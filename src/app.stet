@@ -2,7 +2,8 @@
 import ./changes { Change }
 import ./diagram { Diagram }
 import ./editor { Edit, Editor }
-import ./geometry { Direction, Point }
+import ./geometry { Direction, Extent, Point }
+import ./navigation
 
 pub table Page | title: Str | key: Char {
   drawing      | "Drawing"  | '1'
@@ -28,6 +29,9 @@ pub type Preview = over_itself | refused(Text) | changes(Frozen<List<Change>>)
 // `over` is the box that the state would go into, or none for the top level.
 pub data Drag { state: Size, over: Size?, preview: Preview }
 
+// The state on which the mouse button went down, and where the pointer is now in the window.
+pub data Grab { state: Size, pointer: Point }
+
 pub type Mode =
   | browsing
   | naming(Prompt)
@@ -51,8 +55,8 @@ pub type App {
   // scrolls.
   pub origin: Point = Point { x: 0, y: 0 },
   pub follows_cursor: Bool = true,
-  // The state on which the mouse button went down, for as long as it's held.
-  pub grabbed: Size? = none,
+  // This is set for as long as the mouse button is held.
+  pub grabbed: Grab? = none,
   // The first column and row of the table that are shown, and the column of its cursor.
   pub table_origin: Point = Point { x: 0, y: 0 },
   pub table_column: Size = 0,
@@ -143,9 +147,27 @@ pub fn App.go_to(edit self, state: Str, event: Text?) {
   }
 }
 
-pub fn App.scroll(edit self, direction: Direction, cells: Int) {
-  @origin = @origin.toward(direction, cells)
+// Returns the place in the drawing that's shown at this place in the window.
+pub fn App.place_at(self, pointer: Point) -> Point {
+  Point { x: @origin.x + pointer.x, y: @origin.y + pointer.y }
+}
+
+pub fn App.box_under(self, pointer: Point) -> Size? {
+  navigation.box_at(@editor.current.drawing.boxes, @place_at(pointer))
+}
+
+// Drags the state that the mouse holds, if any, over the box that's under the pointer.
+pub fn App.follow_pointer(edit self) {
+  if @grabbed is some(grab) and @mode is :browsing | :dragging(_) {
+    @drag_over(grab.state, @box_under(grab.pointer))
+  }
+}
+
+pub fn App.scroll(edit self, direction: Direction, cells: Int, window: Extent) {
+  wanted = @origin.toward(direction, cells)
+  @origin = navigation.on_page(wanted, window, @editor.current.drawing.page)
   @follows_cursor = false
+  @follow_pointer()
 }
 
 // Returns the innermost state in which the protocol begins.

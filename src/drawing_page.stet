@@ -31,6 +31,7 @@ pub fn show(edit app: App) {
   ui.with_size((columns, rows) => {
     window = Extent { width: columns, height: rows }
     ui.on_event(event => event is :mouse(action) and mouse.handle(edit app, action, window))
+    scroll_keys(edit app, window)
     place_window(edit app, window)
     ui.canvas((edit frame) => {
       app.editor.current.drawing.paint(edit frame, app.origin, mark => style_of(app, mark))
@@ -93,6 +94,14 @@ fn style_of(app: App, mark: Mark) -> Style {
   }
 }
 
+fn scroll_keys(edit app: App, window: Extent) {
+  for direction in Direction.all {
+    if ui.is_pressed(:char(letter_key(direction))) {
+      app.scroll(direction, scroll_step(direction), window)
+    }
+  }
+}
+
 fn cursor_keys(edit app: App) {
   count = app.editor.current.diagram.states.size
   if count == 0 { return }
@@ -102,8 +111,6 @@ fn cursor_keys(edit app: App) {
       from = app.cursor() else app.editor.selected else 0
       app.point_at(navigation.neighbor(app.editor.current.drawing.boxes, from, direction) else from)
     }
-
-    if ui.is_pressed(:char(letter_key(direction))) { app.scroll(direction, scroll_step(direction)) }
   }
 
   if ui.is_pressed(:tab) { app.point_at(((app.cursor() else -1) + 1) % count) }

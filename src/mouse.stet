@@ -1,6 +1,6 @@
 // What the mouse does on the drawing. The keys can do all of it too.
 import extra/tui { MouseEvent }
-import ./app { App, Drag }
+import ./app { App, Drag, Grab }
 import ./geometry { Extent, Point, Rect }
 import ./navigation
 
@@ -8,19 +8,20 @@ const wheel_step = 3
 
 // `window` is the part of the screen that shows the drawing. Returns whether the event was used.
 pub fn handle(edit app: App, event: MouseEvent, window: Extent) -> Bool {
-  place = Point { x: app.origin.x + event.column, y: app.origin.y + event.row }
-  box = navigation.box_at(app.editor.current.drawing.boxes, place)
+  pointer = Point { x: event.column, y: event.row }
+  if edit app.grabbed is some(grab) { grab.pointer = pointer }
+
+  is_sideways = event.mods.has_shift
   match event.act {
-    :scroll_up => app.scroll(if event.mods.has_shift { :left } else { :up }, wheel_step)
-    :scroll_down => app.scroll(if event.mods.has_shift { :right } else { :down }, wheel_step)
-    :scroll_left => app.scroll(:left, wheel_step)
-    :scroll_right => app.scroll(:right, wheel_step)
-    :press(:left) => press(edit app, box)
-    :drag(:left) => if app.grabbed is some(state) and app.mode is :browsing | :dragging(_) {
-      app.drag_over(state, box)
-    }
+    :scroll_up => app.scroll(if is_sideways { :left } else { :up }, wheel_step, window)
+    :scroll_down => app.scroll(if is_sideways { :right } else { :down }, wheel_step, window)
+    :scroll_left => app.scroll(:left, wheel_step, window)
+    :scroll_right => app.scroll(:right, wheel_step, window)
+    :press(:left) => press(edit app, pointer)
+    :drag(:left) => app.follow_pointer()
     // The oldest terminals don't say which button it was.
     :release(some(:left) | none) => {
+      place = app.place_at(pointer)
       is_on_drawing = Rect.at(app.origin, window).has(place)
       if app.grabbed.take() is not none and app.mode is :dragging(drag) {
         if is_on_drawing { release(edit app, drag, place) } else { app.cancel() }
@@ -40,17 +41,18 @@ pub fn handle_elsewhere(edit app: App, event: MouseEvent) -> Bool {
   lets_go
 }
 
-fn press(edit app: App, box: Size?) {
+fn press(edit app: App, pointer: Point) {
+  box = app.box_under(pointer)
   app.notice.clear()
   match app.mode {
     :browsing => {
       if box is some(at) { app.point_at(at) }
-      app.grabbed = box
+      app.grabbed = box.map(state => Grab { state, pointer })
     }
     :aiming(from, event, _) => if box is some(to) { app.perform(:add_arrow(from, event, to)) }
     :dragging(drag) => {
-      app.grabbed = drag.state
-      app.drag_over(drag.state, box)
+      app.grabbed = Grab { state: drag.state, pointer }
+      app.follow_pointer()
     }
     :naming(_) | :removing_arrow(_, _) | :reading_help => {}
   }
