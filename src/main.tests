@@ -196,3 +196,13 @@ test "w replaces the previous export" {
   expect main() == 0
   expect Fs.files["link.json.txt"] == report.export(Analysis.of(samples.build(["A"])))
 }
+
+test "Alt-B and Alt-D edit the name in a prompt" {
+  run_as_written()
+  Stdin.after(1s, "nA\rnhalf open")
+  Stdin.after(2s, "\x1bb")
+  Stdin.after(3s, "\x1bd")
+  Stdin.after(4s, "shut\r")
+  Stdin.after(5s, "\x03")
+  expect main() == 130 and states_in("link.json") == ["A", "half shut"]
+}
