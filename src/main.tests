@@ -206,3 +206,30 @@ test "Alt-B and Alt-D edit the name in a prompt" {
   Stdin.after(5s, "\x03")
   expect main() == 130 and states_in("link.json") == ["A", "half shut"]
 }
+
+type Printable = u8 where ' ' <= it <= '~'
+type Chord = plain(Printable) | alt(Printable) | backspace | alt_backspace
+type Chords = List<Chord> where it.size <= 8
+
+// Returns none for Alt with a character that begins one of the terminal's own sequences.
+fn Chord.bytes(self) -> Text? {
+  match self {
+    :plain(key) => "{Char(key)}"
+    :alt(key) => if "[]OPX^_".has(key) { none } else { "\x1b{Char(key)}" }
+    :backspace => "\x7f"
+    :alt_backspace => "\x1b\x7f"
+  }
+}
+
+test "nothing that's typed in a prompt is taken for a command" (chords: Chords) {
+  run_as_written()
+  saved = file_format.encode(samples.link()).into_bytes()
+  Fs.files["link.json"] = saved
+  Stdin.after(1s, each("n", "r", "a", "2e"))
+  for index, keys in chords.filter_map(chord => chord.bytes()) + ["d"] {
+    Stdin.after(2s + 1s * index, keys)
+  }
+
+  Stdin.after(20s, "\x03")
+  expect main() == 130 and Fs.files["link.json"] == saved and not Fs.files.has("link.json.txt")
+}
