@@ -24,6 +24,7 @@
 - An entry has changed if its result or the box that it comes from has, or if it was added or removed. Renaming changes no entry.
 - Deleting a box deletes what's inside it, and the arrows that lead there. Undo goes back to when the file was opened.
 - A state that the mouse drops in the box it's already in goes to the place under the pointer. One that's dropped outside the drawing stays where it was, and so does one whose drag is ended by a click of another button.
+- A key that comes within 50 ms of Esc is read as Alt with that key, which edits the name in a prompt and does nothing elsewhere.
 - A new file is made at the first edit. A file that isn't a valid diagram is refused, with exit code 1.
 - A save that fails may still have replaced the file. That isn't taken for someone else's change, and an undo after it is saved too.
 - While a save is failing, the screen says so. If it still fails at the end, the diagram goes to `FILE.unsaved1` (or the next free number) in the working folder, or else to standard output, and the exit code is 1.

@@ -25,7 +25,7 @@ pub fn Driver.new(take drawn: Diagram, size: (Int, Int) = (80, 24)) -> Driver {
 }
 
 pub fn Driver.press(edit self, keys: Str) {
-  @session.send_keys(keys, uses_alt: false)
+  @session.send_keys(keys)
   @frame = @session.render((edit provider) => with ui.View = edit provider { view.show(edit @app) })
 }
 

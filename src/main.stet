@@ -63,10 +63,8 @@ fn use_files(path: Path, edit state: State) {
 
 // Takes over the terminal, runs the view until it ends, and then puts the terminal back.
 fn run_on_screen(path: Path, edit state: State) -> ui.Ending {
-  // There are no Alt keys, so Esc is never taken for one.
-  options = ui.Options { uses_alt: false }
   (ending, received) = terminal.full_screen(time_to_stop, screen => with ScreenIo = screen.io() {
-    ui.run(edit state, options, (edit draft, edit provider) => with ui.View = edit provider {
+    ui.run(edit state, (edit draft, edit provider) => with ui.View = edit provider {
       use_files(path, edit draft)
       view.show(edit draft.app)
     })
