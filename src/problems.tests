@@ -33,3 +33,10 @@ test "competing arrows are reported even when an inner arrow hides them" {
   found = problems_in(build(["A/B", "C"], ["A go C", "A go", "B go C"]))
   expect found.competing == [Case { state: "A", event: "go" }]
 }
+
+test "arrows compete if their events differ only in what can't be seen" {
+  var drawn = build(["A", "B"])
+  drawn.add_arrow(0, "rcv FIN", 0)
+  drawn.add_arrow(0, each("rcv FIN\u{200b}", "rcv\u{a0}FIN", "rcv F\u{ad}IN"), 1)
+  expect Problems.of(drawn, Table.of(drawn)).competing == [Case { state: "A", event: "rcv FIN" }]
+}
