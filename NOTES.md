@@ -15,7 +15,7 @@
 7. My work isn't lost: a saved diagram opens as I left it, and a file that's damaged, or that someone else has changed, isn't overwritten. Nor is any other file of mine.
 
 ## Other rules
-- A state's name is unique in the whole diagram, and so is an event's. Names are trimmed, case matters, and control characters are refused.
+- A state's name is unique in the whole diagram, and so is an event's. Names are trimmed, case matters, and control characters are refused. Any kind of space becomes a plain one, and invisible characters are dropped, apart from the joiners and selectors in emoji and other scripts.
 - An arrow that competes is accepted and reported, but an exact copy of an arrow is refused.
 - An outer box's arrow to itself leads to its start state, while an ignored event leaves the protocol where it is.
 - A state is reachable if the table leads to it from the start, by any of the arrows that compete. An outer box is reachable if anything inside it is. An unreachable state's unanswered events still count.
