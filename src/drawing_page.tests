@@ -31,6 +31,15 @@ test "the window follows the selection, and can be scrolled away from it" {
   expect screen.frame.text().lines()[16].ends_with("more: h← k↑ l→")
 }
 
+test "the scroll hint doesn't hide a label in the last row" {
+  var drawn = build(["A", "B", "C"], ["A go C", "C retry A"])
+  drawn.slide(2, 2, -1)
+  var screen = Driver.new(drawn, (40, 12))
+  expect screen.app.editor.current.drawing.text().lines().last()?.contains("retry") == true
+  screen.press("j".repeat(9) + "l".repeat(9))
+  expect screen.shows("retry")
+}
+
 test "a diagram is drawn from nothing, by keys" {
   var screen = Driver.new(build([]))
   screen.press("nClosed\rnOpen\rNIdle\rnBusy\r")
