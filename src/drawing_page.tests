@@ -40,6 +40,41 @@ test "the scroll hint doesn't hide a label in the last row" {
   expect screen.shows("retry")
 }
 
+type Columns = Int where 30 <= it <= 80
+type Rows = Int where 10 <= it <= 24
+type FewSteps = List<samples.Step> where it.size <= 8
+
+test "every character of the drawing can be scrolled into sight" (
+  steps: FewSteps,
+  columns: Columns,
+  rows: Rows,
+) {
+  var screen = Driver.new(samples.after_steps(steps), (columns, rows))
+  shown = copy screen.app.editor.current.drawing
+  var unseen = shown.text().lines().map(line => line.char_list())
+
+  // Sweep from the top left, and blank out whatever is on the screen where it should be.
+  screen.press("k".repeat(unseen.size))
+  for _ in 0..=unseen.size / 3 {
+    screen.press("h".repeat(shown.page.right / 8))
+    for _ in 0..=shown.page.right / 8 {
+      (left, top) = (screen.app.origin.x - shown.page.left, screen.app.origin.y - shown.page.top)
+      for y, line in screen.frame.text().lines()[1..] {
+        if top + y >= unseen.size { break }
+        for x, char in line.char_list() {
+          if unseen[top + y].get(left + x) == char { unseen[top + y][left + x] = ' ' }
+        }
+      }
+
+      screen.press("l")
+    }
+
+    screen.press("j")
+  }
+
+  expect unseen.all(line => line.all(char => char == ' '))
+}
+
 test "a diagram is drawn from nothing, by keys" {
   var screen = Driver.new(build([]))
   screen.press("nClosed\rnOpen\rNIdle\rnBusy\r")
