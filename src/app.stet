@@ -2,7 +2,7 @@
 import ./changes { Change }
 import ./diagram { Diagram }
 import ./editor { Edit, Editor }
-import ./geometry { Direction, Extent, Point }
+import ./geometry { Direction, Extent, Point, Rect }
 import ./navigation
 
 pub table Page | title: Str | key: Char {
@@ -163,9 +163,14 @@ pub fn App.follow_pointer(edit self) {
   }
 }
 
+// The window can go one row past the drawing, since the scroll hint is written over its last row.
+pub fn App.move_window(edit self, origin: Point, window: Extent) {
+  page = @editor.current.drawing.page
+  @origin = navigation.on_page(origin, window, Rect { ..page, bottom: page.bottom + 1 })
+}
+
 pub fn App.scroll(edit self, direction: Direction, cells: Int, window: Extent) {
-  wanted = @origin.toward(direction, cells)
-  @origin = navigation.on_page(wanted, window, @editor.current.drawing.page)
+  @move_window(@origin.toward(direction, cells), window)
   @follows_cursor = false
   @follow_pointer()
 }

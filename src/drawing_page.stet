@@ -61,7 +61,7 @@ fn place_window(edit app: App, window: Extent) {
     origin = navigation.revealing(origin, window, shown.boxes[at].grown(2, 1))
   }
 
-  app.origin = navigation.on_page(origin, window, shown.page)
+  app.move_window(origin, window)
 }
 
 // Names the keys that scroll to the parts of the page that are out of sight.
