@@ -163,6 +163,13 @@ test "long labels between a box and a state inside it all find room" {
   ]))
 }
 
+test "five long labels between a state and the one below it all find room" {
+  var drawn = build(["A", "B"])
+  drawn.slide(1, -1, 1)
+  for number in 0..5 { drawn.add_arrow(0, "retransmission_timeout_{number}", 1) }
+  expect_every_arrow_drawn(drawn)
+}
+
 test "every arrow can be followed where each box has one to every other" {
   var dense = build(["A/B/C", "A/D", "E", "F/G"])
   for from in 0..dense.states.size {
