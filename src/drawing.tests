@@ -170,6 +170,35 @@ test "five long labels between a state and the one below it all find room" {
   expect_every_arrow_drawn(drawn)
 }
 
+type LabelWidth = Int where 2 <= it <= 40
+type BundleSize = Int where 1 <= it <= 8
+
+// Each bit of `reversed` turns one arrow around.
+test "up to eight arrows between two boxes all get lines, wherever the boxes are" (
+  count: BundleSize,
+  width: LabelWidth,
+  reversed: u8,
+) {
+  (paths, columns, rows) = each(
+    ("A B", 0, 0),
+    ("A B", -1, 1),
+    ("A B", 0, 1),
+    ("A/C B/D", 0, 0),
+    ("A/C B/D", -1, 1),
+    ("A/B", 0, 0),
+    ("A/C/B", 0, 0),
+  )
+  var drawn = build(paths.words().list())
+  (a, b) = (drawn.position("A"), drawn.position("B"))
+  drawn.slide(b, columns, rows)
+  for number in 0..count {
+    (from, to) = if (reversed >> number) & 1 == 1 { (b, a) } else { (a, b) }
+    drawn.add_arrow(from, "e{number}".pad_end(width, 'x'), to)
+  }
+
+  expect_every_arrow_drawn(drawn)
+}
+
 test "every arrow can be followed where each box has one to every other" {
   var dense = build(["A/B/C", "A/D", "E", "F/G"])
   for from in 0..dense.states.size {
