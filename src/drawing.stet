@@ -56,8 +56,14 @@ table head(direction: Direction) -> Str {
   :up    => "▲"
 }
 
-// If an arrow doesn't fit, the boxes are spread further apart and everything is drawn again.
-const slacks = [0, 1, 3]
+// If an arrow doesn't fit, the boxes are spread further apart and everything is drawn again. The
+// last try also makes room for a detour for each arrow that has been left out.
+table Spacing | slack: Int | has_detours: Bool {
+  tight       | 0          | false
+  loose       | 1          | false
+  looser      | 3          | false
+  roundabout  | 3          | true
+}
 
 // A drawing that took more search steps than this is too slow to repeat after every edit.
 const max_work_to_repeat = 1_000_000
@@ -68,11 +74,11 @@ data Attempt { drawing: Drawing, missing: List<Link>, work: Int }
 pub fn Drawing.of(drawn: Diagram, found: Problems) -> Drawing {
   texts = captions.of(drawn, found)
   links = layout.links(drawn)
-  var best = attempt(drawn, found, texts, links, slacks[0], [])
+  var best = attempt(drawn, found, texts, links, :tight, [])
   var crowded_out = copy best.missing
-  for slack in slacks[1..] {
+  for spacing in Spacing.all[1..] {
     if best.missing.is_empty() or best.work > max_work_to_repeat { break }
-    roomier = attempt(drawn, found, texts, links, slack, crowded_out)
+    roomier = attempt(drawn, found, texts, links, spacing, crowded_out)
     crowded_out.append(roomier.missing)
     if roomier.missing.size < best.missing.size { best = roomier }
   }
@@ -86,10 +92,12 @@ fn attempt(
   found: Problems,
   texts: [Caption],
   links: [Link],
-  slack: Int,
+  spacing: Spacing,
   crowded_out: [Link],
 ) -> Attempt {
-  Layout { page, boxes } = layout.arrange(drawn, texts.map(text => text.extent()), links, slack)
+  detours = links.filter(link => spacing.has_detours and crowded_out.has(link))
+  Layout { page, boxes } =
+    layout.arrange(drawn, texts.map(text => text.extent()), links, spacing.slack, detours)
   var board = Board.new(page, boxes), marks = List<Mark>()
   for at, box in boxes {
     role: Role = if found.unreachable.has(drawn.states[at].name) { :unreachable } else { :border }

@@ -43,8 +43,15 @@ pub fn links(drawn: Diagram) -> List<Link> {
 }
 
 // `texts` has the size of each state's text. Its first line is the title, which an outer box has
-// in its border. `slack` widens every gap, for when the arrows didn't fit.
-pub fn arrange(drawn: Diagram, texts: [Extent], all_links: [Link], slack: Int) -> Layout {
+// in its border. `slack` widens every gap, for when the arrows didn't fit, and each of `detours`
+// gets room to go around the other boxes.
+pub fn arrange(
+  drawn: Diagram,
+  texts: [Extent],
+  all_links: [Link],
+  slack: Int,
+  detours: [Link],
+) -> Layout {
   count = drawn.states.size
 
   // The top level's grid and extent come last.
@@ -61,7 +68,9 @@ pub fn arrange(drawn: Diagram, texts: [Extent], all_links: [Link], slack: Int) -
   for link in all_links {
     ends[link.from] += 1
     ends[link.to] += 1
-    reserve_room(edit grids, slot_of, drawn.levels(link.from), drawn.levels(link.to), link, slack)
+    common =
+      reserve_room(edit grids, slot_of, drawn.levels(link.from), drawn.levels(link.to), link, slack)
+    if detours.has(link) { grids[common].add_detour(link.label_width) }
   }
 
   // Sizes go from the inside out, and places from the outside in.
@@ -107,7 +116,8 @@ fn innermost_extent(caption: Extent, ends: Int, slack: Int) -> Extent {
   }
 }
 
-// `from` and `to` are the levels of the link's two ends, innermost first.
+// `from` and `to` are the levels of the link's two ends, innermost first. Returns the grid that
+// holds both.
 fn reserve_room(
   edit grids: [Grid],
   slot_of: [Slot],
@@ -115,7 +125,7 @@ fn reserve_room(
   take to: List<Size>,
   link: Link,
   slack: Int,
-) {
+) -> Size {
   var common = grids.size - 1
   while from.last() is some(box) and to.last() == box {
     common = box
@@ -143,6 +153,18 @@ fn reserve_room(
       beside.least = max(beside.least, link.label_width + arrow_overhead)
     }
   }
+
+  common
+}
+
+// Makes room for one more line, and its label, to go around all that's in this box.
+fn Grid.add_detour(edit self, label_width: Int) {
+  @add_lane_around()
+  for side in [0, @gaps_across.size - 1] {
+    @gaps_across[side].least = max(@gaps_across[side].least, label_width + arrow_overhead) + 1
+  }
+
+  for side in [0, @gaps_down.size - 1] { @gaps_down[side].lanes += 2 }
 }
 
 fn Grid.add_lane_around(edit self) {

@@ -1,8 +1,8 @@
 import ./samples { Step, after_steps, build }
 
-fn arranged(drawn: Diagram, slack: Int = 0) -> Layout {
+fn arranged(drawn: Diagram, slack: Int = 0, has_detours: Bool = false) -> Layout {
   texts = drawn.states.map(state => Extent { width: state.name.size, height: 1 })
-  arrange(drawn, texts, links(drawn), slack)
+  arrange(drawn, texts, links(drawn), slack, if has_detours { links(drawn) } else { [] })
 }
 
 fn is_inside(inner: Rect, outer: Rect) -> Bool { outer.union(inner.grown(1, 1)) == outer }
@@ -14,9 +14,10 @@ fn are_apart(a: Rect, b: Rect) -> Bool {
 test "a box is inside those that hold it, and clear of all others" (
   steps: List<Step>,
   is_roomy: Bool,
+  has_detours: Bool,
 ) {
   drawn = after_steps(steps)
-  Layout { page, boxes } = arranged(drawn, if is_roomy { 3 } else { 0 })
+  Layout { page, boxes } = arranged(drawn, if is_roomy { 3 } else { 0 }, has_detours)
   for at, box in boxes {
     expect is_inside(box, Rect.at(Point { x: 0, y: 0 }, page))
     for earlier, other in boxes[..at] {
