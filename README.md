@@ -60,15 +60,17 @@ Proved, for every diagram:
 - The editor's table, problems and drawing are always those of its current diagram.
 - An edit, an undo or a redo lists every entry that differs between the tables before and after it,
   once, and no other. Renaming lists none.
-- A drag's preview is never out of date, and the drop lists the same changes.
+- Undo goes back through each earlier diagram in turn, and redo comes forward again, until an edit
+  changes the diagram.
+- A drag's preview is never out of date, and a drop into another box lists the same changes.
 
 Apart from building the table, the proofs are about calls that finish, so they don't rule out a
 panic. They stop at the lists above, before anything is put into words or drawn.
 
 Only tested:
-- That each of the other edits does what it says, that the editor makes the edit that it's asked
-  for, and that undo and redo come to the right version. Generated runs of every kind of edit, with
-  undos and redos, are compared with a plain model: the states, arrows, table, problems and changes.
+- That each of the other edits does what it says, and that the editor makes the edit that it's
+  asked for. Generated runs of every kind of edit, with undos and redos, are compared with a plain
+  model: the states, arrows, table, problems and changes.
 - The drawing. Tests follow each arrow through the text and read each box's marks, and compare what
   they read with the diagram and its problems.
 - The keys, the mouse, and the words on the screen and in the export. A script checks the printed

@@ -91,8 +91,21 @@ pub fn Editor.preview_move(self, at: Size, parent: Size?) -> List<Change> {
 
 // Whether the editor lists just the entries that `step` changed, on the way here from `before`.
 spec fn Editor.lists_changes(self, before: Editor, step: Edit) -> Bool {
-  if step.is_renaming() { return @changes.value.is_empty() }
+  if step is :rename_state(_, _) | :rename_event(_, _) { return @changes.value.is_empty() }
   @changes.value == changes.between(before.current.grid, @current.grid)
+}
+
+// Whether `now` has the versions of `before`, and then the diagram that was left by `step`.
+spec fn remembers(
+  now: [Frozen<Version>],
+  before: [Frozen<Version>],
+  left: Diagram,
+  step: Edit,
+) -> Bool {
+  now.size == before.size + 1
+    and now[..before.size] == before
+    and now[before.size].diagram == left
+    and now[before.size].step == step
 }
 
 // An edit that leaves the diagram as it was isn't a step to undo.
@@ -101,6 +114,13 @@ pub fn Editor.apply(edit self, step: Edit) {
   claim succeeds == (edited(old @current.diagram, step) returns _)
   claim if succeeds {
     @current.diagram == edited(old @current.diagram, step) and @lists_changes(old self, step)
+  }
+
+  // The next undo comes back across this edit, and there's nothing to redo.
+  claim if @current.diagram == old @current.diagram {
+    @past == old @past and @future == old @future
+  } else {
+    remembers(@past, old @past, old @current.diagram, step) and @future.is_empty()
   }
 
   // A drop changes just what its preview said that it would.
@@ -123,7 +143,12 @@ pub fn Editor.apply(edit self, step: Edit) {
 pub fn Editor.undo(edit self) -> Bool {
   claim result == not (old @past).is_empty()
   claim if (old @past).last() is some(back) {
-    @current.diagram == back.diagram and @lists_changes(old self, back.step)
+    @current.diagram == back.diagram
+      and @lists_changes(old self, back.step)
+      and @past == (old @past)[..(old @past).size - 1]
+      and remembers(@future, old @future, old @current.diagram, back.step)
+  } else {
+    identical(self, old self)
   }
 
   version = @past.pop() else return false
@@ -135,7 +160,12 @@ pub fn Editor.undo(edit self) -> Bool {
 pub fn Editor.redo(edit self) -> Bool {
   claim result == not (old @future).is_empty()
   claim if (old @future).last() is some(next) {
-    @current.diagram == next.diagram and @lists_changes(old self, next.step)
+    @current.diagram == next.diagram
+      and @lists_changes(old self, next.step)
+      and @future == (old @future)[..(old @future).size - 1]
+      and remembers(@past, old @past, old @current.diagram, next.step)
+  } else {
+    identical(self, old self)
   }
 
   version = @future.pop() else return false
