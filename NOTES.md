@@ -4,6 +4,9 @@
 - **Where does an arrow to an outer box lead?** The spec doesn't say. Each box has a start state, as in a statechart, and the arrow leads there. The top level's start state is where the protocol begins.
 - **What does the table hold where two arrows compete?** One entry that names both and picks neither. It doesn't fall back on an outer arrow.
 - **How does a group say that an event rightly does nothing?** A box can ignore an event. That counts as an arrow in every rule.
+- **May a name look like one of the drawing's marks?** It may. So an event named `!ack`, a common way to write a send, reads as a competing arrow in the exported drawing, though the table and the problems are right. The alternatives are another mark, or refusing such names.
+- **Is it enough to write an arrow below a crowded drawing?** That's what happens when the search for its line gives up. A line for every arrow would need a layout that gives each its own lane, and much larger drawings.
+- **How large can a diagram be?** There's no limit, but every edit lays out the whole drawing again, which takes seconds beyond about 100 states. The alternative is to save first and draw in the background.
 
 ## Rules that must always hold
 1. The innermost arrow for an event always wins, and an outer box's arrow applies to everything inside it that has none of its own.
@@ -25,7 +28,7 @@
 - Deleting a box deletes what's inside it, and the arrows that lead there. Undo goes back to when the file was opened.
 - A state that the mouse drops in the box it's already in goes to the place under the pointer. One that's dropped outside the drawing stays where it was, and so does one whose drag is ended by a click of another button.
 - A key that comes within 50 ms of Esc is read as Alt with that key, which edits the name in a prompt and does nothing elsewhere.
-- A new file is made at the first edit. A file that isn't a valid diagram is refused, with exit code 1.
+- A new file is made at the first edit. A file that isn't a valid diagram is refused, with exit code 1. So is a link in the working folder that leads out of it, though the file can be opened by its own path.
 - A save that fails may still have replaced the file. That isn't taken for someone else's change, and an undo after it is saved too.
 - While a save is failing, the screen says so. If it still fails at the end, the diagram goes to `FILE.unsaved1` (or the next free number) in the working folder, or else to standard output, and the exit code is 1.
 - An export is UTF-8, has a line for each entry, and replaces the previous export. It's refused if any other file has its name.

@@ -23,7 +23,7 @@ arrows are highlighted as you draw.
     tmp/main examples/tcp.json --print     # prints the drawing, the table and the problems
 
 Every edit is saved as you go. `w` exports the same text as `--print`, to `session.json.txt` in the
-working folder.
+working folder, unless a file that isn't an export has that name.
 
 | Where | Keys |
 |-|-|
@@ -38,8 +38,12 @@ working folder.
 To drag, press `m`, choose a box (or `t` for the top level), and press Enter. The mouse drags too.
 The entries that would change are listed on the way, and those that did are marked `*` in the table.
 
-Redrawing after an edit takes about 0.1 s with 30 states and 80 arrows, and a few seconds with 300
-states and 900 arrows. In a crowded drawing, an arrow that finds no room is written below it.
+Redrawing after an edit takes about 0.2 s with 30 states and 80 arrows, 1 to 2 s with 100 and 300,
+and 5 to 10 s with 300 and 900, where an export needs about 700 MB. Closing the terminal during a
+redraw of more than 5 s loses the edits that are waiting for it.
+
+In a crowded drawing, an arrow that finds no room is written below it. That's rare up to 60 arrows
+in all, but 14 with long labels between the same two boxes can be enough.
 
 ## How sure it is
 
@@ -76,7 +80,8 @@ Only tested:
 - The keys, the mouse, and the words on the screen and in the export. A script checks the printed
   table and problems of large diagrams against a second model.
 - Saving and opening, including a crash during a save, a save that fails after it has replaced the
-  file, a full disk and several editors on one file.
+  file, a full disk, several editors on one file, and that other files are left alone.
+- That names which differ only in invisible characters, or in the kind of space, are one name.
 
 Checked as it runs: a file is opened by making the edits that would build it, so one that breaks a
 rule is refused.
