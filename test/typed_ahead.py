@@ -5,6 +5,7 @@ import os
 import select
 import signal
 import subprocess
+import termios
 import time
 from concurrent.futures import ThreadPoolExecutor
 
@@ -36,15 +37,14 @@ class Editor:
 
     def __init__(self, name):
         write(name, ring(100))
-        self.terminal, its_end = os.openpty()
+        self.terminal, self.its_end = os.openpty()
         # The first terminal that a new session opens is the one whose closing sends it SIGHUP.
-        command = ["sh", "-c", 'exec "$0" "$1" <>"$2" >&0 2>&0', PROGRAM, name, os.ttyname(its_end)]
+        command = ["sh", "-c", 'exec "$0" "$1" <>"$2" >&0 2>&0', PROGRAM, name, os.ttyname(self.its_end)]
         self.process = subprocess.Popen(command, start_new_session=True)
         shown = b""
         while b"q quit" not in shown:
             assert select.select([self.terminal], [], [], 60)[0], "it drew nothing"
             shown += os.read(self.terminal, 65536)
-        os.close(its_end)
 
     def type(self, keys):
         os.write(self.terminal, keys.encode())
@@ -87,8 +87,37 @@ def twenty_states(how, has_rival):
     assert read(name) == ring(40) if has_rival else not os.path.exists(name + ".unsaved1")
 
 
-with ThreadPoolExecutor() as pool:
+def keys_during_a_redraw(how):
+    name = f"{how.name}-during.json"
+    editor = Editor(name)
+    for state in new_states(4):
+        editor.type(keys_for([state]))
+        time.sleep(0.3)
+    editor.stop(how)
+    expect_added(name, new_states(4))
+
+
+def second_interrupt():
+    editor = Editor("signals.json")
+    editor.type(keys_for(new_states(3)))
+    editor.process.send_signal(signal.SIGINT)
+    time.sleep(0.3)
+    editor.stop(signal.SIGINT)
+    expect_added("signals.json", new_states(3))
+
+
+def terminal_that_takes_no_output():
+    editor = Editor("stuck.json")
+    termios.tcflow(editor.its_end, termios.TCOOFF)
+    editor.type(keys_for(new_states(2)))
+    editor.stop(signal.SIGTERM)
+    expect_added("stuck.json", new_states(2))
+
+
+with ThreadPoolExecutor(4) as pool:
     stops = [signal.SIGHUP, signal.SIGTERM]
     runs = [pool.submit(twenty_states, how, has_rival) for how in stops for has_rival in [False, True]]
+    runs += [pool.submit(keys_during_a_redraw, how) for how in stops]
+    runs += [pool.submit(second_interrupt), pool.submit(terminal_that_takes_no_output)]
     for run in runs:
         run.result()
