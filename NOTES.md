@@ -16,6 +16,7 @@
 5. Dragging a state shows exactly the entries that changed, and loses no state or arrow.
 6. The drawing tells the truth: a box is drawn inside just the boxes that hold it, and no arrow is left out or joins the wrong boxes.
 7. My work isn't lost: a saved diagram opens as I left it, and a file that's damaged, or that someone else has changed, isn't overwritten. Nor is any other file of mine.
+8. An edit that the program has received isn't lost because the terminal closes or the program is told to stop.
 
 ## Other rules
 - A state's name is unique in the whole diagram, and so is an event's. Names are trimmed, case matters, and control characters are refused. Any kind of space becomes a plain one, and invisible characters are dropped, apart from the joiners and selectors in emoji and other scripts.
@@ -28,6 +29,8 @@
 - Deleting a box deletes what's inside it, and the arrows that lead there. Undo goes back to when the file was opened.
 - A state that the mouse drops in the box it's already in goes to the place under the pointer. One that's dropped outside the drawing stays where it was, and so does one whose drag is ended by a click of another button.
 - A key that comes within 50 ms of Esc is read as Alt with that key, which edits the name in a prompt and does nothing elsewhere.
+- After SIGTERM, SIGHUP, SIGINT or SIGQUIT, the program saves or rescues its edits and then ends by that signal, and a second one doesn't hurry it. A name that wasn't confirmed with Enter makes no edit. If the terminal takes no output for 5 s after the last save, the program ends without it.
+- Keys that are typed ahead after `q`, Ctrl-C or Ctrl-Z were meant for the shell, and make no edits.
 - A new file is made at the first edit. A file that isn't a valid diagram is refused, with exit code 1. So is a link in the working folder that leads out of it, though the file can be opened by its own path.
 - A save that fails may still have replaced the file. That isn't taken for someone else's change, and an undo after it is saved too.
 - While a save is failing, the screen says so. If it still fails at the end, the diagram goes to `FILE.unsaved1` (or the next free number) in the working folder, or else to standard output, and the exit code is 1.

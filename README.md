@@ -39,8 +39,13 @@ To drag, press `m`, choose a box (or `t` for the top level), and press Enter. Th
 The entries that would change are listed on the way, and those that did are marked `*` in the table.
 
 Redrawing after an edit takes about 0.2 s with 30 states and 80 arrows, 1 to 2 s with 100 and 300,
-and 5 to 10 s with 300 and 900, where an export needs about 700 MB. Closing the terminal during a
-redraw of more than 5 s loses the edits that are waiting for it.
+and 5 to 10 s with 300 and 900, where an export needs about 700 MB.
+
+You can type ahead of the redraws. If the terminal closes, or a signal such as SIGTERM comes, the
+program makes and saves all the edits that are waiting before it ends, which takes a redraw for
+each. Keys can still be lost before they reach it: those typed before the first drawing appears,
+those on their way as the terminal closes (over SSH, say), and those that come more than 0.1 s after
+a signal. SIGKILL or a power cut loses the edits that are waiting.
 
 In a crowded drawing, an arrow that finds no room is written below it. That's rare up to 60 arrows
 in all, but 14 with long labels between the same two boxes can be enough.
@@ -81,6 +86,7 @@ Only tested:
   table and problems of large diagrams against a second model.
 - Saving and opening, including a crash during a save, a save that fails after it has replaced the
   file, a full disk, several editors on one file, and that other files are left alone.
+- That the edits which were typed ahead are saved when the terminal closes or a signal comes.
 - That names which differ only in invisible characters, or in the kind of space, are one name.
 
 Checked as it runs: a file is opened by making the edits that would build it, so one that breaks a

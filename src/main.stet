@@ -3,9 +3,7 @@
 // Edits the nested state diagram in FILE, or prints it with its table.
 import cli
 import io
-import screen_io { ScreenIo }
 import system
-import terminal
 import extra/term_ui as ui
 import ./analysis { Analysis }
 import ./app { App }
@@ -13,6 +11,7 @@ import ./diagram { Diagram }
 import ./file_format
 import ./report
 import ./storage { Stored }
+import ./type_ahead
 import ./view
 
 // Draws a protocol's nested states, and builds the table of what every event does in every state.
@@ -23,13 +22,13 @@ data Options {
 
 Options is cli.Cli { file as "FILE" }
 
-// How long the program has to finish after a signal such as SIGTERM.
-const time_to_stop = 5s
-
 // How soon an edit is saved, and how often a save that fails is tried again.
 const save_interval = 300ms
 
-type State { app: App, stored: Frozen<Stored> }
+// Why the last save failed, and the file that has the diagram instead, if any.
+data Unsaved { reason: Text, rescued_in: Text? }
+
+type State { app: App, stored: Frozen<Stored>, unsaved: Unsaved? = none }
 
 fn State.has_unsaved_edits(self) -> Bool { not @stored.holds(@app.editor.current.diagram) }
 
@@ -41,6 +40,15 @@ fn State.save(edit self, path: Path) {
   }
 
   @stored = Frozen.of(stored)
+}
+
+// Keeps the user's work somewhere else, when it can't be saved in its own file.
+fn State.save_or_rescue(edit self, path: Path) {
+  if not @has_unsaved_edits() { return }
+  @save(path) catch failure {
+    rescued_in: Text? = storage.rescue(path, @app.editor.current.diagram) catch _ { none }
+    @unsaved = Unsaved { reason: failure.message, rescued_in }
+  }
 }
 
 // The part of the screen's behavior that needs files.
@@ -61,18 +69,16 @@ fn use_files(path: Path, edit state: State) {
   }
 }
 
-// Takes over the terminal, runs the view until it ends, and then puts the terminal back.
+// The last edits are saved however the screen ends.
 fn run_on_screen(path: Path, edit state: State) -> ui.Ending {
-  (ending, received) = terminal.full_screen(time_to_stop, screen => with ScreenIo = screen.io() {
-    ui.run(edit state, (edit draft, edit provider) => with ui.View = edit provider {
+  type_ahead.run(
+    edit state,
+    (edit draft, edit provider) => with ui.View = edit provider {
       use_files(path, edit draft)
       view.show(edit draft.app)
-    })
-  })
-
-  // If a signal stopped the program, it exits by that signal once main has returned.
-  if received is some(signal) { Signals.exit_with_signal(signal) }
-  ending
+    },
+    (edit last) => last.save_or_rescue(path),
+  )
 }
 
 fn complain(message: Str) -> u8 { io.report(1, "statenest: {system.unquoted_line(message)}") }
@@ -86,14 +92,14 @@ fn print(path: Path, stored: Stored) -> u8 {
   0
 }
 
-// Keeps the user's work somewhere else, when it can't be saved in its own file.
-fn rescue(path: Path, drawn: Diagram, reason: Str) -> u8 {
-  name = storage.rescue(path, drawn) catch _ {
+// Says where the user's work is, and prints it if it's nowhere else.
+fn report_unsaved(drawn: Diagram, unsaved: Unsaved) -> u8 {
+  name = unsaved.rescued_in else {
     Console.print(file_format.encode(drawn))
-    return complain("not saved: {reason}. Your diagram is printed above.")
+    return complain("not saved: {unsaved.reason}. Your diagram is printed above.")
   }
 
-  complain("not saved: {reason}. Your diagram is in {name}.")
+  complain("not saved: {unsaved.reason}. Your diagram is in {name}.")
 }
 
 table exit_code_for(ending: ui.Ending) -> u8 {
@@ -107,14 +113,8 @@ fn run_editor(path: Path, take stored: Stored) -> u8 {
     complain("can't use the terminal: {e}")
   }
 
-  // The last edits are saved however the screen ended.
-  if state.has_unsaved_edits() {
-    state.save(path) catch failure {
-      return rescue(path, state.app.editor.current.diagram, failure.message)
-    }
-  }
-
-  exit_code
+  unsaved = state.unsaved else return exit_code
+  report_unsaved(state.app.editor.current.diagram, unsaved)
 }
 
 fn main() -> u8 {

@@ -63,3 +63,28 @@ test "however far behind the screen is when it's stopped, all that was typed is 
     expect not has_rival or read_file("link.json") == "theirs"
   })
 }
+
+test "the keys before q, Ctrl-C or Ctrl-Z make their edits, and those after it don't"
+    with scenarios {
+  run_as_written()
+  key = each("q", "\x03", "\x1a")
+  scenarios.run(main.main, autostart: false, () => {
+    write_file("link.json.txt", "")
+    running = start_command("link.json", has_terminal: true)
+    wait(1s)
+    stall_disk("link.json.txt")
+    for keys in ["nA\rwnB\r{key}", "dmesg\r"] {
+      running.type_text(keys)
+      wait(1s)
+    }
+
+    stall_disk(none)
+    for signal in [SignalKind.cont, :term] {
+      wait(1s)
+      running.signal(signal)
+    }
+
+    expect running.wait_for_exit(1m) is not none
+    expect read_file("link.json") == file_format.encode(samples.build(["A", "B"]))
+  })
+}
