@@ -88,3 +88,27 @@ test "the keys before q, Ctrl-C or Ctrl-Z make their edits, and those after it d
     expect read_file("link.json") == file_format.encode(samples.build(["A", "B"]))
   })
 }
+
+// Returns the file after these bursts of keys, which all come while the screen is held up.
+fn saved_after(bursts: [Text]) -> Text? {
+  write_file("link.json.txt", "")
+  running = start_command("link.json", has_terminal: true)
+  wait(1s)
+  stall_disk("link.json.txt")
+  for keys in ["w"] + bursts {
+    running.type_text(keys)
+    wait(200ms)
+  }
+
+  running.signal(:hup)
+  stall_disk(none)
+  expect running.wait_for_exit(1m) == 129
+  read_file("link.json")
+}
+
+test "Esc cancels a name that's typed ahead" with scenarios {
+  run_as_written()
+  scenarios.run(main.main, autostart: false, () => {
+    expect saved_after(["nOops\x1b", "nB\r"]) == file_format.encode(samples.build(["B"]))
+  })
+}
