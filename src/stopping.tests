@@ -112,3 +112,27 @@ test "Esc cancels a name that's typed ahead" with scenarios {
     expect saved_after(["nOops\x1b", "nB\r"]) == file_format.encode(samples.build(["B"]))
   })
 }
+
+type Burst = new | rename | letter | enter | escape | alt_b | left | slow_paste
+type Bursts = List<Burst> where it.size <= 12
+
+table pieces_of(burst: Burst) -> List<Text> {
+  :new        => ["n"]
+  :rename     => ["r"]
+  :letter     => ["z"]
+  :enter      => ["\r"]
+  :escape     => ["\x1b"]
+  :alt_b      => ["\x1bb"]
+  :left       => [driver.left]
+  :slow_paste => ["\x1b[200~pasted\x1b", "[201~"]
+}
+
+test "keys mean the same when they have to wait" (bursts: Bursts) with scenarios {
+  run_as_written()
+  typed: List<List<Text>> = [["nA\rnB"]] + bursts.map(pieces_of) + [["y\r"]]
+  var patient = Driver.new(samples.build([]))
+  for pieces in typed { patient.press(pieces.join("")) }
+  scenarios.run(main.main, autostart: false, () => {
+    expect saved_after(typed.flatten()) == file_format.encode(patient.diagram())
+  })
+}
