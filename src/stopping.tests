@@ -113,18 +113,19 @@ test "Esc cancels a name that's typed ahead" with scenarios {
   })
 }
 
-type Burst = new | rename | letter | enter | escape | alt_b | left | slow_paste
+type Burst = new | rename | letter | enter | escape | two_escapes | alt_b | left | slow_paste
 type Bursts = List<Burst> where it.size <= 12
 
 table pieces_of(burst: Burst) -> List<Text> {
-  :new        => ["n"]
-  :rename     => ["r"]
-  :letter     => ["z"]
-  :enter      => ["\r"]
-  :escape     => ["\x1b"]
-  :alt_b      => ["\x1bb"]
-  :left       => [driver.left]
-  :slow_paste => ["\x1b[200~pasted\x1b", "[201~"]
+  :new         => ["n"]
+  :rename      => ["r"]
+  :letter      => ["z"]
+  :enter       => ["\r"]
+  :escape      => ["\x1b"]
+  :two_escapes => ["\x1b\x1b"]
+  :alt_b       => ["\x1bb"]
+  :left        => [driver.left]
+  :slow_paste  => ["\x1b[200~pasted\x1b", "[201~"]
 }
 
 test "keys mean the same when they have to wait" (bursts: Bursts) with scenarios {

@@ -11,6 +11,7 @@ import tasks
 import terminal
 import unix { SignalKind }
 import extra/term_ui as ui
+import extra/tui
 
 const stop_signals: [SignalKind] = [:term, :int, :hup, :quit]
 
@@ -19,6 +20,12 @@ const wait_for_last_keys = 100ms
 
 // After a signal and the last save, this is how long the terminal has to take its output.
 const wait_for_last_output = 5s
+
+// A key that comes this soon after Esc is read as Alt with that key.
+const wait_after_escape = 50ms
+
+// This is Esc in kitty's keyboard protocol, where no other key begins with it.
+const spelled_out_escape = "\x1b[27u"
 
 const read_size = 4096
 
@@ -97,8 +104,29 @@ fn Buffers.close(edit self) {
 
 fn Buffers.has_closed(self) -> Bool { @is_closed }
 
+// Only the pause after an Esc tells it from the start of another key, and the screen can't time
+// keys that have been waiting. So an Esc is held back here, and spelled out if nothing follows.
 fn read_keys() {
-  while Stdin.read(read_size) is :ok(bytes) { Relay.add_input(bytes) }
+  var parser = tui.InputParser.new(read_size), escapes: Size = 0
+  loop {
+    wait = if escapes == 0 { forever } else { wait_after_escape }
+    match tasks.limit_waits(wait, () => Stdin.read(read_size)) {
+      :ok(bytes) => {
+        parser.push(bytes)
+        while parser.next() is not none {}
+        is_pasting = parser.bytes_to_end_paste() is not none
+        input = concat(["\x1b".repeat(escapes), bytes])
+        end = if is_pasting { input.size } else { (input.find_last_where(c => c != 0x1b) else -1) + 1 }
+        Relay.add_input(input[..end])
+        escapes = input.size - end
+      }
+      :timed_out => {
+        Relay.add_input(spelled_out_escape.repeat(escapes))
+        (parser, escapes) = (tui.InputParser.new(read_size), 0)
+      }
+      else => return
+    }
+  }
 }
 
 fn serve_input() {
