@@ -86,7 +86,7 @@ fn Page.trace_line(self, start: Point, leaving: Direction) -> (Text, Point) {
     } else if direction.is_horizontal {
       expect @get(at) == ' '
       word = @word_around(at.toward(direction))
-      at = at.toward(direction, word.size + 1)
+      at = at.toward(direction, word.char_count() + 1)
       labels.push(word)
     } else {
       expect @get(at) != ' '
@@ -108,8 +108,7 @@ fn Page.of(shown: Drawing) -> Page {
 }
 
 fn expected_label(state: diagram.State, arrow: diagram.Arrow) -> Text {
-  has_rival = state.arrows.any(other => other.event == arrow.event and other != arrow)
-  if has_rival { "!{arrow.event}" } else { arrow.event }
+  if samples.has_rival(state, arrow) { "✗{arrow.event}" } else { arrow.event }
 }
 
 // In a crowded drawing, an arrow may be written below the picture in place of its line.
@@ -153,6 +152,16 @@ test "every arrow of TCP can be followed to its target" { expect_every_arrow_dra
 test "every arrow can be followed to its target" (steps: List<Step>) {
   drawn = samples.after_steps(steps)
   expect_every_arrow_drawn(drawn, is_crowded: layout.links(drawn).size > 20)
+}
+
+test "a line or a note has the mark just if its arrow competes, whatever the event is called" (
+  steps: List<Step>,
+  sign: samples.Sign,
+) {
+  drawn = samples.with_signs(samples.after_steps(steps), sign)
+  expect_every_arrow_drawn(drawn, is_crowded: layout.links(drawn).size > 20)
+  rivals = drawn.states.sum(state => state.arrows.count(arrow => samples.has_rival(state, arrow)))
+  expect picture(drawn).count("✗") == rivals
 }
 
 test "long labels between a box and a state inside it all find room" {

@@ -1,8 +1,9 @@
 // The mark for competing arrows, beside names that begin with punctuation.
 import ./analysis { Analysis }
 import ./diagram { Diagram }
+import ./driver { Driver, escape }
 import ./report
-import ./samples { build }
+import ./samples { Sign, Step, build }
 
 fn handshake(more: [Str] = []) -> Text {
   arrows = ["Idle !req Wait", "Wait ?ack Done", "Wait req Idle", "Wait req Done", "Done !req"]
@@ -22,4 +23,47 @@ test "an event named !req is marked where it does compete" {
   printed = handshake(["Done !req Idle"])
   expect printed.count(" ✗!req ") == 1 and printed.contains("│ ✗!req: ignored")
   expect printed.count(" !req ─") == 1
+}
+
+// Returns the number of a state's entries in which arrows compete.
+fn clashes_in(drawn: Diagram, at: Size) -> Size {
+  drawn.events.count(event => {
+    counts =
+      drawn.levels(at).map(box => drawn.states[box].arrows.count(arrow => arrow.event == event))
+    (counts.first_where(count => count > 0) else 0) > 1
+  })
+}
+
+type FewSteps = List<Step> where it.size <= 12
+
+test "the tables, the panel and the list of arrows mark just what competes" (
+  steps: FewSteps,
+  sign: Sign,
+) {
+  drawn = samples.with_signs(samples.after_steps([Step.connect(:a, :go, :e)] + steps), sign)
+  var screen = Driver.new(drawn, (200, 60)), all_clashes = 0
+  for at, state in drawn.states {
+    rivals = state.arrows.count(arrow => samples.has_rival(state, arrow))
+    in_panel = if drawn.is_innermost(at) { clashes_in(drawn, at) } else { rivals }
+    if drawn.is_innermost(at) { all_clashes += in_panel }
+    expect screen.frame.text().lines()[49..].join("").count("✗") == in_panel
+
+    // The list shows ten arrows. It opens over the drawing, whose labels name no target.
+    if not state.arrows.is_empty() {
+      screen.press("x")
+      for arrow in state.arrows.first_items(10) {
+        listed = "✗{arrow.event} {report.target_text(arrow.target)} "
+        expect screen.shows(listed) == samples.has_rival(state, arrow)
+      }
+
+      screen.press(escape)
+    }
+
+    screen.press("\t")
+  }
+
+  screen.press("2")
+  expect screen.frame.text().lines()[..49].join("").count("✗ ") == all_clashes
+  (_, below_drawing) = report.export(Analysis.of(drawn)).cut_text("\nTABLE\n")
+  expect below_drawing?.count("✗") == all_clashes
 }

@@ -102,6 +102,18 @@ pub fn after_steps(steps: [Step]) -> Diagram {
   drawn
 }
 
+// ASCII's punctuation, with which an event's name may begin.
+pub type Sign = u8 where '!' <= it <= '~' and not it.is_letter() and not it.is_digit()
+
+pub fn with_signs(take drawn: Diagram, sign: Sign) -> Diagram {
+  for index, event in copy drawn.events { drawn.rename_event(index, "{Char(sign)}{event}") }
+  drawn
+}
+
+pub fn has_rival(state: diagram.State, arrow: diagram.Arrow) -> Bool {
+  state.arrows.any(other => other.event == arrow.event and other != arrow)
+}
+
 type Missing {}
 
 fn found(drawn: Diagram, state: StateName) -> Size { drawn.find(state.name) else fail Missing {} }

@@ -116,7 +116,12 @@ fn read_keys() {
         while parser.next() is not none {}
         is_pasting = parser.bytes_to_end_paste() is not none
         input = concat(["\x1b".repeat(escapes), bytes])
-        end = if is_pasting { input.size } else { (input.find_last_where(c => c != 0x1b) else -1) + 1 }
+        end = if is_pasting {
+          input.size
+        } else {
+          (input.find_last_where(c => c != 0x1b) else -1) + 1
+        }
+
         Relay.add_input(input[..end])
         escapes = input.size - end
       }
