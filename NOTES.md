@@ -4,7 +4,6 @@
 - **Where does an arrow to an outer box lead?** The spec doesn't say. Each box has a start state, as in a statechart, and the arrow leads there. The top level's start state is where the protocol begins.
 - **What does the table hold where two arrows compete?** One entry that names both and picks neither. It doesn't fall back on an outer arrow.
 - **How does a group say that an event rightly does nothing?** A box can ignore an event. That counts as an arrow in every rule.
-- **May a name look like one of the drawing's marks?** It may. So an event named `!ack`, a common way to write a send, reads as a competing arrow in the exported drawing, though the table and the problems are right. The alternatives are another mark, or refusing such names.
 - **Is it enough to write an arrow below a crowded drawing?** That's what happens when the search for its line gives up. A line for every arrow would need a layout that gives each its own lane, and much larger drawings.
 - **How large can a diagram be?** There's no limit, but every edit lays out the whole drawing again, which takes seconds beyond about 100 states. The alternative is to save first and draw in the background.
 
@@ -17,6 +16,7 @@
 6. The drawing tells the truth: a box is drawn inside just the boxes that hold it, and no arrow is left out or joins the wrong boxes.
 7. My work isn't lost: a saved diagram opens as I left it, and a file that's damaged, or that someone else has changed, isn't overwritten. Nor is any other file of mine.
 8. An edit that the program has received isn't lost because the terminal closes or the program is told to stop.
+9. In a diagram whose own names have no `✗`, that mark is on every competing arrow, and on no other.
 
 ## Other rules
 - A state's name is unique in the whole diagram, and so is an event's. Names are trimmed, case matters, and control characters are refused. Any kind of space becomes a plain one, and invisible characters are dropped, apart from the joiners and selectors in emoji and other scripts.

@@ -14,7 +14,9 @@ arrows are highlighted as you draw.
                              ╚════════════════════════════════════════════╝
 ```
 
-`●` marks a box's start state, `?2` counts unanswered events, and `!` marks a competing arrow.
+`●` marks a box's start state, `?2` counts unanswered events, and `✗` marks a competing arrow.
+No name is refused for looking like a mark, so one such as `✗go` or `B ?2` can mislead in the
+drawing. The list of problems decides.
 
 ## Running it
 

@@ -13,10 +13,16 @@ pub data Phrase { text: Text, role: Role }
 // The title is one line, and each note is a line below it.
 pub data Caption { title: List<Phrase>, notes: List<Phrase> }
 
-pub const legend = "● start state   ?2 two unanswered events   ! competing arrow"
+// This isn't ASCII, since protocols begin their events' names with signs such as ! and ?.
+pub const competing_mark = "✗"
+
+pub const legend = "● start state   ?2 two unanswered events   {competing_mark} competing arrow"
 
 pub fn label(state: State, arrow: Arrow) -> Phrase {
-  if is_competing(state, arrow.event) { return Phrase { text: "!{arrow.event}", role: :competing } }
+  if is_competing(state, arrow.event) {
+    return Phrase { text: "{competing_mark}{arrow.event}", role: :competing }
+  }
+
   Phrase { text: arrow.event, role: :arrow }
 }
 

@@ -12,8 +12,8 @@ test "boxes are nested, with their problems and their own answers written in the
     ║ ping: ignored                           ║
     ║  ┌────────────────┐  ┌───────────────┐  ║
     ║  │ ● Idle         │  │ Busy ?1       │  ║
-    ║  │ !go: ignored   │  │ (unreachable) │  ║
-    ║  │ !go: to itself │  └───────────────┘  ║
+    ║  │ ✗go: ignored   │  │ (unreachable) │  ║
+    ║  │ ✗go: to itself │  └───────────────┘  ║
     ║  └────────────────┘                     ║
     ╚═════════════════════════════════════════╝
     """

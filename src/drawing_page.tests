@@ -92,7 +92,7 @@ test "a diagram is drawn from nothing, by keys" {
 test "Up recalls an event, and a competing arrow is reported at once" {
   var screen = Driver.new(build(["A", "B"], ["A go B"]))
   screen.press("i{up}\r")
-  expect screen.shows("1 competing") and screen.shows("!go: ignored")
+  expect screen.shows("1 competing") and screen.shows("✗go: ignored")
   screen.press("x\r")
   expect screen.diagram() == build(["A", "B"], ["A go"]) and not screen.shows("competing")
 }

@@ -197,6 +197,15 @@ test "w replaces the previous export" {
   expect Fs.files["link.json.txt"] == report.export(Analysis.of(samples.build(["A"])))
 }
 
+test "w replaces an export that marks competing arrows with !" {
+  run_as_written()
+  rivals = samples.build(["A", "B"], ["A go A", "A go B"])
+  Fs.files["link.json.txt"] = report.export(Analysis.of(rivals)).replace("✗", "!").into_bytes()
+  Stdin.after(1s, "nA\rwq")
+  expect main() == 0
+  expect Fs.files["link.json.txt"] == report.export(Analysis.of(samples.build(["A"])))
+}
+
 test "Alt-B and Alt-D edit the name in a prompt" {
   run_as_written()
   Stdin.after(1s, "nA\rnhalf open")

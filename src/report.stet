@@ -21,7 +21,7 @@ pub fn entry_phrase(entry: Entry) -> Phrase {
     :unanswered => Phrase { text: "? unanswered", role: :unanswered }
     :answered(_, target) => Phrase { text: target_text(target), role: :arrow }
     :competing(_, targets) => Phrase {
-      text: "! " + targets.map(target_text).join(" or "),
+      text: "{captions.competing_mark} " + targets.map(target_text).join(" or "),
       role: :competing,
     }
   }

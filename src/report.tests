@@ -3,7 +3,7 @@ import ./samples { Step, build }
 test "the export has the drawing, the table and the problems" {
   analyzed = Analysis.of(build(["Open/Idle", "Lost"], ["Open ping", "Lost go Open", "Lost go"]))
   expect export(analyzed) == "DRAWING\n\n{analyzed.drawing.text().trim_end()}\n\n" + """
-    ● start state   ?2 two unanswered events   ! competing arrow
+    ● start state   ?2 two unanswered events   ✗ competing arrow
 
     TABLE
 
@@ -11,7 +11,7 @@ test "the export has the drawing, the table and the problems" {
     Idle   ping   ignored              Open
     Idle   go     ? unanswered
     Lost   ping   ? unanswered
-    Lost   go     ! → Idle or ignored  Lost
+    Lost   go     ✗ → Idle or ignored  Lost
 
     PROBLEMS
 

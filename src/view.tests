@@ -4,7 +4,7 @@ import ./samples { link }
 test "? lists the keys, and closing the list doesn't quit" {
   var screen = Driver.new(link())
   screen.press("?")
-  expect screen.shows("d  delete it, with its contents") and screen.shows("competing arrow")
+  expect screen.shows("d  delete it, with its contents") and screen.shows("✗ competing arrow")
   screen.press(each("q", escape))
   expect not screen.shows("Keys") and not screen.session.has_quit()
 }

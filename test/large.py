@@ -32,7 +32,7 @@ def expected_table(parents, events, arrows):
                 yield [state, event, "? unanswered"]
             else:
                 found = targets[box, event]
-                yield [state, event, ("! " if len(found) > 1 else "") + " or ".join(found), box]
+                yield [state, event, ("✗ " if len(found) > 1 else "") + " or ".join(found), box]
 
 
 def expected_problems(parents, arrows, table):
@@ -84,7 +84,7 @@ def check(parents, events, arrows):
     # Every arrow is in the drawing once: as a line, inside its box, or written below.
     heads = len(re.findall("[►◄▲▼]", drawing))
     assert heads + drawing.count(": to itself") + drawing.count("No room to draw") == len(arrows)
-    written = re.findall(r"No room to draw: (\S+) -- !?(\S+) --> (\S+)", drawing)
+    written = re.findall(r"No room to draw: (\S+) -- ✗?(\S+) --> (\S+)", drawing)
     assert len(set(written) & set(arrows)) == drawing.count("No room to draw")
 
 
