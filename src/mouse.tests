@@ -33,6 +33,12 @@ test "a state is dragged into a box, and the changes are shown on the way" {
   expect screen.shows("1 entry changed") and paths(screen.diagram()).last() == "Open/Lost"
 }
 
+test "a state is dragged into a box while all three kinds of problem show" {
+  var screen = Driver.new(samples.troubled())
+  drag(edit screen, find(screen, "C ?1"), find(screen, "B ?1"))
+  expect paths(screen.diagram()) == ["A", "B", "B/C"]
+}
+
 test "a state that's dragged onto the background goes to the top level" {
   var screen = Driver.new(link())
   drag(edit screen, find(screen, "Busy ?"), Point { x: 60, y: 12 })

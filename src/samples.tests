@@ -37,6 +37,9 @@ pub fn link() -> Diagram {
   )
 }
 
+// This has all three kinds of problem.
+pub fn troubled() -> Diagram { build(["A", "B", "C"], ["A go A", "A go B"]) }
+
 // There are few names, so that generated steps often meet.
 pub type StateName = a | b | c | d | e | fin_wait_2
 pub type EventName = go | stop | retransmit_timeout

@@ -24,3 +24,15 @@ test "no keys break the screen, and all that they did can be undone" (
 
   expect screen.diagram_with_all_undone() == link()
 }
+
+const page_names = ["1 Drawing", "2 Table", "3 Problems", "4 Changes"]
+
+test "the top is whole at 80 columns with all three kinds of problem" {
+  var screen = Driver.new(samples.troubled())
+  screen.app.title = "h.json"
+  screen.press(each("1", "2", "3", "4"))
+  for text in page_names { expect screen.shows(text) }
+  for text in ["h.json", "1 competing", "1 unreachable", "2 unanswered"] {
+    expect screen.shows(text)
+  }
+}
