@@ -256,3 +256,21 @@ test "a state lands in the box that's under the pointer, however it got there" (
   send(edit screen, :release(:left), pointer)
   expect parents(screen.diagram()) == expected
 }
+
+type Width = Int where 80 <= it <= 120
+
+test "a click picks the box that's drawn under it, however many lines are above the drawing" (
+  columns: Width,
+  is_save_failing: Bool,
+) {
+  var screen = Driver.new(samples.troubled(), (columns, 24))
+  if is_save_failing { screen.app.save_problem = "the disk is full" }
+  screen.press("")
+
+  // B's top border is on the row above its name, and there's no box above that.
+  name = find(screen, "B ?1")
+  send(edit screen, :press(:left), name.toward(:up, 2))
+  expect screen.app.editor.selected == 0
+  send(edit screen, :press(:left), name.toward(:up))
+  expect screen.app.editor.selected == 1
+}

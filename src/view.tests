@@ -1,3 +1,4 @@
+import ./diagram { Diagram }
 import ./driver { Driver, escape }
 import ./samples { link }
 
@@ -35,4 +36,46 @@ test "the top is whole at 80 columns with all three kinds of problem" {
   for text in ["h.json", "1 competing", "1 unreachable", "2 unanswered"] {
     expect screen.shows(text)
   }
+}
+
+type Columns = Int where 80 <= it <= 160
+type Extra = Int where 0 <= it <= 40
+type Letter = narrow | wide
+type FileName = List<Letter> where 1 <= it.size <= 40
+
+test "from 80 columns up, the top has the pages, the totals and a short file name, all whole" (
+  columns: Columns,
+  letters: FileName,
+  folders: Extra,
+  states: Extra,
+  events: Extra,
+  page: Page,
+) {
+  var drawn = each(samples.troubled(), samples.build([]))
+  for number in 0..states { _ = drawn.add_state("S{number}", none) }
+  for number in 0..events { drawn.add_event("e{number}") }
+  name = letters.map(letter => if letter is :wide { "待" } else { "z" }).join("")
+  expect_whole_top(drawn, columns, "dir/".repeat(folders), name, page)
+}
+
+test "the widest short file name is whole too" {
+  expect_whole_top(samples.troubled(), 80, each("", "dir/"), "待".repeat(20), :drawing)
+}
+
+fn expect_whole_top(drawn: Diagram, columns: Int, folder: Str, name: Str, page: Page) {
+  var screen = Driver.new(drawn, (columns, 24))
+  screen.app.title = folder + name
+  screen.press("{page.key}")
+  top = screen.frame.text().lines()[..2].join("\n")
+  for text in page_names { expect top.contains(text) }
+  expect name.char_count() > 20 or top.contains(name)
+
+  found = screen.app.editor.current.problems
+  totals = [
+    (found.competing.size, "competing"),
+    (found.unreachable.size, "unreachable"),
+    (found.unanswered.size, "unanswered"),
+  ]
+  for (count, word) in totals { expect top.contains("{count} {word}") == (count > 0) }
+  expect top.contains("no problems") == totals.all(((count, _)) => count == 0)
 }
