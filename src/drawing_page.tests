@@ -59,7 +59,7 @@ test "every character of the drawing can be scrolled into sight" (
     screen.press("h".repeat(shown.page.right / 8))
     for _ in 0..=shown.page.right / 8 {
       (left, top) = (screen.app.origin.x - shown.page.left, screen.app.origin.y - shown.page.top)
-      for y, line in screen.frame.text().lines()[1..] {
+      for y, line in screen.frame.text().lines()[screen.page_top()..] {
         if top + y >= unseen.size { break }
         for x, char in line.char_list() {
           if unseen[top + y].get(left + x) == char { unseen[top + y][left + x] = ' ' }

@@ -31,6 +31,13 @@ pub fn Driver.press(edit self, keys: Str) {
 
 pub fn Driver.shows(self, text: Str) -> Bool { @frame.text().contains(text) }
 
+// Returns the row at which the page begins, which is the one below the totals.
+pub fn Driver.page_top(self) -> Size {
+  words = ["competing", "unreachable", "unanswered", "no problems"]
+  first_line = @frame.text().lines()[0]
+  if words.any(word => first_line.contains(word)) { 1 } else { 2 }
+}
+
 pub fn Driver.highlighted(self) -> Text { ui.highlighted_text(@frame) }
 
 pub fn Driver.diagram(self) -> Diagram { @app.editor.current.diagram }

@@ -153,7 +153,9 @@ data Gesture { from: Spot, asides: Asides }
 type Gestures = List<Gesture> where it.size <= 5
 
 // The drawing is on these rows of the screen.
-const drawing_area = Rect { left: 0, top: 1, right: 79, bottom: 16 }
+fn drawing_area(screen: Driver) -> Rect {
+  Rect { left: 0, top: screen.page_top(), right: 79, bottom: 16 }
+}
 
 fn place_of(screen: Driver, spot: Spot) -> Point {
   match spot {
@@ -163,7 +165,7 @@ fn place_of(screen: Driver, spot: Spot) -> Point {
       box = boxes[choice % boxes.size]
       Point {
         x: (box.left + 1 - screen.app.origin.x).clamp(0, 79),
-        y: (box.top + drawing_area.top - screen.app.origin.y).clamp(0, 23),
+        y: (box.top + drawing_area(screen).top - screen.app.origin.y).clamp(0, 23),
       }
     }
   }
@@ -171,8 +173,12 @@ fn place_of(screen: Driver, spot: Spot) -> Point {
 
 // Returns the name of the smallest box that's shown at this place.
 fn state_under(screen: Driver, at: Point) -> Text? {
-  if not drawing_area.has(at) { return none }
-  place = Point { x: screen.app.origin.x + at.x, y: screen.app.origin.y + at.y - drawing_area.top }
+  if not drawing_area(screen).has(at) { return none }
+  place = Point {
+    x: screen.app.origin.x + at.x,
+    y: screen.app.origin.y + at.y - drawing_area(screen).top,
+  }
+
   size_and_name = List.filled_by(screen.diagram().states.size, index => {
     box = screen.app.editor.current.drawing.boxes[index]
     (not box.has(place), box.right - box.left, screen.diagram().states[index].name)
@@ -251,7 +257,7 @@ test "a state lands in the box that's under the pointer, however it got there" (
   var expected = parents(tall())
   box = state_under(screen, pointer)
   is_own = box is some(name) and tall().contains(tall().position(held), tall().position(name))
-  if drawing_area.has(pointer) and not is_own { expected[held] = box }
+  if drawing_area(screen).has(pointer) and not is_own { expected[held] = box }
 
   send(edit screen, :release(:left), pointer)
   expect parents(screen.diagram()) == expected

@@ -47,5 +47,5 @@ test "a large table scrolls to keep the cursor in view" {
   expect screen.shows("TIME-WAIT on timeout") and screen.highlighted().trim() == "→ CLOSED"
   screen.press("\x1b[5~\x1b[5~" + left.repeat(20))
   expect screen.shows("CLOSED on listen") and screen.highlighted().trim() == "→ LISTEN"
-  expect screen.frame.text().lines()[1].ends_with("►")
+  expect screen.frame.text().lines()[screen.page_top()].ends_with("►")
 }

@@ -1,4 +1,5 @@
 // The whole screen, and the keys that work on every page.
+import unicode
 import extra/term_ui as ui
 import extra/tui { Style }
 import ./app { App, Page }
@@ -11,6 +12,9 @@ import ./palette
 import ./report
 import ./table_page
 
+// A file name of up to this many characters isn't shortened, from 80 columns up.
+const max_whole_name = 20
+
 // This runs again after every key, so it changes the state only inside a handler.
 pub fn show(edit app: App) {
   ui.intercept_keys(_ => {
@@ -18,8 +22,8 @@ pub fn show(edit app: App) {
     false
   })
 
-  ui.with_size((_, rows) => {
-    header(app)
+  ui.with_size((columns, rows) => {
+    header(app, columns)
     if app.save_problem is some(reason) {
       ui.label("NOT SAVED: {reason}", style: Style {
         ..palette.style_of(:competing),
@@ -76,8 +80,13 @@ table page_keys(page: Page) -> Str {
   :problems or :changes => "↑↓ choose  Enter go there  u undo"
 }
 
-fn header(app: App) {
-  ui.row(gap: 2, () => {
+// The totals get a second line, unless they fit beside the pages and the file's name.
+fn header(app: App, columns: Int) {
+  totals = totals_runs(app)
+  needed = Page.all.sum(page => tui.display_width(page_label(page))) + least_width(app.title)
+  gap = if needed + 2 * Page.all.size <= columns { 2 } else { 1 }
+  is_one_line = needed + gap * (Page.all.size + 1) + tui.row_width(totals) <= columns
+  ui.row(gap: gap, () => {
     for page in Page.all {
       style = if page == app.shown_page() {
         Style { ..palette.selection, underline: true }
@@ -85,15 +94,28 @@ fn header(app: App) {
         palette.muted
       }
 
-      ui.label("{page.key} {page.title}", style: style)
+      ui.label(page_label(page), style: style)
     }
 
-    ui.label(app.title, width: :fill)
-    totals = report.totals(app.editor.current.problems)
-    if totals.is_empty() {
-      ui.label("no problems")
-    } else {
-      ui.styled_text(palette.runs(totals, "  "), wraps: false)
-    }
+    // A path loses its folders before its file's name.
+    ui.with_size(height: :fixed(1), (room, _) => ui.label(unicode.truncate_start(app.title, room)))
+    if is_one_line { ui.styled_text(totals, wraps: false) }
   })
+
+  if not is_one_line { ui.styled_text(totals, wraps: false) }
+}
+
+fn page_label(page: Page) -> Text { "{page.key} {page.title}" }
+
+fn totals_runs(app: App) -> List<tui.Run> {
+  totals = report.totals(app.editor.current.problems)
+  if totals.is_empty() { return [tui.Run { text: "no problems", style: Style {} }] }
+  palette.runs(totals, "  ")
+}
+
+// Returns the columns that keep a short file name whole, with an ellipsis for its folders.
+fn least_width(path: Str) -> Int {
+  (_, last) = path.cut_last('/')
+  name = unicode.first_graphemes(last else path, max_whole_name)
+  min(tui.display_width(path), tui.display_width(name) + 1)
 }
