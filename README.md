@@ -83,7 +83,8 @@ Only tested:
   asked for. Generated runs of every kind of edit, with undos and redos, are compared with a plain
   model: the states, arrows, table, problems and changes.
 - The drawing. Tests follow each arrow through the text and read each box's marks, and compare what
-  they read with the diagram and its problems.
+  they read with the diagram and its problems. In a fixed set of random diagrams, one of each size
+  from 20 to 80 arrows, at most 1 arrow in 100 may lack a line, and at most 1 in 10 in any one.
 - The keys, the mouse, and the words on the screen and in the export. A script checks the printed
   table and problems of large diagrams against a second model.
 - Saving and opening, including a crash during a save, a save that fails after it has replaced the

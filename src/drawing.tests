@@ -1,3 +1,4 @@
+import ./file_format
 import ./samples { Step, build }
 import ./tangles
 import ./transitions { Table }
@@ -111,8 +112,9 @@ fn expected_label(state: diagram.State, arrow: diagram.Arrow) -> Text {
   if samples.has_rival(state, arrow) { "✗{arrow.event}" } else { arrow.event }
 }
 
-// In a crowded drawing, an arrow may be written below the picture in place of its line.
-fn expect_every_arrow_drawn(drawn: Diagram, is_crowded: Bool = false) {
+// In a crowded drawing, up to `max_notes` arrows may be written below the picture in place of their
+// lines.
+fn expect_every_arrow_drawn(drawn: Diagram, max_notes: Size = 0) {
   shown = Drawing.of(drawn, Problems.of(drawn, Table.of(drawn)))
   page = Page.of(shown)
   var read_back = List<Text>(), expected = List<Text>()
@@ -125,9 +127,9 @@ fn expect_every_arrow_drawn(drawn: Diagram, is_crowded: Bool = false) {
     }
   }
 
+  expect shown.text().count("No room to draw") <= max_notes
   for line in shown.text().lines() {
     note = line.trim().strip_prefix("No room to draw: ") else continue
-    expect is_crowded
     read_back.push(note.replace(" --> ", " ").replace(" -- ", " "))
   }
 
@@ -147,11 +149,30 @@ fn bordered_by(drawn: Diagram, shown: Drawing, at: Point) -> Text {
   drawn.states[box else panic("a line ends away from any border")].name
 }
 
+fn notes_allowed(drawn: Diagram) -> Size {
+  lines = layout.links(drawn).size
+  if lines > 20 { lines / 10 } else { 0 }
+}
+
+test "all 60 arrows in a ring of 20, with three to a row, have lines" {
+  states =
+    List.filled_by(20, at => "\{\"name\": \"S{at + 1}\", \"column\": {at % 3}, \"row\": {at / 3}\}")
+  var ring =
+    file_format.decode(`{"events": [], "arrows": [], "states": [` + states.join(", ") + "]}")
+  for at in 0..20 {
+    for (event, step) in [("a", 1), ("b", 2), ("c", 7)] {
+      ring.add_arrow(at, event, (at + step) % 20)
+    }
+  }
+
+  expect_every_arrow_drawn(ring)
+}
+
 test "every arrow of TCP can be followed to its target" { expect_every_arrow_drawn(samples.tcp()) }
 
 test "every arrow can be followed to its target" (steps: List<Step>) {
   drawn = samples.after_steps(steps)
-  expect_every_arrow_drawn(drawn, is_crowded: layout.links(drawn).size > 20)
+  expect_every_arrow_drawn(drawn, max_notes: notes_allowed(drawn))
 }
 
 test "a line or a note has the mark just if its arrow competes, whatever the event is called" (
@@ -159,7 +180,7 @@ test "a line or a note has the mark just if its arrow competes, whatever the eve
   sign: samples.Sign,
 ) {
   drawn = samples.with_signs(samples.after_steps(steps), sign)
-  expect_every_arrow_drawn(drawn, is_crowded: layout.links(drawn).size > 20)
+  expect_every_arrow_drawn(drawn, max_notes: notes_allowed(drawn))
   rivals = drawn.states.sum(state => state.arrows.count(arrow => samples.has_rival(state, arrow)))
   expect picture(drawn).count("✗") == rivals
 }
@@ -222,7 +243,7 @@ test "an arrow that the others shut out gets its line on a later try" {
 }
 
 test "no arrow is left out where there's no room for all the lines" {
-  expect_every_arrow_drawn(samples.after_steps(tangles.crowded), is_crowded: true)
+  expect_every_arrow_drawn(samples.after_steps(tangles.crowded), max_notes: 1)
 }
 
 test "an arrow that has no line is written below the picture" {
