@@ -1,11 +1,7 @@
 # Notes
 
 ## Open questions about the spec
-- **Where does an arrow to an outer box lead?** The spec doesn't say. Each box has a start state, as in a statechart, and the arrow leads there. The top level's start state is where the protocol begins.
-- **What does the table hold where two arrows compete?** One entry that names both and picks neither. It doesn't fall back on an outer arrow.
-- **How does a group say that an event rightly does nothing?** A box can ignore an event. That counts as an arrow in every rule.
-- **Is it enough to write an arrow below a crowded drawing?** That's what happens when the search for its line gives up. A line for every arrow would need a layout that gives each its own lane, and much larger drawings.
-- **How large can a diagram be?** There's no limit, but every edit lays out the whole drawing again, which takes seconds beyond about 100 states. The alternative is to save first and draw in the background.
+None.
 
 ## Rules that must always hold
 1. The innermost arrow for an event always wins, and an outer box's arrow applies to everything inside it that has none of its own.
@@ -19,6 +15,11 @@
 9. In a diagram whose own names have no `✗`, that mark is on every competing arrow, and on no other.
 
 ## Other rules
+- Each box has a start state, and an arrow to an outer box leads there. The top level's start state is where the protocol begins.
+- Where arrows compete, the table has one entry that names them all and picks none. It doesn't fall back on an outer arrow.
+- A box can ignore an event, which answers it. That counts as an arrow in every rule.
+- An arrow is written below the drawing only when there's no room for its line, and it then needs no line.
+- There's no limit on a diagram's size, and the redraw times in README.md are acceptable.
 - A state's name is unique in the whole diagram, and so is an event's. Names are trimmed, case matters, and control characters are refused. Any kind of space becomes a plain one, and invisible characters are dropped, apart from the joiners and selectors in emoji and other scripts.
 - An arrow that competes is accepted and reported, but an exact copy of an arrow is refused.
 - An outer box's arrow to itself leads to its start state, while an ignored event leaves the protocol where it is.
