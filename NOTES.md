@@ -18,7 +18,7 @@ None.
 - Each box has a start state, and an arrow to an outer box leads there. The top level's start state is where the protocol begins.
 - Where arrows compete, the table has one entry that names them all and picks none. It doesn't fall back on an outer arrow.
 - A box can ignore an event, which answers it. That counts as an arrow in every rule.
-- An arrow is written below the drawing only when there's no room for its line, and it then needs no line.
+- An arrow is written below the drawing only when there's no room for its line, and that's enough.
 - There's no limit on a diagram's size, and the redraw times in README.md are acceptable.
 - A state's name is unique in the whole diagram, and so is an event's. Names are trimmed, case matters, and control characters are refused. Any kind of space becomes a plain one, and invisible characters are dropped, apart from the joiners and selectors in emoji and other scripts.
 - An arrow that competes is accepted and reported, but an exact copy of an arrow is refused.
@@ -35,5 +35,5 @@ None.
 - From 80 columns up, the top of the screen has the four pages' names, every total, and a file name of up to 20 characters, all whole. The totals go on a second line when they don't fit on the first. A path that's too long loses its start.
 - A new file is made at the first edit. A file that isn't a valid diagram is refused, with exit code 1. So is a link in the working folder that leads out of it, though the file can be opened by its own path.
 - A save that fails may still have replaced the file. That isn't taken for someone else's change, and an undo after it is saved too.
-- While a save is failing, the screen says so. If it still fails at the end, the diagram goes to `FILE.unsaved1` (or the next free number) in the working folder, or else to standard output, and the exit code is 1.
+- While a save is failing, the screen says so. If it still fails at the end, the diagram goes to `FILE.unsaved1` (or the next free number) in the working folder, or else to standard output, and the exit code is 1, unless a signal ends the program.
 - An export is UTF-8, has a line for each entry, and replaces the previous export. It's refused if any other file has its name.

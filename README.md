@@ -47,7 +47,8 @@ You can type ahead of the redraws. If the terminal closes, or a signal such as S
 program makes and saves all the edits that are waiting before it ends, which takes a redraw for
 each. Keys can still be lost before they reach it: those typed before the first drawing appears,
 those on their way as the terminal closes (over SSH, say), and those that come more than 0.1 s after
-a signal. SIGKILL or a power cut loses the edits that are waiting.
+a signal. SIGKILL or a power cut loses the edits that are waiting. If the last save fails, the
+diagram goes to `FILE.unsaved1` in the working folder, so look there after closing the terminal.
 
 In a crowded drawing, an arrow that finds no room is written below it. That's rare up to 60 arrows
 in all, but 14 with long labels between the same two boxes can be enough.
