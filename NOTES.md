@@ -1,32 +1,39 @@
 # Notes
 
 ## Open questions about the spec
-None.
+- Is `✗ → B or → C` the same answer as `✗ → C or → B`? For now it isn't: competing arrows are named oldest first, and an entry is split wherever the Result column would differ.
+- Is `not-ready` or `and/or` a fact? For now it is: only spaces separate words, so `(x and y)` is the facts `(x` and `y)`.
 
 ## Rules that must always hold
-1. The innermost arrow for an event always wins, and an outer box's arrow applies to everything inside it that has none of its own.
-2. Two arrows for one event from the same box are always reported, and neither is silently chosen.
+1. For every combination of facts, exactly one case of each entry applies, and it gives the answer of the innermost box with an arrow whose condition holds.
+2. Two arrows for one event from the same box that can apply together are always reported, and neither is silently chosen. Nothing else is called competing.
 3. The table has exactly one entry for each innermost state and event.
-4. Every unanswered event and unreachable state is highlighted, and nothing else is.
-5. Dragging a state shows exactly the entries that changed, and loses no state or arrow.
+4. Every unanswered combination of facts and every unreachable state is highlighted, and nothing else is.
+5. Dragging a state shows exactly the entries that changed, and loses no state, arrow, condition or action.
 6. The drawing tells the truth: a box is drawn inside just the boxes that hold it, and no arrow is left out or joins the wrong boxes.
 7. My work isn't lost: a saved diagram opens as I left it, and a file that's damaged, or that someone else has changed, isn't overwritten. Nor is any other file of mine.
 8. An edit that the program has received isn't lost because the terminal closes or the program is told to stop.
-9. In a diagram whose own names have no `✗`, that mark is on every competing arrow, and on no other.
+9. In a diagram whose own names, facts and actions have no `✗`, that mark is on every competing arrow, and on no other.
 
 ## Other rules
 - Each box has a start state, and an arrow to an outer box leads there. The top level's start state is where the protocol begins.
-- Where arrows compete, the table has one entry that names them all and picks none. It doesn't fall back on an outer arrow.
+- Any arrow may have a condition and an action. An action is any text, cleaned as names are. One that's blank is no action, and a blank condition means always.
+- A condition is facts joined by `and`, each with or without `not`. A fact is a name without square brackets or the words `and`, `or`, `not` and `else`, in any letter case. Any combination of facts may hold at any time.
+- Any other condition is refused with the reason, in the prompt or in a file. So is one that names a fact twice, and a ninth different fact among one event's arrows in the whole diagram. When `c` changes an arrow, its old condition doesn't count.
+- An answer is the result, with its actions, and the box that it comes from. An entry's facts are ordered as its arrows first name them, innermost box first, and then oldest arrow first. It's split into cases on the first fact that the answer depends on, yes before no, and each half likewise. `c` doesn't change an arrow's age.
+- A case in which several arrows apply names them all and picks none. It doesn't fall back on an outer arrow. A box's one problem for an event lists just the arrows that compete.
+- An entry with unanswered cases is one problem, which lists them, and counts once in its box and in the total.
+- In the table, `a` and `i` give the new arrow the condition of the entry's first unanswered case, if any. Enter shows the box of its first case that has one.
 - A box can ignore an event, which answers it. That counts as an arrow in every rule.
 - An arrow is written below the drawing only when there's no room for its line, and that's enough.
 - There's no limit on a diagram's size, and the redraw times in README.md are acceptable.
 - A state's name is unique in the whole diagram, and so is an event's. Names are trimmed, case matters, and control characters are refused. Any kind of space becomes a plain one, and invisible characters are dropped, apart from the joiners and selectors in emoji and other scripts.
-- An arrow that competes is accepted and reported, but an exact copy of an arrow is refused.
+- An arrow that competes is accepted and reported, but an exact copy of an arrow is refused. A copy has the same action too, and the same condition in any order.
 - An outer box's arrow to itself leads to its start state, while an ignored event leaves the protocol where it is.
-- A state is reachable if the table leads to it from the start, by any of the arrows that compete. An outer box is reachable if anything inside it is. An unreachable state's unanswered events still count.
+- A state is reachable if cases lead to it from the start, by any of the arrows that compete. An outer box is reachable if anything inside it is. An unreachable state's unanswered events still count.
 - An event keeps its column after its last arrow is removed, until it's deleted in the table.
 - The first state in a box is its start state, and one that's moved in comes last. A notice says so when a move or a deletion changes where the protocol begins.
-- An entry has changed if its result or the box that it comes from has, or if it was added or removed. Renaming changes no entry.
+- An entry has changed just when it's added or removed, or some combination of facts gets a different answer, however its cases are split. Renaming changes no entry.
 - Deleting a box deletes what's inside it, and the arrows that lead there. Undo goes back to when the file was opened.
 - A state that the mouse drops in the box it's already in goes to the place under the pointer. One that's dropped outside the drawing stays where it was, and so does one whose drag is ended by a click of another button.
 - A key that comes within 50 ms of Esc is read as Alt with that key, which edits the name in a prompt and does nothing elsewhere. That's timed as the keys come, even during a redraw.
@@ -36,4 +43,4 @@ None.
 - A new file is made at the first edit. A file that isn't a valid diagram is refused, with exit code 1. So is a link in the working folder that leads out of it, though the file can be opened by its own path.
 - A save that fails may still have replaced the file. That isn't taken for someone else's change, and an undo after it is saved too.
 - While a save is failing, the screen says so. If it still fails at the end, the diagram goes to `FILE.unsaved1` (or the next free number) in the working folder, or else to standard output, and the exit code is 1, unless a signal ends the program.
-- An export is UTF-8, has a line for each entry, and replaces the previous export. It's refused if any other file has its name.
+- An export is UTF-8, has a line for each case, and replaces the previous export. It's refused if any other file has its name.
