@@ -5,6 +5,7 @@
 // Functions take a state's position in the outline. An edit may change positions, so whatever has
 // to outlast one, such as an arrow, holds the state's name.
 import unicode
+import ./conditions { Mistake }
 import ./slots { Slot }
 
 part moving_proofs
@@ -51,11 +52,18 @@ pub spec fn has_target(states: [State], target: Target) -> Bool {
 }
 
 // Why an edit was refused. A refused edit changes nothing.
-pub type Refusal = bad_name | state_exists(Text) | event_exists(Text) | arrow_exists | inside_itself
+pub type Refusal =
+  | bad_name
+  | bad_condition(Mistake)
+  | state_exists(Text)
+  | event_exists(Text)
+  | arrow_exists
+  | inside_itself
 
 pub fn Refusal.message(self) -> Text {
   match self {
     :bad_name => "A name has to be visible text on one line."
+    :bad_condition(mistake) => mistake.message()
     :state_exists(name) => "There's already a state named {name}."
     :event_exists(name) => "There's already an event named {name}."
     :arrow_exists => "That arrow is already there."
@@ -81,6 +89,11 @@ pub fn clean_name(typed: Str) -> Text {
   name = unicode.nfc(unicode.trim(visible))
   if unicode.display_width(unicode.first_graphemes(name, 1)) == 0 { fail Refusal.bad_name }
   name
+}
+
+// For a field that may be left blank.
+pub fn clean_optional(typed: Str) -> Text? {
+  if unicode.trim(typed).is_empty() { none } else { clean_name(typed) }
 }
 
 // Outside ASCII, a joiner or a selector can change how a letter or an emoji looks, so it stays.

@@ -1,0 +1,95 @@
+// When an arrow applies: yes-or-no facts joined by `and`, each with or without `not`.
+import ./diagram { Refusal, clean_name }
+
+pub data Term { fact: Text, is_true: Bool }
+
+// A condition with no terms always holds.
+pub type Condition { pub readonly terms: List<Term> = [] }
+  // So every condition can hold.
+  claim @terms.all_distinct(term => term.fact)
+
+// Every fact that isn't listed is false.
+pub data Combination { true_facts: List<Text> = [] }
+
+pub const always = Condition {}
+
+pub fn Condition.is_always(self) -> Bool { @terms.is_empty() }
+
+pub fn Condition.names(self, fact: Str) -> Bool { @terms.any(term => term.fact == fact) }
+
+pub fn Condition.holds(self, now: Combination) -> Bool {
+  @terms.all(term => now.true_facts.has(term.fact) == term.is_true)
+}
+
+pub fn Condition.can_hold_with(self, other: Condition) -> Bool {
+  claim result == any now: Combination { @holds(now) and other.holds(now) }
+
+  @terms.all(
+    term => other.terms.all(theirs => theirs.is_true == term.is_true or theirs.fact != term.fact)
+  )
+}
+
+// Whether the two have the same terms, in any order.
+pub fn Condition.is_same_as(self, other: Condition) -> Bool {
+  @terms.size == other.terms.size and @terms.all(term => other.terms.has(term))
+}
+
+// Returns this condition with one more term.
+pub fn Condition.and_also(take self, fact: Str, is_true: Bool) -> Condition {
+  proved require not @names(fact)
+
+  Condition { terms: @terms + [Term { fact, is_true }] }
+}
+
+// `parse` reads this back.
+pub fn Condition.text(self) -> Text {
+  @terms.map(term => if term.is_true { term.fact } else { "not {term.fact}" }).join(" and ")
+}
+
+// Why a text isn't a condition.
+pub type Mistake = missing_fact | bracket | reserved_word(Text) | repeated_fact(Text)
+
+pub fn Mistake.message(self) -> Text {
+  match self {
+    :missing_fact => "A fact is missing beside \"and\" or after \"not\"."
+    :bracket => "A fact can't have square brackets."
+    :reserved_word(word) =>
+      "A fact can't have the word \"{word}\". Write a condition like: x and not y"
+    :repeated_fact(fact) => "The condition names {fact} twice."
+  }
+}
+
+pub fn parse(typed: Str) -> Condition {
+  var condition = always
+  cleaned = diagram.clean_optional(typed) else return condition
+  for words in cleaned.split(' ').list().split_where(word => word == "and") {
+    Term { fact, is_true } = parse_term(words.join(" ").trim())
+    if condition.names(fact) { fail Refusal.bad_condition(:repeated_fact(fact)) }
+    condition = condition.and_also(fact, is_true)
+  }
+
+  condition
+}
+
+fn parse_term(text: Str) -> Term {
+  (first, rest) = text.cut(' ')
+  if first == "not" {
+    return Term { fact: parse_fact(rest else ""), is_true: false }
+  }
+
+  Term { fact: parse_fact(text), is_true: true }
+}
+
+fn parse_fact(text: Str) -> Text {
+  if text.is_empty() { fail Refusal.bad_condition(:missing_fact) }
+
+  fact = clean_name(text)
+  if fact.has('[') or fact.has(']') { fail Refusal.bad_condition(:bracket) }
+  for word in fact.words() {
+    if ["and", "or", "not", "else"].any(reserved => word.equals_no_case_ascii(reserved)) {
+      fail Refusal.bad_condition(:reserved_word(word))
+    }
+  }
+
+  fact
+}
