@@ -18,12 +18,17 @@ pub const competing_mark = "✗"
 
 pub const legend = "● start state   ?2 two unanswered events   {competing_mark} competing arrow"
 
+pub fn with_action(text: Str, action: Text?) -> Text {
+  if action is some(done) { "{text} / {done}" } else { text }
+}
+
 pub fn label(state: State, arrow: Arrow) -> Phrase {
+  text = with_action(arrow.event, arrow.action)
   if is_competing(state, arrow.event) {
-    return Phrase { text: "{competing_mark}{arrow.event}", role: :competing }
+    return Phrase { text: "{competing_mark}{text}", role: :competing }
   }
 
-  Phrase { text: arrow.event, role: :arrow }
+  Phrase { text, role: :arrow }
 }
 
 // Returns a caption for each state.

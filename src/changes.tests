@@ -1,5 +1,5 @@
 import ./diagram { Diagram }
-import ./samples { build, link }
+import ./samples { build, going_to, ignoring, link }
 
 fn after_moving(drawn: Diagram, state: Str, box: Str) -> List<Change> {
   var moved = copy drawn
@@ -8,7 +8,7 @@ fn after_moving(drawn: Diagram, state: Str, box: Str) -> List<Change> {
 }
 
 test "a state that's moved into a box inherits its arrows" {
-  closes = Entry.answered("Open", :state("Closed"))
+  closes = Entry.answered("Open", going_to("Closed"))
   expect after_moving(link(), "Lost", "Open")
     == [Change { state: "Lost", event: "close", before: :unanswered, after: closes }]
 }
@@ -19,12 +19,13 @@ test "a state that's dropped where it was changes nothing" {
 
 test "moving a box's start state away changes the arrows that lead to the box" {
   changes = after_moving(build(["X", "A/B", "A/C", "D/E"], ["X go A"]), "B", "D")
-  expect changes.map(change => (change.state, change.after)) == [("X", :answered("X", :state("C")))]
+  expect changes.map(change => (change.state, change.after))
+    == [("X", :answered("X", going_to("C")))]
 }
 
 test "a box that's emptied gains a row, and a state that's filled loses its own" {
   changes = after_moving(build(["A/B", "C"], ["A go"]), "B", "C")
-  ignores = Entry.answered("A", :ignored)
+  ignores = Entry.answered("A", ignoring)
   expect changes == [
     Change { state: "A", event: "go", before: none, after: ignores },
     Change { state: "B", event: "go", before: ignores, after: :unanswered },

@@ -13,7 +13,10 @@ part moving_proofs
 // `ignored` answers an event by staying in whichever innermost state received it.
 pub type Target = state(Text) | ignored
 
-pub data Arrow { event: Text, target: Target }
+pub data Arrow { event: Text, target: Target, action: Text? = none }
+
+// An arrow's optional parts, as they're typed. One that's blank is left out.
+pub data Clauses { action: Text = "" }
 
 // `slot` is where it's drawn in the box around it, and `arrows` are those that leave it.
 pub data State { name: Text, depth: Size, slot: Slot, arrows: List<Arrow> = [] }
@@ -280,10 +283,16 @@ pub fn Diagram.add_event(edit self, typed_name: Str) {
 
 // Adds the event too, if it's new. With no `to`, the state ignores the event. An arrow that
 // competes with another is accepted, since a draft may have mistakes for the table to report.
-pub fn Diagram.add_arrow(edit self, from: Size, typed_event: Str, to: Size?) {
+pub fn Diagram.add_arrow(
+  edit self,
+  from: Size,
+  typed_event: Str,
+  to: Size?,
+  typed: Clauses = Clauses {},
+) {
   event = clean_name(typed_event)
   target: Target = if to is some(at) { :state(@states[at].name) } else { :ignored }
-  arrow = Arrow { event, target }
+  arrow = Arrow { event, target, action: clean_optional(typed.action) }
   if @states[from].arrows.has(arrow) { fail Refusal.arrow_exists }
 
   @events.push_unique(event)

@@ -79,6 +79,16 @@ test "an arrow adds its event, and may compete with another but not repeat it" {
   expect edited.states[0].arrows.map(arrow => arrow.target) == [:state("Open"), :state("Lost")]
 }
 
+test "an action is cleaned as a name is, and makes an arrow a different one" {
+  var edited = build(["A", "B"], ["A go B / send ACK"])
+  expect edited.add_arrow(0, "go", 1, Clauses { action: " send\u{a0}ACK" }) fails :arrow_exists
+  expect edited.add_arrow(0, "stop", 1, Clauses { action: "a\nb" }) fails :bad_name
+  edited.add_arrow(0, "go", 1, Clauses { action: " " })
+  edited.add_arrow(0, "go", 1, Clauses { action: "[x] or not / y" })
+  expect edited.states[0].arrows.map(arrow => arrow.action) == ["send ACK", none, "[x] or not / y"]
+  expect edited.events == ["go"]
+}
+
 test "a state moves with everything inside it" {
   var moved = build(["A/B/C", "A/D", "E"])
   moved.move_state(1, 4)

@@ -1,7 +1,7 @@
 // A diagram as JSON. It's read by making the same edits that a user would, so a file that was
 // changed by hand can't hold anything that the editor would refuse.
 import json { Json }
-import ./diagram { Diagram, Refusal }
+import ./diagram { Clauses, Diagram, Refusal }
 import ./slots { Slot }
 
 data SavedDiagram { events: List<Text>, states: List<SavedState>, arrows: List<SavedArrow> }
@@ -10,7 +10,7 @@ data SavedDiagram { events: List<Text>, states: List<SavedState>, arrows: List<S
 data SavedState { name: Text, inside: Text? = none, column: Int, row: Int }
 
 // With no `to`, the event is ignored.
-data SavedArrow { from: Text, event: Text, to: Text? = none }
+data SavedArrow { from: Text, event: Text, to: Text? = none, action: Text? = none }
 
 SavedDiagram is Json { is_saved = true }
 
@@ -29,7 +29,12 @@ pub fn encode(drawn: Diagram) -> Text {
 
     for arrow in state.arrows {
       to: Text? = if arrow.target is :state(name) { name } else { none }
-      saved.arrows.push(SavedArrow { from: state.name, event: arrow.event, to })
+      saved.arrows.push(SavedArrow {
+        from: state.name,
+        event: arrow.event,
+        to,
+        action: arrow.action,
+      })
     }
   }
 
@@ -54,7 +59,8 @@ fn rebuild(saved: SavedDiagram) -> Diagram {
   }
 
   for arrow in saved.arrows {
-    drawn.add_arrow(find(drawn, arrow.from), arrow.event, find_if_any(drawn, arrow.to))
+    clauses = Clauses { action: arrow.action else "" }
+    drawn.add_arrow(find(drawn, arrow.from), arrow.event, find_if_any(drawn, arrow.to), clauses)
   }
 
   drawn

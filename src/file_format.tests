@@ -15,6 +15,7 @@ test "any name that's accepted reads back" (typed: Text) {
   var drawn = Diagram.new()
   _ = drawn.add_state(typed, none) catch _ { return }
   drawn.add_arrow(0, typed, 0)
+  drawn.add_arrow(0, typed, 0, Clauses { action: typed })
   expect decode(encode(drawn)) == drawn
 }
 

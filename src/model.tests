@@ -5,7 +5,7 @@ import ./diagram { Diagram, Target }
 import ./editor { Editor }
 import ./problems { Problems }
 import ./samples { Step, take_step }
-import ./transitions { Entry, Table }
+import ./transitions { Entry, Outcome, Table }
 
 data ModelArrow { from: Text, event: Text, to: Text? }
 
@@ -34,24 +34,22 @@ fn Model.own(self, state: Str, event: Str) -> List<ModelArrow> {
 
 fn Model.entry(self, state: Str, event: Str) -> Entry {
   if state == "" { return :unanswered }
-  targets = @own(state, event).map(arrow => if arrow.to is some(box) {
-    Target.state(@leaves(box)[0])
-  } else {
-    Target.ignored
+  outcomes = @own(state, event).map(arrow => Outcome {
+    target: if arrow.to is some(box) { Target.state(@leaves(box)[0]) } else { Target.ignored },
   })
 
-  match targets.size {
+  match outcomes.size {
     0 => @entry(@parents[state], event)
-    1 => :answered(state, targets[0])
-    else => :competing(state, targets)
+    1 => :answered(state, outcomes[0])
+    else => :competing(state, outcomes)
   }
 }
 
 fn Model.leads(self, from: Str, to: Str) -> Bool {
   @events.any(event => match @entry(from, event) {
     :unanswered => false
-    :answered(_, target) => target == :state(to)
-    :competing(_, targets) => targets.has(:state(to))
+    :answered(_, only) => only.target == :state(to)
+    :competing(_, rivals) => rivals.any(rival => rival.target == :state(to))
   })
 }
 

@@ -3,8 +3,7 @@
 // This follows the table, so an arrow that's overridden everywhere leads nowhere. It follows all
 // the arrows that compete, so that one mistake isn't reported as two.
 import graph
-import ./diagram { Target }
-import ./transitions { Row, Table, is_grid, leads_to }
+import ./transitions { Outcome, Row, Table, is_grid, leads_to }
 
 // Whether a run of this many events can take the protocol from its start to this state.
 pub spec fn is_reached_after(grid: Table, state: Str, events: Int) -> Bool {
@@ -76,13 +75,13 @@ fn next_states(row: Row) -> List<Text> {
     result.has(to) == any entry in row.entries { leads_to(entry, to) }
   }
 
-  targets: List<Target> = row.entries.flat_map(entry => match entry {
-    :unanswered => List<Target>()
-    :answered(_, target) => [target]
+  outcomes: List<Outcome> = row.entries.flat_map(entry => match entry {
+    :unanswered => List<Outcome>()
+    :answered(_, only) => [only]
     :competing(_, rivals) => rivals
   })
 
-  targets.filter_map(target => if target is :state(name) { Text(name) } else { none })
+  outcomes.filter_map(outcome => if outcome.target is :state(name) { Text(name) } else { none })
 }
 
 // The rest shows that the search finds all that a run of events can reach, and no more.

@@ -1,10 +1,10 @@
 // The words for entries and problems, and the plain text that's exported.
 import unicode
 import ./analysis { Analysis }
-import ./captions { Phrase }
+import ./captions { Phrase, with_action }
 import ./diagram { Target }
 import ./problems { Problems }
-import ./transitions { Entry }
+import ./transitions { Entry, Outcome }
 
 // A problem, and the state that it's in.
 pub data Finding { state: Text, event: Text?, phrase: Phrase }
@@ -16,12 +16,16 @@ pub fn target_text(target: Target) -> Text {
   }
 }
 
+fn outcome_text(outcome: Outcome) -> Text {
+  with_action(target_text(outcome.target), outcome.action)
+}
+
 pub fn entry_phrase(entry: Entry) -> Phrase {
   match entry {
     :unanswered => Phrase { text: "? unanswered", role: :unanswered }
-    :answered(_, target) => Phrase { text: target_text(target), role: :arrow }
-    :competing(_, targets) => Phrase {
-      text: "{captions.competing_mark} " + targets.map(target_text).join(" or "),
+    :answered(_, only) => Phrase { text: outcome_text(only), role: :arrow }
+    :competing(_, rivals) => Phrase {
+      text: "{captions.competing_mark} " + rivals.map(outcome_text).join(" or "),
       role: :competing,
     }
   }
@@ -34,7 +38,7 @@ pub fn findings(analyzed: Analysis) -> List<Finding> {
   for case in analyzed.problems.competing {
     arrows =
       drawn.states[drawn.position(case.state)].arrows.filter(arrow => arrow.event == case.event)
-    rivals = arrows.map(arrow => target_text(arrow.target)).join(" or ")
+    rivals = arrows.map(arrow => with_action(target_text(arrow.target), arrow.action)).join(" or ")
     text = "{case.state} has competing arrows for {case.event}: {rivals}"
     found.push(Finding {
       state: case.state,

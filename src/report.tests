@@ -25,6 +25,20 @@ test "the export has the drawing, the table and the problems" {
     == ["1 competing", "1 unreachable", "2 unanswered"]
 }
 
+test "an action is in its arrow's label, its entry and its problem" {
+  printed = export(Analysis.of(build(["A", "B"], ["A go B / log", "A go", "B go / send ACK"])))
+  expect printed.contains("─ ✗go / log ─") and printed.contains("│ go / send ACK: ignored │")
+  expect printed.ends_with("""
+    A      go     ✗ → B / log or ignored  A
+    B      go     ignored / send ACK      B
+
+    PROBLEMS
+
+    A has competing arrows for go: → B / log or ignored
+
+    """)
+}
+
 test "a finished diagram says that it has no problems" {
   expect export(Analysis.of(build(["A"], ["A go A"]))).ends_with("PROBLEMS\n\nNone\n")
 }

@@ -1,9 +1,11 @@
 // Diagrams for the other tests.
-import ./diagram { Diagram }
+import ./diagram { Clauses, Diagram }
 import ./editor { Edit }
+import ./transitions { Outcome }
 
 // Builds a diagram from paths such as "Open/Idle", and arrows such as "Idle send Busy". An arrow
-// with no target, such as "Idle ping", ignores its event.
+// with no target, such as "Idle ping", ignores its event. An action comes last, as in
+// "Idle ping / send pong".
 pub fn build(paths: [Str], arrows: [Str] = []) -> Diagram {
   var built = Diagram.new()
   for path in paths {
@@ -12,12 +14,18 @@ pub fn build(paths: [Str], arrows: [Str] = []) -> Diagram {
   }
 
   for arrow in arrows {
-    words = arrow.words().list()
-    built.add_arrow(built.position(words[0]), words[1], words.get(2).map(to => built.position(to)))
+    (ends, action) = arrow.cut_text(" / ")
+    words = ends.words().list()
+    to = words.get(2).map(name => built.position(name))
+    built.add_arrow(built.position(words[0]), words[1], to, Clauses { action: action else "" })
   }
 
   built
 }
+
+pub fn going_to(state: Str) -> Outcome { Outcome { target: :state(state) } }
+
+pub const ignoring = Outcome { target: :ignored }
 
 // Returns each state's path, in the outline's order.
 pub fn paths(shown: Diagram) -> List<Text> {

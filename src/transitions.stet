@@ -1,8 +1,14 @@
 // The table of what every event does in every innermost state.
-import ./diagram { Diagram, State, Target, is_within }
+import ./diagram { Arrow, Diagram, State, Target, is_within }
 
-// `source` is the box whose arrows decide the entry. Each Target names an innermost state.
-pub type Entry = unanswered | answered(source: Text, Target) | competing(source: Text, List<Target>)
+// What one arrow does. Its Target names an innermost state.
+pub data Outcome { target: Target, action: Text? = none }
+
+// `source` is the box whose arrows decide the entry.
+pub type Entry =
+  | unanswered
+  | answered(source: Text, Outcome)
+  | competing(source: Text, List<Outcome>)
 
 pub fn Entry.source(self) -> Str? {
   match self {
@@ -15,8 +21,8 @@ pub fn Entry.source(self) -> Str? {
 pub spec fn leads_to(entry: Entry, state: Str) -> Bool {
   match entry {
     :unanswered => false
-    :answered(_, target) => target is :state(name) and name == state
-    :competing(_, rivals) => any target in rivals { target is :state(name) and name == state }
+    :answered(_, only) => only.target is :state(name) and name == state
+    :competing(_, rivals) => any rival in rivals { rival.target is :state(name) and name == state }
   }
 }
 
@@ -61,17 +67,20 @@ fn deciding_box(drawn: Diagram, at: Size, event: Str) -> Size? {
 }
 
 // Follows an arrow to an outer box on to the innermost state that it leads to.
-fn outcome(drawn: Diagram, target: Target) -> Target {
-  claim match target {
-    :state(name) => result is :state(reached)
+fn outcome(drawn: Diagram, arrow: Arrow) -> Outcome {
+  claim result.action == arrow.action
+  claim match arrow.target {
+    :state(name) => result.target is :state(reached)
       and reached == drawn.states[drawn.landing(drawn.position(name))].name
-    :ignored => result is :ignored
+    :ignored => result.target is :ignored
   }
 
-  match target {
+  target: Target = match arrow.target {
     :state(name) => :state(drawn.states[drawn.landing(drawn.position(name))].name)
     :ignored => :ignored
   }
+
+  Outcome { target, action: arrow.action }
 }
 
 // Returns what one box's own arrows say about an event.
@@ -80,20 +89,20 @@ fn own_entry(drawn: Diagram, box: Size, event: Str) -> Entry {
   spec own = drawn.states[box].arrows.filter(arrow => arrow.event == event)
   claim match result {
     :unanswered => own.size == 0
-    :answered(source, target) =>
-      own.size == 1 and source == drawn.states[box].name and target == outcome(drawn, own[0].target)
-    :competing(source, targets) => own.size > 1
+    :answered(source, only) =>
+      own.size == 1 and source == drawn.states[box].name and only == outcome(drawn, own[0])
+    :competing(source, rivals) => own.size > 1
       and source == drawn.states[box].name
-      and targets.size == own.size
-      and every i in 0..own.size { targets[i] == outcome(drawn, own[i].target) }
+      and rivals.size == own.size
+      and every i in 0..own.size { rivals[i] == outcome(drawn, own[i]) }
   }
 
   state = drawn.states[box]
   arrows = state.arrows.filter(arrow => arrow.event == event)
   match arrows {
     [] => :unanswered
-    [only] => :answered(state.name, outcome(drawn, only.target))
-    else => :competing(state.name, arrows.map(arrow => outcome(drawn, arrow.target)))
+    [only] => :answered(state.name, outcome(drawn, only))
+    else => :competing(state.name, arrows.map(arrow => outcome(drawn, arrow)))
   }
 }
 

@@ -1,4 +1,4 @@
-import ./samples { build, link }
+import ./samples { build, going_to, ignoring, link }
 
 fn entry(drawn: Diagram, state: Str, event: Str) -> Entry {
   entry_for(drawn, drawn.position(state), event)
@@ -10,8 +10,8 @@ test "the table has a row for each innermost state, and a column for each event"
   expect built.events == ["open", "close", "send", "done"]
   expect built.rows[1].entries == [
     :unanswered,
-    :answered("Open", :state("Closed")),
-    :answered("Idle", :state("Busy")),
+    :answered("Open", going_to("Closed")),
+    :answered("Idle", going_to("Busy")),
     :unanswered,
   ]
   expect Table.of(Diagram.new()).rows.is_empty()
@@ -19,20 +19,20 @@ test "the table has a row for each innermost state, and a column for each event"
 
 test "the innermost arrow wins, through any number of levels" {
   drawn = build(["A/B/C/D", "A/E", "X", "Y"], ["A go X", "B go Y", "A stop X", "D stop"])
-  expect entry(drawn, "D", "go") == :answered("B", :state("Y"))
-  expect entry(drawn, "E", "go") == :answered("A", :state("X"))
-  expect entry(drawn, "D", "stop") == :answered("D", :ignored)
+  expect entry(drawn, "D", "go") == :answered("B", going_to("Y"))
+  expect entry(drawn, "E", "go") == :answered("A", going_to("X"))
+  expect entry(drawn, "D", "stop") == :answered("D", ignoring)
   expect entry(drawn, "X", "go") == :unanswered
 }
 
 test "an arrow to an outer box leads to its start state, even from inside" {
   drawn = build(["A/B/C", "A/D", "X"], ["X go A", "D go A"])
-  expect entry(drawn, "X", "go") == :answered("X", :state("C"))
-  expect entry(drawn, "D", "go") == :answered("D", :state("C"))
+  expect entry(drawn, "X", "go") == :answered("X", going_to("C"))
+  expect entry(drawn, "D", "go") == :answered("D", going_to("C"))
 }
 
 test "competing arrows are both named, and an outer arrow doesn't settle them" {
   drawn = build(["A/B/C", "A/B/D", "X"], ["A go X", "B go X", "B go", "D go C"])
-  expect entry(drawn, "C", "go") == :competing("B", [:state("X"), :ignored])
-  expect entry(drawn, "D", "go") == :answered("D", :state("C"))
+  expect entry(drawn, "C", "go") == :competing("B", [going_to("X"), ignoring])
+  expect entry(drawn, "D", "go") == :answered("D", going_to("C"))
 }
