@@ -34,7 +34,7 @@ pub fn label(state: State, arrow: Arrow) -> Phrase {
 // Returns a caption for each state.
 pub fn of(drawn: Diagram, found: Problems) -> List<Caption> {
   var gaps = Map<Text, Int>()
-  for case in found.unanswered { gaps.increment(case.state) }
+  for spot in found.unanswered { gaps.increment(spot.state) }
 
   List.filled_by(drawn.states.size, at => {
     state = drawn.states[at]

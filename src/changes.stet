@@ -1,8 +1,9 @@
 // The entries that differ between two tables.
-import ./transitions { Entry, Table, is_grid }
+import ./entries { Answer }
+import ./transitions { Table, is_grid }
 
 // An entry is none where a table doesn't have it, as when a state becomes an outer box.
-pub data Change { state: Text, event: Text, before: Entry?, after: Entry? }
+pub data Change { state: Text, event: Text, before: Answer?, after: Answer? }
 
 spec fn lists(changes: [Change], state: Str, event: Str) -> Bool {
   any change in changes { change.state == state and change.event == event }

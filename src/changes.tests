@@ -1,4 +1,5 @@
 import ./diagram { Diagram }
+import ./entries { Answer }
 import ./samples { build, going_to, ignoring, link }
 
 fn after_moving(drawn: Diagram, state: Str, box: Str) -> List<Change> {
@@ -8,7 +9,7 @@ fn after_moving(drawn: Diagram, state: Str, box: Str) -> List<Change> {
 }
 
 test "a state that's moved into a box inherits its arrows" {
-  closes = Entry.answered("Open", going_to("Closed"))
+  closes = Answer.answered("Open", going_to("Closed"))
   expect after_moving(link(), "Lost", "Open")
     == [Change { state: "Lost", event: "close", before: :unanswered, after: closes }]
 }
@@ -25,7 +26,7 @@ test "moving a box's start state away changes the arrows that lead to the box" {
 
 test "a box that's emptied gains a row, and a state that's filled loses its own" {
   changes = after_moving(build(["A/B", "C"], ["A go"]), "B", "C")
-  ignores = Entry.answered("A", ignoring)
+  ignores = Answer.answered("A", ignoring)
   expect changes == [
     Change { state: "A", event: "go", before: none, after: ignores },
     Change { state: "B", event: "go", before: ignores, after: :unanswered },

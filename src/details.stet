@@ -5,10 +5,11 @@ import ./app { App, Drag }
 import ./captions { Phrase }
 import ./changes { Change }
 import ./diagram { Diagram }
+import ./entries { Answer }
 import ./geometry { Point }
 import ./palette
 import ./report
-import ./transitions { Entry, Table }
+import ./transitions { Table }
 
 pub fn show(app: App, height: Size) {
   if app.mode is :dragging(drag) {
@@ -26,7 +27,7 @@ pub fn show(app: App, height: Size) {
 }
 
 // Says which box an entry comes from, unless it's the state's own.
-pub fn entry_in(state: Str, entry: Entry) -> Phrase {
+pub fn entry_in(state: Str, entry: Answer) -> Phrase {
   phrase = report.entry_phrase(entry)
   if entry.source() is some(box) and box != state {
     return Phrase { ..phrase, text: "{phrase.text} (from {box})" }
@@ -45,7 +46,7 @@ pub fn change_phrase(change: Change) -> Phrase {
   }
 }
 
-fn side_of(change: Change, entry: Entry?) -> Phrase {
+fn side_of(change: Change, entry: Answer?) -> Phrase {
   entry_in(change.state, entry else return Phrase { text: "not in the table", role: :arrow })
 }
 

@@ -3,9 +3,10 @@
 import ./changes { Change }
 import ./diagram { Diagram, Target }
 import ./editor { Editor }
+import ./entries { Answer, Outcome }
 import ./problems { Problems }
 import ./samples { Step, take_step }
-import ./transitions { Entry, Outcome, Table }
+import ./transitions { Table }
 
 data ModelArrow { from: Text, event: Text, to: Text? }
 
@@ -32,7 +33,7 @@ fn Model.own(self, state: Str, event: Str) -> List<ModelArrow> {
   @arrows.filter(arrow => arrow.from == state and arrow.event == event)
 }
 
-fn Model.entry(self, state: Str, event: Str) -> Entry {
+fn Model.entry(self, state: Str, event: Str) -> Answer {
   if state == "" { return :unanswered }
   outcomes = @own(state, event).map(arrow => Outcome {
     target: if arrow.to is some(box) { Target.state(@leaves(box)[0]) } else { Target.ignored },
@@ -162,8 +163,8 @@ fn expect_agreement(drawn: Diagram, grid: Table, found: Problems, model: Model) 
     if model.own(arrow.from, arrow.event).size > 1 { competing.add((arrow.from, arrow.event)) }
   }
 
-  expect found.unanswered.map(case => (case.state, case.event)) == unanswered
-  expect Set.of(found.competing.map(case => (case.state, case.event))) == competing
+  expect found.unanswered.map(spot => (spot.state, spot.event)) == unanswered
+  expect Set.of(found.competing.map(spot => (spot.state, spot.event))) == competing
   expect found.unreachable == model.unreachable()
 }
 
@@ -177,7 +178,7 @@ test "any edits give the table and the problems that the model does" (steps: Lis
   }
 }
 
-fn Model.cell(self, state: Str, event: Str) -> Entry? {
+fn Model.cell(self, state: Str, event: Str) -> Answer? {
   if @leaves("").has(state) and @events.has(event) { @entry(state, event) } else { none }
 }
 

@@ -4,9 +4,9 @@ import ./reachability { is_reachable, reachable_states }
 import ./transitions { Table, applies, is_grid }
 
 // An event in a state or an outer box.
-pub data Case { state: Text, event: Text }
+pub data Spot { state: Text, event: Text }
 
-pub data Problems { competing: List<Case>, unreachable: Set<Text>, unanswered: List<Case> }
+pub data Problems { competing: List<Spot>, unreachable: Set<Text>, unanswered: List<Spot> }
 
 // Whether this is an innermost state, and no box at or around it has an arrow for the event.
 pub spec fn is_gap(drawn: Diagram, at: Size, event: Str) -> Bool {
@@ -35,39 +35,39 @@ pub fn Problems.of(drawn: Diagram, grid: Table) -> Problems {
   claim every state in drawn.states {
     every arrow in state.arrows {
       if is_competing(state, arrow.event) {
-        result.competing.has(Case { state: state.name, event: arrow.event })
+        result.competing.has(Spot { state: state.name, event: arrow.event })
       }
     }
   }
 
-  claim every case in result.competing {
-    any state in drawn.states { state.name == case.state and is_competing(state, case.event) }
+  claim every spot in result.competing {
+    any state in drawn.states { state.name == spot.state and is_competing(state, spot.event) }
   }
 
   // Every unanswered event is reported, and nothing else is.
   claim every at in 0..drawn.states.size {
     every event in drawn.events {
       if is_gap(drawn, at, event) {
-        result.unanswered.has(Case { state: drawn.states[at].name, event })
+        result.unanswered.has(Spot { state: drawn.states[at].name, event })
       }
     }
   }
 
-  claim every case in result.unanswered {
+  claim every spot in result.unanswered {
     any at in 0..drawn.states.size {
-      drawn.states[at].name == case.state and is_gap(drawn, at, case.event)
+      drawn.states[at].name == spot.state and is_gap(drawn, at, spot.event)
     }
   }
 
   claim are_unreachable(result.unreachable, drawn.states, grid)
 
   // None is listed twice, so the totals are right too.
-  claim result.competing.all_distinct(case => case) and result.unanswered.all_distinct(case => case)
+  claim result.competing.all_distinct(spot => spot) and result.unanswered.all_distinct(spot => spot)
 
   Problems {
-    competing: competing_cases(drawn),
+    competing: competing_spots(drawn),
     unreachable: unreachable_states(drawn, grid),
-    unanswered: unanswered_cases(grid),
+    unanswered: unanswered_spots(grid),
   }
 }
 
@@ -78,71 +78,71 @@ pub fn is_competing(state: State, event: Str) -> Bool {
 }
 
 // This looks at the boxes and not the table, since arrows compete even where inner ones hide them.
-fn competing_cases(drawn: Diagram) -> List<Case> {
+fn competing_spots(drawn: Diagram) -> List<Spot> {
   claim every state in drawn.states {
     every event in drawn.events {
-      if is_competing(state, event) { result.has(Case { state: state.name, event }) }
+      if is_competing(state, event) { result.has(Spot { state: state.name, event }) }
     }
   }
 
-  claim every case in result {
-    any state in drawn.states { state.name == case.state and is_competing(state, case.event) }
+  claim every spot in result {
+    any state in drawn.states { state.name == spot.state and is_competing(state, spot.event) }
   }
 
-  claim result.all_distinct(case => case)
+  claim result.all_distinct(spot => spot)
 
-  var cases = List<Case>()
+  var spots = List<Spot>()
   for at, state in drawn.states {
     prove every done in 0..at { drawn.states[done].name != state.name }
     for column, event in drawn.events {
-      invariant every case in cases {
-        (any done in 0..at { drawn.states[done].name == case.state })
-          or (case.state == state.name
-            and any done in 0..column { drawn.events[done] == case.event })
+      invariant every spot in spots {
+        (any done in 0..at { drawn.states[done].name == spot.state })
+          or (spot.state == state.name
+            and any done in 0..column { drawn.events[done] == spot.event })
       }
 
-      if is_competing(state, event) { cases.push(Case { state: state.name, event }) }
+      if is_competing(state, event) { spots.push(Spot { state: state.name, event }) }
     }
   }
 
-  cases
+  spots
 }
 
-fn unanswered_cases(grid: Table) -> List<Case> {
+fn unanswered_spots(grid: Table) -> List<Spot> {
   proved require is_grid(grid)
   claim every row in grid.rows {
     every column, entry in row.entries {
       if entry is :unanswered {
-        result.has(Case { state: row.state, event: grid.events[column] })
+        result.has(Spot { state: row.state, event: grid.events[column] })
       }
     }
   }
 
-  claim every case in result {
+  claim every spot in result {
     any row in grid.rows {
-      row.state == case.state and any column, entry in row.entries {
-        entry is :unanswered and grid.events[column] == case.event
+      row.state == spot.state and any column, entry in row.entries {
+        entry is :unanswered and grid.events[column] == spot.event
       }
     }
   }
 
-  claim result.all_distinct(case => case)
+  claim result.all_distinct(spot => spot)
 
-  var cases = List<Case>()
+  var spots = List<Spot>()
   for at, row in grid.rows {
     for column, entry in row.entries {
-      invariant every case in cases {
-        (any done in 0..at { grid.rows[done].state == case.state })
-          or (case.state == row.state and any done in 0..column { grid.events[done] == case.event })
+      invariant every spot in spots {
+        (any done in 0..at { grid.rows[done].state == spot.state })
+          or (spot.state == row.state and any done in 0..column { grid.events[done] == spot.event })
       }
 
       if entry is :unanswered {
-        cases.push(Case { state: row.state, event: grid.events[column] })
+        spots.push(Spot { state: row.state, event: grid.events[column] })
       }
     }
   }
 
-  cases
+  spots
 }
 
 // Returns the states that no run of events leads to from the start, and the boxes that hold only

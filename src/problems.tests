@@ -5,8 +5,8 @@ fn problems_in(drawn: Diagram) -> Problems { Problems.of(drawn, Table.of(drawn))
 test "unanswered events and unreachable states are found" {
   found = problems_in(link())
   expect found.unanswered.size == 11 and found.competing.is_empty()
-  expect found.unanswered.has(Case { state: "Idle", event: "done" })
-  expect not found.unanswered.has(Case { state: "Idle", event: "close" })
+  expect found.unanswered.has(Spot { state: "Idle", event: "done" })
+  expect not found.unanswered.has(Spot { state: "Idle", event: "close" })
   expect found.unreachable.keys() == ["Lost"]
 }
 
@@ -26,17 +26,17 @@ test "states that only lead to each other are unreachable" {
 
 test "competing arrows are reported once, and both count as reaching" {
   found = problems_in(build(["A/B", "A/C", "D"], ["A go C", "A go D"]))
-  expect found.competing == [Case { state: "A", event: "go" }] and found.unreachable.is_empty()
+  expect found.competing == [Spot { state: "A", event: "go" }] and found.unreachable.is_empty()
 }
 
 test "competing arrows are reported even when an inner arrow hides them" {
   found = problems_in(build(["A/B", "C"], ["A go C", "A go", "B go C"]))
-  expect found.competing == [Case { state: "A", event: "go" }]
+  expect found.competing == [Spot { state: "A", event: "go" }]
 }
 
 test "arrows compete if their events differ only in what can't be seen" {
   var drawn = build(["A", "B"])
   drawn.add_arrow(0, "rcv FIN", 0)
   drawn.add_arrow(0, each("rcv FIN\u{200b}", "rcv\u{a0}FIN", "rcv F\u{ad}IN"), 1)
-  expect Problems.of(drawn, Table.of(drawn)).competing == [Case { state: "A", event: "rcv FIN" }]
+  expect Problems.of(drawn, Table.of(drawn)).competing == [Spot { state: "A", event: "rcv FIN" }]
 }

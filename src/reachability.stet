@@ -3,7 +3,8 @@
 // This follows the table, so an arrow that's overridden everywhere leads nowhere. It follows all
 // the arrows that compete, so that one mistake isn't reported as two.
 import graph
-import ./transitions { Outcome, Row, Table, is_grid, leads_to }
+import ./entries { Outcome }
+import ./transitions { Row, Table, is_grid, leads_to }
 
 // Whether a run of this many events can take the protocol from its start to this state.
 pub spec fn is_reached_after(grid: Table, state: Str, events: Int) -> Bool {

@@ -3,8 +3,8 @@ import unicode
 import ./analysis { Analysis }
 import ./captions { Phrase, with_action }
 import ./diagram { Target }
+import ./entries { Answer, Outcome }
 import ./problems { Problems }
-import ./transitions { Entry, Outcome }
 
 // A problem, and the state that it's in.
 pub data Finding { state: Text, event: Text?, phrase: Phrase }
@@ -20,7 +20,7 @@ fn outcome_text(outcome: Outcome) -> Text {
   with_action(target_text(outcome.target), outcome.action)
 }
 
-pub fn entry_phrase(entry: Entry) -> Phrase {
+pub fn entry_phrase(entry: Answer) -> Phrase {
   match entry {
     :unanswered => Phrase { text: "? unanswered", role: :unanswered }
     :answered(_, only) => Phrase { text: outcome_text(only), role: :arrow }
@@ -35,14 +35,14 @@ pub fn entry_phrase(entry: Entry) -> Phrase {
 pub fn findings(analyzed: Analysis) -> List<Finding> {
   drawn = analyzed.diagram
   var found = List<Finding>()
-  for case in analyzed.problems.competing {
+  for spot in analyzed.problems.competing {
     arrows =
-      drawn.states[drawn.position(case.state)].arrows.filter(arrow => arrow.event == case.event)
+      drawn.states[drawn.position(spot.state)].arrows.filter(arrow => arrow.event == spot.event)
     rivals = arrows.map(arrow => with_action(target_text(arrow.target), arrow.action)).join(" or ")
-    text = "{case.state} has competing arrows for {case.event}: {rivals}"
+    text = "{spot.state} has competing arrows for {spot.event}: {rivals}"
     found.push(Finding {
-      state: case.state,
-      event: case.event,
+      state: spot.state,
+      event: spot.event,
       phrase: Phrase { text, role: :competing },
     })
   }
@@ -55,11 +55,11 @@ pub fn findings(analyzed: Analysis) -> List<Finding> {
     })
   }
 
-  for case in analyzed.problems.unanswered {
-    text = "{case.state} doesn't answer {case.event}"
+  for spot in analyzed.problems.unanswered {
+    text = "{spot.state} doesn't answer {spot.event}"
     found.push(Finding {
-      state: case.state,
-      event: case.event,
+      state: spot.state,
+      event: spot.event,
       phrase: Phrase { text, role: :unanswered },
     })
   }

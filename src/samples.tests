@@ -1,7 +1,7 @@
 // Diagrams for the other tests.
 import ./diagram { Clauses, Diagram }
 import ./editor { Edit }
-import ./transitions { Outcome }
+import ./entries { Outcome }
 
 // Builds a diagram from paths such as "Open/Idle", and arrows such as "Idle send Busy". An arrow
 // with no target, such as "Idle ping", ignores its event. An action comes last, as in

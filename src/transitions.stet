@@ -1,24 +1,9 @@
 // The table of what every event does in every innermost state.
 import ./diagram { Arrow, Diagram, State, Target, is_within }
-
-// What one arrow does. Its Target names an innermost state.
-pub data Outcome { target: Target, action: Text? = none }
-
-// `source` is the box whose arrows decide the entry.
-pub type Entry =
-  | unanswered
-  | answered(source: Text, Outcome)
-  | competing(source: Text, List<Outcome>)
-
-pub fn Entry.source(self) -> Str? {
-  match self {
-    :unanswered => none
-    :answered(source, _) | :competing(source, _) => source
-  }
-}
+import ./entries { Answer, Outcome }
 
 // Whether this is where the entry leads, or where one of its competing arrows does.
-pub spec fn leads_to(entry: Entry, state: Str) -> Bool {
+pub spec fn leads_to(entry: Answer, state: Str) -> Bool {
   match entry {
     :unanswered => false
     :answered(_, only) => only.target is :state(name) and name == state
@@ -27,7 +12,7 @@ pub spec fn leads_to(entry: Entry, state: Str) -> Bool {
 }
 
 // `entries` has one entry for each of the table's events.
-pub data Row { state: Text, entries: List<Entry> }
+pub data Row { state: Text, entries: List<Answer> }
 
 pub data Table { events: List<Text>, rows: List<Row> }
 
@@ -84,7 +69,7 @@ fn outcome(drawn: Diagram, arrow: Arrow) -> Outcome {
 }
 
 // Returns what one box's own arrows say about an event.
-fn own_entry(drawn: Diagram, box: Size, event: Str) -> Entry {
+fn own_entry(drawn: Diagram, box: Size, event: Str) -> Answer {
   require box < drawn.states.size
   spec own = drawn.states[box].arrows.filter(arrow => arrow.event == event)
   claim match result {
@@ -107,7 +92,7 @@ fn own_entry(drawn: Diagram, box: Size, event: Str) -> Entry {
 }
 
 // Whether the entry leads only to innermost states.
-spec fn leads_inward(drawn: Diagram, entry: Entry) -> Bool {
+spec fn leads_inward(drawn: Diagram, entry: Answer) -> Bool {
   every state: Text {
     if leads_to(entry, state) {
       any at in 0..drawn.states.size { drawn.is_innermost(at) and drawn.states[at].name == state }
@@ -115,7 +100,7 @@ spec fn leads_inward(drawn: Diagram, entry: Entry) -> Bool {
   }
 }
 
-pub fn entry_for(drawn: Diagram, at: Size, event: Str) -> Entry {
+pub fn entry_for(drawn: Diagram, at: Size, event: Str) -> Answer {
   require at < drawn.states.size
 
   // The innermost arrow always wins.
@@ -210,7 +195,7 @@ pub fn Table.of(drawn: Diagram) -> Table {
 pub fn Table.row(self, state: Str) -> read Row? { @rows.first_where(row => row.state == state) }
 
 // Returns none if the table has no such row or column.
-pub fn Table.get(self, state: Str, event: Str) -> Entry? {
+pub fn Table.get(self, state: Str, event: Str) -> Answer? {
   claim if is_grid(self) {
     every row in @rows {
       every column, entry in row.entries {
@@ -226,7 +211,7 @@ pub fn Table.get(self, state: Str, event: Str) -> Entry? {
   @cell(@row(state), event)
 }
 
-pub fn Table.cell(self, row: read Row?, event: Str) -> Entry? {
+pub fn Table.cell(self, row: read Row?, event: Str) -> Answer? {
   column = try @events.find_where(each => each == event)
   (try row).entries.get(column)
 }

@@ -1,6 +1,7 @@
+import ./entries { Answer }
 import ./samples { build, going_to, ignoring, link }
 
-fn entry(drawn: Diagram, state: Str, event: Str) -> Entry {
+fn entry(drawn: Diagram, state: Str, event: Str) -> Answer {
   entry_for(drawn, drawn.position(state), event)
 }
 
