@@ -9,7 +9,7 @@ pub type Condition { pub readonly terms: List<Term> = [] }
   claim @terms.all_distinct(term => term.fact)
 
 // Every fact that isn't listed is false.
-pub data Combination { true_facts: List<Text> = [] }
+pub spec data Combination { true_facts: List<Text> }
 
 pub const always = Condition {}
 
@@ -17,12 +17,30 @@ pub fn Condition.is_always(self) -> Bool { @terms.is_empty() }
 
 pub fn Condition.names(self, fact: Str) -> Bool { @terms.any(term => term.fact == fact) }
 
-pub fn Condition.holds(self, now: Combination) -> Bool {
-  @terms.all(term => now.true_facts.has(term.fact) == term.is_true)
+pub spec fn Condition.holds(self, now: Combination) -> Bool {
+  every term in @terms { now.true_facts.has(term.fact) == term.is_true }
+}
+
+pub fn Condition.is_met(self, true_facts: [Text]) -> Bool {
+  claim result == @holds(Combination { true_facts })
+
+  @terms.all(term => true_facts.has(term.fact) == term.is_true)
+}
+
+spec fn Condition.true_facts(self) -> [Text] {
+  claim every fact: Text { result.has(fact) == @terms.has(Term { fact, is_true: true }) }
+
+  @terms.filter(term => term.is_true).map(term => term.fact)
 }
 
 pub fn Condition.can_hold_with(self, other: Condition) -> Bool {
   claim result == any now: Combination { @holds(now) and other.holds(now) }
+
+  // If any combination meets both, this one does.
+  spec both = Combination { true_facts: @true_facts() + other.true_facts() }
+  prove (@holds(both) and other.holds(both)) == every term in @terms {
+    every theirs in other.terms { theirs.is_true == term.is_true or theirs.fact != term.fact }
+  }
 
   @terms.all(
     term => other.terms.all(theirs => theirs.is_true == term.is_true or theirs.fact != term.fact)
@@ -37,6 +55,9 @@ pub fn Condition.is_same_as(self, other: Condition) -> Bool {
 // Returns this condition with one more term.
 pub fn Condition.and_also(take self, fact: Str, is_true: Bool) -> Condition {
   proved require not @names(fact)
+  claim every now: Combination {
+    result.holds(now) == ((old self).holds(now) and now.true_facts.has(fact) == is_true)
+  }
 
   Condition { terms: @terms + [Term { fact, is_true }] }
 }
