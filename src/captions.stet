@@ -1,6 +1,7 @@
 // The words in a drawing. Whatever the screen shows by a color is also written here, so that it
 // survives in plain text.
 import unicode
+import ./conditions { Condition }
 import ./diagram { Arrow, Diagram, State }
 import ./geometry { Extent }
 import ./problems { Problems, is_competing }
@@ -18,6 +19,10 @@ pub const competing_mark = "✗"
 
 pub const legend = "● start state   ?2 two unanswered events   {competing_mark} competing arrow"
 
+pub fn with_condition(event: Str, condition: Condition) -> Text {
+  if condition.is_always() { event } else { "{event} [{condition.text()}]" }
+}
+
 pub fn with_action(text: Str, action: Text?) -> Text {
   if action is some(done) { "{text} / {done}" } else { text }
 }
@@ -34,7 +39,7 @@ pub fn label(state: State, arrow: Arrow) -> Phrase {
 // Returns a caption for each state.
 pub fn of(drawn: Diagram, found: Problems) -> List<Caption> {
   var gaps = Map<Text, Int>()
-  for spot in found.unanswered { gaps.increment(spot.state) }
+  for gap in found.unanswered { gaps.increment(gap.state) }
 
   List.filled_by(drawn.states.size, at => {
     state = drawn.states[at]

@@ -1,9 +1,26 @@
 // The entries that differ between two tables.
-import ./entries { Answer }
+import ./conditions { Combination }
+import ./entries { Entry }
 import ./transitions { Table, is_grid }
 
 // An entry is none where a table doesn't have it, as when a state becomes an outer box.
-pub data Change { state: Text, event: Text, before: Answer?, after: Answer? }
+pub data Change { state: Text, event: Text, before: Entry?, after: Entry? }
+
+// Whether the entry was added or removed, or some combination of facts gets a different answer.
+spec fn differ(before: Entry?, after: Entry?) -> Bool {
+  if before is some(earlier) and after is some(later) {
+    any now: Combination { earlier.answer(now) != later.answer(now) }
+  } else {
+    before is not none or after is not none
+  }
+}
+
+fn has_changed(before: Entry?, after: Entry?) -> Bool {
+  claim result == differ(before, after)
+
+  if before is some(earlier) and after is some(later) { return not earlier.agrees_with(later) }
+  before is not none or after is not none
+}
 
 spec fn lists(changes: [Change], state: Str, event: Str) -> Bool {
   any change in changes { change.state == state and change.event == event }
@@ -22,7 +39,7 @@ fn merged(first: [Text], second: [Text]) -> List<Text> {
 pub fn between(before: Table, after: Table) -> List<Change> {
   // Whatever is listed did change, and is shown as it was and as it is.
   claim every change in result {
-    change.before != change.after
+    differ(change.before, change.after)
       and change.before == before.get(change.state, change.event)
       and change.after == after.get(change.state, change.event)
   }
@@ -30,7 +47,7 @@ pub fn between(before: Table, after: Table) -> List<Change> {
   // No change is left out.
   claim every state: Text {
     every event: Text {
-      if before.get(state, event) != after.get(state, event) { lists(result, state, event) }
+      if differ(before.get(state, event), after.get(state, event)) { lists(result, state, event) }
     }
   }
 
@@ -45,7 +62,7 @@ pub fn between(before: Table, after: Table) -> List<Change> {
   for done, state in states {
     invariant every earlier in states[..done] {
       every event in events {
-        if before.get(earlier, event) != after.get(earlier, event) {
+        if differ(before.get(earlier, event), after.get(earlier, event)) {
           lists(changes, earlier, event)
         }
       }
@@ -61,13 +78,13 @@ pub fn between(before: Table, after: Table) -> List<Change> {
 
 fn in_row(before: Table, after: Table, state: Str, events: [Text]) -> List<Change> {
   claim every change in result {
-    change.before != change.after
+    differ(change.before, change.after)
       and change.before == before.get(change.state, change.event)
       and change.after == after.get(change.state, change.event)
   }
 
   claim every event in events {
-    if before.get(state, event) != after.get(state, event) { lists(result, state, event) }
+    if differ(before.get(state, event), after.get(state, event)) { lists(result, state, event) }
   }
 
   claim every change in result { change.state == state }
@@ -81,7 +98,7 @@ fn in_row(before: Table, after: Table, state: Str, events: [Text]) -> List<Chang
 
     was = before.cell(row_before, event)
     now = after.cell(row_after, event)
-    if was != now {
+    if has_changed(was, now) {
       changes.push(Change { state, event, before: was, after: now })
     }
   }

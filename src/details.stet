@@ -1,11 +1,12 @@
 // The panel below each page.
 import extra/term_ui as ui
 import extra/tui
+import ./analysis { Analysis }
 import ./app { App, Drag }
-import ./captions { Phrase }
+import ./captions { Phrase, Role }
 import ./changes { Change }
-import ./diagram { Diagram }
-import ./entries { Answer }
+import ./diagram { Arrow, State }
+import ./entries { Answer, Case, Entry }
 import ./geometry { Point }
 import ./palette
 import ./report
@@ -26,28 +27,56 @@ pub fn show(app: App, height: Size) {
   }
 }
 
-// Says which box an entry comes from, unless it's the state's own.
-pub fn entry_in(state: Str, entry: Answer) -> Phrase {
-  phrase = report.entry_phrase(entry)
-  if entry.source() is some(box) and box != state {
+// Says which box an answer comes from, unless it's the state's own.
+fn answer_in(state: Str, answer: Answer) -> Phrase {
+  phrase = report.answer_phrase(answer)
+  if answer.source() is some(box) and box != state {
     return Phrase { ..phrase, text: "{phrase.text} (from {box})" }
   }
 
   phrase
 }
 
+pub fn case_in(state: Str, case: Case) -> Phrase {
+  Phrase { text, role } = answer_in(state, case.answer)
+  Phrase { text: report.under(case.condition, text), role }
+}
+
+// Returns the role of the most serious.
+fn role_of(cases: [Case]) -> Role {
+  if cases.any(case => case.answer is :competing(_, _)) { return :competing }
+  if cases.any(case => case.answer is :unanswered) { :unanswered } else { :arrow }
+}
+
+// An entry that's split is summed up, with a mark for each kind of problem that it has.
+pub fn entry_in(state: Str, entry: Entry) -> Phrase {
+  if entry.cases is [only] { return answer_in(state, only.answer) }
+
+  role = role_of(entry.cases)
+  competing = if role is :competing { "{captions.competing_mark} " } else { "" }
+  unanswered = if entry.gaps().is_empty() { "" } else { "? " }
+  Phrase { text: "{competing}{unanswered}{entry.cases.size} cases", role }
+}
+
 pub fn entries(count: Size) -> Text { count.with_noun("entry", "entries") }
 
 pub fn change_phrase(change: Change) -> Phrase {
-  (before, after) = (side_of(change, change.before), side_of(change, change.after))
+  (before, after) = (
+    side_of(change.state, change.before, change.after),
+    side_of(change.state, change.after, change.before),
+  )
   Phrase {
     text: "{change.state} on {change.event}: {after.text}, was {before.text}",
     role: after.role,
   }
 }
 
-fn side_of(change: Change, entry: Answer?) -> Phrase {
-  entry_in(change.state, entry else return Phrase { text: "not in the table", role: :arrow })
+// Leaves out the cases that the other side has too.
+fn side_of(state: Str, side: Entry?, other: Entry?) -> Phrase {
+  entry = side else return Phrase { text: "not in the table", role: :arrow }
+  kept = if other is some(theirs) { Set.of(theirs.cases) } else { Set<Case>() }
+  cases = entry.cases.filter(case => not kept.has(case))
+  Phrase { text: cases.map(case => case_in(state, case).text).join("; "), role: role_of(cases) }
 }
 
 fn message_panel(title: Str, message: Str, height: Size) {
@@ -78,20 +107,25 @@ fn changes_panel(title: Str, changes: [Change], height: Size) {
   })
 }
 
-// Returns a line for each event of an innermost state, or for each arrow of an outer box.
-fn answers(drawn: Diagram, at: Size) -> List<Phrase> {
-  state = drawn.states[at]
-  if drawn.is_innermost(at) {
-    return drawn.events.map(event => {
-      Phrase { text, role } = entry_in(state.name, transitions.entry_for(drawn, at, event))
-      Phrase { text: "{event} {text}", role }
-    })
+// Returns a line for each case of an innermost state, or for each arrow of an outer box.
+fn answers(analyzed: Analysis, at: Size) -> List<Phrase> {
+  state = analyzed.diagram.states[at]
+  if analyzed.grid.row(state.name) is some(row) {
+    var phrases = List<Phrase>()
+    for column, entry in row.entries {
+      for case in entry.cases {
+        Phrase { text, role } = case_in(state.name, case)
+        phrases.push(Phrase { text: "{analyzed.grid.events[column]} {text}", role })
+      }
+    }
+
+    return phrases
   }
 
   state.arrows.map(arrow => arrow_phrase(state, arrow))
 }
 
-pub fn arrow_phrase(state: diagram.State, arrow: diagram.Arrow) -> Phrase {
+pub fn arrow_phrase(state: State, arrow: Arrow) -> Phrase {
   Phrase { text, role } = captions.label(state, arrow)
   Phrase { text: "{text} {report.target_text(arrow.target)}", role }
 }
@@ -100,7 +134,7 @@ fn state_panel(app: App, at: Size, height: Size) {
   drawn = app.editor.current.diagram
   path = drawn.levels(at).reversed().map(box => drawn.states[box].name).join(" / ")
   ui.panel(path, height: :fixed(height), padding: (1, 0), () => {
-    phrases = answers(drawn, at)
+    phrases = answers(app.editor.current.value, at)
     if phrases.is_empty() {
       ui.label("Press a to draw an arrow from here.", style: palette.muted)
     } else {

@@ -262,7 +262,7 @@ fn Page.text_at(self, start: Point, width: Int) -> Text {
 fn expected_caption(drawn: Diagram, found: Problems, at: Size) -> List<Text> {
   state = drawn.states[at]
   start = if drawn.children(drawn.parent(at))[0] == at { "● " } else { "" }
-  gaps = found.unanswered.count(spot => spot.state == state.name)
+  gaps = found.unanswered.count(gap => gap.state == state.name)
   var lines: List<Text> = [start + state.name + if gaps > 0 { " ?{gaps} " } else { " " }]
   for arrow in state.arrows {
     if arrow.target is :ignored { lines.push("{expected_label(state, arrow)}: ignored") }

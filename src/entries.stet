@@ -35,6 +35,15 @@ pub spec fn Entry.answer(self, now: Combination) -> Answer {
   @cases.first_where(case => case.condition.holds(now))?.answer else :unanswered
 }
 
+// Returns the condition of each case that's unanswered.
+pub fn Entry.gaps(self) -> List<Condition> {
+  claim every now: Combination {
+    (any gap in result { gap.holds(now) }) == (@answer(now) is :unanswered)
+  }
+
+  @cases.filter(case => case.answer is :unanswered).map(case => case.condition)
+}
+
 // The number of combinations of this many facts.
 pub spec fn span(count: Int) -> Int {
   decreases max(count, 0)

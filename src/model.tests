@@ -3,7 +3,7 @@
 import ./changes { Change }
 import ./diagram { Diagram, Target }
 import ./editor { Editor }
-import ./entries { Answer, Outcome }
+import ./entries { Answer, Entry, Outcome }
 import ./problems { Problems }
 import ./samples { Step, take_step }
 import ./transitions { Table }
@@ -153,7 +153,7 @@ fn expect_agreement(drawn: Diagram, grid: Table, found: Problems, model: Model) 
   expect grid.rows.map(row => row.state) == model.leaves("") and grid.events == model.events
   var unanswered = List<(Text, Text)>(), competing = Set<(Text, Text)>()
   for row in grid.rows {
-    expect row.entries == model.events.map(event => model.entry(row.state, event))
+    expect row.entries == model.events.map(event => samples.whole(model.entry(row.state, event)))
     for event in model.events {
       if model.entry(row.state, event) is :unanswered { unanswered.push((row.state, event)) }
     }
@@ -163,7 +163,7 @@ fn expect_agreement(drawn: Diagram, grid: Table, found: Problems, model: Model) 
     if model.own(arrow.from, arrow.event).size > 1 { competing.add((arrow.from, arrow.event)) }
   }
 
-  expect found.unanswered.map(spot => (spot.state, spot.event)) == unanswered
+  expect found.unanswered.map(gap => (gap.state, gap.event)) == unanswered
   expect Set.of(found.competing.map(spot => (spot.state, spot.event))) == competing
   expect found.unreachable == model.unreachable()
 }
@@ -178,8 +178,12 @@ test "any edits give the table and the problems that the model does" (steps: Lis
   }
 }
 
-fn Model.cell(self, state: Str, event: Str) -> Answer? {
-  if @leaves("").has(state) and @events.has(event) { @entry(state, event) } else { none }
+fn Model.cell(self, state: Str, event: Str) -> Entry? {
+  if @leaves("").has(state) and @events.has(event) {
+    samples.whole(@entry(state, event))
+  } else {
+    none
+  }
 }
 
 // `step` leads from one model to the other, in either direction.

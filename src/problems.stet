@@ -1,12 +1,17 @@
 // What a diagram has forgotten or left in doubt.
+import ./conditions { Condition }
 import ./diagram { Diagram, State, is_within }
+import ./entries { Entry }
 import ./reachability { is_reachable, reachable_states }
 import ./transitions { Table, applies, is_grid }
 
 // An event in a state or an outer box.
 pub data Spot { state: Text, event: Text }
 
-pub data Problems { competing: List<Spot>, unreachable: Set<Text>, unanswered: List<Spot> }
+// An entry, and the condition of each of its cases that's unanswered.
+pub data Gap { state: Text, event: Text, conditions: List<Condition> }
+
+pub data Problems { competing: List<Spot>, unreachable: Set<Text>, unanswered: List<Gap> }
 
 // Whether this is an innermost state, and no box at or around it has an arrow for the event.
 pub spec fn is_gap(drawn: Diagram, at: Size, event: Str) -> Bool {
@@ -48,26 +53,27 @@ pub fn Problems.of(drawn: Diagram, grid: Table) -> Problems {
   claim every at in 0..drawn.states.size {
     every event in drawn.events {
       if is_gap(drawn, at, event) {
-        result.unanswered.has(Spot { state: drawn.states[at].name, event })
+        any gap in result.unanswered { gap.state == drawn.states[at].name and gap.event == event }
       }
     }
   }
 
-  claim every spot in result.unanswered {
+  claim every gap in result.unanswered {
     any at in 0..drawn.states.size {
-      drawn.states[at].name == spot.state and is_gap(drawn, at, spot.event)
+      drawn.states[at].name == gap.state and is_gap(drawn, at, gap.event)
     }
   }
 
   claim are_unreachable(result.unreachable, drawn.states, grid)
 
   // None is listed twice, so the totals are right too.
-  claim result.competing.all_distinct(spot => spot) and result.unanswered.all_distinct(spot => spot)
+  claim result.competing.all_distinct(spot => spot)
+    and result.unanswered.all_distinct(gap => (gap.state, gap.event))
 
   Problems {
     competing: competing_spots(drawn),
     unreachable: unreachable_states(drawn, grid),
-    unanswered: unanswered_spots(grid),
+    unanswered: gaps_in(grid),
   }
 }
 
@@ -108,41 +114,44 @@ fn competing_spots(drawn: Diagram) -> List<Spot> {
   spots
 }
 
-fn unanswered_spots(grid: Table) -> List<Spot> {
+fn gaps_in(grid: Table) -> List<Gap> {
   proved require is_grid(grid)
   claim every row in grid.rows {
     every column, entry in row.entries {
-      if entry is :unanswered {
-        result.has(Spot { state: row.state, event: grid.events[column] })
+      if not entry.gaps().is_empty() {
+        any gap in result { is_gap_of(gap, row.state, grid.events[column], entry) }
       }
     }
   }
 
-  claim every spot in result {
-    any row in grid.rows {
-      row.state == spot.state and any column, entry in row.entries {
-        entry is :unanswered and grid.events[column] == spot.event
-      }
+  claim every gap in result {
+    not gap.conditions.is_empty() and any row in grid.rows {
+      any column, entry in row.entries { is_gap_of(gap, row.state, grid.events[column], entry) }
     }
   }
 
-  claim result.all_distinct(spot => spot)
+  claim result.all_distinct(gap => (gap.state, gap.event))
 
-  var spots = List<Spot>()
+  var gaps = List<Gap>()
   for at, row in grid.rows {
     for column, entry in row.entries {
-      invariant every spot in spots {
-        (any done in 0..at { grid.rows[done].state == spot.state })
-          or (spot.state == row.state and any done in 0..column { grid.events[done] == spot.event })
+      invariant every gap in gaps {
+        (any done in 0..at { grid.rows[done].state == gap.state })
+          or (gap.state == row.state and any done in 0..column { grid.events[done] == gap.event })
       }
 
-      if entry is :unanswered {
-        spots.push(Spot { state: row.state, event: grid.events[column] })
+      unanswered = entry.gaps()
+      if not unanswered.is_empty() {
+        gaps.push(Gap { state: row.state, event: grid.events[column], conditions: unanswered })
       }
     }
   }
 
-  spots
+  gaps
+}
+
+spec fn is_gap_of(gap: Gap, state: Str, event: Str, entry: Entry) -> Bool {
+  gap.state == state and gap.event == event and gap.conditions == entry.gaps()
 }
 
 // Returns the states that no run of events leads to from the start, and the boxes that hold only

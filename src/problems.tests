@@ -5,8 +5,8 @@ fn problems_in(drawn: Diagram) -> Problems { Problems.of(drawn, Table.of(drawn))
 test "unanswered events and unreachable states are found" {
   found = problems_in(link())
   expect found.unanswered.size == 11 and found.competing.is_empty()
-  expect found.unanswered.has(Spot { state: "Idle", event: "done" })
-  expect not found.unanswered.has(Spot { state: "Idle", event: "close" })
+  expect found.unanswered.has(Gap { state: "Idle", event: "done", conditions: [conditions.always] })
+  expect not found.unanswered.any(gap => gap.state == "Idle" and gap.event == "close")
   expect found.unreachable.keys() == ["Lost"]
 }
 

@@ -76,11 +76,16 @@ fn next_states(row: Row) -> List<Text> {
     result.has(to) == any entry in row.entries { leads_to(entry, to) }
   }
 
-  outcomes: List<Outcome> = row.entries.flat_map(entry => match entry {
-    :unanswered => List<Outcome>()
-    :answered(_, only) => [only]
-    :competing(_, rivals) => rivals
-  })
+  var outcomes = List<Outcome>()
+  for entry in row.entries {
+    for case in entry.cases {
+      match case.answer {
+        :unanswered => {}
+        :answered(_, only) => outcomes.push(only)
+        :competing(_, rivals) => outcomes.extend(rivals)
+      }
+    }
+  }
 
   outcomes.filter_map(outcome => if outcome.target is :state(name) { Text(name) } else { none })
 }

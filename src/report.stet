@@ -1,10 +1,11 @@
 // The words for entries and problems, and the plain text that's exported.
 import unicode
 import ./analysis { Analysis }
-import ./captions { Phrase, with_action }
+import ./captions { Phrase, with_action, with_condition }
+import ./conditions { Condition }
 import ./diagram { Target }
 import ./entries { Answer, Outcome }
-import ./problems { Problems }
+import ./problems { Gap, Problems }
 
 // A problem, and the state that it's in.
 pub data Finding { state: Text, event: Text?, phrase: Phrase }
@@ -20,8 +21,13 @@ fn outcome_text(outcome: Outcome) -> Text {
   with_action(target_text(outcome.target), outcome.action)
 }
 
-pub fn entry_phrase(entry: Answer) -> Phrase {
-  match entry {
+// Puts a result after its condition, for where the event is named already.
+pub fn under(condition: Condition, text: Str) -> Text {
+  if condition.is_always() { text } else { "[{condition.text()}] {text}" }
+}
+
+pub fn answer_phrase(answer: Answer) -> Phrase {
+  match answer {
     :unanswered => Phrase { text: "? unanswered", role: :unanswered }
     :answered(_, only) => Phrase { text: outcome_text(only), role: :arrow }
     :competing(_, rivals) => Phrase {
@@ -29,6 +35,12 @@ pub fn entry_phrase(entry: Answer) -> Phrase {
       role: :competing,
     }
   }
+}
+
+fn gap_text(gap: Gap) -> Text {
+  text = "{gap.state} doesn't answer {gap.event}"
+  if gap.conditions == [conditions.always] { return text }
+  "{text} " + gap.conditions.map(condition => "[{condition.text()}]").join(" or ")
 }
 
 // The most serious come first.
@@ -55,12 +67,11 @@ pub fn findings(analyzed: Analysis) -> List<Finding> {
     })
   }
 
-  for spot in analyzed.problems.unanswered {
-    text = "{spot.state} doesn't answer {spot.event}"
+  for gap in analyzed.problems.unanswered {
     found.push(Finding {
-      state: spot.state,
-      event: spot.event,
-      phrase: Phrase { text, role: :unanswered },
+      state: gap.state,
+      event: gap.event,
+      phrase: Phrase { text: gap_text(gap), role: :unanswered },
     })
   }
 
@@ -81,14 +92,17 @@ pub fn totals(found: Problems) -> List<Phrase> {
   })
 }
 
-// Each entry has a line, so that the table stays narrow and two versions are easy to compare.
+// Each case has a line, so that the table stays narrow and two versions are easy to compare.
 fn table_text(analyzed: Analysis) -> Text {
   var lines: List<List<Text>> = [["State", "Event", "Result", "Arrow from"]]
   for row in analyzed.grid.rows {
     for column, entry in row.entries {
-      source: List<Text> = if entry.source() is some(box) { [box] } else { [] }
-      cells: List<Text> = [row.state, analyzed.grid.events[column], entry_phrase(entry).text]
-      lines.push(cells + source)
+      for case in entry.cases {
+        event = with_condition(analyzed.grid.events[column], case.condition)
+        source: List<Text> = if case.answer.source() is some(box) { [box] } else { [] }
+        cells: List<Text> = [row.state, event, answer_phrase(case.answer).text]
+        lines.push(cells + source)
+      }
     }
   }
 

@@ -1,7 +1,7 @@
 // Diagrams for the other tests.
 import ./diagram { Clauses, Diagram }
 import ./editor { Edit }
-import ./entries { Outcome }
+import ./entries { Answer, Entry, Outcome }
 
 // Builds a diagram from paths such as "Open/Idle", and arrows such as "Idle send Busy". An arrow
 // with no target, such as "Idle ping", ignores its event. An action comes last, as in
@@ -22,6 +22,9 @@ pub fn build(paths: [Str], arrows: [Str] = []) -> Diagram {
 
   built
 }
+
+// An entry that isn't split.
+pub fn whole(answer: Answer) -> Entry { Entry.of([], [answer]) }
 
 pub fn going_to(state: Str) -> Outcome { Outcome { target: :state(state) } }
 

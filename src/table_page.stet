@@ -135,7 +135,8 @@ fn editing_keys(edit app: App, analyzed: Analysis, cursor: Point) {
   }
 
   if ui.is_pressed(:enter) {
-    app.point_at(analyzed.diagram.position(row.entries[cursor.x].source() else row.state))
+    sources = row.entries[cursor.x].cases.filter_map(case => case.answer.source())
+    app.point_at(analyzed.diagram.position(sources.first() else row.state))
     app.page = :drawing
   }
 }

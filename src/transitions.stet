@@ -1,18 +1,24 @@
 // The table of what every event does in every innermost state.
+import ./conditions { Combination }
 import ./diagram { Arrow, Diagram, State, Target, is_within }
-import ./entries { Answer, Outcome }
+import ./entries { Answer, Entry, Outcome }
 
-// Whether this is where the entry leads, or where one of its competing arrows does.
-pub spec fn leads_to(entry: Answer, state: Str) -> Bool {
-  match entry {
+// Whether this is where the answer leads, or where one of its competing arrows does.
+pub spec fn goes_to(answer: Answer, state: Str) -> Bool {
+  match answer {
     :unanswered => false
     :answered(_, only) => only.target is :state(name) and name == state
     :competing(_, rivals) => any rival in rivals { rival.target is :state(name) and name == state }
   }
 }
 
+// Every case can apply, since every condition can hold.
+pub spec fn leads_to(entry: Entry, state: Str) -> Bool {
+  any case in entry.cases { goes_to(case.answer, state) }
+}
+
 // `entries` has one entry for each of the table's events.
-pub data Row { state: Text, entries: List<Answer> }
+pub data Row { state: Text, entries: List<Entry> }
 
 pub data Table { events: List<Text>, rows: List<Row> }
 
@@ -69,7 +75,7 @@ fn outcome(drawn: Diagram, arrow: Arrow) -> Outcome {
 }
 
 // Returns what one box's own arrows say about an event.
-fn own_entry(drawn: Diagram, box: Size, event: Str) -> Answer {
+fn own_answer(drawn: Diagram, box: Size, event: Str) -> Answer {
   require box < drawn.states.size
   spec own = drawn.states[box].arrows.filter(arrow => arrow.event == event)
   claim match result {
@@ -91,21 +97,21 @@ fn own_entry(drawn: Diagram, box: Size, event: Str) -> Answer {
   }
 }
 
-// Whether the entry leads only to innermost states.
-spec fn leads_inward(drawn: Diagram, entry: Answer) -> Bool {
+// Whether the answer leads only to innermost states.
+spec fn leads_inward(drawn: Diagram, answer: Answer) -> Bool {
   every state: Text {
-    if leads_to(entry, state) {
+    if goes_to(answer, state) {
       any at in 0..drawn.states.size { drawn.is_innermost(at) and drawn.states[at].name == state }
     }
   }
 }
 
-pub fn entry_for(drawn: Diagram, at: Size, event: Str) -> Answer {
+fn answer_for(drawn: Diagram, at: Size, event: Str) -> Answer {
   require at < drawn.states.size
 
   // The innermost arrow always wins.
   claim every box in 0..drawn.states.size {
-    if wins(drawn.states, box, at, event) { result == own_entry(drawn, box, event) }
+    if wins(drawn.states, box, at, event) { result == own_answer(drawn, box, event) }
   }
 
   // An event is unanswered just when no box at or around the state has an arrow for it.
@@ -115,7 +121,15 @@ pub fn entry_for(drawn: Diagram, at: Size, event: Str) -> Answer {
   claim leads_inward(drawn, result)
 
   box = deciding_box(drawn, at, event) else return :unanswered
-  own_entry(drawn, box, event)
+  own_answer(drawn, box, event)
+}
+
+pub fn entry_for(drawn: Diagram, at: Size, event: Str) -> Entry {
+  require at < drawn.states.size
+  claim every now: Combination { result.answer(now) == answer_for(drawn, at, event) }
+  claim every case in result.cases { leads_inward(drawn, case.answer) }
+
+  Entry.of([], [answer_for(drawn, at, event)])
 }
 
 // Returns the position of each innermost state, in order.
@@ -179,7 +193,9 @@ pub fn Table.of(drawn: Diagram) -> Table {
   })
 
   prove every row in rows {
-    every entry in row.entries { leads_inward(drawn, entry) }
+    every entry in row.entries {
+      every case in entry.cases { leads_inward(drawn, case.answer) }
+    }
   }
 
   prove every at in 0..drawn.states.size {
@@ -195,7 +211,7 @@ pub fn Table.of(drawn: Diagram) -> Table {
 pub fn Table.row(self, state: Str) -> read Row? { @rows.first_where(row => row.state == state) }
 
 // Returns none if the table has no such row or column.
-pub fn Table.get(self, state: Str, event: Str) -> Answer? {
+pub fn Table.get(self, state: Str, event: Str) -> Entry? {
   claim if is_grid(self) {
     every row in @rows {
       every column, entry in row.entries {
@@ -211,7 +227,7 @@ pub fn Table.get(self, state: Str, event: Str) -> Answer? {
   @cell(@row(state), event)
 }
 
-pub fn Table.cell(self, row: read Row?, event: Str) -> Answer? {
+pub fn Table.cell(self, row: read Row?, event: Str) -> Entry? {
   column = try @events.find_where(each => each == event)
   (try row).entries.get(column)
 }

@@ -1,20 +1,22 @@
 import ./entries { Answer }
-import ./samples { build, going_to, ignoring, link }
+import ./samples { build, going_to, ignoring, link, whole }
 
 fn entry(drawn: Diagram, state: Str, event: Str) -> Answer {
-  entry_for(drawn, drawn.position(state), event)
+  [only] = entry_for(drawn, drawn.position(state), event).cases else panic("the entry is split")
+  only.answer
 }
 
 test "the table has a row for each innermost state, and a column for each event" {
   built = Table.of(link())
   expect built.rows.map(row => row.state) == ["Closed", "Idle", "Busy", "Lost"]
   expect built.events == ["open", "close", "send", "done"]
-  expect built.rows[1].entries == [
-    :unanswered,
-    :answered("Open", going_to("Closed")),
-    :answered("Idle", going_to("Busy")),
-    :unanswered,
-  ]
+  expect built.rows[1].entries
+    == [
+      Answer.unanswered,
+      :answered("Open", going_to("Closed")),
+      :answered("Idle", going_to("Busy")),
+      :unanswered,
+    ].map(whole)
   expect Table.of(Diagram.new()).rows.is_empty()
 }
 
