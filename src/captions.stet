@@ -27,9 +27,13 @@ pub fn with_action(text: Str, action: Text?) -> Text {
   if action is some(done) { "{text} / {done}" } else { text }
 }
 
-pub fn label(state: State, arrow: Arrow) -> Phrase {
-  text = with_action(arrow.event, arrow.action)
-  if is_competing(state, arrow.event) {
+pub fn arrow_text(arrow: Arrow) -> Text {
+  with_action(with_condition(arrow.event, arrow.condition), arrow.action)
+}
+
+pub fn label(state: State, index: Size) -> Phrase {
+  text = arrow_text(state.arrows[index])
+  if is_competing(state, index) {
     return Phrase { text: "{competing_mark}{text}", role: :competing }
   }
 
@@ -62,14 +66,17 @@ pub fn of(drawn: Diagram, found: Problems) -> List<Caption> {
 
 // An arrow that doesn't leave its box is written inside it.
 fn own_answers(state: State) -> List<Phrase> {
-  state.arrows.filter_map(arrow => {
-    Phrase { text, role } = label(state, arrow)
+  var notes = List<Phrase>()
+  for index, arrow in state.arrows {
+    Phrase { text, role } = label(state, index)
     match arrow.target {
-      :ignored => Phrase { text: "{text}: ignored", role }
-      :state(name) if name == state.name => Phrase { text: "{text}: to itself", role }
-      :state(_) => none
+      :ignored => notes.push(Phrase { text: "{text}: ignored", role })
+      :state(name) if name == state.name => notes.push(Phrase { text: "{text}: to itself", role })
+      :state(_) => {}
     }
-  })
+  }
+
+  notes
 }
 
 pub fn Phrase.width(self) -> Int { unicode.display_width(@text) }

@@ -15,6 +15,8 @@ pub const always = Condition {}
 
 pub fn Condition.is_always(self) -> Bool { @terms.is_empty() }
 
+pub fn Condition.facts(self) -> List<Text> { @terms.map(term => term.fact) }
+
 pub fn Condition.names(self, fact: Str) -> Bool { @terms.any(term => term.fact == fact) }
 
 pub spec fn Condition.holds(self, now: Combination) -> Bool {

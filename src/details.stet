@@ -5,7 +5,7 @@ import ./analysis { Analysis }
 import ./app { App, Drag }
 import ./captions { Phrase, Role }
 import ./changes { Change }
-import ./diagram { Arrow, State }
+import ./diagram { State }
 import ./entries { Answer, Case, Entry }
 import ./geometry { Point }
 import ./palette
@@ -122,12 +122,12 @@ fn answers(analyzed: Analysis, at: Size) -> List<Phrase> {
     return phrases
   }
 
-  state.arrows.map(arrow => arrow_phrase(state, arrow))
+  List.filled_by(state.arrows.size, index => arrow_phrase(state, index))
 }
 
-pub fn arrow_phrase(state: State, arrow: Arrow) -> Phrase {
-  Phrase { text, role } = captions.label(state, arrow)
-  Phrase { text: "{text} {report.target_text(arrow.target)}", role }
+pub fn arrow_phrase(state: State, index: Size) -> Phrase {
+  Phrase { text, role } = captions.label(state, index)
+  Phrase { text: "{text} {report.target_text(state.arrows[index].target)}", role }
 }
 
 fn state_panel(app: App, at: Size, height: Size) {

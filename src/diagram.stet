@@ -5,7 +5,7 @@
 // Functions take a state's position in the outline. An edit may change positions, so whatever has
 // to outlast one, such as an arrow, holds the state's name.
 import unicode
-import ./conditions { Mistake }
+import ./conditions { Condition, Mistake }
 import ./slots { Slot }
 
 part moving_proofs
@@ -13,10 +13,18 @@ part moving_proofs
 // `ignored` answers an event by staying in whichever innermost state received it.
 pub type Target = state(Text) | ignored
 
-pub data Arrow { event: Text, target: Target, action: Text? = none }
+pub data Arrow {
+  event: Text,
+  target: Target,
+  condition: Condition = conditions.always,
+  action: Text? = none,
+}
 
 // An arrow's optional parts, as they're typed. One that's blank is left out.
-pub data Clauses { action: Text = "" }
+pub data Clauses { condition: Text = "", action: Text = "" }
+
+// The most that one event's arrows may name, in the whole diagram.
+const max_facts = 8
 
 // `slot` is where it's drawn in the box around it, and `arrows` are those that leave it.
 pub data State { name: Text, depth: Size, slot: Slot, arrows: List<Arrow> = [] }
@@ -61,6 +69,7 @@ pub type Refusal =
   | state_exists(Text)
   | event_exists(Text)
   | arrow_exists
+  | too_many_facts(event: Text)
   | inside_itself
 
 pub fn Refusal.message(self) -> Text {
@@ -70,6 +79,7 @@ pub fn Refusal.message(self) -> Text {
     :state_exists(name) => "There's already a state named {name}."
     :event_exists(name) => "There's already an event named {name}."
     :arrow_exists => "That arrow is already there."
+    :too_many_facts(event) => "The arrows for {event} can name at most {max_facts} different facts."
     :inside_itself => "A box can't go inside itself."
   }
 }
@@ -281,6 +291,37 @@ pub fn Diagram.add_event(edit self, typed_name: Str) {
   @events.push(name)
 }
 
+fn Arrow.is_copy_of(self, other: Arrow) -> Bool {
+  @event == other.event
+    and @target == other.target
+    and @action == other.action
+    and @condition.is_same_as(other.condition)
+}
+
+// Returns the different facts that an event's arrows name.
+fn Diagram.facts_for(self, event: Str) -> Set<Text> {
+  var facts = Set<Text>()
+  for state in @states {
+    for arrow in state.arrows {
+      if arrow.event == event { facts.extend(arrow.condition.facts()) }
+    }
+  }
+
+  facts
+}
+
+// Returns an arrow that has no target yet, or refuses what was typed for it.
+pub fn Diagram.draft_arrow(self, typed_event: Str, typed: Clauses) -> Arrow {
+  event = clean_name(typed_event)
+  condition = conditions.parse(typed.condition)
+  if not condition.is_always()
+      and @facts_for(event).union(Set.of(condition.facts())).size > max_facts {
+    fail Refusal.too_many_facts(event)
+  }
+
+  Arrow { event, target: :ignored, condition, action: clean_optional(typed.action) }
+}
+
 // Adds the event too, if it's new. With no `to`, the state ignores the event. An arrow that
 // competes with another is accepted, since a draft may have mistakes for the table to report.
 pub fn Diagram.add_arrow(
@@ -290,12 +331,11 @@ pub fn Diagram.add_arrow(
   to: Size?,
   typed: Clauses = Clauses {},
 ) {
-  event = clean_name(typed_event)
   target: Target = if to is some(at) { :state(@states[at].name) } else { :ignored }
-  arrow = Arrow { event, target, action: clean_optional(typed.action) }
-  if @states[from].arrows.has(arrow) { fail Refusal.arrow_exists }
+  arrow = Arrow { ..@draft_arrow(typed_event, typed), target }
+  if @states[from].arrows.any(other => other.is_copy_of(arrow)) { fail Refusal.arrow_exists }
 
-  @events.push_unique(event)
+  @events.push_unique(arrow.event)
   @states[from].arrows.push(arrow)
 }
 

@@ -1,3 +1,4 @@
+import ./problems
 import ./samples { build, link, paths }
 
 test "a new state goes last in its box" {
@@ -87,6 +88,27 @@ test "an action is cleaned as a name is, and makes an arrow a different one" {
   edited.add_arrow(0, "go", 1, Clauses { action: "[x] or not / y" })
   expect edited.states[0].arrows.map(arrow => arrow.action) == ["send ACK", none, "[x] or not / y"]
   expect edited.events == ["go"]
+}
+
+test "a copy has the same action, and the same condition in any order" {
+  var edited = build(["A", "B"], ["A go B [x and y]"])
+  expect edited.add_arrow(0, "go", 1, Clauses { condition: "y and x" }) fails :arrow_exists
+  edited.add_arrow(0, "go", 1, Clauses { condition: "y and x", action: "log" })
+  expect problems.rivals(edited.states[0], "go") == [0, 1]
+}
+
+test "one event's arrows name at most eight facts, wherever they are" {
+  before = build(
+    ["A", "P/B", "C"],
+    ["A go [f1 and f2 and f3]", "P go [f3 and f4]", "B go [not f5 and f6 and f7 and f8]"],
+  )
+  var edited = copy before
+  expect edited.add_arrow(3, "go ", none, Clauses { condition: "f9" }) fails :too_many_facts("go")
+  nine = List.filled_by(9, at => "f{at}").join(" and ")
+  expect edited.add_arrow(3, "new", none, Clauses { condition: nine }) fails :too_many_facts("new")
+  expect edited == before
+  edited.add_arrow(3, "stop", none, Clauses { condition: "f9" })
+  edited.add_arrow(3, "go", none, Clauses { condition: "f8 and not f1" })
 }
 
 test "a state moves with everything inside it" {

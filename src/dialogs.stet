@@ -71,7 +71,7 @@ fn arrow_dialog(edit app: App, from: Size, index: Size) {
   ui.dialog("arrows", "Remove an arrow from {state.name}", () => {
     count = state.arrows.size
     chosen = ui.list("arrows", count, index, height: :fixed(min(count, 10)), at => {
-      palette.show(details.arrow_phrase(state, state.arrows[at]))
+      palette.show(details.arrow_phrase(state, at))
     })
 
     app.set_mode(:removing_arrow(from, chosen))

@@ -145,7 +145,7 @@ fn route_marks(
   lines: Set<Point>,
 ) -> List<Mark> {
   source = drawn.states[link.from]
-  Phrase { text, role } = captions.label(source, source.arrows[link.index])
+  Phrase { text, role } = captions.label(source, link.index)
   var marks = List<Mark>()
   for index, at in route.path {
     direction = route.direction_at(index)
@@ -216,7 +216,7 @@ fn footnotes(drawn: Diagram, links: [Link], picture: Rect) -> List<Mark> {
   var marks = List<Mark>()
   for index, link in links {
     source = drawn.states[link.from]
-    Phrase { text, role } = captions.label(source, source.arrows[link.index])
+    Phrase { text, role } = captions.label(source, link.index)
     note = "No room to draw: {source.name} -- {text} --> {drawn.states[link.to].name}"
     marks.push(mark(picture.left, picture.bottom + 2 + index, note, role, link.from))
   }

@@ -10,7 +10,13 @@ data SavedDiagram { events: List<Text>, states: List<SavedState>, arrows: List<S
 data SavedState { name: Text, inside: Text? = none, column: Int, row: Int }
 
 // With no `to`, the event is ignored.
-data SavedArrow { from: Text, event: Text, to: Text? = none, action: Text? = none }
+data SavedArrow {
+  from: Text,
+  event: Text,
+  to: Text? = none,
+  condition: Text? = none,
+  action: Text? = none,
+}
 
 SavedDiagram is Json { is_saved = true }
 
@@ -29,10 +35,12 @@ pub fn encode(drawn: Diagram) -> Text {
 
     for arrow in state.arrows {
       to: Text? = if arrow.target is :state(name) { name } else { none }
+      condition: Text? = if arrow.condition.is_always() { none } else { arrow.condition.text() }
       saved.arrows.push(SavedArrow {
         from: state.name,
         event: arrow.event,
         to,
+        condition,
         action: arrow.action,
       })
     }
@@ -59,7 +67,7 @@ fn rebuild(saved: SavedDiagram) -> Diagram {
   }
 
   for arrow in saved.arrows {
-    clauses = Clauses { action: arrow.action else "" }
+    clauses = Clauses { condition: arrow.condition else "", action: arrow.action else "" }
     drawn.add_arrow(find(drawn, arrow.from), arrow.event, find_if_any(drawn, arrow.to), clauses)
   }
 

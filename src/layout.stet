@@ -34,7 +34,7 @@ pub fn links(drawn: Diagram) -> List<Link> {
     for index, arrow in state.arrows {
       :state(name) = arrow.target else continue
       if name == state.name { continue }
-      label_width = captions.label(state, arrow).width()
+      label_width = captions.label(state, index).width()
       found.push(Link { from, index, to: drawn.position(name), label_width })
     }
   }

@@ -1,9 +1,9 @@
 // What a diagram has forgotten or left in doubt.
-import ./conditions { Condition }
+import ./conditions { Combination, Condition }
 import ./diagram { Diagram, State, is_within }
 import ./entries { Entry }
 import ./reachability { is_reachable, reachable_states }
-import ./transitions { Table, applies, is_grid }
+import ./transitions { Table, applies, fires, is_grid }
 
 // An event in a state or an outer box.
 pub data Spot { state: Text, event: Text }
@@ -11,14 +11,33 @@ pub data Spot { state: Text, event: Text }
 // An entry, and the condition of each of its cases that's unanswered.
 pub data Gap { state: Text, event: Text, conditions: List<Condition> }
 
+pub spec fn Gap.covers(self, now: Combination) -> Bool {
+  any condition in @conditions { condition.holds(now) }
+}
+
 pub data Problems { competing: List<Spot>, unreachable: Set<Text>, unanswered: List<Gap> }
 
-// Whether this is an innermost state, and no box at or around it has an arrow for the event.
-pub spec fn is_gap(drawn: Diagram, at: Size, event: Str) -> Bool {
+// Whether this is an innermost state, and no box at or around it has an arrow for the event whose
+// condition holds.
+pub spec fn is_gap(drawn: Diagram, at: Size, event: Str, now: Combination) -> Bool {
   at < drawn.states.size
     and drawn.is_innermost(at)
     and drawn.events.has(event)
-    and every box in 0..drawn.states.size { not applies(drawn.states, box, at, event) }
+    and every box in 0..drawn.states.size { not applies(drawn.states, box, at, event, now) }
+}
+
+// Whether another of the box's arrows can apply together with this one.
+pub spec fn has_rival(state: State, index: Int) -> Bool {
+  0 <= index < state.arrows.size and any other in 0..state.arrows.size {
+    other != index and any now: Combination {
+      state.arrows[index].condition.holds(now)
+        and fires(state.arrows[other], state.arrows[index].event, now)
+    }
+  }
+}
+
+pub spec fn has_clash(state: State, event: Str) -> Bool {
+  any index, arrow in state.arrows { arrow.event == event and has_rival(state, index) }
 }
 
 // Whether `names` are just the states that aren't reachable, and have nothing reachable in them.
@@ -38,29 +57,34 @@ pub fn Problems.of(drawn: Diagram, grid: Table) -> Problems {
 
   // Every arrow that has a rival in its own box is reported, and nothing else is.
   claim every state in drawn.states {
-    every arrow in state.arrows {
-      if is_competing(state, arrow.event) {
+    every index, arrow in state.arrows {
+      if has_rival(state, index) {
         result.competing.has(Spot { state: state.name, event: arrow.event })
       }
     }
   }
 
   claim every spot in result.competing {
-    any state in drawn.states { state.name == spot.state and is_competing(state, spot.event) }
+    any state in drawn.states { state.name == spot.state and has_clash(state, spot.event) }
   }
 
-  // Every unanswered event is reported, and nothing else is.
+  // Every unanswered combination is reported, and nothing else is.
   claim every at in 0..drawn.states.size {
     every event in drawn.events {
-      if is_gap(drawn, at, event) {
-        any gap in result.unanswered { gap.state == drawn.states[at].name and gap.event == event }
+      every now: Combination {
+        if is_gap(drawn, at, event, now) {
+          any gap in result.unanswered {
+            gap.state == drawn.states[at].name and gap.event == event and gap.covers(now)
+          }
+        }
       }
     }
   }
 
   claim every gap in result.unanswered {
-    any at in 0..drawn.states.size {
-      drawn.states[at].name == gap.state and is_gap(drawn, at, gap.event)
+    not gap.conditions.is_empty() and any at in 0..drawn.states.size {
+      drawn.states[at].name == gap.state
+        and every now: Combination { gap.covers(now) == is_gap(drawn, at, gap.event, now) }
     }
   }
 
@@ -77,22 +101,50 @@ pub fn Problems.of(drawn: Diagram, grid: Table) -> Problems {
   }
 }
 
-pub fn is_competing(state: State, event: Str) -> Bool {
-  claim result == (state.arrows.count(arrow => arrow.event == event) >= 2)
+pub fn is_competing(state: State, index: Size) -> Bool {
+  require index < state.arrows.size
+  claim result == has_rival(state, index)
 
-  state.arrows.count(arrow => arrow.event == event) > 1
+  arrow = state.arrows[index]
+  for at, other in state.arrows {
+    if at != index
+        and other.event == arrow.event
+        and arrow.condition.can_hold_with(other.condition) {
+      return true
+    }
+  }
+
+  false
+}
+
+// Returns the position of each of a box's arrows that competes for the event.
+pub fn rivals(state: State, event: Str) -> List<Size> {
+  claim every index in result {
+    has_rival(state, index) and state.arrows[index].event == event
+  }
+
+  claim every index, arrow in state.arrows {
+    if arrow.event == event and has_rival(state, index) { result.has(index) }
+  }
+
+  var found = List<Size>()
+  for index, arrow in state.arrows {
+    if arrow.event == event and is_competing(state, index) { found.push(index) }
+  }
+
+  found
 }
 
 // This looks at the boxes and not the table, since arrows compete even where inner ones hide them.
 fn competing_spots(drawn: Diagram) -> List<Spot> {
   claim every state in drawn.states {
     every event in drawn.events {
-      if is_competing(state, event) { result.has(Spot { state: state.name, event }) }
+      if has_clash(state, event) { result.has(Spot { state: state.name, event }) }
     }
   }
 
   claim every spot in result {
-    any state in drawn.states { state.name == spot.state and is_competing(state, spot.event) }
+    any state in drawn.states { state.name == spot.state and has_clash(state, spot.event) }
   }
 
   claim result.all_distinct(spot => spot)
@@ -107,7 +159,7 @@ fn competing_spots(drawn: Diagram) -> List<Spot> {
             and any done in 0..column { drawn.events[done] == spot.event })
       }
 
-      if is_competing(state, event) { spots.push(Spot { state: state.name, event }) }
+      if not rivals(state, event).is_empty() { spots.push(Spot { state: state.name, event }) }
     }
   }
 

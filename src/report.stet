@@ -3,7 +3,7 @@ import unicode
 import ./analysis { Analysis }
 import ./captions { Phrase, with_action, with_condition }
 import ./conditions { Condition }
-import ./diagram { Target }
+import ./diagram { Arrow, Target }
 import ./entries { Answer, Outcome }
 import ./problems { Gap, Problems }
 
@@ -37,6 +37,10 @@ pub fn answer_phrase(answer: Answer) -> Phrase {
   }
 }
 
+fn rival_text(arrow: Arrow) -> Text {
+  under(arrow.condition, with_action(target_text(arrow.target), arrow.action))
+}
+
 fn gap_text(gap: Gap) -> Text {
   text = "{gap.state} doesn't answer {gap.event}"
   if gap.conditions == [conditions.always] { return text }
@@ -48,9 +52,9 @@ pub fn findings(analyzed: Analysis) -> List<Finding> {
   drawn = analyzed.diagram
   var found = List<Finding>()
   for spot in analyzed.problems.competing {
-    arrows =
-      drawn.states[drawn.position(spot.state)].arrows.filter(arrow => arrow.event == spot.event)
-    rivals = arrows.map(arrow => with_action(target_text(arrow.target), arrow.action)).join(" or ")
+    box = drawn.states[drawn.position(spot.state)]
+    rivals =
+      problems.rivals(box, spot.event).map(index => rival_text(box.arrows[index])).join(" or ")
     text = "{spot.state} has competing arrows for {spot.event}: {rivals}"
     found.push(Finding {
       state: spot.state,

@@ -1,11 +1,13 @@
 // Diagrams for the other tests.
+import ./analysis { Analysis }
 import ./diagram { Clauses, Diagram }
 import ./editor { Edit }
 import ./entries { Answer, Entry, Outcome }
+import ./report
 
 // Builds a diagram from paths such as "Open/Idle", and arrows such as "Idle send Busy". An arrow
-// with no target, such as "Idle ping", ignores its event. An action comes last, as in
-// "Idle ping / send pong".
+// with no target, such as "Idle ping", ignores its event. A condition and an action come last,
+// as in "Idle ping [ready] / send pong".
 pub fn build(paths: [Str], arrows: [Str] = []) -> Diagram {
   var built = Diagram.new()
   for path in paths {
@@ -14,10 +16,14 @@ pub fn build(paths: [Str], arrows: [Str] = []) -> Diagram {
   }
 
   for arrow in arrows {
-    (ends, action) = arrow.cut_text(" / ")
+    (trigger, action) = arrow.cut_text(" / ")
+    (ends, condition) = trigger.trim_suffix("]").cut('[')
     words = ends.words().list()
     to = words.get(2).map(name => built.position(name))
-    built.add_arrow(built.position(words[0]), words[1], to, Clauses { action: action else "" })
+    built.add_arrow(built.position(words[0]), words[1], to, Clauses {
+      condition: condition else "",
+      action: action else "",
+    })
   }
 
   built
@@ -50,6 +56,45 @@ pub fn link() -> Diagram {
 
 // This has all three kinds of problem.
 pub fn troubled() -> Diagram { build(["A", "B", "C"], ["A go A", "A go B"]) }
+
+// SYN-RCVD leaves RST to the box around it, unless the open was passive.
+pub fn opening() -> Diagram {
+  build(
+    ["CLOSED", "Opening/LISTEN", "Opening/SYN-RCVD"],
+    [
+      "CLOSED listen Opening",
+      "Opening RST CLOSED",
+      "LISTEN SYN SYN-RCVD / send SYN+ACK",
+      "SYN-RCVD RST LISTEN [passive]",
+    ],
+  )
+}
+
+// The first two arrows compete if x and y both hold.
+pub fn overlapping() -> Diagram {
+  build(["A", "B", "C"], ["A go B [x]", "A go C [y] / log", "A go [not x and not y]"])
+}
+
+// A's entry has two unanswered cases.
+pub fn half_answered() -> Diagram {
+  build(["A", "B"], ["A go [not z] / send ACK", "A go B [z and y and not x]"])
+}
+
+// A's own arrows leave no case to P's.
+pub fn fully_overridden() -> Diagram {
+  build(["P/A", "B", "C"], ["P go C", "A go B [x]", "A go B [not x]"])
+}
+
+// Returns the lines of the export's table that begin with `start`, with " | " between the columns.
+pub fn table_lines(drawn: Diagram, start: Str) -> List<Text> {
+  (_, rest) = report.export(Analysis.of(drawn)).cut_text("\nTABLE\n")
+  (grid, _) = (rest else panic("an export has a table")).cut_text("\nPROBLEMS\n")
+  grid.lines()
+    .map(
+      line => line.split_text("  ").map(cell => cell.trim()).filter(cell => cell != "").join(" | ")
+    )
+    .filter(line => line.starts_with(start))
+}
 
 // There are few names, so that generated steps often meet.
 pub type StateName = a | b | c | d | e | fin_wait_2

@@ -30,41 +30,55 @@ pub spec fn is_grid(grid: Table) -> Bool {
     and every row in grid.rows { row.entries.size == grid.events.size }
 }
 
-// Whether this box is at or around the state, and has an arrow for the event.
-pub spec fn applies(states: [State], box: Int, at: Int, event: Str) -> Bool {
-  is_within(states, at, box) and any arrow in states[box].arrows { arrow.event == event }
+pub spec fn fires(arrow: Arrow, event: Str, now: Combination) -> Bool {
+  arrow.event == event and arrow.condition.holds(now)
+}
+
+// Whether this box is at or around the state, and has an arrow for the event whose condition holds.
+pub spec fn applies(states: [State], box: Int, at: Int, event: Str, now: Combination) -> Bool {
+  is_within(states, at, box) and any arrow in states[box].arrows { fires(arrow, event, now) }
 }
 
 // Whether this box's arrow applies, and it's inside every other box whose arrow does.
-spec fn wins(states: [State], box: Int, at: Int, event: Str) -> Bool {
-  applies(states, box, at, event) and every other in 0..states.size {
-    if applies(states, other, at, event) { is_within(states, box, other) }
+spec fn wins(states: [State], box: Int, at: Int, event: Str, now: Combination) -> Bool {
+  applies(states, box, at, event, now) and every other in 0..states.size {
+    if applies(states, other, at, event, now) { is_within(states, box, other) }
   }
 }
 
-// Returns the innermost box at or around a state that has an arrow for the event.
-fn deciding_box(drawn: Diagram, at: Size, event: Str) -> Size? {
+// Returns the innermost box at or around a state that has an arrow whose condition holds.
+fn deciding_box(drawn: Diagram, at: Size, event: Str, true_facts: [Text]) -> Size? {
   require at < drawn.states.size
-  claim if result is some(box) { wins(drawn.states, box, at, event) }
+  spec now = Combination { true_facts }
+  claim if result is some(box) { wins(drawn.states, box, at, event, now) }
   claim if result is none {
-    every box in 0..drawn.states.size { not applies(drawn.states, box, at, event) }
+    every box in 0..drawn.states.size { not applies(drawn.states, box, at, event, now) }
   }
 
   for box in drawn.levels(at) {
-    if drawn.states[box].arrows.any(arrow => arrow.event == event) { return box }
+    if drawn.states[box].arrows.any(
+      arrow => arrow.event == event and arrow.condition.is_met(true_facts)
+    ) {
+      return box
+    }
   }
 
   none
 }
 
+// Whether the outcome has the arrow's action, and the innermost state that the arrow leads to.
+spec fn is_outcome(drawn: Diagram, arrow: Arrow, outcome: Outcome) -> Bool {
+  outcome.action == arrow.action and match arrow.target {
+    :state(name) => outcome.target is :state(reached)
+      and drawn.find(name) is some(box)
+      and reached == drawn.states[drawn.landing(box)].name
+    :ignored => outcome.target is :ignored
+  }
+}
+
 // Follows an arrow to an outer box on to the innermost state that it leads to.
 fn outcome(drawn: Diagram, arrow: Arrow) -> Outcome {
-  claim result.action == arrow.action
-  claim match arrow.target {
-    :state(name) => result.target is :state(reached)
-      and reached == drawn.states[drawn.landing(drawn.position(name))].name
-    :ignored => result.target is :ignored
-  }
+  claim is_outcome(drawn, arrow, result)
 
   target: Target = match arrow.target {
     :state(name) => :state(drawn.states[drawn.landing(drawn.position(name))].name)
@@ -74,22 +88,33 @@ fn outcome(drawn: Diagram, arrow: Arrow) -> Outcome {
   Outcome { target, action: arrow.action }
 }
 
-// Returns what one box's own arrows say about an event.
-fn own_answer(drawn: Diagram, box: Size, event: Str) -> Answer {
-  require box < drawn.states.size
-  spec own = drawn.states[box].arrows.filter(arrow => arrow.event == event)
-  claim match result {
+// Whether the answer has all of one box's own arrows that apply, and no others.
+spec fn is_own_answer(
+  drawn: Diagram,
+  box: State,
+  event: Str,
+  now: Combination,
+  answer: Answer,
+) -> Bool {
+  own = box.arrows.filter(arrow => fires(arrow, event, now))
+  match answer {
     :unanswered => own.size == 0
     :answered(source, only) =>
-      own.size == 1 and source == drawn.states[box].name and only == outcome(drawn, own[0])
+      own.size == 1 and source == box.name and is_outcome(drawn, own[0], only)
     :competing(source, rivals) => own.size > 1
-      and source == drawn.states[box].name
+      and source == box.name
       and rivals.size == own.size
-      and every i in 0..own.size { rivals[i] == outcome(drawn, own[i]) }
+      and every i in 0..own.size { is_outcome(drawn, own[i], rivals[i]) }
   }
+}
+
+// Returns what one box's own arrows say about an event.
+fn own_answer(drawn: Diagram, box: Size, event: Str, true_facts: [Text]) -> Answer {
+  require box < drawn.states.size
+  claim is_own_answer(drawn, drawn.states[box], event, Combination { true_facts }, result)
 
   state = drawn.states[box]
-  arrows = state.arrows.filter(arrow => arrow.event == event)
+  arrows = state.arrows.filter(arrow => arrow.event == event and arrow.condition.is_met(true_facts))
   match arrows {
     [] => :unanswered
     [only] => :answered(state.name, outcome(drawn, only))
@@ -106,30 +131,61 @@ spec fn leads_inward(drawn: Diagram, answer: Answer) -> Bool {
   }
 }
 
-fn answer_for(drawn: Diagram, at: Size, event: Str) -> Answer {
+// Whether this is the answer of the innermost box with an arrow whose condition holds, and is
+// unanswered just when there's no such box.
+pub spec fn is_answer(
+  drawn: Diagram,
+  at: Int,
+  event: Str,
+  now: Combination,
+  answer: Answer,
+) -> Bool {
+  (answer is :unanswered)
+      == (every box in 0..drawn.states.size { not applies(drawn.states, box, at, event, now) })
+    and every box in 0..drawn.states.size {
+      if wins(drawn.states, box, at, event, now) {
+        is_own_answer(drawn, drawn.states[box], event, now, answer)
+      }
+    }
+}
+
+fn answer_for(drawn: Diagram, at: Size, event: Str, true_facts: [Text]) -> Answer {
   require at < drawn.states.size
-
-  // The innermost arrow always wins.
-  claim every box in 0..drawn.states.size {
-    if wins(drawn.states, box, at, event) { result == own_answer(drawn, box, event) }
-  }
-
-  // An event is unanswered just when no box at or around the state has an arrow for it.
-  claim (result is :unanswered)
-    == every box in 0..drawn.states.size { not applies(drawn.states, box, at, event) }
-
+  claim is_answer(drawn, at, event, Combination { true_facts }, result)
   claim leads_inward(drawn, result)
 
-  box = deciding_box(drawn, at, event) else return :unanswered
-  own_answer(drawn, box, event)
+  box = deciding_box(drawn, at, event, true_facts) else return :unanswered
+  own_answer(drawn, box, event, true_facts)
+}
+
+// Returns an entry's facts as its arrows first name them: innermost box first, then oldest first.
+fn facts_of(drawn: Diagram, at: Size, event: Str) -> List<Text> {
+  require at < drawn.states.size
+  claim result.all_distinct(fact => fact)
+
+  var facts = List<Text>()
+  for box in drawn.levels(at) {
+    for arrow in drawn.states[box].arrows {
+      if arrow.event != event { continue }
+      for term in arrow.condition.terms { facts.push_unique(term.fact) }
+    }
+  }
+
+  facts
 }
 
 pub fn entry_for(drawn: Diagram, at: Size, event: Str) -> Entry {
   require at < drawn.states.size
-  claim every now: Combination { result.answer(now) == answer_for(drawn, at, event) }
+
+  // The innermost arrow whose condition holds always wins.
+  claim every now: Combination { is_answer(drawn, at, event, now, result.answer(now)) }
   claim every case in result.cases { leads_inward(drawn, case.answer) }
 
-  Entry.of([], [answer_for(drawn, at, event)])
+  facts = facts_of(drawn, at, event)
+  Entry.of(
+    facts,
+    entries.combinations(facts).map(true_facts => answer_for(drawn, at, event, true_facts)),
+  )
 }
 
 // Returns the position of each innermost state, in order.
