@@ -238,7 +238,7 @@ pub fn App.answer(edit self, prompt: Prompt) {
       }
       :event_name(index) => @try_edit(:rename_event(index, name))
       :arrow_event(from) => @mode = :aiming(from, diagram.clean_name(name), from)
-      :ignored_event(from) => @try_edit(:add_arrow(from, name, none))
+      :ignored_event(from) => @try_edit(:add_arrow(from, name, none, diagram.Clauses {}))
     }
   } catch refusal {
     @mode = :naming(Prompt { ..prompt, problem: refusal.message() })

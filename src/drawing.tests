@@ -101,22 +101,33 @@ fn Page.trace_line(self, start: Point, leaving: Direction) -> (Text, Point) {
   (labels[0], at.toward(direction))
 }
 
-fn Page.of(shown: Drawing) -> Page {
+fn Page.of(shown: Drawing, text: Str) -> Page {
   Page {
-    rows: shown.text().lines().map(line => line.char_list()),
+    rows: text.lines().map(line => line.char_list()),
     origin: Point { x: shown.page.left, y: shown.page.top },
   }
 }
 
 fn expected_label(state: diagram.State, arrow: diagram.Arrow) -> Text {
-  if samples.has_rival(state, arrow) { "✗{arrow.event}" } else { arrow.event }
+  (if samples.has_rival(state, arrow) { "✗" } else { "" }) + samples.wording(arrow)
+}
+
+// Makes each arrow's label one word, by putting _ for its spaces.
+fn with_labels_joined(drawn: Diagram, take text: Text) -> Text {
+  labels = drawn.states.flat_map(state => state.arrows.map(samples.wording))
+  for label in labels.sorted_by(label => -label.size) {
+    text = text.replace(label, label.replace(" ", "_"))
+  }
+
+  text
 }
 
 // In a crowded drawing, up to `max_notes` arrows may be written below the picture in place of their
 // lines.
 fn expect_every_arrow_drawn(drawn: Diagram, max_notes: Size = 0) {
   shown = Drawing.of(drawn, Problems.of(drawn, Table.of(drawn)))
-  page = Page.of(shown)
+  text = with_labels_joined(drawn, shown.text())
+  page = Page.of(shown, text)
   var read_back = List<Text>(), expected = List<Text>()
   for y, row in page.rows {
     for x, char in row {
@@ -127,8 +138,8 @@ fn expect_every_arrow_drawn(drawn: Diagram, max_notes: Size = 0) {
     }
   }
 
-  expect shown.text().count("No room to draw") <= max_notes
-  for line in shown.text().lines() {
+  expect text.count("No room to draw") <= max_notes
+  for line in text.lines() {
     note = line.trim().strip_prefix("No room to draw: ") else continue
     read_back.push(note.replace(" --> ", " ").replace(" -- ", " "))
   }
@@ -136,7 +147,7 @@ fn expect_every_arrow_drawn(drawn: Diagram, max_notes: Size = 0) {
   for state in drawn.states {
     for arrow in state.arrows {
       if arrow.target is :state(to) and to != state.name {
-        expected.push("{state.name} {expected_label(state, arrow)} {to}")
+        expected.push("{state.name} {expected_label(state, arrow).replace(" ", "_")} {to}")
       }
     }
   }
@@ -279,7 +290,7 @@ test "each box shows its own problems and answers, and no others" (steps: List<S
   drawn = samples.after_steps(steps)
   found = Problems.of(drawn, Table.of(drawn))
   shown = Drawing.of(drawn, found)
-  page = Page.of(shown)
+  page = Page.of(shown, shown.text())
   var all_captions = ""
   for at, box in shown.boxes {
     top = if drawn.is_innermost(at) { box.top + 1 } else { box.top }

@@ -2,6 +2,7 @@
 import extra/term_ui as ui
 import extra/tui { Frame, Key, Style }
 import ./app { App }
+import ./diagram
 import ./drawing { Mark }
 import ./geometry { Direction, Extent, Rect }
 import ./mouse
@@ -43,7 +44,7 @@ pub fn show(edit app: App) {
   match app.mode {
     :browsing => editing_keys(edit app)
     :aiming(from, event, to) => if ui.is_pressed(:enter) {
-      app.perform(:add_arrow(from, event, to))
+      app.perform(:add_arrow(from, event, to, diagram.Clauses {}))
     }
     :dragging(drag) => if ui.is_pressed(:char('t')) {
       app.drag_over(drag.state, none)

@@ -1,7 +1,7 @@
 // The diagram that's being edited. This knows nothing about the screen.
 import ./analysis { Analysis }
 import ./changes { Change }
-import ./diagram { Diagram }
+import ./diagram { Clauses, Diagram }
 import ./transitions { Table }
 
 // States, events and arrows are given by their positions.
@@ -15,7 +15,7 @@ pub type Edit =
   | add_event(Text)
   | rename_event(Size, name: Text)
   | remove_event(Size)
-  | add_arrow(from: Size, event: Text, to: Size?)
+  | add_arrow(from: Size, event: Text, to: Size?, Clauses)
   | remove_arrow(from: Size, index: Size)
 
 // Tables are compared by name, but a new name isn't a change in what the protocol does.
@@ -60,7 +60,7 @@ pub fn edited(take drawn: Diagram, step: Edit) -> Diagram {
     :add_event(name) => drawn.add_event(name)
     :rename_event(index, name) => drawn.rename_event(index, name)
     :remove_event(index) => drawn.remove_event(index)
-    :add_arrow(from, event, to) => drawn.add_arrow(from, event, to)
+    :add_arrow(from, event, to, typed) => drawn.add_arrow(from, event, to, typed)
     :remove_arrow(from, index) => drawn.remove_arrow(from, index)
   }
 

@@ -4,6 +4,7 @@ import ./diagram { Diagram }
 import ./driver { Driver, escape }
 import ./report
 import ./samples { Sign, Step, build }
+import ./transitions
 
 fn handshake(more: [Str] = []) -> Text {
   arrows = ["Idle !req Wait", "Wait ?ack Done", "Wait req Idle", "Wait req Done", "Done !req"]
@@ -25,13 +26,17 @@ test "an event named !req is marked where it does compete" {
   expect printed.count(" !req ─") == 1
 }
 
-// Returns the number of a state's entries in which arrows compete.
-fn clashes_in(drawn: Diagram, at: Size) -> Size {
-  drawn.events.count(event => {
-    counts =
-      drawn.levels(at).map(box => drawn.states[box].arrows.count(arrow => arrow.event == event))
+// Returns, for each of an innermost state's entries, the number of cases in which arrows compete.
+fn clashes_in(drawn: Diagram, at: Size) -> List<Size> {
+  drawn.events.map(event => transitions.entry_for(drawn, at, event).cases.count(case => {
+    facts = case.condition.terms.filter(term => term.is_true).map(term => term.fact)
+    counts = drawn.levels(at).map(
+      box => drawn.states[box].arrows.count(
+        arrow => arrow.event == event and samples.holds(arrow, facts)
+      )
+    )
     (counts.first_where(count => count > 0) else 0) > 1
-  })
+  }))
 }
 
 type FewSteps = List<Step> where it.size <= 12
@@ -41,18 +46,20 @@ test "the tables, the panel and the list of arrows mark just what competes" (
   sign: Sign,
 ) {
   drawn = samples.with_signs(samples.after_steps([Step.connect(:a, :go, :e)] + steps), sign)
-  var screen = Driver.new(drawn, (200, 60)), all_clashes = 0
+  var screen = Driver.new(drawn, (400, 60)), all_clashes = 0, cells = 0
   for at, state in drawn.states {
     rivals = state.arrows.count(arrow => samples.has_rival(state, arrow))
-    in_panel = if drawn.is_innermost(at) { clashes_in(drawn, at) } else { rivals }
-    if drawn.is_innermost(at) { all_clashes += in_panel }
+    clashes: List<Size> = if drawn.is_innermost(at) { clashes_in(drawn, at) } else { [] }
+    in_panel = if drawn.is_innermost(at) { clashes.sum() } else { rivals }
+    all_clashes += clashes.sum()
+    cells += clashes.count(count => count > 0)
     expect screen.frame.text().lines()[49..].join("").count("✗") == in_panel
 
     // The list shows ten arrows. It opens over the drawing, whose labels name no target.
     if not state.arrows.is_empty() {
       screen.press("x")
       for arrow in state.arrows.first_items(10) {
-        listed = "✗{arrow.event} {report.target_text(arrow.target)} "
+        listed = "✗{samples.wording(arrow)} {report.target_text(arrow.target)} "
         expect screen.shows(listed) == samples.has_rival(state, arrow)
       }
 
@@ -63,7 +70,7 @@ test "the tables, the panel and the list of arrows mark just what competes" (
   }
 
   screen.press("2")
-  expect screen.frame.text().lines()[..49].join("").count("✗ ") == all_clashes
+  expect screen.frame.text().lines()[..49].join("").count("✗ ") == cells
   (_, below_drawing) = report.export(Analysis.of(drawn)).cut_text("\nTABLE\n")
   expect below_drawing?.count("✗") == all_clashes
 }

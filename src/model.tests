@@ -1,14 +1,28 @@
 // Compares the diagram, its table, its problems and the editor's changes with a plain model of the
 // spec, which keeps a parent for each state and shares no code with them.
 import ./changes { Change }
+import ./conditions { Condition }
 import ./diagram { Diagram, Target }
 import ./editor { Editor }
 import ./entries { Answer, Entry, Outcome }
 import ./problems { Problems }
-import ./samples { Step, take_step }
+import ./samples { Extras, StateName, Step, all_combinations, take_step }
 import ./transitions { Table }
 
-data ModelArrow { from: Text, event: Text, to: Text? }
+// Each fact, and whether it has to be true.
+type Terms = List<(Text, Bool)>
+type Cases = List<(Terms, Answer)>
+
+data ModelArrow { from: Text, event: Text, to: Text?, terms: Terms = [], action: Text? = none }
+
+fn meets(true_facts: [Text], terms: [(Text, Bool)]) -> Bool {
+  terms.all(((fact, is_true)) => true_facts.has(fact) == is_true)
+}
+
+fn ModelArrow.is_like(self, other: ModelArrow) -> Bool {
+  ModelArrow { ..self, terms: @terms.sorted() }
+    == ModelArrow { ..other, terms: other.terms.sorted() }
+}
 
 // `order` ranks the states, and the first in each box is its start. "" is the top level.
 data Model {
@@ -33,32 +47,67 @@ fn Model.own(self, state: Str, event: Str) -> List<ModelArrow> {
   @arrows.filter(arrow => arrow.from == state and arrow.event == event)
 }
 
-fn Model.entry(self, state: Str, event: Str) -> Answer {
+fn Model.applying(self, state: Str, event: Str, true_facts: [Text]) -> List<ModelArrow> {
+  @own(state, event).filter(arrow => meets(true_facts, arrow.terms))
+}
+
+fn Model.answer(self, state: Str, event: Str, true_facts: [Text]) -> Answer {
   if state == "" { return :unanswered }
-  outcomes = @own(state, event).map(arrow => Outcome {
+  outcomes = @applying(state, event, true_facts).map(arrow => Outcome {
     target: if arrow.to is some(box) { Target.state(@leaves(box)[0]) } else { Target.ignored },
+    action: arrow.action,
   })
 
   match outcomes.size {
-    0 => @entry(@parents[state], event)
+    0 => @answer(@parents[state], event, true_facts)
     1 => :answered(state, outcomes[0])
     else => :competing(state, outcomes)
   }
 }
 
-fn Model.leads(self, from: Str, to: Str) -> Bool {
-  @events.any(event => match @entry(from, event) {
-    :unanswered => false
-    :answered(_, only) => only.target == :state(to)
-    :competing(_, rivals) => rivals.any(rival => rival.target == :state(to))
+fn Model.answers(self, state: Str, event: Str) -> List<Answer> {
+  all_combinations().map(true_facts => @answer(state, event, true_facts))
+}
+
+// A fact is listed again for each arrow that names it.
+fn Model.facts(self, state: Str, event: Str) -> List<Text> {
+  if state == "" { return [] }
+  own = @own(state, event).flat_map(arrow => arrow.terms.map(((fact, _)) => fact))
+  own + @facts(@parents[state], event)
+}
+
+// Returns the cases of the part of an entry in which `given` holds.
+fn Model.cases(self, state: Str, event: Str, given: Terms = []) -> Cases {
+  within = all_combinations().filter(true_facts => meets(true_facts, given))
+  for fact in @facts(state, event) {
+    if given.any(((known, _)) => known == fact) { continue }
+    depends = within.any(
+      true_facts => @answer(state, event, true_facts) != @answer(state, event, true_facts + [fact])
+    )
+    if depends {
+      return @cases(state, event, given + [(fact, true)])
+        + @cases(state, event, given + [(fact, false)])
+    }
+  }
+
+  [(given, @answer(state, event, within[0]))]
+}
+
+// Returns each state that some answer leads to.
+fn Model.next_states(self, from: Str) -> List<Target> {
+  @events.flat_map(event => @answers(from, event)).flat_map(answer => match answer {
+    :unanswered => List<Target>()
+    :answered(_, only) => [only.target]
+    :competing(_, rivals) => rivals.map(rival => rival.target)
   })
 }
 
 fn Model.unreachable(self) -> Set<Text> {
   leaves = @leaves("")
+  next = Map.of(leaves, from => (from, @next_states(from)))
   var reached = copy leaves.first_items(1)
   for _ in leaves {
-    reached = leaves.filter(to => reached.any(from => from == to or @leads(from, to)))
+    reached = leaves.filter(to => reached.any(from => from == to or next[from].has(:state(to))))
   }
 
   Set.of(@order.filter(box => not reached.any(leaf => @is_in(leaf, box))))
@@ -85,12 +134,15 @@ fn Model.take_step(edit self, step: Step) {
       @order.retain(other => other != state.name)
       @order.insert(0, state.name)
     }
-    :connect(from, event, to) => {
-      arrow = ModelArrow { from: from.name, event: event.name, to: to?.name }
-      if not @order.has(from.name) or not @has_box(to?.name else "") { return }
-      @events.push_unique(event.name)
-      @arrows.push_unique(arrow)
-    }
+    :connect(from, event, to) =>
+      @connect(ModelArrow { from: from.name, event: event.name, to: to?.name })
+    :connect_if(from, event, to, extras) => @connect(ModelArrow {
+      from: from.name,
+      event: event.name,
+      to: to?.name,
+      terms: extras.condition(),
+      action: extras.action?.name,
+    })
     :slide(_, _, _) => {}
     :remove(state) => {
       gone = @order.filter(other => @is_in(other, state.name))
@@ -111,6 +163,12 @@ fn Model.take_step(edit self, step: Step) {
       @arrows.retain(arrow => arrow.event != event.name)
     }
   }
+}
+
+fn Model.connect(edit self, arrow: ModelArrow) {
+  if not @order.has(arrow.from) or not @has_box(arrow.to else "") { return }
+  @events.push_unique(arrow.event)
+  if not @arrows.any(other => other.is_like(arrow)) { @arrows.push(arrow) }
 }
 
 fn renamed(name: Str, from: Str, to: Str) -> Text {
@@ -137,11 +195,21 @@ fn Model.outline(self, box: Str = "", depth: Int = 0) -> List<(Text, Int, List<M
   lines
 }
 
+fn terms_of(condition: Condition) -> Terms {
+  condition.terms.map(term => (term.fact, term.is_true))
+}
+
+fn cases_of(entry: Entry) -> Cases {
+  entry.cases.map(case => (terms_of(case.condition), case.answer))
+}
+
 fn arrows_of(state: diagram.State) -> List<ModelArrow> {
   state.arrows.map(arrow => ModelArrow {
     from: state.name,
     event: arrow.event,
     to: if arrow.target is :state(name) { name } else { none },
+    terms: terms_of(arrow.condition),
+    action: arrow.action,
   })
 }
 
@@ -151,19 +219,30 @@ fn expect_agreement(drawn: Diagram, grid: Table, found: Problems, model: Model) 
     == model.outline()
 
   expect grid.rows.map(row => row.state) == model.leaves("") and grid.events == model.events
-  var unanswered = List<(Text, Text)>(), competing = Set<(Text, Text)>()
+  var unanswered = List<(Text, Text, List<Terms>)>(), competing = Set<(Text, Text)>()
   for row in grid.rows {
-    expect row.entries == model.events.map(event => samples.whole(model.entry(row.state, event)))
-    for event in model.events {
-      if model.entry(row.state, event) is :unanswered { unanswered.push((row.state, event)) }
+    expected = model.events.map(event => model.cases(row.state, event))
+    expect row.entries.map(cases_of) == expected
+    for column, event in model.events {
+      gaps =
+        expected[column].filter(((_, answer)) => answer is :unanswered).map(((terms, _)) => terms)
+      if not gaps.is_empty() { unanswered.push((row.state, event, gaps)) }
     }
   }
 
-  for arrow in model.arrows {
-    if model.own(arrow.from, arrow.event).size > 1 { competing.add((arrow.from, arrow.event)) }
+  for state in drawn.states {
+    for index, arrow in arrows_of(state) {
+      competes = all_combinations().any(
+        true_facts => meets(true_facts, arrow.terms)
+          and model.applying(arrow.from, arrow.event, true_facts).size > 1
+      )
+      expect problems.rivals(state, arrow.event).has(index) == competes
+      if competes { competing.add((arrow.from, arrow.event)) }
+    }
   }
 
-  expect found.unanswered.map(gap => (gap.state, gap.event)) == unanswered
+  expect found.unanswered.map(gap => (gap.state, gap.event, gap.conditions.map(terms_of)))
+    == unanswered
   expect Set.of(found.competing.map(spot => (spot.state, spot.event))) == competing
   expect found.unreachable == model.unreachable()
 }
@@ -178,12 +257,8 @@ test "any edits give the table and the problems that the model does" (steps: Lis
   }
 }
 
-fn Model.cell(self, state: Str, event: Str) -> Entry? {
-  if @leaves("").has(state) and @events.has(event) {
-    samples.whole(@entry(state, event))
-  } else {
-    none
-  }
+fn Model.cell(self, state: Str, event: Str) -> Cases? {
+  if @leaves("").has(state) and @events.has(event) { @cases(state, event) } else { none }
 }
 
 // `step` leads from one model to the other, in either direction.
@@ -193,17 +268,24 @@ fn expect_changes(listed: [Change], before: Model, after: Model, step: Step) {
     return
   }
 
-  var expected = List<Change>()
+  var expected = List<(Text, Text, Cases?, Cases?)>()
   for state in samples.StateName.all {
     for event in samples.EventName.all {
       (was, now) = (before.cell(state.name, event.name), after.cell(state.name, event.name))
-      if was != now {
-        expected.push(Change { state: state.name, event: event.name, before: was, after: now })
+      has_changed = if was is none or now is none {
+        was != now
+      } else {
+        before.answers(state.name, event.name) != after.answers(state.name, event.name)
       }
+
+      if has_changed { expected.push((state.name, event.name, was, now)) }
     }
   }
 
-  expect listed.size == expected.size and expected.all(change => listed.has(change))
+  shown = listed.map(
+    change => (change.state, change.event, change.before.map(cases_of), change.after.map(cases_of))
+  )
+  expect shown.size == expected.size and expected.all(change => shown.has(change))
 }
 
 // `step` led here from the version before. The model has no slots, so `diagram` is kept to check
@@ -298,4 +380,19 @@ test "every move of one state previews and lists the changes that the model does
   session.take_step(:move(each(samples.StateName.all), box))
   session.undo()
   session.redo()
+}
+
+// These are all for one event, so that their conditions often meet.
+type Arrows = List<(StateName, StateName?, Extras)> where it.size <= 10
+
+test "arrows with conditions give the cases that the model does, and a drag lists what it changed" (
+  arrows: Arrows,
+  dragged: StateName,
+  box: StateName?,
+) {
+  var session = Session.new()
+  session.take_step(:remove_event(:go))
+  for (from, to, extras) in arrows { session.take_step(:connect_if(from, :go, to, extras)) }
+  session.take_step(:move(dragged, box))
+  session.undo()
 }

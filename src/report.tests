@@ -1,4 +1,5 @@
 import ./samples { Step, build, table_lines }
+import ./transitions
 
 test "the export has the drawing, the table and the problems" {
   analyzed = Analysis.of(build(["Open/Idle", "Lost"], ["Open ping", "Lost go Open", "Lost go"]))
@@ -94,14 +95,28 @@ test "a finished diagram says that it has no problems" {
   expect export(Analysis.of(build(["A"], ["A go A"]))).ends_with("PROBLEMS\n\nNone\n")
 }
 
-test "the exported table has one line for each innermost state and event" (steps: List<Step>) {
+test "the exported table has one line for each case of each innermost state and event" (
+  steps: List<Step>,
+) {
   drawn = samples.after_steps(steps)
-  lines =
-    table_text(Analysis.of(drawn)).lines()[1..].map(line => line.words().list()[..2].join(" "))
+  lines = table_text(Analysis.of(drawn))
+    .lines()[1..]
+    .map(
+      line => line.split_text("  ")
+        .filter(cell => cell != "")[..2]
+        .map(cell => cell.trim())
+        .join(" ")
+    )
   var expected = List<Text>()
   for at, state in drawn.states {
-    if drawn.children(at).is_empty() {
-      expected.append(drawn.events.map(event => "{state.name} {event}"))
+    if not drawn.children(at).is_empty() { continue }
+    for event in drawn.events {
+      cases = transitions.entry_for(drawn, at, event).cases
+      for case in cases {
+        expected.push(
+          "{state.name} {event}" + if cases.size > 1 { " [{case.condition.text()}]" } else { "" }
+        )
+      }
     }
   }
 

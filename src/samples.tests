@@ -100,6 +100,28 @@ pub fn table_lines(drawn: Diagram, start: Str) -> List<Text> {
 pub type StateName = a | b | c | d | e | fin_wait_2
 pub type EventName = go | stop | retransmit_timeout
 
+pub type FactName = x | y | z
+pub type ActionName = log | ack
+
+// If a fact comes twice, the first counts.
+pub type Terms = List<(FactName, Bool)> where it.size <= 3
+
+pub data Extras { terms: Terms, action: ActionName? }
+
+pub fn Extras.condition(self) -> List<(Text, Bool)> {
+  var kept = List<(Text, Bool)>()
+  for (fact, is_true) in @terms {
+    if kept.all(((name, _)) => name != fact.name) { kept.push((fact.name, is_true)) }
+  }
+
+  kept
+}
+
+pub fn Extras.typed(self) -> Clauses {
+  words = @condition().map(((fact, is_true)) => if is_true { fact } else { "not {fact}" })
+  Clauses { condition: words.join(" and "), action: @action?.name else "" }
+}
+
 pub type Offset = Int where -1 <= it <= 1
 
 pub type Step =
@@ -107,6 +129,7 @@ pub type Step =
   | move(StateName, StateName?)
   | make_start(StateName)
   | connect(StateName, EventName, StateName?)
+  | connect_if(StateName, EventName, StateName?, Extras)
   | remove(StateName)
   | slide(StateName, Offset, Offset)
   | rename(StateName, StateName)
@@ -135,7 +158,10 @@ pub fn edit_for(drawn: Diagram, step: Step) -> Edit? {
       :add(state, box) => Edit.add_state(state.name, place(drawn, box))
       :move(state, box) => Edit.move_state(found(drawn, state), place(drawn, box))
       :make_start(state) => Edit.make_start(found(drawn, state))
-      :connect(from, event, to) => Edit.add_arrow(found(drawn, from), event.name, place(drawn, to))
+      :connect(from, event, to) =>
+        Edit.add_arrow(found(drawn, from), event.name, place(drawn, to), Clauses {})
+      :connect_if(from, event, to, extras) =>
+        Edit.add_arrow(found(drawn, from), event.name, place(drawn, to), extras.typed())
       :remove(state) => Edit.remove_state(found(drawn, state))
       :slide(state, columns, rows) => Edit.slide(found(drawn, state), columns, rows)
       :rename(state, to) => Edit.rename_state(found(drawn, state), to.name)
@@ -169,8 +195,29 @@ pub fn with_signs(take drawn: Diagram, sign: Sign) -> Diagram {
   drawn
 }
 
+// Returns the true facts of each combination that generated steps can tell apart.
+pub fn all_combinations() -> List<List<Text>> {
+  ["x y z", "x y", "x z", "x", "y z", "y", "z", ""].map(
+    facts => facts.words().map(fact => Text(fact))
+  )
+}
+
+pub fn holds(arrow: diagram.Arrow, true_facts: [Text]) -> Bool {
+  arrow.condition.terms.all(term => true_facts.has(term.fact) == term.is_true)
+}
+
 pub fn has_rival(state: diagram.State, arrow: diagram.Arrow) -> Bool {
-  state.arrows.any(other => other.event == arrow.event and other != arrow)
+  state.arrows.any(
+    other => other.event == arrow.event
+      and other != arrow
+      and all_combinations().any(facts => holds(arrow, facts) and holds(other, facts))
+  )
+}
+
+// Returns an arrow's label, without any mark.
+pub fn wording(arrow: diagram.Arrow) -> Text {
+  condition = if arrow.condition.terms.is_empty() { "" } else { " [{arrow.condition.text()}]" }
+  arrow.event + condition + if arrow.action is some(action) { " / {action}" } else { "" }
 }
 
 type Missing {}
