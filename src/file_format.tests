@@ -53,3 +53,36 @@ test "a file that breaks a rule is refused, with the reason" {
     reason: "The state A is used before it's listed.",
   }
 }
+
+fn arrow_json(event: Str, condition: Str) -> Text {
+  `{"from":"A","to":"A","event":"` + event + `","condition":"` + condition + `"}`
+}
+
+test "conditions and actions are saved as texts, and only where there are any" {
+  saved = encode(samples.opening())
+  expect saved.contains(`"condition": "passive"`) and saved.contains(`"action": "send SYN+ACK"`)
+  expect saved.count("condition") == 1 and saved.count("action") == 1
+  expect decode(saved) == samples.opening()
+}
+
+test "a file with a condition that the prompt would refuse is refused" {
+  typed = each("x or y", "else", "NOT x", "not not x", "x and", "[x]", "x and x", "x and not x")
+  expect decode(file(state_a, arrow_json("go", typed))) fails Unreadable { .. }
+}
+
+test "a file with a copy of an arrow, or a ninth fact for one event, is refused" {
+  copies = arrow_json("go", "x and y") + "," + arrow_json("go", "y and x")
+  expect decode(file(state_a, copies)) fails Unreadable { reason: "That arrow is already there." }
+
+  eight = List.filled_by(8, at => arrow_json("go", "f{at + 1}")).join(",")
+  expect decode(file(state_a, eight + "," + arrow_json("stop", "f9"))).events == ["go", "stop"]
+  expect decode(file(state_a, eight + "," + arrow_json("go", "f9"))) fails Unreadable {
+    reason: "The arrows for go can name at most 8 different facts.",
+  }
+}
+
+test "an event's name is only a name, whatever it looks like" {
+  drawn = decode(file(state_a, `{"from":"A","event":"SYN/ACK [old]"}`))
+  expect drawn.states[0].arrows == [diagram.Arrow { event: "SYN/ACK [old]", target: :ignored }]
+  expect samples.table_lines(drawn, "A |") == ["A | SYN/ACK [old] | ignored | A"]
+}

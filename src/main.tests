@@ -58,6 +58,15 @@ test "a file that isn't a diagram is left alone" {
   expect Log.lines.any(line => line.contains("link.json doesn't hold a diagram"))
 }
 
+test "a file with an arrow that would be refused is left alone too" {
+  saved = file_format.encode(samples.opening()).replace("passive", "x or y").into_bytes()
+  Fs.files["link.json"] = saved
+  if each(true, false) { Env.arguments.push("--print") }
+  Stdin.after(1s, "nA\rq")
+  expect main() == 1 and Fs.files["link.json"] == saved
+  expect Log.lines.any(line => line.contains("A fact can't have the word"))
+}
+
 fn states_in(name: Str) -> List<Text> { paths(file_format.decode(Fs.files[name])) }
 
 test "edits are saved however the program ends, and are there the next time" {
