@@ -1,6 +1,6 @@
 // All that the screen remembers between keys.
 import ./changes { Change }
-import ./diagram { Diagram }
+import ./diagram { Arrow, Clauses, Diagram }
 import ./editor { Edit, Editor }
 import ./geometry { Direction, Extent, Point, Rect }
 import ./navigation
@@ -21,7 +21,8 @@ pub type Purpose =
   | arrow_event(from: Size)
   | ignored_event(from: Size)
 
-pub data Prompt { purpose: Purpose, typed: Text, problem: Text = "" }
+// Only a prompt for an arrow shows `clauses`.
+pub data Prompt { purpose: Purpose, typed: Text, clauses: Clauses = Clauses {}, problem: Text = "" }
 
 // What would happen if the state were dropped here.
 pub type Preview = over_itself | refused(Text) | changes(Frozen<List<Change>>)
@@ -35,7 +36,7 @@ pub data Grab { state: Size, pointer: Point }
 pub type Mode =
   | browsing
   | naming(Prompt)
-  | aiming(from: Size, event: Text, to: Size)
+  | aiming(from: Size, draft: Arrow, to: Size)
   | dragging(Drag)
   | removing_arrow(from: Size, index: Size)
   | reading_help
@@ -93,7 +94,7 @@ pub fn App.point_at(edit self, at: Size) {
   @follows_cursor = true
   @shows_changes = false
   match @mode {
-    :aiming(from, event, _) => @mode = :aiming(from, event, at)
+    :aiming(from, draft, _) => @mode = :aiming(from, draft, at)
     :dragging(drag) => @drag_over(drag.state, at)
     else => @editor.select(at)
   }
@@ -225,7 +226,7 @@ pub fn App.ask(edit self, purpose: Purpose, typed: Str = "") {
   @mode = :naming(Prompt { purpose, typed })
 }
 
-// A name that's refused stays in the prompt, to be corrected.
+// Whatever is refused stays in the prompt, to be corrected.
 pub fn App.answer(edit self, prompt: Prompt) {
   name = prompt.typed
   {
@@ -237,8 +238,10 @@ pub fn App.answer(edit self, prompt: Prompt) {
         @table_column = @editor.current.grid.events.size - 1
       }
       :event_name(index) => @try_edit(:rename_event(index, name))
-      :arrow_event(from) => @mode = :aiming(from, diagram.clean_name(name), from)
-      :ignored_event(from) => @try_edit(:add_arrow(from, name, none, diagram.Clauses {}))
+      :arrow_event(from) => {
+        @mode = :aiming(from, @editor.current.diagram.draft_arrow(name, prompt.clauses), from)
+      }
+      :ignored_event(from) => @try_edit(:add_arrow(from, name, none, prompt.clauses))
     }
   } catch refusal {
     @mode = :naming(Prompt { ..prompt, problem: refusal.message() })

@@ -291,6 +291,10 @@ pub fn Diagram.add_event(edit self, typed_name: Str) {
   @events.push(name)
 }
 
+pub fn Arrow.clauses(self) -> Clauses {
+  Clauses { condition: @condition.text(), action: @action else "" }
+}
+
 fn Arrow.is_copy_of(self, other: Arrow) -> Bool {
   @event == other.event
     and @target == other.target

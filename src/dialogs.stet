@@ -3,6 +3,7 @@ import extra/term_ui as ui
 import ./app { App, Prompt, Purpose }
 import ./captions
 import ./details
+import ./diagram { Clauses }
 import ./editor { Editor }
 import ./palette
 
@@ -46,23 +47,39 @@ fn title(editor: Editor, purpose: Purpose) -> Text {
 }
 
 fn name_dialog(edit app: App, take prompt: Prompt) {
-  wants_event = prompt.purpose is :arrow_event(_) | :ignored_event(_)
-  known: List<Text> = if wants_event { copy app.editor.current.diagram.events } else { [] }
+  is_for_arrow = prompt.purpose is :arrow_event(_) | :ignored_event(_)
+  known: List<Text> = if is_for_arrow { copy app.editor.current.diagram.events } else { [] }
   ui.dialog("name", title(app.editor, prompt.purpose), () => {
-    is_entered = ui.text_input("name", edit prompt.typed, history: known)
+    var is_entered = ui.text_input("name", edit prompt.typed, history: known)
     if not known.is_empty() {
       ui.label("↑↓ {known.reversed().join(", ")}", style: palette.muted)
     }
+
+    // With no event to recall, the dialog would take these to move the focus.
+    if ui.has_focus("name") { _ = ui.is_pressed(:up) or ui.is_pressed(:down) }
+
+    if is_for_arrow and clause_inputs(edit prompt.clauses) { is_entered = true }
 
     if not prompt.problem.is_empty() {
       ui.text(prompt.problem, style: palette.style_of(:competing))
     }
 
-    ui.label("Enter accept  Esc cancel", style: palette.muted)
+    tab = if is_for_arrow { "Tab next field  " } else { "" }
+    ui.label("{tab}Enter accept  Esc cancel", style: palette.muted)
 
     if is_entered { app.answer(prompt) } else { app.set_mode(:naming(prompt)) }
     if ui.is_pressed(:escape) { app.cancel() }
   })
+}
+
+// Returns true when Enter is pressed in either.
+fn clause_inputs(edit clauses: Clauses) -> Bool {
+  ui.label("Condition", style: palette.style_of(:name))
+  in_condition =
+    ui.text_input("condition", edit clauses.condition, placeholder: "optional, as in: x and not y")
+  ui.label("Action", style: palette.style_of(:name))
+  in_action = ui.text_input("action", edit clauses.action, placeholder: "optional")
+  in_condition or in_action
 }
 
 fn arrow_dialog(edit app: App, from: Size, index: Size) {

@@ -2,7 +2,6 @@
 import extra/term_ui as ui
 import extra/tui { Frame, Key, Style }
 import ./app { App }
-import ./diagram
 import ./drawing { Mark }
 import ./geometry { Direction, Extent, Rect }
 import ./mouse
@@ -43,8 +42,8 @@ pub fn show(edit app: App) {
   cursor_keys(edit app)
   match app.mode {
     :browsing => editing_keys(edit app)
-    :aiming(from, event, to) => if ui.is_pressed(:enter) {
-      app.perform(:add_arrow(from, event, to, diagram.Clauses {}))
+    :aiming(from, draft, to) => if ui.is_pressed(:enter) {
+      app.perform(:add_arrow(from, draft.event, to, draft.clauses()))
     }
     :dragging(drag) => if ui.is_pressed(:char('t')) {
       app.drag_over(drag.state, none)

@@ -1,7 +1,6 @@
 // What the mouse does on the drawing. The keys can do all of it too.
 import extra/tui { MouseEvent }
 import ./app { App, Drag, Grab }
-import ./diagram
 import ./geometry { Extent, Point, Rect }
 import ./navigation
 
@@ -50,8 +49,8 @@ fn press(edit app: App, pointer: Point) {
       if box is some(at) { app.point_at(at) }
       app.grabbed = box.map(state => Grab { state, pointer })
     }
-    :aiming(from, event, _) => if box is some(to) {
-      app.perform(:add_arrow(from, event, to, diagram.Clauses {}))
+    :aiming(from, draft, _) => if box is some(to) {
+      app.perform(:add_arrow(from, draft.event, to, draft.clauses()))
     }
     :dragging(drag) => {
       app.grabbed = Grab { state: drag.state, pointer }

@@ -5,7 +5,8 @@ import ./analysis { Analysis }
 import ./app { App }
 import ./captions { Phrase }
 import ./details
-import ./diagram
+import ./conditions
+import ./diagram { Arrow }
 import ./drawing_page { arrow_key }
 import ./geometry { Direction, Extent, Point }
 import ./palette
@@ -127,8 +128,10 @@ fn cursor_keys(edit app: App, cursor: Point, page_rows: Int) {
 fn editing_keys(edit app: App, analyzed: Analysis, cursor: Point) {
   (row, event) = (analyzed.grid.rows[cursor.y], analyzed.grid.events[cursor.x])
   at = analyzed.diagram.position(row.state)
-  if ui.is_pressed(:char('a')) { app.set_mode(:aiming(at, event, at)) }
-  if ui.is_pressed(:char('i')) { app.perform(:add_arrow(at, event, none, diagram.Clauses {})) }
+  condition = row.entries[cursor.x].gaps().first() else conditions.always
+  draft = Arrow { event, target: :ignored, condition }
+  if ui.is_pressed(:char('a')) { app.set_mode(:aiming(at, draft, at)) }
+  if ui.is_pressed(:char('i')) { app.perform(:add_arrow(at, event, none, draft.clauses())) }
   if ui.is_pressed(:char('r')) { app.ask(:event_name(cursor.x), event) }
   if ui.is_pressed(:char('d')) {
     app.perform(:remove_event(cursor.x))

@@ -49,3 +49,29 @@ test "a large table scrolls to keep the cursor in view" {
   expect screen.shows("CLOSED on listen") and screen.highlighted().trim() == "→ LISTEN"
   expect screen.frame.text().lines()[screen.page_top()].ends_with("►")
 }
+
+test "a and i answer the entry's first unanswered case" {
+  var screen = Driver.new(samples.half_answered())
+  screen.press("2a")
+  expect screen.shows("A ─ go [z and y and x] ─► A")
+  screen.press("\t\r")
+  expect screen.diagram().states[0].arrows.last()?.target == :state("B")
+  screen.press("ii")
+  expect screen.diagram().states[0].arrows[2..].map(samples.wording)
+    == ["go [z and y and x]", "go [z and not y]", "go"]
+}
+
+test "a drag can leave a case unanswered, and i then ignores just that case" {
+  var screen = Driver.new(samples.opening())
+  screen.press("\t\t\tmt")
+  expect screen.shows("changes 1 entry")
+    and screen.shows("SYN-RCVD on RST: [not passive] ? unanswered, was")
+  screen.press("\r")
+  expect screen.shows("1 entry changed") and screen.shows("SYN-RCVD on RST: ")
+  expect screen.shows("SYN-RCVD ?3") and screen.shows("6 unanswered")
+  screen.press("3")
+  expect screen.shows("SYN-RCVD doesn't answer RST [not passive]")
+  screen.press("2{right}i1")
+  expect screen.shows("RST [not passive]: ignored") and screen.shows("5 unanswered")
+  expect not screen.shows("competing")
+}

@@ -3,6 +3,7 @@ import unicode
 import extra/term_ui as ui
 import extra/tui { Style }
 import ./app { App, Page }
+import ./captions
 import ./details
 import ./dialogs
 import ./drawing_page
@@ -62,8 +63,8 @@ pub fn show(edit app: App) {
 fn footer(app: App) {
   if not app.notice.is_empty() { return ui.label(app.notice, style: palette.style_of(:name)) }
   match app.mode {
-    :aiming(from, event, to) => {
-      arrow = "{app.editor.name(from)} ─ {event} ─► {app.editor.name(to)}"
+    :aiming(from, draft, to) => {
+      arrow = "{app.editor.name(from)} ─ {captions.arrow_text(draft)} ─► {app.editor.name(to)}"
       ui.label("{arrow}   ←↑↓→ Tab choose  Enter draw  Esc cancel", style: palette.selection)
     }
     :dragging(_) => ui.label(
