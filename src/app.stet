@@ -12,7 +12,7 @@ pub table Page | title: Str | key: Char {
   changes      | "Changes"  | '4'
 }
 
-// What a name is being typed for.
+// What a prompt is for.
 pub type Purpose =
   | new_state(parent: Size?)
   | state_name(Size)
@@ -20,6 +20,7 @@ pub type Purpose =
   | event_name(Size)
   | arrow_event(from: Size)
   | ignored_event(from: Size)
+  | arrow_clauses(from: Size, index: Size)
 
 // Only a prompt for an arrow shows `clauses`.
 pub data Prompt { purpose: Purpose, typed: Text, clauses: Clauses = Clauses {}, problem: Text = "" }
@@ -33,12 +34,18 @@ pub data Drag { state: Size, over: Size?, preview: Preview }
 // The state on which the mouse button went down, and where the pointer is now in the window.
 pub data Grab { state: Size, pointer: Point }
 
+// What an arrow is being chosen for.
+pub table Errand | title: Str | key: Char {
+  remove         | "Remove"   | 'x'
+  change         | "Change"   | 'c'
+}
+
 pub type Mode =
   | browsing
   | naming(Prompt)
   | aiming(from: Size, draft: Arrow, to: Size)
   | dragging(Drag)
-  | removing_arrow(from: Size, index: Size)
+  | choosing_arrow(Errand, from: Size, index: Size)
   | reading_help
 
 pub type App {
@@ -226,6 +233,11 @@ pub fn App.ask(edit self, purpose: Purpose, typed: Str = "") {
   @mode = :naming(Prompt { purpose, typed })
 }
 
+pub fn App.ask_for_clauses(edit self, from: Size, index: Size) {
+  clauses = @editor.current.diagram.states[from].arrows[index].clauses()
+  @mode = :naming(Prompt { purpose: :arrow_clauses(from, index), typed: "", clauses })
+}
+
 // Whatever is refused stays in the prompt, to be corrected.
 pub fn App.answer(edit self, prompt: Prompt) {
   name = prompt.typed
@@ -242,6 +254,7 @@ pub fn App.answer(edit self, prompt: Prompt) {
         @mode = :aiming(from, @editor.current.diagram.draft_arrow(name, prompt.clauses), from)
       }
       :ignored_event(from) => @try_edit(:add_arrow(from, name, none, prompt.clauses))
+      :arrow_clauses(from, index) => @try_edit(:amend_arrow(from, index, prompt.clauses))
     }
   } catch refusal {
     @mode = :naming(Prompt { ..prompt, problem: refusal.message() })

@@ -343,6 +343,21 @@ pub fn Diagram.add_arrow(
   @states[from].arrows.push(arrow)
 }
 
+// Changes an arrow's condition and action. It keeps its place among the box's arrows, since that
+// orders the facts.
+pub fn Diagram.amend_arrow(edit self, from: Size, index: Size, typed: Clauses) {
+  // Its old condition doesn't count toward the limit, and it's no copy of itself.
+  var others = copy self
+  others.remove_arrow(from, index)
+
+  former = @states[from].arrows[index]
+  draft = others.draft_arrow(former.event, typed)
+  arrow = Arrow { ..former, condition: draft.condition, action: draft.action }
+  if others.states[from].arrows.any(other => other.is_copy_of(arrow)) { fail Refusal.arrow_exists }
+
+  @states[from].arrows[index] = arrow
+}
+
 spec fn has_match(states: [State], wanted: State) -> Bool {
   any state in states { state.name == wanted.name and state.arrows == wanted.arrows }
 }

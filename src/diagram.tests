@@ -111,6 +111,25 @@ test "one event's arrows name at most eight facts, wherever they are" {
   edited.add_arrow(3, "go", none, Clauses { condition: "f8 and not f1" })
 }
 
+test "an arrow that's amended is checked against the other arrows alone" {
+  before = build(["A"], ["A go [f1 and f2 and f3 and f4]", "A go [f5 and f6 and f7 and f8]"])
+  var edited = copy before
+  expect edited.amend_arrow(0, 0, Clauses {
+    condition: "f8 and f7 and f6 and f5",
+  }) fails :arrow_exists
+
+  expect edited.amend_arrow(0, 0, Clauses {
+    condition: "f1 and f2 and f3 and f4 and f9",
+  }) fails :too_many_facts("go")
+
+  edited.amend_arrow(0, 0, before.states[0].arrows[0].clauses())
+  expect edited == before
+  edited.amend_arrow(0, 0, Clauses { condition: "f9 and f2 and f3 and f4", action: "log" })
+  edited.amend_arrow(0, 1, Clauses {})
+  expect edited.states[0].arrows.map(samples.wording)
+    == ["go [f9 and f2 and f3 and f4] / log", "go"]
+}
+
 test "a state moves with everything inside it" {
   var moved = build(["A/B/C", "A/D", "E"])
   moved.move_state(1, 4)

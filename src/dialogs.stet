@@ -1,11 +1,12 @@
 // The dialogs that open over a page.
 import extra/term_ui as ui
-import ./app { App, Prompt, Purpose }
+import ./app { App, Errand, Prompt, Purpose }
 import ./captions
 import ./details
 import ./diagram { Clauses }
 import ./editor { Editor }
 import ./palette
+import ./report
 
 const help = """
   Anywhere   1 2 3 4  drawing, table, problems, changes
@@ -14,6 +15,7 @@ const help = """
   Drawing    ←↑↓→ Tab  select a box      h j k l  scroll
              n  new state beside it      N  new state inside it
              a  draw an arrow from it    x  remove one of its arrows
+             c  change an arrow's condition and action
              i  ignore an event in it    s  make it the start state
              m  move it into a box       H J K L  slide it in its box
              r  rename it                d  delete it, with its contents
@@ -28,7 +30,7 @@ const help = """
 pub fn show(edit app: App) {
   match app.mode {
     :naming(prompt) => name_dialog(edit app, prompt)
-    :removing_arrow(from, index) => arrow_dialog(edit app, from, index)
+    :choosing_arrow(errand, from, index) => arrow_dialog(edit app, errand, from, index)
     :reading_help => help_dialog(edit app)
     :browsing | :aiming(_, _, _) | :dragging(_) => {}
   }
@@ -43,14 +45,20 @@ fn title(editor: Editor, purpose: Purpose) -> Text {
     :event_name(index) => "Rename the event {editor.current.diagram.events[index]}"
     :arrow_event(from) => "Event for an arrow from {editor.name(from)}"
     :ignored_event(from) => "Event that {editor.name(from)} ignores"
+    :arrow_clauses(from, index) => {
+      arrow = editor.current.diagram.states[from].arrows[index]
+      "Change {editor.name(from)} on {arrow.event} {report.target_text(arrow.target)}"
+    }
   }
 }
 
 fn name_dialog(edit app: App, take prompt: Prompt) {
-  is_for_arrow = prompt.purpose is :arrow_event(_) | :ignored_event(_)
-  known: List<Text> = if is_for_arrow { copy app.editor.current.diagram.events } else { [] }
+  wants_event = prompt.purpose is :arrow_event(_) | :ignored_event(_)
+  wants_name = prompt.purpose is not :arrow_clauses(_, _)
+  wants_clauses = wants_event or not wants_name
+  known: List<Text> = if wants_event { copy app.editor.current.diagram.events } else { [] }
   ui.dialog("name", title(app.editor, prompt.purpose), () => {
-    var is_entered = ui.text_input("name", edit prompt.typed, history: known)
+    var is_entered = wants_name and ui.text_input("name", edit prompt.typed, history: known)
     if not known.is_empty() {
       ui.label("↑↓ {known.reversed().join(", ")}", style: palette.muted)
     }
@@ -58,13 +66,13 @@ fn name_dialog(edit app: App, take prompt: Prompt) {
     // With no event to recall, the dialog would take these to move the focus.
     if ui.has_focus("name") { _ = ui.is_pressed(:up) or ui.is_pressed(:down) }
 
-    if is_for_arrow and clause_inputs(edit prompt.clauses) { is_entered = true }
+    if wants_clauses and clause_inputs(edit prompt.clauses) { is_entered = true }
 
     if not prompt.problem.is_empty() {
       ui.text(prompt.problem, style: palette.style_of(:competing))
     }
 
-    tab = if is_for_arrow { "Tab next field  " } else { "" }
+    tab = if wants_clauses { "Tab next field  " } else { "" }
     ui.label("{tab}Enter accept  Esc cancel", style: palette.muted)
 
     if is_entered { app.answer(prompt) } else { app.set_mode(:naming(prompt)) }
@@ -82,19 +90,32 @@ fn clause_inputs(edit clauses: Clauses) -> Bool {
   in_condition or in_action
 }
 
-fn arrow_dialog(edit app: App, from: Size, index: Size) {
+fn arrow_dialog(edit app: App, errand: Errand, from: Size, index: Size) {
   current = copy app.editor.current
   state = current.diagram.states[from]
-  ui.dialog("arrows", "Remove an arrow from {state.name}", () => {
-    count = state.arrows.size
-    chosen = ui.list("arrows", count, index, height: :fixed(min(count, 10)), at => {
-      palette.show(details.arrow_phrase(state, at))
-    })
+  phrases = List.filled_by(state.arrows.size, at => details.arrow_phrase(state, at))
 
-    app.set_mode(:removing_arrow(from, chosen))
-    ui.label("Enter remove  Esc cancel", style: palette.muted)
+  // Two arrows may differ only at the end of a long label, so none is cut short.
+  width = ((phrases.map(phrase => phrase.width()).max() else 0) + 6).clamp(50, 78)
+  ui.dialog("arrows", "{errand.title} an arrow from {state.name}", width: :fixed(width), () => {
+    chosen = ui.list(
+      "arrows",
+      phrases.size,
+      index,
+      height: :at_most(10),
+      at => palette.show_wrapped(phrases[at]),
+    )
 
-    if ui.is_pressed(:enter) { app.perform(:remove_arrow(from, chosen)) }
+    app.set_mode(:choosing_arrow(errand, from, chosen))
+    ui.label("Enter {errand.name}  Esc cancel", style: palette.muted)
+
+    if ui.is_pressed(:enter) {
+      match errand {
+        :remove => app.perform(:remove_arrow(from, chosen))
+        :change => app.ask_for_clauses(from, chosen)
+      }
+    }
+
     if ui.is_pressed(:escape) { app.cancel() }
   })
 }

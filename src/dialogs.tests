@@ -1,5 +1,5 @@
 import ./driver { Driver, down, escape, left, right, up }
-import ./samples { build }
+import ./samples { build, table_lines }
 
 test "an arrow's condition and action are typed after its event" {
   states = ["CLOSED", "Opening/LISTEN", "Opening/SYN-RCVD"]
@@ -59,4 +59,55 @@ test "a copy is refused when its target is chosen, and with an action it compete
   screen.press(escape)
   screen.press("ago\ty and x\tlog\r\t\r")
   expect screen.shows("1 competing")
+}
+
+test "c reorders a condition without changing an entry, and a new action changes one" {
+  var screen = Driver.new(samples.half_answered())
+  before = report.export(screen.app.editor.current.value)
+  screen.press("c{down}\r")
+  expect screen.shows("Change A on go → B")
+  screen.press("\x15not x and y and z\r")
+  reordered: List<Text> = [
+    "A | go [z and x] | ? unanswered",
+    "A | go [z and not x and y] | → B | A",
+    "A | go [z and not x and not y] | ? unanswered",
+    "A | go [not z] | ignored / send ACK | A",
+  ]
+  expect screen.app.editor.changes.value.is_empty()
+    and table_lines(screen.diagram(), "A |") == reordered
+
+  screen.press("c\r\t\x7f\x7f\x7fRST\r")
+  expect screen.shows("1 entry changed")
+  expect table_lines(screen.diagram(), "A |") == reordered.map(line => line.replace("ACK", "RST"))
+  screen.press("uu")
+  expect report.export(screen.app.editor.current.value) == before
+}
+
+test "narrowing a condition lets an outer arrow through" {
+  var screen = Driver.new(samples.fully_overridden())
+  expect screen.shows("1 unreachable")
+  screen.press("\tc\r and y\r")
+  expect not screen.shows("unreachable")
+  expect table_lines(screen.diagram(), "A |")
+    == ["A | go [x and y] | → B | A", "A | go [x and not y] | → C | P", "A | go [not x] | → B | A"]
+}
+
+test "c changes both parts in one edit, and makes none if it's refused, canceled or left as it is" {
+  var screen = Driver.new(samples.overlapping())
+  screen.press("c\r or y\r")
+  expect screen.shows(`the word "or"`) and screen.shows("x or y")
+  screen.press(escape)
+  screen.press("c\r\ru")
+  expect screen.shows("Nothing to undo.")
+  screen.press("c{down}\r\x15\t\x15\r")
+  expect screen.diagram().states[0].arrows[1] == diagram.Arrow { event: "go", target: :state("C") }
+  screen.press("u\tc")
+  expect screen.diagram() == samples.overlapping() and screen.shows("No arrow leaves B.")
+}
+
+test "the list of arrows shows how long labels differ" {
+  long = "the peer has sent a window update and the retransmission queue is empty and"
+  var screen = Driver.new(build(["A", "B"], ["A go B [{long} early]", "A go A [{long} late]"]))
+  screen.press(each("c", "x"))
+  expect screen.shows("early] → B") and screen.shows("late] → A")
 }

@@ -1,7 +1,7 @@
 // The page that shows the drawing, and its keys.
 import extra/term_ui as ui
 import extra/tui { Frame, Key, Style }
-import ./app { App }
+import ./app { App, Errand }
 import ./drawing { Mark }
 import ./geometry { Direction, Extent, Rect }
 import ./mouse
@@ -50,7 +50,7 @@ pub fn show(edit app: App) {
     } else if ui.is_pressed(:enter) {
       app.drop()
     }
-    :naming(_) | :removing_arrow(_, _) | :reading_help => {}
+    :naming(_) | :choosing_arrow(_, _, _) | :reading_help => {}
   }
 }
 
@@ -137,11 +137,12 @@ fn editing_keys(edit app: App) {
     app.notice = "Deleted {state.name}; u undoes that. {app.notice}"
   }
 
-  if ui.is_pressed(:char('x')) {
+  for errand in Errand.all {
+    if not ui.is_pressed(:char(errand.key)) { continue }
     if state.arrows.is_empty() {
       app.notice = "No arrow leaves {state.name}."
     } else {
-      app.set_mode(:removing_arrow(at, 0))
+      app.set_mode(:choosing_arrow(errand, at, 0))
     }
   }
 

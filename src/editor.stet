@@ -16,6 +16,7 @@ pub type Edit =
   | rename_event(Size, name: Text)
   | remove_event(Size)
   | add_arrow(from: Size, event: Text, to: Size?, Clauses)
+  | amend_arrow(from: Size, index: Size, Clauses)
   | remove_arrow(from: Size, index: Size)
 
 // Tables are compared by name, but a new name isn't a change in what the protocol does.
@@ -61,6 +62,7 @@ pub fn edited(take drawn: Diagram, step: Edit) -> Diagram {
     :rename_event(index, name) => drawn.rename_event(index, name)
     :remove_event(index) => drawn.remove_event(index)
     :add_arrow(from, event, to, typed) => drawn.add_arrow(from, event, to, typed)
+    :amend_arrow(from, index, typed) => drawn.amend_arrow(from, index, typed)
     :remove_arrow(from, index) => drawn.remove_arrow(from, index)
   }
 

@@ -153,6 +153,11 @@ fn Model.take_step(edit self, step: Step) {
     :disconnect(from, event) => if @own(from.name, event.name).last() is some(last) {
       @arrows = @arrows.filter(arrow => arrow != last)
     }
+    :amend_oldest(from, event, extras) => if @own(from.name, event.name).first() is some(oldest) {
+      amended = ModelArrow { ..oldest, terms: extras.condition(), action: extras.action?.name }
+      if @arrows.any(other => other != oldest and other.is_like(amended)) { return }
+      @arrows = @arrows.map(arrow => if arrow == oldest { amended } else { arrow })
+    }
     :add_event(event) => @events.push_unique(event.name)
     :rename_event(event, to) => if not @events.has(to.name) {
       @events = @events.map(each => renamed(each, event.name, to.name))
@@ -385,14 +390,21 @@ test "every move of one state previews and lists the changes that the model does
 // These are all for one event, so that their conditions often meet.
 type Arrows = List<(StateName, StateName?, Extras)> where it.size <= 10
 
-test "arrows with conditions give the cases that the model does, and a drag lists what it changed" (
+test "arrows with conditions give the cases that the model does, and a drag or c lists what it changed" (
   arrows: Arrows,
   dragged: StateName,
   box: StateName?,
+  amended: Extras,
 ) {
   var session = Session.new()
   session.take_step(:remove_event(:go))
   for (from, to, extras) in arrows { session.take_step(:connect_if(from, :go, to, extras)) }
   session.take_step(:move(dragged, box))
+  if arrows.first() is some((from, _, extras)) {
+    // Reordering a condition splits its entries another way, with the same answers.
+    reordered = Extras { ..extras, terms: extras.terms.reversed() }
+    for wanted in [reordered, amended] { session.take_step(:amend_oldest(from, :go, wanted)) }
+  }
+
   session.undo()
 }

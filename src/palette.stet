@@ -17,6 +17,8 @@ pub table style_of(role: Role) -> Style {
 
 pub fn show(phrase: Phrase) { ui.label(phrase.text, style: style_of(phrase.role)) }
 
+pub fn show_wrapped(phrase: Phrase) { ui.text(phrase.text, style: style_of(phrase.role)) }
+
 pub fn runs(phrases: [Phrase], separator: Str) -> List<tui.Run> {
   var joined = List<tui.Run>()
   for index, phrase in phrases {

@@ -134,6 +134,7 @@ pub type Step =
   | slide(StateName, Offset, Offset)
   | rename(StateName, StateName)
   | disconnect(StateName, EventName)
+  | amend_oldest(StateName, EventName, Extras)
   | add_event(EventName)
   | rename_event(EventName, EventName)
   | remove_event(EventName)
@@ -167,6 +168,8 @@ pub fn edit_for(drawn: Diagram, step: Step) -> Edit? {
       :rename(state, to) => Edit.rename_state(found(drawn, state), to.name)
       :disconnect(from, event) =>
         Edit.remove_arrow(found(drawn, from), last_arrow(drawn, from, event))
+      :amend_oldest(from, event, extras) =>
+        Edit.amend_arrow(found(drawn, from), first_arrow(drawn, from, event), extras.typed())
       :add_event(event) => Edit.add_event(event.name)
       :rename_event(event, to) => Edit.rename_event(column(drawn, event), to.name)
       :remove_event(event) => Edit.remove_event(column(drawn, event))
@@ -228,6 +231,11 @@ fn place(drawn: Diagram, state: StateName?) -> Size? { found(drawn, try state) }
 
 fn column(drawn: Diagram, event: EventName) -> Size {
   drawn.events.find_where(each => each == event.name) else fail Missing {}
+}
+
+fn first_arrow(drawn: Diagram, from: StateName, event: EventName) -> Size {
+  arrows = drawn.states[found(drawn, from)].arrows
+  arrows.find_where(arrow => arrow.event == event.name) else fail Missing {}
 }
 
 fn last_arrow(drawn: Diagram, from: StateName, event: EventName) -> Size {
