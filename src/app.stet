@@ -46,6 +46,7 @@ pub type Mode =
   | aiming(from: Size, draft: Arrow, to: Size)
   | dragging(Drag)
   | choosing_arrow(Errand, from: Size, index: Size)
+  | reading_cases(cursor: Point)
   | reading_help
 
 pub type App {

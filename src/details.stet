@@ -86,7 +86,15 @@ fn message_panel(title: Str, message: Str, height: Size) {
 fn entry_panel(grid: Table, cursor: Point, height: Size) {
   row = grid.rows[cursor.y]
   title = "{row.state} on {grid.events[cursor.x]} (event {cursor.x + 1} of {grid.events.size})"
-  message_panel(title, entry_in(row.state, row.entries[cursor.x]).text, height)
+  phrases = row.entries[cursor.x].cases.map(case => case_in(row.state, case))
+  if phrases is [only] { return message_panel(title, only.text, height) }
+
+  ui.panel(
+    "{title}: v shows all {phrases.size} cases",
+    height: :fixed(height),
+    padding: (1, 0),
+    () => in_columns(phrases),
+  )
 }
 
 fn drag_panel(app: App, drag: Drag, height: Size) {

@@ -5,6 +5,7 @@ import ./captions
 import ./details
 import ./diagram { Clauses }
 import ./editor { Editor }
+import ./geometry { Point }
 import ./palette
 import ./report
 
@@ -23,6 +24,7 @@ const help = """
 
   Table      ←↑↓→ PgUp PgDn  choose an entry
              a  answer it with an arrow  i  ignore the event there
+             v  read all of its cases
              e  new event                r  d  rename or delete the event
              Enter  show the box that the entry comes from
   """
@@ -31,6 +33,7 @@ pub fn show(edit app: App) {
   match app.mode {
     :naming(prompt) => name_dialog(edit app, prompt)
     :choosing_arrow(errand, from, index) => arrow_dialog(edit app, errand, from, index)
+    :reading_cases(cursor) => cases_dialog(edit app, cursor)
     :reading_help => help_dialog(edit app)
     :browsing | :aiming(_, _, _) | :dragging(_) => {}
   }
@@ -98,13 +101,8 @@ fn arrow_dialog(edit app: App, errand: Errand, from: Size, index: Size) {
   // Two arrows may differ only at the end of a long label, so none is cut short.
   width = ((phrases.map(phrase => phrase.width()).max() else 0) + 6).clamp(50, 78)
   ui.dialog("arrows", "{errand.title} an arrow from {state.name}", width: :fixed(width), () => {
-    chosen = ui.list(
-      "arrows",
-      phrases.size,
-      index,
-      height: :at_most(10),
-      at => palette.show_wrapped(phrases[at]),
-    )
+    chosen =
+      ui.list("arrows", phrases.size, index, height: :at_most(10), at => palette.show(phrases[at]))
 
     app.set_mode(:choosing_arrow(errand, from, chosen))
     ui.label("Enter {errand.name}  Esc cancel", style: palette.muted)
@@ -117,6 +115,24 @@ fn arrow_dialog(edit app: App, errand: Errand, from: Size, index: Size) {
     }
 
     if ui.is_pressed(:escape) { app.cancel() }
+  })
+}
+
+fn cases_dialog(edit app: App, cursor: Point) {
+  current = copy app.editor.current
+  row = current.grid.rows[cursor.y]
+  cases = row.entries[cursor.x].cases
+  ui.dialog("cases", "{row.state} on {current.grid.events[cursor.x]}", width: :fixed(78), () => {
+    ui.scroll_list(
+      "cases",
+      cases.size,
+      height: :at_most(18),
+      at => palette.show(details.case_in(row.state, cases[at])),
+    )
+    ui.label("↑↓ PgUp PgDn scroll  Esc close", style: palette.muted)
+    if ui.is_pressed(:escape) or ui.is_pressed(:char('v')) or ui.is_pressed(:char('q')) {
+      app.cancel()
+    }
   })
 }
 

@@ -50,7 +50,7 @@ pub fn show(edit app: App) {
     } else if ui.is_pressed(:enter) {
       app.drop()
     }
-    :naming(_) | :choosing_arrow(_, _, _) | :reading_help => {}
+    :naming(_) | :choosing_arrow(_, _, _) | :reading_cases(_) | :reading_help => {}
   }
 }
 

@@ -28,3 +28,11 @@ test "changes that don't fit in the panel are all on their own page" {
   screen.press("{down}\r")
   expect screen.shows("Idle has been deleted.")
 }
+
+test "a problem with many cases goes on to the next line" {
+  var screen = Driver.new(
+    build(["A"], ["A go [window open and data queued and not timer set and synchronized]"])
+  )
+  screen.press("3")
+  expect screen.shows("A doesn't answer go [window open and") and screen.shows("[not window open]")
+}

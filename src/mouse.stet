@@ -56,7 +56,7 @@ fn press(edit app: App, pointer: Point) {
       app.grabbed = Grab { state: drag.state, pointer }
       app.follow_pointer()
     }
-    :naming(_) | :choosing_arrow(_, _, _) | :reading_help => {}
+    :naming(_) | :choosing_arrow(_, _, _) | :reading_cases(_) | :reading_help => {}
   }
 
   // The drawing has to hold still under the pointer.

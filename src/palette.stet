@@ -15,9 +15,8 @@ pub table style_of(role: Role) -> Style {
   :unreachable      => Style { color: :magenta, bold: true }
 }
 
-pub fn show(phrase: Phrase) { ui.label(phrase.text, style: style_of(phrase.role)) }
-
-pub fn show_wrapped(phrase: Phrase) { ui.text(phrase.text, style: style_of(phrase.role)) }
+// A phrase that's too long for its line goes on to the next, since it may list many cases.
+pub fn show(phrase: Phrase) { ui.text(phrase.text, style: style_of(phrase.role)) }
 
 pub fn runs(phrases: [Phrase], separator: Str) -> List<tui.Run> {
   var joined = List<tui.Run>()

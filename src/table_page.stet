@@ -132,6 +132,7 @@ fn editing_keys(edit app: App, analyzed: Analysis, cursor: Point) {
   draft = Arrow { event, target: :ignored, condition }
   if ui.is_pressed(:char('a')) { app.set_mode(:aiming(at, draft, at)) }
   if ui.is_pressed(:char('i')) { app.perform(:add_arrow(at, event, none, draft.clauses())) }
+  if ui.is_pressed(:char('v')) { app.set_mode(:reading_cases(cursor)) }
   if ui.is_pressed(:char('r')) { app.ask(:event_name(cursor.x), event) }
   if ui.is_pressed(:char('d')) {
     app.perform(:remove_event(cursor.x))

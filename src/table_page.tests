@@ -1,4 +1,6 @@
-import ./driver { Driver, down, left, right }
+import ./captions
+import ./diagram
+import ./driver { Driver, down, escape, left, right }
 import ./samples { build, link }
 
 test "the table has every entry, and says which are inherited or unreachable" {
@@ -74,4 +76,73 @@ test "a drag can leave a case unanswered, and i then ignores just that case" {
   screen.press("2{right}i1")
   expect screen.shows("RST [not passive]: ignored") and screen.shows("5 unanswered")
   expect not screen.shows("competing")
+}
+
+test "a split entry is one cell, with the color and the marks of its problems" {
+  (drawn, text, role) = each(
+    (samples.overlapping(), "✗ 4 cases", captions.Role.competing),
+    (samples.half_answered(), "? 4 cases", captions.Role.unanswered),
+    (build(["A"], ["A go [x]", "A go A [x]"]), "✗ ? 2 cases", captions.Role.competing),
+    (build(["A"], ["A go [x]", "A go A [not x]"]), "2 cases", captions.Role.arrow),
+  )
+  var screen = Driver.new(drawn)
+  screen.press("2")
+  expect screen.highlighted().trim() == text
+  expect details.entry_in("A", screen.app.editor.current.grid.rows[0].entries[0]).role == role
+}
+
+test "the panel has the cases of the entry at the cursor, and Enter shows the first one's box" {
+  var screen = Driver.new(build(["P/A", "B"], ["P go B [y]", "A go [not x] / log"]))
+  screen.press("2")
+  for line in ["[x and y] → B (from P)", "[x and not y] ? unanswered", "[not x] ignored / log"] {
+    expect screen.shows(line)
+  }
+
+  screen.press("\r")
+  expect screen.app.page is :drawing and screen.highlighted().trim() == "● P"
+}
+
+// Returns the rows of the dialog's list, with no spaces, since a line may wrap at any.
+fn rows_in_dialog(screen: Driver) -> Text {
+  lines = screen.frame.text().lines()
+  top = lines.find_where(line => line.contains(" A on go ─")) else panic("the dialog isn't open")
+  end = lines.find_where(line => line.contains("Esc close")) else panic("the dialog is cut off")
+  lines[top + 1..end]
+    .map(line => line.char_list()[2..76].map(char => "{char}").join(""))
+    .join("")
+    .replace(" ", "")
+}
+
+test "all 256 cases of an entry can be read in full at 80 by 24" {
+  var drawn = build(["A"])
+  for number in 0..8 {
+    drawn.add_arrow(0, "go", none, diagram.Clauses {
+      condition: "a long fact {number}",
+      action: "send {number}",
+    })
+  }
+
+  var screen = Driver.new(drawn)
+  var unseen = screen.app.editor.current.grid.rows[0].entries[0].cases.map(
+    case => details.case_in("A", case).text.replace(" ", "")
+  )
+  expect unseen.size == 256
+  screen.press("2v")
+  for _ in 0..256 {
+    shown = rows_in_dialog(screen)
+    unseen.retain(line => not shown.contains(line))
+    screen.press(down.repeat(6))
+  }
+
+  expect unseen.is_empty()
+  screen.press(escape)
+  expect screen.app.mode is :browsing and screen.diagram() == drawn
+}
+
+test "a case that's taller than the screen can be read to its end" {
+  var screen = Driver.new(build(["A"], ["A go / " + "send ACK, ".repeat(300) + "then close"]))
+  screen.press("2v")
+  expect not screen.shows("then")
+  screen.press("\x1b[6~".repeat(3))
+  expect rows_in_dialog(screen).ends_with("thenclose")
 }

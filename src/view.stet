@@ -77,7 +77,7 @@ fn footer(app: App) {
 
 table page_keys(page: Page) -> Str {
   :drawing              => "n new  N new inside  a arrow  i ignore  m move  w export"
-  :entries              => "a arrow  i ignore  e new event  Enter source  w export"
+  :entries              => "a arrow  i ignore  v cases  e new event  Enter source  w export"
   :problems or :changes => "↑↓ choose  Enter go there  u undo"
 }
 
