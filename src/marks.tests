@@ -4,7 +4,6 @@ import ./diagram { Diagram }
 import ./driver { Driver, escape }
 import ./report
 import ./samples { Sign, Step, build }
-import ./transitions
 
 fn handshake(more: [Str] = []) -> Text {
   arrows = ["Idle !req Wait", "Wait ?ack Done", "Wait req Idle", "Wait req Done", "Done !req"]
@@ -28,7 +27,7 @@ test "an event named !req is marked where it does compete" {
 
 // Returns, for each of an innermost state's entries, the number of cases in which arrows compete.
 fn clashes_in(drawn: Diagram, at: Size) -> List<Size> {
-  drawn.events.map(event => transitions.entry_for(drawn, at, event).cases.count(case => {
+  drawn.events.map(event => samples.entry_at(drawn, at, event).cases.count(case => {
     facts = case.condition.terms.filter(term => term.is_true).map(term => term.fact)
     counts = drawn.levels(at).map(
       box => drawn.states[box].arrows.count(

@@ -1,5 +1,4 @@
 import ./samples { Step, build, table_lines }
-import ./transitions
 
 test "the export has the drawing, the table and the problems" {
   analyzed = Analysis.of(build(["Open/Idle", "Lost"], ["Open ping", "Lost go Open", "Lost go"]))
@@ -111,7 +110,7 @@ test "the exported table has one line for each case of each innermost state and 
   for at, state in drawn.states {
     if not drawn.children(at).is_empty() { continue }
     for event in drawn.events {
-      cases = transitions.entry_for(drawn, at, event).cases
+      cases = samples.entry_at(drawn, at, event).cases
       for case in cases {
         expected.push(
           "{state.name} {event}" + if cases.size > 1 { " [{case.condition.text()}]" } else { "" }

@@ -4,6 +4,7 @@ import ./diagram { Clauses, Diagram }
 import ./editor { Edit }
 import ./entries { Answer, Entry, Outcome }
 import ./report
+import ./transitions { Table }
 
 // Builds a diagram from paths such as "Open/Idle", and arrows such as "Idle send Busy". An arrow
 // with no target, such as "Idle ping", ignores its event. A condition and an action come last,
@@ -27,6 +28,10 @@ pub fn build(paths: [Str], arrows: [Str] = []) -> Diagram {
   }
 
   built
+}
+
+pub fn entry_at(drawn: Diagram, at: Size, event: Str) -> Entry {
+  Table.of(drawn).get(drawn.states[at].name, event) else panic("the table has no such entry")
 }
 
 // An entry that isn't split.

@@ -47,15 +47,16 @@ spec fn wins(states: [State], box: Int, at: Int, event: Str, now: Combination) -
 }
 
 // Returns the innermost box at or around a state that has an arrow whose condition holds.
-fn deciding_box(drawn: Diagram, at: Size, event: Str, true_facts: [Text]) -> Size? {
+fn deciding_box(drawn: Diagram, at: Size, levels: [Size], event: Str, true_facts: [Text]) -> Size? {
   require at < drawn.states.size
+  proved require levels == drawn.levels(at)
   spec now = Combination { true_facts }
   claim if result is some(box) { wins(drawn.states, box, at, event, now) }
   claim if result is none {
     every box in 0..drawn.states.size { not applies(drawn.states, box, at, event, now) }
   }
 
-  for box in drawn.levels(at) {
+  for box in levels {
     if drawn.states[box].arrows.any(
       arrow => arrow.event == event and arrow.condition.is_met(true_facts)
     ) {
@@ -149,22 +150,24 @@ pub spec fn is_answer(
     }
 }
 
-fn answer_for(drawn: Diagram, at: Size, event: Str, true_facts: [Text]) -> Answer {
+fn answer_for(drawn: Diagram, at: Size, levels: [Size], event: Str, true_facts: [Text]) -> Answer {
   require at < drawn.states.size
+  proved require levels == drawn.levels(at)
   claim is_answer(drawn, at, event, Combination { true_facts }, result)
   claim leads_inward(drawn, result)
 
-  box = deciding_box(drawn, at, event, true_facts) else return :unanswered
+  box = deciding_box(drawn, at, levels, event, true_facts) else return :unanswered
   own_answer(drawn, box, event, true_facts)
 }
 
 // Returns an entry's facts as its arrows first name them: innermost box first, then oldest first.
-fn facts_of(drawn: Diagram, at: Size, event: Str) -> List<Text> {
+fn facts_of(drawn: Diagram, at: Size, levels: [Size], event: Str) -> List<Text> {
   require at < drawn.states.size
+  proved require levels == drawn.levels(at)
   claim result.all_distinct(fact => fact)
 
   var facts = List<Text>()
-  for box in drawn.levels(at) {
+  for box in levels {
     for arrow in drawn.states[box].arrows {
       if arrow.event != event { continue }
       for term in arrow.condition.terms { facts.push_unique(term.fact) }
@@ -174,17 +177,19 @@ fn facts_of(drawn: Diagram, at: Size, event: Str) -> List<Text> {
   facts
 }
 
-pub fn entry_for(drawn: Diagram, at: Size, event: Str) -> Entry {
+// `levels` are passed in, since finding them for each entry would take most of the table's time.
+fn entry_for(drawn: Diagram, at: Size, levels: [Size], event: Str) -> Entry {
   require at < drawn.states.size
+  proved require levels == drawn.levels(at)
 
   // The innermost arrow whose condition holds always wins.
   claim every now: Combination { is_answer(drawn, at, event, now, result.answer(now)) }
   claim every case in result.cases { leads_inward(drawn, case.answer) }
 
-  facts = facts_of(drawn, at, event)
+  facts = facts_of(drawn, at, levels, event)
   Entry.of(
     facts,
-    entries.combinations(facts).map(true_facts => answer_for(drawn, at, event, true_facts)),
+    entries.combinations(facts).map(true_facts => answer_for(drawn, at, levels, event, true_facts)),
   )
 }
 
@@ -211,13 +216,17 @@ pub fn Table.of(drawn: Diagram) -> Table {
   claim never panics
   claim terminates
 
-  // There's exactly one entry for each innermost state and event.
+  // There's exactly one entry for each innermost state and event, and it gives the right answer.
   spec innermost = innermost_states(drawn)
   claim result.events == drawn.events and result.rows.size == innermost.size
   claim every i, row in result.rows {
     row.state == drawn.states[innermost[i]].name
       and row.entries.size == drawn.events.size
-      and every j, entry in row.entries { entry == entry_for(drawn, innermost[i], drawn.events[j]) }
+      and every j, entry in row.entries {
+        every now: Combination {
+          is_answer(drawn, innermost[i], drawn.events[j], now, entry.answer(now))
+        }
+      }
   }
 
   // No state has two rows.
@@ -243,9 +252,12 @@ pub fn Table.of(drawn: Diagram) -> Table {
     }
   }
 
-  rows = innermost_states(drawn).map(at => Row {
-    state: drawn.states[at].name,
-    entries: drawn.events.map(event => entry_for(drawn, at, event)),
+  rows = innermost_states(drawn).map(at => {
+    levels = drawn.levels(at)
+    Row {
+      state: drawn.states[at].name,
+      entries: drawn.events.map(event => entry_for(drawn, at, levels, event)),
+    }
   })
 
   prove every row in rows {

@@ -2,7 +2,8 @@ import ./entries { Answer }
 import ./samples { build, going_to, ignoring, link, whole }
 
 fn entry(drawn: Diagram, state: Str, event: Str) -> Answer {
-  [only] = entry_for(drawn, drawn.position(state), event).cases else panic("the entry is split")
+  [only] =
+    samples.entry_at(drawn, drawn.position(state), event).cases else panic("the entry is split")
   only.answer
 }
 
