@@ -2,7 +2,7 @@
 import ./diagram { Diagram }
 import ./drawing { Drawing }
 import ./problems { Problems }
-import ./transitions { Table }
+import ./transitions { Table, is_table_of }
 
 pub type Analysis {
   pub readonly diagram: Diagram,
@@ -11,7 +11,7 @@ pub type Analysis {
   pub readonly drawing: Drawing,
 }
   // None of these can be out of date, or belong to another diagram.
-  claim @grid == Table.of(@diagram)
+  claim @grid == Table.of(@diagram) and is_table_of(@diagram, @grid)
   claim identical(@problems, Problems.of(@diagram, @grid))
   claim @drawing == Drawing.of(@diagram, @problems)
 

@@ -173,17 +173,21 @@ pub fn Diagram.parent(self, at: Size) -> Size? {
   @states[..at].find_last_where(state => state.depth < @states[at].depth)
 }
 
+// Whether `levels` are a state and the boxes around it, innermost first.
+pub spec fn are_levels(levels: [Size], states: [State], at: Int) -> Bool {
+  (every box in levels { is_within(states, at, box) })
+    and (every box in 0..states.size {
+      if is_within(states, at, box) { levels.has(box) }
+    })
+    and every i in 0..levels.size {
+      every j in i + 1..levels.size { levels[j] < levels[i] }
+    }
+}
+
 // Returns this state and the boxes around it, innermost first.
 pub fn Diagram.levels(self, at: Size) -> List<Size> {
   require at < @states.size
-  claim every box in result { is_within(@states, at, box) }
-  claim every box in 0..@states.size {
-    if is_within(@states, at, box) { result.has(box) }
-  }
-
-  claim every i in 0..result.size {
-    every j in i + 1..result.size { result[j] < result[i] }
-  }
+  claim are_levels(result, @states, at)
 
   var levels: List<Size> = [at], depth = @states[at].depth
   for box in reverse 0..at {

@@ -96,6 +96,7 @@ data Part { condition: Condition, first: Size }
 pub fn Entry.of(facts: [Text], answers: [Answer]) -> Entry {
   proved require facts.all_distinct(fact => fact) and answers.size == span(facts.size)
   claim every now: Combination { result.answer(now) == answers[rank(facts, 0, now)] }
+  claim every case in result.cases { answers.has(case.answer) }
 
   var parts: List<Part> = [Part { condition: conditions.always, first: 0 }], size = answers.size
   for at, fact in facts {

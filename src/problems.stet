@@ -3,7 +3,7 @@ import ./conditions { Combination, Condition }
 import ./diagram { Diagram, State, is_within }
 import ./entries { Entry }
 import ./reachability { is_reachable, reachable_states }
-import ./transitions { Table, applies, fires, is_grid }
+import ./transitions { Table, applies, fires, is_grid, is_table_of }
 
 // An event in a state or an outer box.
 pub data Spot { state: Text, event: Text }
@@ -53,7 +53,7 @@ pub spec fn are_unreachable(names: Set<Text>, states: [State], grid: Table) -> B
 }
 
 pub fn Problems.of(drawn: Diagram, grid: Table) -> Problems {
-  proved require grid == Table.of(drawn)
+  proved require is_table_of(drawn, grid)
 
   // Every arrow that has a rival in its own box is reported, and nothing else is.
   claim every state in drawn.states {
@@ -209,7 +209,7 @@ spec fn is_gap_of(gap: Gap, state: Str, event: Str, entry: Entry) -> Bool {
 // Returns the states that no run of events leads to from the start, and the boxes that hold only
 // those.
 fn unreachable_states(drawn: Diagram, grid: Table) -> Set<Text> {
-  proved require grid == Table.of(drawn)
+  proved require is_grid(grid)
   claim are_unreachable(result, drawn.states, grid)
 
   reached = reachable_states(grid)

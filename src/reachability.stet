@@ -3,8 +3,8 @@
 // This follows the table, so an arrow that's overridden everywhere leads nowhere. It follows all
 // the arrows that compete, so that one mistake isn't reported as two.
 import graph
-import ./entries { Outcome }
-import ./transitions { Row, Table, is_grid, leads_to }
+import ./entries { Answer }
+import ./transitions { Row, Table, goes_to, is_grid, leads_to }
 
 // Whether a run of this many events can take the protocol from its start to this state.
 pub spec fn is_reached_after(grid: Table, state: Str, events: Int) -> Bool {
@@ -76,18 +76,35 @@ fn next_states(row: Row) -> List<Text> {
     result.has(to) == any entry in row.entries { leads_to(entry, to) }
   }
 
-  var outcomes = List<Outcome>()
-  for entry in row.entries {
-    for case in entry.cases {
-      match case.answer {
-        :unanswered => {}
-        :answered(_, only) => outcomes.push(only)
-        :competing(_, rivals) => outcomes.extend(rivals)
+  var found = List<Text>()
+  for column, entry in row.entries {
+    invariant every to: Text {
+      found.has(to) == any done in 0..column { leads_to(row.entries[done], to) }
+    }
+
+    for at, case in entry.cases {
+      invariant every to: Text {
+        found.has(to)
+          == ((any done in 0..column { leads_to(row.entries[done], to) })
+            or any done in 0..at { goes_to(entry.cases[done].answer, to) })
       }
+
+      found.append(states_after(case.answer))
     }
   }
 
-  outcomes.filter_map(outcome => if outcome.target is :state(name) { Text(name) } else { none })
+  found
+}
+
+fn states_after(answer: Answer) -> List<Text> {
+  claim every to: Text { result.has(to) == goes_to(answer, to) }
+
+  match answer {
+    :unanswered => []
+    :answered(_, only) => if only.target is :state(name) { [name] } else { [] }
+    :competing(_, rivals) =>
+      rivals.filter_map(rival => if rival.target is :state(name) { Text(name) } else { none })
+  }
 }
 
 // The rest shows that the search finds all that a run of events can reach, and no more.

@@ -1,6 +1,6 @@
 // The table of what every event does in every innermost state.
 import ./conditions { Combination }
-import ./diagram { Arrow, Diagram, State, Target, is_within }
+import ./diagram { Arrow, Diagram, State, Target, are_levels, is_within }
 import ./entries { Answer, Entry, Outcome }
 
 // Whether this is where the answer leads, or where one of its competing arrows does.
@@ -49,7 +49,7 @@ spec fn wins(states: [State], box: Int, at: Int, event: Str, now: Combination) -
 // Returns the innermost box at or around a state that has an arrow whose condition holds.
 fn deciding_box(drawn: Diagram, at: Size, levels: [Size], event: Str, true_facts: [Text]) -> Size? {
   require at < drawn.states.size
-  proved require levels == drawn.levels(at)
+  proved require are_levels(levels, drawn.states, at)
   spec now = Combination { true_facts }
   claim if result is some(box) { wins(drawn.states, box, at, event, now) }
   claim if result is none {
@@ -152,7 +152,7 @@ pub spec fn is_answer(
 
 fn answer_for(drawn: Diagram, at: Size, levels: [Size], event: Str, true_facts: [Text]) -> Answer {
   require at < drawn.states.size
-  proved require levels == drawn.levels(at)
+  proved require are_levels(levels, drawn.states, at)
   claim is_answer(drawn, at, event, Combination { true_facts }, result)
   claim leads_inward(drawn, result)
 
@@ -160,37 +160,118 @@ fn answer_for(drawn: Diagram, at: Size, levels: [Size], event: Str, true_facts: 
   own_answer(drawn, box, event, true_facts)
 }
 
+// Whether `facts` has each that an arrow for the event names, at or around the state.
+spec fn are_all_facts(facts: [Text], states: [State], at: Int, event: Str) -> Bool {
+  every box in 0..states.size {
+    if is_within(states, at, box) { names_only(states[box].arrows, event, facts) }
+  }
+}
+
+spec fn names_only(arrows: [Arrow], event: Str, facts: [Text]) -> Bool {
+  every arrow in arrows {
+    if arrow.event == event {
+      every term in arrow.condition.terms { facts.has(term.fact) }
+    }
+  }
+}
+
 // Returns an entry's facts as its arrows first name them: innermost box first, then oldest first.
 fn facts_of(drawn: Diagram, at: Size, levels: [Size], event: Str) -> List<Text> {
   require at < drawn.states.size
-  proved require levels == drawn.levels(at)
-  claim result.all_distinct(fact => fact)
+  proved require are_levels(levels, drawn.states, at)
+  claim result.all_distinct(fact => fact) and are_all_facts(result, drawn.states, at, event)
 
   var facts = List<Text>()
-  for box in levels {
-    for arrow in drawn.states[box].arrows {
-      if arrow.event != event { continue }
-      for term in arrow.condition.terms { facts.push_unique(term.fact) }
-    }
+  for done, box in levels {
+    invariant every i in 0..done { names_only(drawn.states[levels[i]].arrows, event, facts) }
+
+    add_facts(edit facts, drawn.states[box].arrows, event)
   }
 
   facts
 }
 
+fn add_facts(edit facts: List<Text>, arrows: [Arrow], event: Str) {
+  claim names_only(arrows, event, facts) and every fact in old facts { facts.has(fact) }
+  claim if (old facts).all_distinct(fact => fact) { facts.all_distinct(fact => fact) }
+
+  for done, arrow in arrows {
+    invariant names_only(arrows[..done], event, facts)
+
+    if arrow.event != event { continue }
+    for term in arrow.condition.terms {
+      invariant names_only(arrows[..done], event, facts)
+
+      facts.push_unique(term.fact)
+    }
+  }
+}
+
 // `levels` are passed in, since finding them for each entry would take most of the table's time.
 fn entry_for(drawn: Diagram, at: Size, levels: [Size], event: Str) -> Entry {
   require at < drawn.states.size
-  proved require levels == drawn.levels(at)
+  proved require are_levels(levels, drawn.states, at)
 
   // The innermost arrow whose condition holds always wins.
   claim every now: Combination { is_answer(drawn, at, event, now, result.answer(now)) }
   claim every case in result.cases { leads_inward(drawn, case.answer) }
 
   facts = facts_of(drawn, at, levels, event)
-  Entry.of(
-    facts,
-    entries.combinations(facts).map(true_facts => answer_for(drawn, at, levels, event, true_facts)),
-  )
+  choices = entries.combinations(facts)
+  answers = choices.map(true_facts => answer_for(drawn, at, levels, event, true_facts))
+  entry = Entry.of(facts, answers)
+  prove every now: Combination { is_answer(drawn, at, event, now, entry.answer(now)) } by {
+    spec index = entries.rank(facts, 0, now)
+    only_facts_matter(
+      drawn,
+      at,
+      event,
+      facts,
+      Combination { true_facts: choices[index] },
+      now,
+      answers[index],
+    )
+  }
+
+  entry
+}
+
+// Two combinations that agree about an entry's facts get the same answer.
+proof fn only_facts_matter(
+  drawn: Diagram,
+  at: Int,
+  event: Str,
+  facts: [Text],
+  tried: Combination,
+  now: Combination,
+  answer: Answer,
+) {
+  require are_all_facts(facts, drawn.states, at, event)
+  require every fact in facts { tried.true_facts.has(fact) == now.true_facts.has(fact) }
+  require is_answer(drawn, at, event, tried, answer)
+  claim is_answer(drawn, at, event, now, answer)
+
+  prove every box in 0..drawn.states.size {
+    if is_within(drawn.states, at, box) {
+      every arrow in drawn.states[box].arrows {
+        fires(arrow, event, tried) == fires(arrow, event, now)
+      }
+    }
+  }
+
+  prove every box in 0..drawn.states.size {
+    applies(drawn.states, box, at, event, tried) == applies(drawn.states, box, at, event, now)
+  }
+
+  prove every box in 0..drawn.states.size {
+    if wins(drawn.states, box, at, event, now) {
+      is_own_answer(drawn, drawn.states[box], event, now, answer)
+    }
+  } by {
+    prove wins(drawn.states, box, at, event, tried)
+    prove drawn.states[box].arrows.filter(arrow => fires(arrow, event, tried))
+      == drawn.states[box].arrows.filter(arrow => fires(arrow, event, now))
+  }
 }
 
 // Returns the position of each innermost state, in order.
@@ -212,6 +293,53 @@ pub fn innermost_states(drawn: Diagram) -> List<Size> {
   found
 }
 
+// Whether each innermost state has a row, each row is one's, and every entry gives the right
+// answer.
+pub spec fn is_table_of(drawn: Diagram, grid: Table) -> Bool {
+  is_grid(grid)
+    and grid.events == drawn.events
+    and (every at in 0..drawn.states.size {
+      if drawn.is_innermost(at) {
+        any row in grid.rows { is_row_of(drawn, at, row) }
+      }
+    })
+    and every row in grid.rows {
+      any at in 0..drawn.states.size { drawn.is_innermost(at) and is_row_of(drawn, at, row) }
+    }
+}
+
+pub spec fn is_row_of(drawn: Diagram, at: Int, row: Row) -> Bool {
+  0 <= at < drawn.states.size
+    and row.state == drawn.states[at].name
+    and row.entries.size == drawn.events.size
+    and every column, entry in row.entries {
+      every now: Combination {
+        is_answer(drawn, at, drawn.events[column], now, entry.answer(now))
+      }
+    }
+}
+
+spec fn stays_inward(drawn: Diagram, row: Row) -> Bool {
+  every entry in row.entries {
+    every state: Text {
+      if leads_to(entry, state) {
+        any at in 0..drawn.states.size { drawn.is_innermost(at) and drawn.states[at].name == state }
+      }
+    }
+  }
+}
+
+fn row_for(drawn: Diagram, at: Size) -> Row {
+  require at < drawn.states.size
+  claim is_row_of(drawn, at, result) and stays_inward(drawn, result)
+
+  levels = drawn.levels(at)
+  Row {
+    state: drawn.states[at].name,
+    entries: drawn.events.map(event => entry_for(drawn, at, levels, event)),
+  }
+}
+
 pub fn Table.of(drawn: Diagram) -> Table {
   claim never panics
   claim terminates
@@ -219,22 +347,14 @@ pub fn Table.of(drawn: Diagram) -> Table {
   // There's exactly one entry for each innermost state and event, and it gives the right answer.
   spec innermost = innermost_states(drawn)
   claim result.events == drawn.events and result.rows.size == innermost.size
-  claim every i, row in result.rows {
-    row.state == drawn.states[innermost[i]].name
-      and row.entries.size == drawn.events.size
-      and every j, entry in row.entries {
-        every now: Combination {
-          is_answer(drawn, innermost[i], drawn.events[j], now, entry.answer(now))
-        }
-      }
-  }
+  claim every i, row in result.rows { is_row_of(drawn, innermost[i], row) }
 
   // No state has two rows.
   claim every i in 0..result.rows.size {
     every j in i + 1..result.rows.size { result.rows[i].state != result.rows[j].state }
   }
 
-  claim is_grid(result)
+  claim is_grid(result) and is_table_of(drawn, result)
 
   // The first row is the state in which the protocol begins.
   claim if drawn.states.size > 0 {
@@ -252,24 +372,21 @@ pub fn Table.of(drawn: Diagram) -> Table {
     }
   }
 
-  rows = innermost_states(drawn).map(at => {
-    levels = drawn.levels(at)
-    Row {
-      state: drawn.states[at].name,
-      entries: drawn.events.map(event => entry_for(drawn, at, levels, event)),
-    }
-  })
-
-  prove every row in rows {
-    every entry in row.entries {
-      every case in entry.cases { leads_inward(drawn, case.answer) }
-    }
+  rows = innermost_states(drawn).map(at => row_for(drawn, at))
+  prove every i, row in rows {
+    drawn.is_innermost(innermost[i]) and is_row_of(drawn, innermost[i], row)
   }
+
+  prove every row in rows { stays_inward(drawn, row) }
 
   prove every at in 0..drawn.states.size {
     if drawn.is_innermost(at) {
-      any row in rows { row.state == drawn.states[at].name }
+      any row in rows { is_row_of(drawn, at, row) }
     }
+  }
+
+  prove every row in rows {
+    any at in 0..drawn.states.size { drawn.is_innermost(at) and is_row_of(drawn, at, row) }
   }
 
   Table { events: drawn.events, rows }
