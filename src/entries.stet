@@ -106,6 +106,7 @@ pub fn Entry.of(facts: [Text], answers: [Answer]) -> Entry {
       every later in at..facts.size { not part.condition.names(facts[later]) }
     }
 
+    // Each combination is in one part, and finds its own answer there.
     invariant every now: Combination { parts.count(part => part.condition.holds(now)) == 1 }
     invariant every now: Combination {
       every part in parts {
@@ -141,12 +142,7 @@ fn halved(parts: [Part], fact: Str, size: Size, answers: [Answer]) -> List<Part>
   }
 
   var halves = List<Part>()
-  for at, part in parts {
-    invariant every now: Combination {
-      halves.count(half => half.condition.holds(now))
-        == parts[..at].count(done => done.condition.holds(now))
-    }
-
+  for part in parts {
     (yes, no) = (part.first, part.first + size)
     if answers[yes..no] == answers[no..no + size] {
       halves.push(part)

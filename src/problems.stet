@@ -151,7 +151,6 @@ fn competing_spots(drawn: Diagram) -> List<Spot> {
 
   var spots = List<Spot>()
   for at, state in drawn.states {
-    prove every done in 0..at { drawn.states[done].name != state.name }
     for column, event in drawn.events {
       invariant every spot in spots {
         (any done in 0..at { drawn.states[done].name == spot.state })

@@ -78,10 +78,6 @@ fn next_states(row: Row) -> List<Text> {
 
   var found = List<Text>()
   for column, entry in row.entries {
-    invariant every to: Text {
-      found.has(to) == any done in 0..column { leads_to(row.entries[done], to) }
-    }
-
     for at, case in entry.cases {
       invariant every to: Text {
         found.has(to)

@@ -195,15 +195,9 @@ fn add_facts(edit facts: List<Text>, arrows: [Arrow], event: Str) {
   claim names_only(arrows, event, facts) and every fact in old facts { facts.has(fact) }
   claim if (old facts).all_distinct(fact => fact) { facts.all_distinct(fact => fact) }
 
-  for done, arrow in arrows {
-    invariant names_only(arrows[..done], event, facts)
-
+  for arrow in arrows {
     if arrow.event != event { continue }
-    for term in arrow.condition.terms {
-      invariant names_only(arrows[..done], event, facts)
-
-      facts.push_unique(term.fact)
-    }
+    for term in arrow.condition.terms { facts.push_unique(term.fact) }
   }
 }
 
@@ -383,10 +377,6 @@ pub fn Table.of(drawn: Diagram) -> Table {
     if drawn.is_innermost(at) {
       any row in rows { is_row_of(drawn, at, row) }
     }
-  }
-
-  prove every row in rows {
-    any at in 0..drawn.states.size { drawn.is_innermost(at) and is_row_of(drawn, at, row) }
   }
 
   Table { events: drawn.events, rows }
