@@ -1,5 +1,5 @@
 import ./diagram { Diagram }
-import ./samples { build, going_to, ignoring, link, whole }
+import ./samples { build, going_to, ignoring, link }
 
 fn after_moving(drawn: Diagram, state: Str, box: Str) -> List<Change> {
   var moved = copy drawn
@@ -8,9 +8,9 @@ fn after_moving(drawn: Diagram, state: Str, box: Str) -> List<Change> {
 }
 
 test "a state that's moved into a box inherits its arrows" {
-  closes = whole(:answered("Open", going_to("Closed")))
+  closes = Entry.whole(:answered("Open", going_to("Closed")))
   expect after_moving(link(), "Lost", "Open")
-    == [Change { state: "Lost", event: "close", before: whole(:unanswered), after: closes }]
+    == [Change { state: "Lost", event: "close", before: Entry.whole(:unanswered), after: closes }]
 }
 
 test "a state that's dropped where it was changes nothing" {
@@ -20,15 +20,15 @@ test "a state that's dropped where it was changes nothing" {
 test "moving a box's start state away changes the arrows that lead to the box" {
   changes = after_moving(build(["X", "A/B", "A/C", "D/E"], ["X go A"]), "B", "D")
   expect changes.map(change => (change.state, change.after))
-    == [("X", whole(:answered("X", going_to("C"))))]
+    == [("X", Entry.whole(:answered("X", going_to("C"))))]
 }
 
 test "a box that's emptied gains a row, and a state that's filled loses its own" {
   changes = after_moving(build(["A/B", "C"], ["A go"]), "B", "C")
-  ignores = whole(:answered("A", ignoring))
+  ignores = Entry.whole(:answered("A", ignoring))
   expect changes == [
     Change { state: "A", event: "go", before: none, after: ignores },
-    Change { state: "B", event: "go", before: ignores, after: whole(:unanswered) },
-    Change { state: "C", event: "go", before: whole(:unanswered), after: none },
+    Change { state: "B", event: "go", before: ignores, after: Entry.whole(:unanswered) },
+    Change { state: "C", event: "go", before: Entry.whole(:unanswered), after: none },
   ]
 }

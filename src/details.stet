@@ -93,7 +93,7 @@ fn entry_panel(grid: Table, cursor: Point, height: Size) {
     "{title}: v shows all {phrases.size} cases",
     height: :fixed(height),
     padding: (1, 0),
-    () => in_columns(phrases),
+    () => in_columns(phrases.size, at => phrases[at]),
   )
 }
 
@@ -111,7 +111,7 @@ fn drag_panel(app: App, drag: Drag, height: Size) {
 
 fn changes_panel(title: Str, changes: [Change], height: Size) {
   ui.panel(title, height: :fixed(height), padding: (1, 0), border_style: palette.changed, () => {
-    in_columns(changes.map(change_phrase))
+    in_columns(changes.size, at => change_phrase(changes[at]))
   })
 }
 
@@ -146,26 +146,33 @@ fn state_panel(app: App, at: Size, height: Size) {
     if phrases.is_empty() {
       ui.label("Press a to draw an arrow from here.", style: palette.muted)
     } else {
-      in_columns(phrases)
+      in_columns(phrases.size, index => phrases[index])
     }
   })
 }
 
 // Fills the panel with as many as fit, and says how many more there are.
-fn in_columns(phrases: [Phrase]) {
+fn in_columns(count: Size, phrase_at: fn(Size) -> Phrase) {
   ui.canvas((edit frame) => {
     if frame.rows == 0 { return }
+
+    // A phrase with many cases is slow to make, so this stops once there's room for one column.
     gap = 3
-    width = (phrases.map(phrase => phrase.width()).max() else 0) + gap
+    var width = gap
+    for index in 0..count {
+      width = max(width, phrase_at(index).width() + gap)
+      if 2 * width > frame.columns + gap { break }
+    }
+
     room = frame.rows * max((frame.columns + gap) / width, 1)
-    shown = if phrases.size <= room { phrases.size } else { room - 1 }
-    for index in 0..min(phrases.size, room) {
+    shown = if count <= room { count } else { room - 1 }
+    for index in 0..min(count, room) {
       (column, row) = (index / frame.rows * width, index % frame.rows)
       if index < shown {
-        text = tui.truncate(phrases[index].text, frame.columns)
-        frame.put(column, row, text, palette.style_of(phrases[index].role))
+        Phrase { text, role } = phrase_at(index)
+        frame.put(column, row, tui.truncate(text, frame.columns), palette.style_of(role))
       } else {
-        frame.put(column, row, "… {phrases.size - shown} more", palette.muted)
+        frame.put(column, row, "… {count - shown} more", palette.muted)
       }
     }
   })

@@ -35,6 +35,13 @@ pub spec fn Entry.answer(self, now: Combination) -> Answer {
   @cases.first_where(case => case.condition.holds(now))?.answer else :unanswered
 }
 
+// An entry that isn't split.
+pub fn Entry.whole(take answer: Answer) -> Entry {
+  claim every case in result.cases { case.answer == old answer }
+
+  Entry { cases: [Case { condition: conditions.always, answer }] }
+}
+
 // Returns the condition of each case that's unanswered.
 pub fn Entry.gaps(self) -> List<Condition> {
   claim every now: Combination {

@@ -2,7 +2,7 @@
 import ./analysis { Analysis }
 import ./diagram { Clauses, Diagram }
 import ./editor { Edit }
-import ./entries { Answer, Entry, Outcome }
+import ./entries { Entry, Outcome }
 import ./report
 import ./transitions { Table }
 
@@ -33,9 +33,6 @@ pub fn build(paths: [Str], arrows: [Str] = []) -> Diagram {
 pub fn entry_at(drawn: Diagram, at: Size, event: Str) -> Entry {
   Table.of(drawn).get(drawn.states[at].name, event) else panic("the table has no such entry")
 }
-
-// An entry that isn't split.
-pub fn whole(answer: Answer) -> Entry { Entry.of([], [answer]) }
 
 pub fn going_to(state: Str) -> Outcome { Outcome { target: :state(state) } }
 

@@ -211,6 +211,17 @@ fn entry_for(drawn: Diagram, at: Size, levels: [Size], event: Str) -> Entry {
   claim every case in result.cases { leads_inward(drawn, case.answer) }
 
   facts = facts_of(drawn, at, levels, event)
+
+  // Most entries have no facts, and are quicker to make with no splitting.
+  if facts.is_empty() {
+    answer = answer_for(drawn, at, levels, event, [])
+    prove every now: Combination { is_answer(drawn, at, event, now, answer) } by {
+      only_facts_matter(drawn, at, event, facts, Combination { true_facts: [] }, now, answer)
+    }
+
+    return Entry.whole(answer)
+  }
+
   choices = entries.combinations(facts)
   answers = choices.map(true_facts => answer_for(drawn, at, levels, event, true_facts))
   entry = Entry.of(facts, answers)

@@ -1,5 +1,5 @@
 import ./entries { Answer }
-import ./samples { build, going_to, ignoring, link, whole }
+import ./samples { build, going_to, ignoring, link }
 
 fn entry(drawn: Diagram, state: Str, event: Str) -> Answer {
   [only] =
@@ -17,7 +17,7 @@ test "the table has a row for each innermost state, and a column for each event"
       :answered("Open", going_to("Closed")),
       :answered("Idle", going_to("Busy")),
       :unanswered,
-    ].map(whole)
+    ].map(answer => Entry.whole(answer))
   expect Table.of(Diagram.new()).rows.is_empty()
 }
 
