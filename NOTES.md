@@ -22,6 +22,7 @@
 - Any other condition is refused with the reason, in the prompt or in a file. So is one that names a fact twice, and a ninth different fact among one event's arrows in the whole diagram. When `c` changes an arrow, its old condition doesn't count.
 - An answer is the result, with its actions, and the box that it comes from. An entry's facts are ordered as its arrows first name them, innermost box first, and then oldest arrow first. It's split into cases on the first fact that the answer depends on, yes before no, and each half likewise. `c` doesn't change an arrow's age.
 - A case in which several arrows apply names them all and picks none. It doesn't fall back on an outer arrow. A box's one problem for an event lists just the arrows that compete.
+- A line that's too long wraps in the lists of problems, changes and arrows. A change leaves out the cases that are the same before and after.
 - An entry with unanswered cases is one problem, which lists them, and counts once in its box and in the total.
 - In the table, `a` and `i` give the new arrow the condition of the entry's first unanswered case, if any. Enter shows the box of its first case that has one.
 - A box can ignore an event, which answers it. That counts as an arrow in every rule.

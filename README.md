@@ -18,6 +18,20 @@ arrows are highlighted as you draw.
 No name is refused for looking like a mark, so one such as `✗go` or `B ?2` can mislead in the
 drawing. The list of problems decides.
 
+## Conditions and actions
+
+An arrow may have a condition and an action, and is then labeled `RST [passive] / send ACK`. A
+condition is yes-or-no facts joined by `and`, each with or without `not`. One event's arrows can
+name up to eight facts. Where an inner condition fails, an outer arrow applies, so an entry is split
+into cases, and the other half of an "if" shows up as unanswered if nothing covers it:
+
+    SYN-RCVD  RST [passive]      → LISTEN  SYN-RCVD
+    SYN-RCVD  RST [not passive]  → CLOSED  Opening
+
+Two arrows from one box compete just when their conditions can hold together. On the screen, a split
+entry is one cell, such as `2 cases`, with `?` if any is unanswered and `✗` if arrows compete in any.
+In the file, an arrow has the optional texts `condition` and `action`.
+
 ## Running it
 
     stet build
@@ -32,16 +46,18 @@ working folder, unless a file that isn't an export has that name.
 | Anywhere | `1` drawing, `2` table, `3` problems, `4` the last edit's changes, `u` undo, `U` redo, `w` export, `?` keys, `q` quit |
 | Drawing | Arrows or Tab select a box, and `h` `j` `k` `l` scroll |
 | | `n` new state beside it, `N` inside it, `r` rename, `d` delete, `s` make it the start state |
-| | `a` draw an arrow, `i` ignore an event, `x` remove an arrow |
+| | `a` draw an arrow, `i` ignore an event, `x` remove an arrow, `c` change its condition and action |
+| | In an arrow's prompt, Tab moves between the fields, and Enter accepts them all |
 | | `m` drag it into another box, `H` `J` `K` `L` slide it within its own |
 | Table | Arrows choose an entry, `a` answers it with an arrow, `i` ignores it, Enter shows its source |
-| | `e` new event, `r` rename the event, `d` delete it |
+| | `v` read all of its cases, `e` new event, `r` rename the event, `d` delete it |
 
 To drag, press `m`, choose a box (or `t` for the top level), and press Enter. The mouse drags too.
 The entries that would change are listed on the way, and those that did are marked `*` in the table.
 
 Redrawing after an edit takes about 0.2 s with 30 states and 80 arrows, 1 to 2 s with 100 and 300,
-and 5 to 10 s with 300 and 900, where an export needs about 700 MB.
+and 5 to 10 s with 300 and 900, where an export needs about 700 MB. Eight facts can split an entry
+into 256 cases. If 300 states all inherit those, that adds about 0.5 s and 120 MB for each such event.
 
 You can type ahead of the redraws. If the terminal closes, or a signal such as SIGTERM comes, the
 program makes and saves all the edits that are waiting before it ends, which takes a redraw for
@@ -58,20 +74,24 @@ in all, but 14 with long labels between the same two boxes can be enough.
 Proved, for every diagram:
 - After any edit, the boxes nest properly, no two states or events share a name, and every arrow
   leads to a state that exists.
-- The innermost arrow for an event wins. An entry is unanswered just when no box at or around the
-  state has an arrow for the event.
+- For every combination of facts, exactly one case of each entry applies, and it gives the answer of
+  the innermost box with an arrow whose condition holds. It's unanswered just when no box at or
+  around the state has such an arrow.
 - The table has exactly one entry for each innermost state and event, and every state that an entry
   leads to has a row. Building it always ends, without a panic.
-- If the winning box has several arrows for an event, the entry holds them all and picks none.
-- The problems are every such clash (even if inner arrows hide it), every unanswered event, and every
-  state that no run of events reaches from the start. Each is listed once, and nothing else is.
+- If several of the winning box's arrows apply, the case holds them all, with their actions, and
+  picks none.
+- An arrow competes just when another from its box, for its event, can apply together with it.
+- The problems are every box and event with such arrows (even if inner arrows hide them), every entry
+  with unanswered cases, and every state that no run of cases reaches from the start. Each is listed
+  once, and nothing else is. An entry's problem covers just the combinations that are unanswered.
 - A move is refused just when a box would go inside itself, and one into the box that a state is
   already in changes nothing. Otherwise the state goes last in its new box, with its contents. No
-  state or arrow is lost, and nothing else changes its box or its order. Making a state the start
-  puts it first in its box, and loses or reorders nothing else.
+  state, arrow, condition or action is lost, and nothing else changes its box or its order. Making a
+  state the start puts it first in its box, and loses or reorders nothing else.
 - The editor's table, problems and drawing are always those of its current diagram.
-- An edit, an undo or a redo lists every entry that differs between the tables before and after it,
-  once, and no other. Renaming lists none.
+- An edit, an undo or a redo lists every entry that's added or removed, or in which some
+  combination of facts gets a different answer, once, and no other. Renaming lists none.
 - Undo goes back through each earlier diagram in turn, and redo comes forward again, until an edit
   changes the diagram.
 - A drag's preview is never out of date, and a drop into another box lists the same changes.
@@ -83,11 +103,13 @@ Only tested:
 - That each of the other edits does what it says, and that the editor makes the edit that it's
   asked for. Generated runs of every kind of edit, with undos and redos, are compared with a plain
   model: the states, arrows, table, problems and changes.
+- That an entry is split on just the facts that its answer depends on, and in the right order.
+- Reading a condition from its text, and refusing a bad one, a ninth fact or a copy of an arrow.
 - The drawing. Tests follow each arrow through the text and read each box's marks, and compare what
   they read with the diagram and its problems. In a fixed set of random diagrams, one of each size
   from 20 to 80 arrows, at most 1 arrow in 100 may lack a line, and at most 1 in 10 in any one.
-- The keys, the mouse, and the words on the screen and in the export. A script checks the printed
-  table and problems of large diagrams against a second model.
+- The keys, the mouse, and the words on the screen and in the export. Scripts check the printed
+  table and problems of large diagrams, and of events with eight facts, against a second model.
 - Saving and opening, including a crash during a save, a save that fails after it has replaced the
   file, a full disk, several editors on one file, and that other files are left alone.
 - That the edits which were typed ahead are saved when the terminal closes or a signal comes.
