@@ -1,8 +1,9 @@
 # Notes
 
 ## Open questions about the spec
-- Is `✗ → B or → C` the same answer as `✗ → C or → B`? For now it isn't: competing arrows are named oldest first, and an entry is split wherever the Result column would differ.
-- Is `not-ready` or `and/or` a fact? For now it is: only spaces separate words, so `(x and y)` is the facts `(x` and `y)`.
+- What if a merge would leave a box with two copies of one arrow? For now they become one, the older, since they say the same thing and a file with a copy doesn't open (rule 7).
+- What if the two events' arrows name more than eight facts between them? For now the merge is refused, since that file wouldn't open either.
+- May `c` keep a fact with unpaired round brackets that came from a file? For now it may not: the prompt refuses it, even if only the action was changed.
 
 ## Rules that must always hold
 1. For every combination of facts, exactly one case of each entry applies, and it gives the answer of the innermost box with an arrow whose condition holds.
@@ -14,13 +15,16 @@
 7. My work isn't lost: a saved diagram opens as I left it, and a file that's damaged, or that someone else has changed, isn't overwritten. Nor is any other file of mine.
 8. An edit that the program has received isn't lost because the terminal closes or the program is told to stop.
 9. In a diagram whose own names, facts and actions have no `✗`, that mark is on every competing arrow, and on no other.
+10. A merge loses nothing that an arrow said, and leaves every other event's entries as they were.
+11. A merge lists exactly the entries that changed, and one undo brings both events back as they were.
 
 ## Other rules
 - Each box has a start state, and an arrow to an outer box leads there. The top level's start state is where the protocol begins.
 - Any arrow may have a condition and an action. An action is any text, cleaned as names are. One that's blank is no action, and a blank condition means always.
-- A condition is facts joined by `and`, each with or without `not`. A fact is a name without square brackets or the words `and`, `or`, `not` and `else`, in any letter case. Any combination of facts may hold at any time.
+- A condition is facts joined by `and`, each with or without `not`. A fact is a name without square brackets or the words `and`, `or`, `not` and `else`, in any letter case. Only spaces separate words, so `not-ready` and `and/or` are facts. Any combination of facts may hold at any time.
 - Any other condition is refused with the reason, in the prompt or in a file. So is one that names a fact twice, and a ninth different fact among one event's arrows in the whole diagram. When `c` changes an arrow, its old condition doesn't count.
-- An answer is the result, with its actions, and the box that it comes from. An entry's facts are ordered as its arrows first name them, innermost box first, and then oldest arrow first. It's split into cases on the first fact that the answer depends on, yes before no, and each half likewise. `c` doesn't change an arrow's age.
+- A prompt also refuses a fact whose round brackets don't pair up, and says that brackets can't group facts. A file may have such a fact, and `a` and `i` in the table, which have no prompt, still answer its cases.
+- An answer is the result, with its actions, and the box that it comes from. Competing arrows are named oldest first, and in another order they're a different answer. An entry's facts are ordered as its arrows first name them, innermost box first, and then oldest arrow first. It's split into cases on the first fact that the answer depends on, yes before no, and each half likewise. `c` doesn't change an arrow's age.
 - A case in which several arrows apply names them all and picks none. It doesn't fall back on an outer arrow. A box's one problem for an event lists just the arrows that compete.
 - A line that's too long wraps in the lists of problems, changes and arrows. A change leaves out the cases that are the same before and after.
 - An entry with unanswered cases is one problem, which lists them, and counts once in its box and in the total.
@@ -32,9 +36,10 @@
 - An arrow that competes is accepted and reported, but an exact copy of an arrow is refused. A copy has the same action too, and the same condition in any order.
 - An outer box's arrow to itself leads to its start state, while an ignored event leaves the protocol where it is.
 - A state is reachable if cases lead to it from the start, by any of the arrows that compete. An outer box is reachable if anything inside it is. An unreachable state's unanswered events still count.
-- An event keeps its column after its last arrow is removed, until it's deleted in the table.
+- An event keeps its column after its last arrow is removed, until it's deleted or merged in the table.
+- Renaming an event to another's name merges it into that one, in one edit. Its arrows keep their box, target, condition, action and age. Its column goes, and the others keep their order. The cursor stays in its row, on the merged column, and the notice is `Merged rst into RST; u undoes that.` A new event, or a state, still can't have a name that's taken.
 - The first state in a box is its start state, and one that's moved in comes last. A notice says so when a move or a deletion changes where the protocol begins.
-- An entry has changed just when it's added or removed, or some combination of facts gets a different answer, however its cases are split. Renaming changes no entry.
+- An entry has changed just when it's added or removed, or some combination of facts gets a different answer, however its cases are split. Renaming changes no entry, unless it merges two events.
 - Deleting a box deletes what's inside it, and the arrows that lead there. Undo goes back to when the file was opened.
 - A state that the mouse drops in the box it's already in goes to the place under the pointer. One that's dropped outside the drawing stays where it was, and so does one whose drag is ended by a click of another button.
 - A key that comes within 50 ms of Esc is read as Alt with that key, which edits the name in a prompt and does nothing elsewhere. That's timed as the keys come, even during a redraw.
