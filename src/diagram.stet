@@ -560,6 +560,33 @@ pub fn Diagram.rename_event(edit self, index: Size, typed_name: Str) {
   })
 }
 
+// Gives one event's arrows to another, and removes its column.
+pub fn Diagram.merge_event(edit self, index: Size, into: Size) {
+  require index < @events.size and into < @events.size and index != into
+
+  name = @events[into]
+  if @facts_for(name).union(@facts_for(@events[index])).size > max_facts {
+    fail Refusal.too_many_facts(name)
+  }
+
+  former = @events.remove(index)
+  @states = @states.map(state => State { ..state, arrows: merged(state.arrows, former, name) })
+}
+
+// Returns a box's arrows, with those for `former` given to `event`. A box can't have two copies of
+// an arrow, so the older one stands for both.
+fn merged(arrows: [Arrow], former: Str, event: Str) -> List<Arrow> {
+  var kept = List<Arrow>()
+  for arrow in arrows {
+    renamed = if arrow.event == former { Arrow { ..arrow, event } } else { arrow }
+    if renamed.event != event or not kept.any(older => older.is_copy_of(renamed)) {
+      kept.push(renamed)
+    }
+  }
+
+  kept
+}
+
 // Removes everything inside the state too, and every arrow that leads to what's removed.
 pub fn Diagram.remove_state(edit self, at: Size) {
   end = @end_of(at)

@@ -164,6 +164,51 @@ test "arrows follow a state or an event that's renamed" {
   expect edited.rename_event(0, "send") fails :event_exists("send")
 }
 
+test "a merged event's arrows keep their box, target, condition, action and age" {
+  states = ["P/A", "B"]
+  var edited = build(states, ["A rst B [x] / log", "A go B", "A RST A [y]", "A rst", "P rst P"])
+  edited.merge_event(0, 2)
+  expect edited.events == ["go", "RST"]
+  expect edited.states
+    == build(states, ["A RST B [x] / log", "A go B", "A RST A [y]", "A RST", "P RST P"]).states
+}
+
+test "two arrows that a merge makes copies become the older one, whichever event it had" {
+  var edited = build(["A", "B"], ["A rst B [x and y]", "A RST [z]", "A RST B [y and x]"])
+  (index, into) = each((0, 1), (1, 0))
+  name = edited.events[into]
+  edited.merge_event(index, into)
+  expect edited == build(["A", "B"], ["A {name} B [x and y]", "A {name} [z]"])
+}
+
+test "a merge keeps two arrows that differ in anything" {
+  other = each(
+    "P RST B [x] / log",
+    "A RST P [x] / log",
+    "A RST [x] / log",
+    "A RST B [not x] / log",
+    "A RST B [x and y] / log",
+    "A RST B / log",
+    "A RST B [x]",
+  )
+  var edited = build(["P/A", "B"], ["A rst B [x] / log", other])
+  edited.merge_event(0, 1)
+  expect edited == build(["P/A", "B"], ["A RST B [x] / log", other])
+}
+
+test "a merge is refused if the two events name more than eight facts between them" {
+  before = build(
+    ["A", "B"],
+    ["A rst [f1 and f2 and f3 and f4 and f5]", "B RST [f5 and f6 and f7 and f8]", "B Rst [f9]"],
+  )
+  var edited = copy before
+  edited.merge_event(0, 1)
+  eight = copy edited
+  expect edited.merge_event(1, 0) fails :too_many_facts("RST")
+  expect edited.merge_event(0, 1) fails :too_many_facts("Rst")
+  expect edited == eight and eight.events == ["RST", "Rst"]
+}
+
 test "removing a box removes what's in it and the arrows to it, but no event" {
   var edited = link()
   edited.remove_state(1)
