@@ -14,6 +14,7 @@ pub type Edit =
   | remove_state(Size)
   | add_event(Text)
   | rename_event(Size, name: Text)
+  | merge_event(Size, into: Size)
   | remove_event(Size)
   | add_arrow(from: Size, event: Text, to: Size?, Clauses)
   | amend_arrow(from: Size, index: Size, Clauses)
@@ -21,6 +22,15 @@ pub type Edit =
 
 // Tables are compared by name, but a new name isn't a change in what the protocol does.
 fn Edit.is_renaming(self) -> Bool { self is :rename_state(_, _) | :rename_event(_, _) }
+
+// Returns the edit that gives an event this name, which is a merge if another event has it.
+pub fn Edit.naming_event(drawn: Diagram, index: Size, typed_name: Str) -> Edit {
+  if drawn.events.find(diagram.clean_name(typed_name)) is some(into) and into != index {
+    return :merge_event(index, into)
+  }
+
+  :rename_event(index, typed_name)
+}
 
 // A diagram to go back or forward to, across `step`.
 data Version { diagram: Diagram, selected: Size?, step: Edit }
@@ -60,6 +70,7 @@ pub fn edited(take drawn: Diagram, step: Edit) -> Diagram {
     :remove_state(at) => drawn.remove_state(at)
     :add_event(name) => drawn.add_event(name)
     :rename_event(index, name) => drawn.rename_event(index, name)
+    :merge_event(index, into) => drawn.merge_event(index, into)
     :remove_event(index) => drawn.remove_event(index)
     :add_arrow(from, event, to, typed) => drawn.add_arrow(from, event, to, typed)
     :amend_arrow(from, index, typed) => drawn.amend_arrow(from, index, typed)

@@ -5,6 +5,7 @@ import ./conditions { Condition }
 import ./diagram { Diagram, Target }
 import ./editor { Editor }
 import ./entries { Answer, Entry, Outcome }
+import ./file_format
 import ./problems { Problems }
 import ./samples { Extras, StateName, Step, all_combinations, take_step }
 import ./transitions { Table }
@@ -159,10 +160,7 @@ fn Model.take_step(edit self, step: Step) {
       @arrows = @arrows.map(arrow => if arrow == oldest { amended } else { arrow })
     }
     :add_event(event) => @events.push_unique(event.name)
-    :rename_event(event, to) => if not @events.has(to.name) {
-      @events = @events.map(each => renamed(each, event.name, to.name))
-      for edit arrow in @arrows { arrow.event = renamed(arrow.event, event.name, to.name) }
-    }
+    :rename_event(event, to) => if event != to { @rename_event(event.name, to.name) }
     :remove_event(event) => {
       @events.retain(other => other != event.name)
       @arrows.retain(arrow => arrow.event != event.name)
@@ -186,6 +184,17 @@ fn Model.rename_state(edit self, from: Str, to: Str) {
   for edit arrow in @arrows {
     arrow.from = renamed(arrow.from, from, to)
     arrow.to = arrow.to.map(state => renamed(state, from, to))
+  }
+}
+
+// There are too few facts here for a merge to be refused.
+fn Model.rename_event(edit self, from: Str, to: Str) {
+  if @events.has(to) { @events.retain(other => other != from) }
+  @events = @events.map(each => renamed(each, from, to))
+
+  // Each arrow is drawn again, oldest first, which leaves out any copy.
+  for arrow in replace(edit @arrows, []) {
+    @connect(ModelArrow { ..arrow, event: renamed(arrow.event, from, to) })
   }
 }
 
@@ -268,7 +277,8 @@ fn Model.cell(self, state: Str, event: Str) -> Cases? {
 
 // `step` leads from one model to the other, in either direction.
 fn expect_changes(listed: [Change], before: Model, after: Model, step: Step) {
-  if step is :rename(_, _) | :rename_event(_, _) {
+  is_merge = before.events.size != after.events.size
+  if step is :rename(_, _) | :rename_event(_, _) and not is_merge {
     expect listed.is_empty()
     return
   }
@@ -407,4 +417,21 @@ test "arrows with conditions give the cases that the model does, and a drag or c
   }
 
   session.undo()
+}
+
+// These leave two boxes and have two targets, so that a merge often makes copies and rivals.
+type Leaving = List<(Bool, samples.EventName, Bool, Extras)> where it.size <= 10
+
+test "a merge, its undo and its redo do what the model does, and its file opens" (arrows: Leaving) {
+  var session = Session.new()
+  for (is_outer, event, is_ignored, extras) in arrows {
+    to: StateName? = if is_ignored { none } else { :d }
+    session.take_step(:connect_if(if is_outer { :a } else { :b }, event, to, extras))
+  }
+
+  session.take_step(each(Step.rename_event(:go, :stop), Step.rename_event(:stop, :go)))
+  merged = copy session.editor.current.diagram
+  expect file_format.decode(file_format.encode(merged)) == merged
+  session.undo()
+  session.redo()
 }

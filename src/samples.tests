@@ -173,7 +173,7 @@ pub fn edit_for(drawn: Diagram, step: Step) -> Edit? {
       :amend_oldest(from, event, extras) =>
         Edit.amend_arrow(found(drawn, from), first_arrow(drawn, from, event), extras.typed())
       :add_event(event) => Edit.add_event(event.name)
-      :rename_event(event, to) => Edit.rename_event(column(drawn, event), to.name)
+      :rename_event(event, to) => Edit.naming_event(drawn, column(drawn, event), to.name)
       :remove_event(event) => Edit.remove_event(column(drawn, event))
     }
   } catch _ {
