@@ -239,6 +239,17 @@ pub fn App.ask_for_clauses(edit self, from: Size, index: Size) {
   @mode = :naming(Prompt { purpose: :arrow_clauses(from, index), typed: "", clauses })
 }
 
+fn App.name_event(edit self, index: Size, typed_name: Str) {
+  before = copy @editor.current
+  step = Edit.naming_event(before.diagram, index, typed_name)
+  @try_edit(step)
+  if step is :merge_event(_, into) {
+    events = before.diagram.events
+    @table_column = if into > index { into - 1 } else { into }
+    @notice = "Merged {events[index]} into {events[into]}; u undoes that."
+  }
+}
+
 // Whatever is refused stays in the prompt, to be corrected.
 pub fn App.answer(edit self, prompt: Prompt) {
   name = prompt.typed
@@ -250,7 +261,7 @@ pub fn App.answer(edit self, prompt: Prompt) {
         @try_edit(:add_event(name))
         @table_column = @editor.current.grid.events.size - 1
       }
-      :event_name(index) => @try_edit(:rename_event(index, name))
+      :event_name(index) => @name_event(index, name)
       :arrow_event(from) => {
         @mode = :aiming(from, @editor.current.diagram.draft_arrow(name, prompt.clauses), from)
       }

@@ -24,8 +24,8 @@ const help = """
 
   Table      ←↑↓→ PgUp PgDn  choose an entry
              a  answer it with an arrow  i  ignore the event there
-             v  read all of its cases
-             e  new event                r  d  rename or delete the event
+             v  read all of its cases    e  new event
+             r  rename or merge events   d  delete the event
              Enter  show the box that the entry comes from
   """
 
