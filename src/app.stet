@@ -1,5 +1,6 @@
 // All that the screen remembers between keys.
 import ./changes { Change }
+import ./conditions
 import ./diagram { Arrow, Clauses, Diagram }
 import ./editor { Edit, Editor }
 import ./geometry { Direction, Extent, Point, Rect }
@@ -254,6 +255,7 @@ fn App.name_event(edit self, index: Size, typed_name: Str) {
 pub fn App.answer(edit self, prompt: Prompt) {
   name = prompt.typed
   {
+    conditions.check_brackets(prompt.clauses.condition)
     match prompt.purpose {
       :new_state(parent) => @try_edit(:add_state(name, parent))
       :state_name(at) => @try_edit(:rename_state(at, name))

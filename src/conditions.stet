@@ -70,12 +70,13 @@ pub fn Condition.text(self) -> Text {
 }
 
 // Why a text isn't a condition.
-pub type Mistake = missing_fact | bracket | reserved_word(Text) | repeated_fact(Text)
+pub type Mistake = missing_fact | bracket | grouping | reserved_word(Text) | repeated_fact(Text)
 
 pub fn Mistake.message(self) -> Text {
   match self {
     :missing_fact => "A fact is missing beside \"and\" or after \"not\"."
     :bracket => "A fact can't have square brackets."
+    :grouping => "Brackets can't group facts. A fact's round brackets have to pair up."
     :reserved_word(word) =>
       "A fact can't have the word \"{word}\". Write a condition like: x and not y"
     :repeated_fact(fact) => "The condition names {fact} twice."
@@ -84,14 +85,38 @@ pub fn Mistake.message(self) -> Text {
 
 pub fn parse(typed: Str) -> Condition {
   var condition = always
-  cleaned = diagram.clean_optional(typed) else return condition
-  for words in cleaned.split(' ').list().split_where(word => word == "and") {
-    Term { fact, is_true } = parse_term(words.join(" ").trim())
+  for text in term_texts(typed) {
+    Term { fact, is_true } = parse_term(text.trim())
     if condition.names(fact) { fail Refusal.bad_condition(:repeated_fact(fact)) }
     condition = condition.and_also(fact, is_true)
   }
 
   condition
+}
+
+// Refuses what looks like a group, such as `not (x and y)`. This is for prompts, and isn't part of
+// `parse`, since a file may already have such facts.
+pub fn check_brackets(typed: Str) {
+  if not term_texts(typed).all(text => has_paired_brackets(text)) {
+    fail Refusal.bad_condition(:grouping)
+  }
+}
+
+fn has_paired_brackets(text: Str) -> Bool {
+  var open = 0
+  for byte in text.bytes {
+    if byte == '(' { open += 1 }
+    if byte == ')' { open -= 1 }
+    if open < 0 { return false }
+  }
+
+  open == 0
+}
+
+// Returns what's between each "and" and the next.
+fn term_texts(typed: Str) -> List<Text> {
+  cleaned = diagram.clean_optional(typed) else return []
+  cleaned.split(' ').list().split_where(word => word == "and").map(words => words.join(" "))
 }
 
 fn parse_term(text: Str) -> Term {

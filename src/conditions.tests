@@ -5,6 +5,7 @@ fn terms_of(typed: Str) -> List<(Text, Bool)> {
 test "a condition is facts joined by and, each with or without not" {
   expect terms_of("passive and not FIN sent") == [("passive", true), ("FIN sent", false)]
   expect terms_of("android and notify") == [("android", true), ("notify", true)]
+  expect terms_of("not-ready and and/or") == [("not-ready", true), ("and/or", true)]
   expect terms_of("x and not X") == [("x", true), ("X", false)]
   expect parse(each("", "  ", "\u{a0}")).is_always()
 }
@@ -34,6 +35,13 @@ test "any other condition is refused, with the reason" {
     ("x and y and x\u{200b}", Mistake.repeated_fact("x")),
   )
   expect parse(typed) fails :bad_condition(mistake)
+}
+
+test "a fact's round brackets have to pair up, in that order and within that fact" {
+  check_brackets(each("", "x", "(x)", "not (x) and (y)", "f(g(x), h()) > 0 and not-ready"))
+  expect check_brackets(
+    each("(x", "x)", ")(", "((x)", "(x))", "x and f(y", "(x\u{a0}and y)", "(x and y) and (x and z)")
+  ) fails :bad_condition(:grouping)
 }
 
 test "two conditions can hold together unless they disagree about a fact" {

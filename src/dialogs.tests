@@ -51,6 +51,24 @@ test "a condition that's refused stays in the prompt, with the reason" {
   expect screen.diagram().states[0].arrows.map(samples.wording) == ["go [f1] / log"]
 }
 
+test "brackets that would group facts are refused in each prompt, which keeps what was typed" {
+  typed = each("not (x and y)", "(x and y)", "x) > (y")
+  before = build(["A"], ["A stop"])
+  var screen = Driver.new(before)
+  screen.press(each("ago\t", "igo\t", "c\r") + "{typed}\r")
+  expect screen.shows("Brackets can't group facts.") and screen.shows(typed)
+  expect screen.app.mode is :naming(prompt) and prompt.clauses.condition == typed
+  expect screen.diagram() == before
+}
+
+test "round brackets that pair up are part of a fact's name" {
+  typed = "len(data) > 0 and not-ready"
+  var screen = Driver.new(build(["A"], ["A stop"]))
+  screen.press(each("ago\t{typed}\r\r", "igo\t{typed}\r", "c\r{typed}\r"))
+  expect screen.diagram().states[0].arrows.last()?.condition.facts()
+    == ["len(data) > 0", "not-ready"]
+}
+
 test "a copy is refused when its target is chosen, and with an action it competes" {
   before = build(["A", "B"], ["A go B [x and y]"])
   var screen = Driver.new(before)

@@ -1,5 +1,5 @@
 // A diagram as JSON. It's read by making the same edits that a user would, so a file that was
-// changed by hand can't hold anything that the editor would refuse.
+// changed by hand can't hold anything that an edit would refuse.
 import json { Json }
 import ./diagram { Clauses, Diagram, Refusal }
 import ./slots { Slot }

@@ -65,9 +65,19 @@ test "conditions and actions are saved as texts, and only where there are any" {
   expect decode(saved) == samples.opening()
 }
 
-test "a file with a condition that the prompt would refuse is refused" {
+test "a file with a text that isn't a condition is refused" {
   typed = each("x or y", "else", "NOT x", "not not x", "x and", "[x]", "x and x", "x and not x")
   expect decode(file(state_a, arrow_json("go", typed))) fails Unreadable { .. }
+}
+
+test "a file still opens with a fact whose round brackets don't pair up" {
+  drawn = decode(file(state_a, arrow_json("go", "not (x and y)")))
+  expect samples.table_lines(drawn, "A |") == [
+    "A | go [(x] | ? unanswered",
+    "A | go [not (x and y)] | → A | A",
+    "A | go [not (x and not y)] | ? unanswered",
+  ]
+  expect decode(encode(drawn)) == drawn
 }
 
 test "a file with a copy of an arrow, or a ninth fact for one event, is refused" {

@@ -63,6 +63,14 @@ test "a and i answer the entry's first unanswered case" {
     == ["go [z and y and x]", "go [z and not y]", "go"]
 }
 
+test "a and i still answer the cases of a file's facts whose brackets don't pair up" {
+  var screen = Driver.new(build(["A"], ["A go [not (x and y)]"]))
+  screen.press("2a\ri")
+  expect screen.diagram().states[0].arrows.map(samples.wording)
+    == ["go [not (x and y)]", "go [(x]", "go [not (x and not y)]"]
+  expect screen.shows("no problems")
+}
+
 test "a drag can leave a case unanswered, and i then ignores just that case" {
   var screen = Driver.new(samples.opening())
   screen.press("\t\t\tmt")
