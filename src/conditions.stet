@@ -51,6 +51,16 @@ pub fn Condition.can_hold_with(self, other: Condition) -> Bool {
 
 // Whether the two have the same terms, in any order.
 pub fn Condition.is_same_as(self, other: Condition) -> Bool {
+  claim if result {
+    every now: Combination { @holds(now) == other.holds(now) }
+  }
+
+  prove if @terms.size == other.terms.size and @terms.all(term => other.terms.has(term)) {
+    every term in other.terms { @terms.has(term) }
+  } by {
+    pigeonhole(@terms, term => term, other.terms)
+  }
+
   @terms.size == other.terms.size and @terms.all(term => other.terms.has(term))
 }
 

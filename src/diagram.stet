@@ -5,7 +5,7 @@
 // Functions take a state's position in the outline. An edit may change positions, so whatever has
 // to outlast one, such as an arrow, holds the state's name.
 import unicode
-import ./conditions { Condition, Mistake }
+import ./conditions { Combination, Condition, Mistake }
 import ./slots { Slot }
 
 part moving_proofs
@@ -560,9 +560,51 @@ pub fn Diagram.rename_event(edit self, index: Size, typed_name: Str) {
   })
 }
 
+// Whether `after` says what `before` did, once the event `former` is called `event`.
+pub spec fn says_the_same(after: Arrow, before: Arrow, former: Str, event: Str) -> Bool {
+  after.target == before.target
+    and after.action == before.action
+    and (if before.event == former { after.event == event } else { after.event == before.event })
+    and every now: Combination { after.condition.holds(now) == before.condition.holds(now) }
+}
+
+// Whether a box's arrows say just what they did, and those for any third event are untouched.
+pub spec fn are_merged(before: [Arrow], after: [Arrow], former: Str, event: Str) -> Bool {
+  (every was in before {
+    any arrow in after { says_the_same(arrow, was, former, event) }
+  })
+    and (every arrow in after {
+      any was in before { says_the_same(arrow, was, former, event) }
+    })
+    and every other: Text {
+      if other != former and other != event {
+        after.filter(arrow => arrow.event == other) == before.filter(arrow => arrow.event == other)
+      }
+    }
+}
+
+// Whether the boxes are as they were, and each has had its arrows merged.
+pub spec fn is_merge(before: [State], after: [State], former: Str, event: Str) -> Bool {
+  after.size == before.size and every at, state in after {
+    state == State { ..before[at], arrows: state.arrows }
+      and are_merged(before[at].arrows, state.arrows, former, event)
+  }
+}
+
 // Gives one event's arrows to another, and removes its column.
 pub fn Diagram.merge_event(edit self, index: Size, into: Size) {
   require index < @events.size and into < @events.size and index != into
+  claim fails
+    == ((old self).facts_for((old @events)[into])
+        .union((old self).facts_for((old @events)[index])).size
+      > max_facts)
+  claim if fails { self == old self }
+
+  // Only its column goes, and nothing that an arrow said is lost or made up.
+  claim if succeeds {
+    @events == (old @events)[..index] + (old @events)[index + 1..]
+      and is_merge(old @states, @states, (old @events)[index], (old @events)[into])
+  }
 
   name = @events[into]
   if @facts_for(name).union(@facts_for(@events[index])).size > max_facts {
@@ -576,8 +618,12 @@ pub fn Diagram.merge_event(edit self, index: Size, into: Size) {
 // Returns a box's arrows, with those for `former` given to `event`. A box can't have two copies of
 // an arrow, so the older one stands for both.
 fn merged(arrows: [Arrow], former: Str, event: Str) -> List<Arrow> {
+  claim are_merged(arrows, result, former, event)
+
   var kept = List<Arrow>()
-  for arrow in arrows {
+  for done, arrow in arrows {
+    invariant are_merged(arrows[..done], kept, former, event)
+
     renamed = if arrow.event == former { Arrow { ..arrow, event } } else { arrow }
     if renamed.event != event or not kept.any(older => older.is_copy_of(renamed)) {
       kept.push(renamed)
