@@ -1,7 +1,9 @@
 // The table of what every event does in every innermost state.
 import ./conditions { Combination }
-import ./diagram { Arrow, Diagram, State, Target, are_levels, is_within }
+import ./diagram { Arrow, Diagram, State, Target, are_levels, is_merge, is_within }
 import ./entries { Answer, Entry, Outcome }
+
+part merging_proofs
 
 // Whether this is where the answer leads, or where one of its competing arrows does.
 pub spec fn goes_to(answer: Answer, state: Str) -> Bool {
