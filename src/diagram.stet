@@ -622,6 +622,7 @@ fn merged(arrows: [Arrow], former: Str, event: Str) -> List<Arrow> {
 
   var kept = List<Arrow>()
   for done, arrow in arrows {
+    // The arrows that are kept say just what those that are done did.
     invariant are_merged(arrows[..done], kept, former, event)
 
     renamed = if arrow.event == former { Arrow { ..arrow, event } } else { arrow }

@@ -94,10 +94,6 @@ pub proof fn merge_changes_no_other_event(drawn: Diagram, index: Size, into: Siz
 
   if edited(drawn, :merge_event(index, into)) returns after {
     (was, now) = (Table.of(drawn), Table.of(after))
-    prove diagram.is_merge(drawn.states, after.states, former, event)
-    prove every other: Text {
-      if other != former { after.events.has(other) == drawn.events.has(other) }
-    }
 
     prove every change in changes.between(was, now) {
       change.event == former or change.event == event

@@ -66,6 +66,7 @@ proof fn same_answer(
     after.states[box].arrows.filter(arrow => fires(arrow, other, now))
       == before.states[box].arrows.filter(arrow => fires(arrow, other, now))
   } by {
+    // Both have the same arrows for the event, so the same ones hold.
     firing_in_two_steps(before.states[box].arrows, other, now)
     firing_in_two_steps(after.states[box].arrows, other, now)
   }
@@ -77,8 +78,6 @@ proof fn same_answer(
   if was is not :unanswered {
     box = last_that_applies(before.states, at, at, other, now)
     prove wins(before.states, box, at, other, now)
-    prove wins(after.states, box, at, other, now)
-    prove is_own_answer(before, before.states[box], other, now, was)
     prove is_own_answer(after, after.states[box], other, now, answer)
     prove every arrow: Arrow {
       every first: Outcome {
@@ -121,7 +120,6 @@ proof fn same_outcome(before: Diagram, after: Diagram, arrow: Arrow, was: Outcom
   claim if is_outcome(before, arrow, was) and is_outcome(after, arrow, now) { was == now }
 
   if arrow.target is :state(name) {
-    prove after.find(name) == before.find(name)
     if before.find(name) is some(box) { prove after.landing(box) == before.landing(box) }
   }
 }
