@@ -28,6 +28,10 @@ into cases, and the other half of an "if" shows up as unanswered if nothing cove
     SYN-RCVD  RST [passive]      → LISTEN  SYN-RCVD
     SYN-RCVD  RST [not passive]  → CLOSED  Opening
 
+Round brackets are only part of a fact's name, as in `len(data) > 0`, and can't group facts. So a
+prompt refuses a fact whose round brackets don't pair up, as in `not (x and y)`. A file that already
+has one still opens, and that condition is still the facts `(x` and `y)`.
+
 Two arrows from one box compete just when their conditions can hold together. On the screen, a split
 entry is one cell, such as `2 cases`, with `?` if any is unanswered and `✗` if arrows compete in any.
 In the file, an arrow has the optional texts `condition` and `action`.
@@ -50,10 +54,15 @@ working folder, unless a file that isn't an export has that name.
 | | In an arrow's prompt, Tab moves between the fields, and Enter accepts them all |
 | | `m` drag it into another box, `H` `J` `K` `L` slide it within its own |
 | Table | Arrows choose an entry, `a` answers it with an arrow, `i` ignores it, Enter shows its source |
-| | `v` read all of its cases, `e` new event, `r` rename the event, `d` delete it |
+| | `v` read all of its cases, `e` new event, `r` rename the event or merge it, `d` delete it |
 
 To drag, press `m`, choose a box (or `t` for the top level), and press Enter. The mouse drags too.
 The entries that would change are listed on the way, and those that did are marked `*` in the table.
+
+To merge two events, such as `rst` and `RST`, rename one to the other in the table. Its arrows go to
+the other event, and its column goes. That's one edit, which lists the entries that it changed or
+removed. Two arrows that would be exact copies become one, the older. A merge is refused if the two
+events name more than eight facts between them.
 
 Redrawing after an edit takes about 0.2 s with 30 states and 80 arrows, 1 to 2 s with 100 and 300,
 and 5 to 10 s with 300 and 900, where an export needs about 700 MB. Eight facts can split an entry
@@ -89,9 +98,14 @@ Proved, for every diagram:
   already in changes nothing. Otherwise the state goes last in its new box, with its contents. No
   state, arrow, condition or action is lost, and nothing else changes its box or its order. Making a
   state the start puts it first in its box, and loses or reorders nothing else.
+- A merge loses nothing that an arrow said: its box still has an arrow with that target and action,
+  and a condition that holds at the same times. No arrow is made up. Just the one column goes, and the
+  others keep their order. No other event's entry is added, removed or given a different answer. A
+  merge that's refused changes nothing.
 - The editor's table, problems and drawing are always those of its current diagram.
 - An edit, an undo or a redo lists every entry that's added or removed, or in which some
-  combination of facts gets a different answer, once, and no other. Renaming lists none.
+  combination of facts gets a different answer, once, and no other. That includes a merge, but a
+  plain rename lists none.
 - Undo goes back through each earlier diagram in turn, and redo comes forward again, until an edit
   changes the diagram.
 - A drag's preview is never out of date, and a drop into another box lists the same changes.
@@ -105,6 +119,8 @@ Only tested:
   model: the states, arrows, table, problems and changes.
 - That an entry is split on just the facts that its answer depends on, and in the right order.
 - Reading a condition from its text, and refusing a bad one, a ninth fact or a copy of an arrow.
+- That a rename becomes a merge just when another event has the name, that merged arrows keep their
+  age and leave no copies, and that a merge is refused just for a ninth fact.
 - The drawing. Tests follow each arrow through the text and read each box's marks, and compare what
   they read with the diagram and its problems. In a fixed set of random diagrams, one of each size
   from 20 to 80 arrows, at most 1 arrow in 100 may lack a line, and at most 1 in 10 in any one.
@@ -116,4 +132,4 @@ Only tested:
 - That names which differ only in invisible characters, or in the kind of space, are one name.
 
 Checked as it runs: a file is opened by making the edits that would build it, so one that breaks a
-rule is refused.
+rule is refused. The rule about round brackets is for prompts alone.
