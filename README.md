@@ -75,43 +75,53 @@ those on their way as the terminal closes (over SSH, say), and those that come m
 a signal. SIGKILL or a power cut loses the edits that are waiting. If the last save fails, the
 diagram goes to `FILE.unsaved1` in the working folder, so look there after closing the terminal.
 
-In a crowded drawing, an arrow that finds no room is written below it. That's rare up to 60 arrows
-in all, but 14 with long labels between the same two boxes can be enough.
+In a crowded drawing, an arrow that finds no room is written below it. With short labels, that
+happens to few arrows up to 60 in all. With long conditions and actions it's common at that size, and
+can happen with as few as six arrows.
 
 ## How sure it is
 
-Proved, for every diagram:
-- After any edit, the boxes nest properly, no two states or events share a name, and every arrow
-  leads to a state that exists.
-- For every combination of facts, exactly one case of each entry applies, and it gives the answer of
-  the innermost box with an arrow whose condition holds. It's unanswered just when no box at or
-  around the state has such an arrow.
-- The table has exactly one entry for each innermost state and event, and every state that an entry
-  leads to has a row. Building it always ends, without a panic.
-- If several of the winning box's arrows apply, the case holds them all, with their actions, and
-  picks none.
-- An arrow competes just when another from its box, for its event, can apply together with it.
-- The problems are every box and event with such arrows (even if inner arrows hide them), every entry
-  with unanswered cases, and every state that no run of cases reaches from the start. Each is listed
-  once, and nothing else is. An entry's problem covers just the combinations that are unanswered.
-- A move is refused just when a box would go inside itself, and one into the box that a state is
-  already in changes nothing. Otherwise the state goes last in its new box, with its contents. No
-  state, arrow, condition or action is lost, and nothing else changes its box or its order. Making a
-  state the start puts it first in its box, and loses or reorders nothing else.
-- A merge loses nothing that an arrow said: its box still has an arrow with that target and action,
-  and a condition that holds at the same times. No arrow is made up. Just the one column goes, and the
-  others keep their order. No other event's entry is added, removed or given a different answer. A
-  merge that's refused changes nothing.
-- The editor's table, problems and drawing are always those of its current diagram.
-- An edit, an undo or a redo lists every entry that's added or removed, or in which some
-  combination of facts gets a different answer, once, and no other. That includes a merge, but a
-  plain rename lists none.
-- Undo goes back through each earlier diagram in turn, and redo comes forward again, until an edit
-  changes the diagram.
-- A drag's preview is never out of date, and a drop into another box lists the same changes.
+These rules are proved, for every diagram.
 
-Apart from building the table, the proofs are about calls that finish, so they don't rule out a
-panic. They stop at the lists above, before anything is put into words or drawn.
+The table:
+- It has exactly one entry for each innermost state and event, and every state that an entry leads
+  to has a row. Building it always ends, without a panic.
+- For every combination of facts, exactly one case of each entry applies. It gives the answer of the
+  innermost box with an arrow whose condition holds. It's unanswered just when no box at or around
+  the state has such an arrow.
+- If several of that box's arrows apply, the case holds them all, with their actions, and picks none.
+
+The problems:
+- An arrow competes just when another from its box, for its event, can apply together with it.
+- Each of these is listed once, and nothing else is:
+  - a box and event with competing arrows, even if inner arrows hide them
+  - an entry with unanswered cases, with just the combinations that are unanswered
+  - a state that no run of events reaches from the start, or a box that holds only such states
+
+Edits:
+- After any edit, the boxes nest properly, no two states or events share a name, and every arrow
+  leads to a state that exists. The table, the problems and the drawing are never out of date.
+- A move puts a state last in its new box, with its contents. No state, arrow, condition or action is
+  lost, and nothing else changes its box or its order. A move is refused just when a box would go
+  inside itself, and one into the box that the state is already in changes nothing.
+- Making a state the start puts it first in its box, and loses or reorders nothing else.
+- A merge loses nothing that an arrow said, and makes nothing up: each box keeps the same targets and
+  actions, under the same conditions. Only the renamed event's column goes, and the others keep their
+  order. Every event apart from those two keeps its answers. A merge that's refused changes nothing.
+- An edit, an undo or a redo lists just the entries that changed, once each: those that were added or
+  removed, or that answer some combination of facts differently. A merge lists its changes too, but a
+  plain rename lists none.
+- A drag's preview is never out of date, and a drop into another box lists the same changes.
+- Undo goes back one edit at a time, and redo comes forward again. After a new edit, there's nothing
+  to redo.
+
+What the proofs leave out:
+- They don't know what a fact means, and take it that any combination can hold at any time. So
+  `n > 0` and `n = 0` count as able to hold together. Arrows with those conditions compete, and a
+  state counts as reachable even if the only way there needs both.
+- They're about what the program works out, and not how it's drawn or put into words. One fault is
+  known there: a change that's taller than the Changes page can't be scrolled to its end.
+- They rule out a panic only in building the table.
 
 Only tested:
 - That each of the other edits does what it says, and that the editor makes the edit that it's
@@ -122,14 +132,16 @@ Only tested:
 - That a rename becomes a merge just when another event has the name, that merged arrows keep their
   age and leave no copies, and that a merge is refused just for a ninth fact.
 - The drawing. Tests follow each arrow through the text and read each box's marks, and compare what
-  they read with the diagram and its problems. In a fixed set of random diagrams, one of each size
-  from 20 to 80 arrows, at most 1 arrow in 100 may lack a line, and at most 1 in 10 in any one.
+  they read with the diagram and its problems. In a fixed set of random diagrams with short
+  labels, one of each size from 20 to 80 arrows, at most 1 arrow in 100 may lack a line, and at most
+  1 in 10 in any one.
 - The keys, the mouse, and the words on the screen and in the export. Scripts check the printed
   table and problems of large diagrams, and of events with eight facts, against a second model.
 - Saving and opening, including a crash during a save, a save that fails after it has replaced the
   file, a full disk, several editors on one file, and that other files are left alone.
 - That the edits which were typed ahead are saved when the terminal closes or a signal comes.
-- That names which differ only in invisible characters, or in the kind of space, are one name.
+- That names which differ only in invisible characters, or in the kind of space, are one name. But
+  a joiner or a selector that follows a character outside ASCII is kept, and makes a different name.
 
 Checked as it runs: a file is opened by making the edits that would build it, so one that breaks a
 rule is refused. The rule about round brackets is for prompts alone.
