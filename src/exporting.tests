@@ -1,0 +1,93 @@
+// These tests press w in the whole program, on a simulated machine, and change its files meanwhile.
+import extra/tui
+import server/scenarios { HostProcess, read_file, start_command, wait, write_file }
+import ./analysis { Analysis }
+import ./diagram { Diagram }
+import ./file_format
+import ./main
+import ./report
+import ./samples { build }
+
+const exported = "Exported the drawing and the table to d.json.txt"
+const warning = "d.json.txt may have been edited; press w again to replace it."
+const refusal = "Can't export: d.json.txt is there already, and isn't an export"
+
+fn open(file: Str) -> HostProcess {
+  running = start_command(file, has_terminal: true)
+  wait(1s)
+  running
+}
+
+fn quit(running: HostProcess) {
+  running.type_text("q")
+  expect running.wait_for_exit(10s) == 0
+}
+
+// Returns the screen's last line, where a notice is shown.
+fn press(running: HostProcess, keys: Str) -> Text {
+  running.type_text(keys)
+  wait(1s)
+  var screen = tui.Pane.new(80, 24, 0)
+  _ = screen.push(running.terminal_output().bytes)
+  screen.frame(0).text().lines()[23].trim_end()
+}
+
+fn export_of(drawn: Diagram) -> Text { report.export(Analysis.of(drawn)) }
+
+test "w warns before it replaces an export that was edited" with scenarios {
+  run_as_written()
+  text = export_of(build(["A", "B"]))
+  edited = each(text + "Ask the list about B.\n", text.replace("Result", "Resalt"))
+  scenarios.run(main.main, autostart: false, () => {
+    running = open("d.json")
+    expect press(running, "nA\rw") == exported and press(running, "nB\rw") == exported
+    expect read_file("d.json.txt") == text
+
+    write_file("d.json.txt", edited)
+    for keys in ["w", "2w"] {
+      expect press(running, keys) == warning and read_file("d.json.txt") == edited
+    }
+
+    expect press(running, "w") == exported and read_file("d.json.txt") == text
+    quit(running)
+  })
+}
+
+test "w replaces the export of the diagram as it was opened, at once" with scenarios {
+  run_as_written()
+  scenarios.run(main.main, autostart: false, () => {
+    for state in ["A", "B"] {
+      running = open("d.json")
+      expect press(running, "n{state}\rw") == exported
+      quit(running)
+    }
+
+    expect read_file("d.json.txt") == export_of(build(["A", "B"]))
+  })
+}
+
+test "w warns before it replaces the export of another folder's diagram" with scenarios {
+  run_as_written()
+  scenarios.run(main.main, autostart: false, () => {
+    write_file("v1/d.json", file_format.encode(build(["One"])))
+    write_file("v2/d.json", file_format.encode(build(["Two"])))
+    (first, second) = (open("v1/d.json"), open("v2/d.json"))
+    expect press(first, "w") == exported
+    expect press(second, "w") == warning and read_file("d.json.txt") == export_of(build(["One"]))
+    expect press(second, "w") == exported and read_file("d.json.txt") == export_of(build(["Two"]))
+    for running in [first, second] { quit(running) }
+  })
+}
+
+test "a second w doesn't replace a file that isn't an export" with scenarios {
+  run_as_written()
+  scenarios.run(main.main, autostart: false, () => {
+    write_file("d.json.txt", "my notes")
+    running = open("d.json")
+    for keys in ["nA\rw", "w"] {
+      expect press(running, keys) == refusal and read_file("d.json.txt") == "my notes"
+    }
+
+    quit(running)
+  })
+}
