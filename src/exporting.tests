@@ -91,3 +91,66 @@ test "a second w doesn't replace a file that isn't an export" with scenarios {
     quit(running)
   })
 }
+
+// What someone else can leave in the export's place.
+type Left = with_note | with_typo | as_opened | as_now | of_another | plain_notes
+type Action = add_state | undo | other_key | reopen
+
+// In each round the file may be written, then the user may do something, and then presses w.
+type Rounds = List<(Left?, Action?)> where it.size == 16
+
+fn saved_diagram() -> Diagram {
+  file_format.decode(read_file("d.json") else panic("it's saved"))
+}
+
+test "w replaces only its own export, or an export that it has just warned of" (rounds: Rounds)
+    with scenarios {
+  run_as_written()
+  scenarios.run(main.main, autostart: false, () => {
+    write_file("d.json", file_format.encode(build(["A"])))
+    var running = open("d.json"), opened = export_of(saved_diagram())
+    var last_written: Text? = none, was_warned = false
+    for number, (left, action) in rounds {
+      if left is some(kind) {
+        now = export_of(saved_diagram())
+        write_file("d.json.txt", match kind {
+          :with_note => now + "Note {number}\n"
+          :with_typo => (last_written else now).replace("Result", "Resalt")
+          :as_opened => opened
+          :as_now => now
+          :of_another => export_of(build(["Other"]))
+          :plain_notes => "my notes"
+        })
+      }
+
+      found = read_file("d.json.txt")
+      match action {
+        none => {}
+        some(:add_state) => _ = press(running, "nS{number}\r")
+        some(:undo) => _ = press(running, "u")
+        some(:other_key) => _ = press(running, "z")
+        some(:reopen) => {
+          quit(running)
+          (running, opened, last_written) = (open("d.json"), export_of(saved_diagram()), none)
+        }
+      }
+
+      text = export_of(saved_diagram())
+      is_own = found is none or found == last_written or found == opened or found == text
+      is_confirmed = was_warned and action is none
+      notice = press(running, "w")
+      if found == "my notes" {
+        expect notice == refusal and read_file("d.json.txt") == found
+      } else if is_own or is_confirmed {
+        expect notice == exported and read_file("d.json.txt") == text
+        last_written = text
+      } else {
+        expect notice == warning and read_file("d.json.txt") == found
+      }
+
+      was_warned = notice == warning
+    }
+
+    quit(running)
+  })
+}
