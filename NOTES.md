@@ -17,6 +17,7 @@
 9. In a diagram whose own names, facts and actions have no `✗`, that mark is on every competing arrow, and on no other.
 10. A merge loses nothing that an arrow said, and leaves every other event's entries as they were.
 11. A merge lists exactly the entries that changed, and one undo brings both events back as they were.
+12. An export that I've changed is never replaced without a warning first.
 
 ## Other rules
 - Each box has a start state, and an arrow to an outer box leads there. The top level's start state is where the protocol begins.
@@ -49,4 +50,5 @@
 - A new file is made at the first edit. A file that isn't a valid diagram is refused, with exit code 1. So is a link in the working folder that leads out of it, though the file can be opened by its own path.
 - A save that fails may still have replaced the file. That isn't taken for someone else's change, and an undo after it is saved too.
 - While a save is failing, the screen says so. If it still fails at the end, the diagram goes to `FILE.unsaved1` (or the next free number) in the working folder, or else to standard output, and the exit code is 1, unless a signal ends the program.
-- An export is UTF-8, has a line for each case, and replaces the previous export. It's refused if any other file has its name.
+- An export is UTF-8, and has a line for each case. It's refused if a file that isn't an export has its name.
+- `w` replaces an export at once only if it's exactly what `w` last wrote in this run, or the export of the diagram as it was opened or as it is now. Any other gets the notice `d.json.txt may have been edited; press w again to replace it.`, and a `w` replaces it for as long as that's shown: until the next key, or a click on the drawing.

@@ -43,7 +43,8 @@ In the file, an arrow has the optional texts `condition` and `action`.
     tmp/main examples/tcp.json --print     # prints the drawing, the table and the problems
 
 Every edit is saved as you go. `w` exports the same text as `--print`, to `session.json.txt` in the
-working folder, unless a file that isn't an export has that name.
+working folder, unless a file that isn't an export has that name. If the export that's there may
+have been edited, or is another diagram's, `w` only warns, and a second `w` replaces it.
 
 | Where | Keys |
 |-|-|
@@ -139,6 +140,7 @@ Only tested:
   table and problems of large diagrams, and of events with eight facts, against a second model.
 - Saving and opening, including a crash during a save, a save that fails after it has replaced the
   file, a full disk, several editors on one file, and that other files are left alone.
+- That `w` warns before it replaces an export that may have been edited.
 - That the edits which were typed ahead are saved when the terminal closes or a signal comes.
 - That names which differ only in invisible characters, or in the kind of space, are one name. But
   a joiner or a selector that follows a character outside ASCII is kept, and makes a different name.

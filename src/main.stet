@@ -10,7 +10,7 @@ import ./app { App }
 import ./diagram { Diagram }
 import ./file_format
 import ./report
-import ./storage { Stored }
+import ./storage { Exporter, Stored }
 import ./type_ahead
 import ./view
 
@@ -28,7 +28,7 @@ const save_interval = 300ms
 // Why the last save failed, and the file that has the diagram instead, if any.
 data Unsaved { reason: Text, rescued_in: Text? }
 
-type State { app: App, stored: Frozen<Stored>, unsaved: Unsaved? = none }
+type State { app: App, stored: Frozen<Stored>, exporter: Exporter, unsaved: Unsaved? = none }
 
 fn State.has_unsaved_edits(self) -> Bool { not @stored.holds(@app.editor.current.diagram) }
 
@@ -51,6 +51,22 @@ fn State.save_or_rescue(edit self, path: Path) {
   }
 }
 
+// An export that may have been edited is replaced only while the warning about it is shown.
+fn State.export(edit self, path: Path) {
+  name = storage.export_name(path)
+  warning = "{name} may have been edited; press w again to replace it."
+  @exporter.export(path, @app.editor.current.value, has_warned: @app.notice == warning) catch e {
+    @app.notice = match e {
+      storage.MayBeEdited(_) => warning
+      storage.Failure(failure) => "Can't export: {failure.message}"
+    }
+
+    return
+  }
+
+  @app.notice = "Exported the drawing and the table to {name}"
+}
+
 // The part of the screen's behavior that needs files.
 fn use_files(path: Path, edit state: State) {
   if not state.has_unsaved_edits() {
@@ -59,14 +75,12 @@ fn use_files(path: Path, edit state: State) {
     state.save(path) catch failure { state.app.save_problem = failure.message }
   }
 
-  if state.app.mode is :browsing and ui.is_pressed(:char('w')) {
-    text = report.export(state.app.editor.current.value)
-    state.app.notice = (
-      "Exported the drawing and the table to " + storage.export(path, text)
-    ) catch failure {
-      "Can't export: {failure.message}"
-    }
-  }
+  // This has to see the key before the view does, which clears the notice.
+  ui.intercept_keys(event => {
+    is_export = state.app.mode is :browsing and event is :key(:char('w'), :plain)
+    if is_export { state.export(path) }
+    is_export
+  })
 }
 
 // The last edits are saved however the screen ends.
@@ -108,7 +122,9 @@ table exit_code_for(ending: ui.Ending) -> u8 {
 }
 
 fn run_editor(path: Path, take stored: Stored) -> u8 {
-  var state = State { app: App.new(stored.diagram, path.display()), stored: Frozen.of(stored) }
+  opened = App.new(stored.diagram, path.display())
+  exporter = Exporter.new(opened.editor.current)
+  var state = State { app: opened, stored: Frozen.of(stored), exporter }
   exit_code = exit_code_for(run_on_screen(path, edit state)) catch e {
     complain("can't use the terminal: {e}")
   }

@@ -197,20 +197,20 @@ test "whatever else is in the working folder is left as it was" (
   for name in names { expect Fs.files[name] == other.contents() }
 }
 
-test "w replaces the previous export" {
+test "a second w replaces any previous export" {
   run_as_written()
   earlier = each(samples.link(), Diagram.new())
   Fs.files["link.json.txt"] = report.export(Analysis.of(earlier)).into_bytes()
-  Stdin.after(1s, "nA\rwq")
+  Stdin.after(1s, "nA\rwwq")
   expect main() == 0
   expect Fs.files["link.json.txt"] == report.export(Analysis.of(samples.build(["A"])))
 }
 
-test "w replaces an export that marks competing arrows with !" {
+test "a second w replaces an export that marks competing arrows with !" {
   run_as_written()
   rivals = samples.build(["A", "B"], ["A go A", "A go B"])
   Fs.files["link.json.txt"] = report.export(Analysis.of(rivals)).replace("✗", "!").into_bytes()
-  Stdin.after(1s, "nA\rwq")
+  Stdin.after(1s, "nA\rwwq")
   expect main() == 0
   expect Fs.files["link.json.txt"] == report.export(Analysis.of(samples.build(["A"])))
 }

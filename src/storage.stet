@@ -1,5 +1,6 @@
-// The diagram's file.
+// The diagram's file, and its export.
 import io
+import ./analysis { Analysis }
 import ./diagram { Diagram }
 import ./file_format { Unreadable }
 import ./report
@@ -71,13 +72,28 @@ pub fn rescue(path: Path, drawn: Diagram) -> Text {
   name
 }
 
-// Saves the text in the working folder, and returns the file's name. The user didn't choose that
-// name, so only an earlier export is replaced.
-pub fn export(path: Path, text: Str) -> Text {
-  name = "{file_name(path)}.txt"
-  io.update("./{name}", wait: lock_wait, current => {
-    if current is some(found) and not report.is_export(found) {
-      fail Failure { message: "{name} is there already, and isn't an export" }
+// An export is in the working folder.
+pub fn export_name(path: Path) -> Text { "{file_name(path)}.txt" }
+
+// Knows which exports hold nothing of the user's.
+pub type Exporter { opened: Frozen<Analysis>, last_written: Frozen<Text>? = none }
+
+// The file is an export, but not one that the program knows.
+pub data MayBeEdited {}
+
+pub fn Exporter.new(take opened: Frozen<Analysis>) -> Exporter { Exporter { opened } }
+
+// The user didn't choose the file's name, so only an earlier export is replaced.
+pub fn Exporter.export(edit self, path: Path, current: Analysis, has_warned: Bool) {
+  name = export_name(path)
+  text = report.export(current)
+  io.update("./{name}", wait: lock_wait, existing => {
+    if existing is some(found) and found != text {
+      if not report.is_export(found) {
+        fail Failure { message: "{name} is there already, and isn't an export" }
+      }
+
+      if not has_warned and not @knows(found) { fail MayBeEdited {} }
     }
 
     copy text.bytes
@@ -85,7 +101,11 @@ pub fn export(path: Path, text: Str) -> Text {
     fail Failure { message: "{e.unquoted()}" }
   }
 
-  name
+  @last_written = Frozen.of(text)
+}
+
+fn Exporter.knows(self, found: [u8]) -> Bool {
+  (@last_written is some(text) and found == text.value) or found == report.export(@opened.value)
 }
 
 // A path such as "missing/.." has no name.
