@@ -1,0 +1,55 @@
+// An event's name that reads like a whole label, with a condition or an action.
+import ./analysis { Analysis }
+import ./diagram { Diagram }
+import ./driver { Driver, down, right }
+import ./file_format
+import ./report
+import ./samples { build, table_lines }
+
+const reason = "Conditions and actions have their own fields."
+
+// The keys that open each prompt for an event's name, and leave it empty.
+const prompts: List<Text> = ["a", "i", "2e", "2r\x15"]
+
+fn one_arrow() -> Diagram { build(["A", "B", "C"], ["A go B [x]"]) }
+
+test "a label is refused as an event's name, and stays in the prompt" {
+  typed = each("go [x]", "go[x]", "go / log")
+  var screen = Driver.new(one_arrow())
+  screen.press(each(prompts) + typed + "\r")
+  expect screen.app.mode is :naming(prompt) and prompt.typed == typed
+  expect screen.shows(reason) and screen.diagram() == one_arrow()
+}
+
+test "an event may have a slash or round brackets, and a state may have square ones" {
+  typed = each("SYN/ACK", "recv(data)")
+  var screen = Driver.new(one_arrow())
+  screen.press(each(prompts) + typed + "\r\r")
+  expect screen.diagram().events.has(typed)
+  screen.press("1nWait [2]\r")
+  expect screen.diagram().find("Wait [2]") is not none
+}
+
+fn from_older_file() -> Diagram {
+  file_format.decode("""
+    \{"events": ["go", "go [x]"],
+     "states": [\{"name": "A", "column": 0, "row": 0}, \{"name": "B", "column": 1, "row": 0},
+                \{"name": "C", "column": 0, "row": 1}],
+     "arrows": [\{"from": "A", "event": "go", "condition": "x", "to": "B"},
+                \{"from": "A", "event": "go [x]", "to": "C"}]}
+    """)
+}
+
+test "a file's event with such a name can still be used, renamed and merged" {
+  expect table_lines(from_older_file(), "A |")
+    == ["A | go [x] | → B | A", "A | go [not x] | ? unanswered", "A | go [x] | → C | A"]
+
+  var screen = Driver.new(from_older_file())
+  screen.press("\tigo [x]\r")
+  expect screen.diagram().states[1].arrows.map(arrow => arrow.event) == ["go [x]"]
+  screen.press("2{right}r\x15went\r")
+  expect screen.diagram().events == ["go", "went"]
+  screen.press("ur\x15go\r")
+  expect report.findings(screen.app.editor.current.value)[0].phrase.text
+    == "A has competing arrows for go: [x] → B or → C"
+}
