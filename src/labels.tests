@@ -53,3 +53,22 @@ test "a file's event with such a name can still be used, renamed and merged" {
   expect report.findings(screen.app.editor.current.value)[0].phrase.text
     == "A has competing arrows for go: [x] → B or → C"
 }
+
+const parts: List<Text> = [" [x]", "[", "]", "(x)", "/", " /", " ", "\u{3000}", "\u{200b}"]
+
+type Choices = List<u8> where it.size <= 5
+
+test "a prompt makes an event just when its name can't be taken for a label" (choices: Choices) {
+  typed = "go" + choices.map(choice => parts[choice % parts.size]).join("") + each("", " log")
+  name = typed.replace("\u{3000}", " ").replace("\u{200b}", "").trim()
+  is_label = name.has('[') or name.has(']') or name.contains(" / ")
+
+  var screen = Driver.new(one_arrow())
+  screen.press(each(prompts) + typed + "\r\r")
+  expect screen.diagram().events.has(name) == not is_label
+  expect screen.shows(reason) == is_label
+
+  // No two lines of the table seem to be about one case.
+  cases = table_lines(screen.diagram(), "A |").map(line => Text(line.split_text(" | ").list()[1]))
+  expect Set.of(cases).size == cases.size
+}
