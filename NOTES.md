@@ -25,6 +25,7 @@
 - A condition is facts joined by `and`, each with or without `not`. A fact is a name without square brackets or the words `and`, `or`, `not` and `else`, in any letter case. Only spaces separate words, so `not-ready` and `and/or` are facts. Any combination of facts may hold at any time.
 - Any other condition is refused with the reason, in the prompt or in a file. So is one that names a fact twice, and a ninth different fact among one event's arrows in the whole diagram. When `c` changes an arrow, its old condition doesn't count.
 - A prompt also refuses a fact whose round brackets don't pair up, and says that brackets can't group facts. A file may have such a fact, and `a` and `i` in the table, which have no prompt, still answer its cases.
+- A prompt refuses to give an event a new name that has `[`, `]`, or a `/` with a space on each side, once it's cleaned. A file may have such an event, which can still be used, renamed and merged, in either direction.
 - An answer is the result, with its actions, and the box that it comes from. Competing arrows are named oldest first, and in another order they're a different answer. An entry's facts are ordered as its arrows first name them, innermost box first, and then oldest arrow first. It's split into cases on the first fact that the answer depends on, yes before no, and each half likewise. `c` doesn't change an arrow's age.
 - A case in which several arrows apply names them all and picks none. It doesn't fall back on an outer arrow. A box's one problem for an event lists just the arrows that compete.
 - A line that's too long wraps in the lists of problems, changes and arrows. A change leaves out the cases that are the same before and after.

@@ -15,7 +15,7 @@ arrows are highlighted as you draw.
 ```
 
 `●` marks a box's start state, `?2` counts unanswered events, and `✗` marks a competing arrow.
-No name is refused for looking like a mark, so one such as `✗go` or `B ?2` can mislead in the
+No name is refused for looking like one of those, so one such as `✗go` or `B ?2` can mislead in the
 drawing. The list of problems decides.
 
 ## Conditions and actions
@@ -31,6 +31,10 @@ into cases, and the other half of an "if" shows up as unanswered if nothing cove
 Round brackets are only part of a fact's name, as in `len(data) > 0`, and can't group facts. So a
 prompt refuses a fact whose round brackets don't pair up, as in `not (x and y)`. A file that already
 has one still opens, and that condition is still the facts `(x` and `y)`.
+
+A condition and an action have their own fields, so a prompt refuses a new event whose name has `[`,
+`]` or ` / `, as in `go [x]`. A file that already has one still opens. There it's an event apart from
+`go`, and its arrows don't compete with those of `go` until you merge the two.
 
 Two arrows from one box compete just when their conditions can hold together. On the screen, a split
 entry is one cell, such as `2 cases`, with `?` if any is unanswered and `✗` if arrows compete in any.
@@ -130,6 +134,7 @@ Only tested:
   model: the states, arrows, table, problems and changes.
 - That an entry is split on just the facts that its answer depends on, and in the right order.
 - Reading a condition from its text, and refusing a bad one, a ninth fact or a copy of an arrow.
+- That a prompt refuses a label as a new event's name.
 - That a rename becomes a merge just when another event has the name, that merged arrows keep their
   age and leave no copies, and that a merge is refused just for a ninth fact.
 - The drawing. Tests follow each arrow through the text and read each box's marks, and compare what
@@ -146,4 +151,4 @@ Only tested:
   a joiner or a selector that follows a character outside ASCII is kept, and makes a different name.
 
 Checked as it runs: a file is opened by making the edits that would build it, so one that breaks a
-rule is refused. The rule about round brackets is for prompts alone.
+rule is refused. The rules about round brackets and an event's name are for prompts alone.

@@ -23,6 +23,11 @@ pub type Purpose =
   | ignored_event(from: Size)
   | arrow_clauses(from: Size, index: Size)
 
+table names_event(purpose: Purpose) -> Bool {
+  :new_event or :event_name(_) or :arrow_event(_) or :ignored_event(_) => true
+  :new_state(_) or :state_name(_) or :arrow_clauses(_, _)              => false
+}
+
 // Only a prompt for an arrow shows `clauses`.
 pub data Prompt { purpose: Purpose, typed: Text, clauses: Clauses = Clauses {}, problem: Text = "" }
 
@@ -256,6 +261,7 @@ pub fn App.answer(edit self, prompt: Prompt) {
   name = prompt.typed
   {
     conditions.check_brackets(prompt.clauses.condition)
+    if names_event(prompt.purpose) { @editor.current.diagram.check_event_name(name) }
     match prompt.purpose {
       :new_state(parent) => @try_edit(:add_state(name, parent))
       :state_name(at) => @try_edit(:rename_state(at, name))

@@ -68,6 +68,7 @@ pub type Refusal =
   | bad_condition(Mistake)
   | state_exists(Text)
   | event_exists(Text)
+  | label_as_event
   | arrow_exists
   | too_many_facts(event: Text)
   | inside_itself
@@ -78,6 +79,8 @@ pub fn Refusal.message(self) -> Text {
     :bad_condition(mistake) => mistake.message()
     :state_exists(name) => "There's already a state named {name}."
     :event_exists(name) => "There's already an event named {name}."
+    :label_as_event =>
+      `Conditions and actions have their own fields. An event's name can't have [, ] or " / ".`
     :arrow_exists => "That arrow is already there."
     :too_many_facts(event) => "The arrows for {event} can name at most {max_facts} different facts."
     :inside_itself => "A box can't go inside itself."
@@ -286,6 +289,14 @@ pub fn Diagram.add_state(edit self, typed_name: Str, parent: Size?) -> Size {
   (_, end) = @inside(parent)
   @states.insert(end, State { name, depth: @depth_inside(parent), slot })
   end
+}
+
+// Refuses a new name that would read like another event with a condition or an action. This is for
+// prompts alone, since a file may have such an event already.
+pub fn Diagram.check_event_name(self, typed_name: Str) {
+  name = clean_name(typed_name)
+  is_label = name.has('[') or name.has(']') or name.contains(" / ")
+  if is_label and not @events.has(name) { fail Refusal.label_as_event }
 }
 
 pub fn Diagram.add_event(edit self, typed_name: Str) {

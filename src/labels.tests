@@ -1,5 +1,4 @@
 // An event's name that reads like a whole label, with a condition or an action.
-import ./analysis { Analysis }
 import ./diagram { Diagram }
 import ./driver { Driver, down, right }
 import ./file_format
