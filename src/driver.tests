@@ -9,6 +9,8 @@ pub const up = "\x1b[A"
 pub const down = "\x1b[B"
 pub const right = "\x1b[C"
 pub const left = "\x1b[D"
+pub const page_up = "\x1b[5~"
+pub const page_down = "\x1b[6~"
 pub const escape = "\x1b"
 
 pub data Driver { app: App, session: ui.Session, frame: Frame }
@@ -27,6 +29,11 @@ pub fn Driver.new(take drawn: Diagram, size: (Int, Int) = (80, 24)) -> Driver {
 pub fn Driver.press(edit self, keys: Str) {
   @session.send_keys(keys)
   @frame = @session.render((edit provider) => with ui.View = edit provider { view.show(edit @app) })
+}
+
+pub fn Driver.resize(edit self, size: (Int, Int)) {
+  @session.resize(size)
+  @press("")
 }
 
 pub fn Driver.shows(self, text: Str) -> Bool { @frame.text().contains(text) }

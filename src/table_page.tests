@@ -1,6 +1,6 @@
 import ./captions
 import ./diagram
-import ./driver { Driver, down, escape, left, right }
+import ./driver { Driver, down, escape, left, right, up }
 import ./samples { build, link }
 
 test "the table has every entry, and says which are inherited or unreachable" {
@@ -153,4 +153,49 @@ test "a case that's taller than the screen can be read to its end" {
   expect not screen.shows("then")
   screen.press("\x1b[6~".repeat(3))
   expect rows_in_dialog(screen).ends_with("thenclose")
+}
+
+// Returns the numbers of the states S1, S2 and so on whose rows are in sight.
+fn rows_in_sight(screen: Driver) -> List<Int> {
+  screen.frame.text().lines().filter_map(line => {
+    (name, _) = (try line.strip_prefix("S")).cut(' ')
+    name.to_int()
+  })
+}
+
+// Returns the number that follows this mark, if it's on the screen.
+fn counted(screen: Driver, mark: Str) -> Int? {
+  (_, rest) = screen.frame.text().cut_text("{mark} ")
+  (number, _) = (try rest).cut_text(" more")
+  number.to_int() else panic("a mark has a number")
+}
+
+fn has_no_mark(screen: Driver) -> Bool { not screen.shows("▲") and not screen.shows("▼") }
+
+fn twenty_rows() -> Driver {
+  var screen = Driver.new(build([]))
+  for number in 1..=20 { screen.press("nS{number}\r") }
+  screen.press("2ego\r")
+  screen
+}
+
+test "the rows that are out of sight are counted" {
+  var screen = twenty_rows()
+  expect screen.shows("▲") and not screen.shows("▼")
+  for _ in 0..19 {
+    screen.press(up)
+    hidden = (counted(screen, "▲") else 0) + (counted(screen, "▼") else 0)
+    expect rows_in_sight(screen).size + hidden == 20
+  }
+
+  expect screen.shows("▼") and not screen.shows("▲")
+}
+
+test "rows come back into sight when the terminal grows, or when others are deleted" {
+  var screen = twenty_rows()
+  screen.resize((80, 50))
+  expect rows_in_sight(screen).size == 20 and has_no_mark(screen)
+  screen.resize((80, 24))
+  screen.press("1" + "d".repeat(14) + "2")
+  expect rows_in_sight(screen) == [1, 2, 3, 4, 5, 6] and has_no_mark(screen)
 }
