@@ -1,6 +1,6 @@
 import ./captions
 import ./diagram
-import ./driver { Driver, down, escape, left, right, up }
+import ./driver { Driver, down, escape, left, page_down, page_up, right, up }
 import ./samples { build, link }
 
 test "the table has every entry, and says which are inherited or unreachable" {
@@ -198,4 +198,55 @@ test "rows come back into sight when the terminal grows, or when others are dele
   screen.resize((80, 24))
   screen.press("1" + "d".repeat(14) + "2")
   expect rows_in_sight(screen) == [1, 2, 3, 4, 5, 6] and has_no_mark(screen)
+}
+
+// The lowest of these leaves the table two lines.
+type Height = Int where 8 <= it <= 30
+type StateCount = Int where 1 <= it <= 16
+type Motion = up | down | page_up | page_down | delete | undo | resize(Height)
+type Motions = List<Motion> where it.size <= 12
+
+fn expect_every_row_accounted_for(screen: Driver) {
+  cursor = screen.app.table_cursor() else return
+  rows = screen.app.editor.current.grid.rows.map(row => row.state)
+  (above, below) = (counted(screen, "▲"), counted(screen, "▼"))
+  expect above != 0 and below != 0
+
+  shown = rows[(above else 0)..rows.size - (below else 0)]
+  expect rows_in_sight(screen).map(number => "S{number}") == shown
+  expect shown.has(rows[cursor.y]) and screen.highlighted().trim() == "? unanswered"
+
+  lines = screen.frame.text().lines()
+  panel = lines.find_where(line => line.starts_with("╭")) else panic("there's a panel below")
+  page = lines[screen.page_top()..panel]
+  expect page.count(line => line.contains("? unanswered")) == shown.size
+  if shown.size < rows.size {
+    expect rows.size >= page.size and not page.any(line => line.is_blank())
+  }
+}
+
+test "every row is in sight or counted, and none is hidden while there's room" (
+  count: StateCount,
+  height: Height,
+  motions: Motions,
+) {
+  var drawn = build([])
+  for number in 1..=count { _ = drawn.add_state("S{number}", none) }
+  drawn.add_event("go")
+  var screen = Driver.new(drawn, (80, height))
+  screen.press("2" + each("", down.repeat(count)))
+  expect_every_row_accounted_for(screen)
+  for motion in motions {
+    match motion {
+      :up => screen.press(up)
+      :down => screen.press(down)
+      :page_up => screen.press(page_up)
+      :page_down => screen.press(page_down)
+      :delete => screen.press("1d2")
+      :undo => screen.press("u")
+      :resize(rows) => screen.resize((80, rows))
+    }
+
+    expect_every_row_accounted_for(screen)
+  }
 }
