@@ -18,6 +18,7 @@
 10. A merge loses nothing that an arrow said, and leaves every other event's entries as they were.
 11. A merge lists exactly the entries that changed, and one undo brings both events back as they were.
 12. An export that I've changed is never replaced without a warning first.
+13. Every row of the table is in sight or counted.
 
 ## Other rules
 - Each box has a start state, and an arrow to an outer box leads there. The top level's start state is where the protocol begins.
@@ -31,6 +32,7 @@
 - A line that's too long wraps in the lists of problems, changes and arrows. A change leaves out the cases that are the same before and after.
 - An entry with unanswered cases is one problem, which lists them, and counts once in its box and in the total.
 - In the table, `a` and `i` give the new arrow the condition of the entry's first unanswered case, if any. Enter shows the box of its first case that has one.
+- No row of the table is out of sight while there's room for it. The line below the rows counts any that are, as `▲ 5 more` and `▼ 5 more`, and PgUp and PgDn move by the rows in sight. On a page of one or two lines, the cursor's row comes first, then the marks, and then the events' names.
 - A box can ignore an event, which answers it. That counts as an arrow in every rule.
 - An arrow is written below the drawing only when there's no room for its line, and that's enough.
 - There's no limit on a diagram's size, and the redraw times in README.md are acceptable.

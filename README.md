@@ -61,6 +61,8 @@ have been edited, or is another diagram's, `w` only warns, and a second `w` repl
 | Table | Arrows choose an entry, `a` answers it with an arrow, `i` ignores it, Enter shows its source |
 | | `v` read all of its cases, `e` new event, `r` rename the event or merge it, `d` delete it |
 
+If the table's rows don't all fit, `▲ 5 more` and `▼ 5 more` count those above and below.
+
 To drag, press `m`, choose a box (or `t` for the top level), and press Enter. The mouse drags too.
 The entries that would change are listed on the way, and those that did are marked `*` in the table.
 

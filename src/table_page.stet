@@ -18,6 +18,9 @@ const max_cell_width = 32
 // Each cell has a mark before it if it has just changed, and a gap after it.
 const cell_margin = 3
 
+// The rows `first..end` are in sight, from the page's line `top` down.
+data Sight { first: Size, end: Size, top: Size }
+
 pub fn show(edit app: App) {
   current = copy app.editor.current
   if app.mode is :browsing and ui.is_pressed(:char('e')) { app.ask(:new_event) }
@@ -32,13 +35,14 @@ pub fn show(edit app: App) {
   }
 
   ui.with_size((columns, rows) => {
-    scroll_to(edit app.table_origin, current.value, cursor, Extent {
-      width: columns,
-      height: rows - 1,
-    })
+    sight = visible_rows(current.grid.rows.size, app.table_origin.y, cursor.y, rows)
+    app.table_origin = Point {
+      x: first_column(current.value, app.table_origin.x, cursor.x, columns),
+      y: sight.first,
+    }
 
-    ui.canvas((edit frame) => paint(edit frame, app, cursor))
-    if app.mode is :browsing { cursor_keys(edit app, cursor, rows - 1) }
+    ui.canvas((edit frame) => paint(edit frame, app, cursor, sight))
+    if app.mode is :browsing { cursor_keys(edit app, cursor, sight.end - sight.first) }
   })
 
   if app.mode is :browsing { editing_keys(edit app, current.value, cursor) }
@@ -62,58 +66,86 @@ fn cell_width(analyzed: Analysis, column: Int) -> Size {
   min(max(widths.max() else 0, tui.display_width(analyzed.grid.events[column])), max_cell_width)
 }
 
-// Moves the first row and column that are shown as little as it takes to show the cursor.
-fn scroll_to(edit origin: Point, analyzed: Analysis, cursor: Point, window: Extent) {
-  origin.y = min(max(origin.y, cursor.y + 1 - window.height), cursor.y)
+// Scrolls from `was_first` as little as it takes to show the cursor and to fill the page.
+fn visible_rows(count: Size, was_first: Int, cursor: Int, height: Size) -> Sight {
+  require 0 <= cursor < count
+  claim result.first <= cursor < result.end <= count
 
-  var first = cursor.x
-  var used = heading_width(analyzed, window.width) + cell_margin + cell_width(analyzed, first)
-  while first > origin.x {
+  // Rows are hidden only if they don't all fit, and then just one line is left, for the marks.
+  spec in_sight = result.end - result.first
+  claim if in_sight < count and height >= 2 {
+    count >= height and result.top + in_sight + 1 == height
+  }
+
+  claim if in_sight == count and height >= 1 { result.top + in_sight <= height }
+
+  // On the lowest pages, the events' names give way to the cursor's row and the marks.
+  top = if height > min(count, 2) { 1 } else { 0 }
+  shown = if top + count <= height { count } else { max(height - top - 1, 1) }
+  first = was_first.clamp(max(cursor + 1 - shown, 0), min(cursor, count - shown))
+  Sight { first, end: first + shown, top }
+}
+
+// Scrolls from `was_first` as little as it takes to show the cursor.
+fn first_column(analyzed: Analysis, was_first: Int, cursor: Int, columns: Int) -> Int {
+  var first = cursor
+  var used = heading_width(analyzed, columns) + cell_margin + cell_width(analyzed, first)
+  while first > was_first {
     used += cell_margin + cell_width(analyzed, first - 1)
-    if used > window.width { break }
+    if used > columns { break }
     first -= 1
   }
 
-  origin.x = first
+  first
 }
 
-fn paint(edit frame: Frame, app: App, cursor: Point) {
+fn paint(edit frame: Frame, app: App, cursor: Point, sight: Sight) {
   analyzed = app.editor.current.value
   origin = app.table_origin
-  rows = analyzed.grid.rows[origin.y..].first_items(max(frame.rows - 1, 0))
+  rows = analyzed.grid.rows[sight.first..sight.end]
+  names_line = sight.top - 1
   changed = Set.of(app.editor.changes.value.map(change => (change.state, change.event)))
 
   var x = heading_width(analyzed, frame.columns)
   for index, row in rows {
     Phrase { text, role } = heading(analyzed, row)
-    frame.put(0, index + 1, tui.truncate(text, x), palette.style_of(role))
+    frame.put(0, sight.top + index, tui.truncate(text, x), palette.style_of(role))
   }
 
   for column in origin.x..analyzed.grid.events.size {
     x += cell_margin
     if x >= frame.columns {
-      frame.put(frame.columns - 1, 0, "►", palette.muted)
+      frame.put(frame.columns - 1, names_line, "►", palette.muted)
       break
     }
 
     event = analyzed.grid.events[column]
     width = min(cell_width(analyzed, column), frame.columns - x)
-    frame.put(x, 0, tui.truncate(event, width), Style { bold: true, underline: true })
+    frame.put(x, names_line, tui.truncate(event, width), Style { bold: true, underline: true })
     for index, row in rows {
       Phrase { text, role } = details.entry_in(row.state, row.entries[column])
-      is_cursor = cursor == Point { x: column, y: origin.y + index }
-      frame.put(x, index + 1, tui.truncate(text, width), Style {
+      is_cursor = cursor == Point { x: column, y: sight.first + index }
+      frame.put(x, sight.top + index, tui.truncate(text, width), Style {
         ..palette.style_of(role),
         reverse: is_cursor,
       })
 
-      if changed.has((row.state, event)) { frame.put(x - 1, index + 1, "*", palette.changed) }
+      if changed.has((row.state, event)) {
+        frame.put(x - 1, sight.top + index, "*", palette.changed)
+      }
     }
 
     x += width
   }
 
-  if origin.x > 0 { frame.put(0, 0, "◄ {origin.x} more", palette.muted) }
+  if origin.x > 0 { frame.put(0, names_line, "◄ {origin.x} more", palette.muted) }
+  frame.put(0, sight.top + rows.size, row_marks(sight, analyzed.grid.rows.size), palette.muted)
+}
+
+fn row_marks(sight: Sight, count: Size) -> Text {
+  [("▲", sight.first), ("▼", count - sight.end)]
+    .filter_map(((mark, hidden)) => if hidden > 0 { "{mark} {hidden} more" } else { none })
+    .join("  ")
 }
 
 fn cursor_keys(edit app: App, cursor: Point, page_rows: Int) {

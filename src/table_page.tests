@@ -47,7 +47,7 @@ test "a large table scrolls to keep the cursor in view" {
   var screen = Driver.new(samples.tcp(), (50, 12))
   screen.press("2" + down.repeat(20) + right.repeat(20))
   expect screen.shows("TIME-WAIT on timeout") and screen.highlighted().trim() == "→ CLOSED"
-  screen.press("\x1b[5~\x1b[5~" + left.repeat(20))
+  screen.press(page_up.repeat(3) + left.repeat(20))
   expect screen.shows("CLOSED on listen") and screen.highlighted().trim() == "→ LISTEN"
   expect screen.frame.text().lines()[screen.page_top()].ends_with("►")
 }
@@ -248,5 +248,19 @@ test "every row is in sight or counted, and none is hidden while there's room" (
     }
 
     expect_every_row_accounted_for(screen)
+  }
+}
+
+test "PgUp and PgDn skip no row" {
+  var screen = twenty_rows()
+  screen.resize((80, 12))
+  for key in [page_up, page_down] {
+    var seen = Set.of(rows_in_sight(screen))
+    for _ in 0..5 {
+      screen.press(key)
+      seen.extend(rows_in_sight(screen))
+    }
+
+    expect seen.size == 20
   }
 }
