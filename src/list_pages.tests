@@ -36,3 +36,29 @@ test "a problem with many cases goes on to the next line" {
   screen.press("3")
   expect screen.shows("A doesn't answer go [window open and") and screen.shows("[not window open]")
 }
+
+test "a key that makes no edit leaves the last edit's changes and their marks" {
+  var screen = Driver.new(samples.tcp())
+  screen.press("d4")
+  listed = screen.frame.text()
+  expect listed.contains("The last edit changed 20 entries")
+
+  for (keys, panel) in [
+    ("s", "╭ Opening ─"),
+    ("r\r", "╭ Opening ─"),
+    ("mt\r", "╭ 0 entries changed ─"),
+    ("U", "╭ Opening ─"),
+  ] {
+    screen.press("1{keys}")
+    expect screen.shows(panel)
+    screen.press("4")
+    expect screen.frame.text() == listed
+    screen.press("2")
+    expect screen.frame.text().lines().any(line => line.starts_with("LISTEN") and line.has('*'))
+  }
+
+  screen.press("u")
+  expect screen.diagram() == samples.tcp()
+  screen.press("1\t\tr\x15Listen\r4")
+  expect screen.diagram().find("LISTEN") is none and screen.shows("The last edit changed 0 entries")
+}

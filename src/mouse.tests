@@ -61,6 +61,17 @@ test "a drop on itself, inside itself or off the drawing changes nothing" {
   expect screen.highlighted().trim() == "Open"
 }
 
+test "a state that's dropped where it was makes no edit" {
+  // These deletions leave an empty row of slots.
+  var screen = Driver.new(samples.build(["A", "B", "C", "D"], ["C go D"]))
+  screen.press("dd")
+  before = screen.diagram()
+  name = find(screen, "● C")
+  drag(edit screen, name, name.toward(:right, 6))
+  screen.press("4")
+  expect screen.shows("The last edit changed 1 entry") and screen.diagram() == before
+}
+
 test "Esc ends a drag even while the button is held" {
   var screen = Driver.new(link())
   (lost, open) = (find(screen, "Lost"), find(screen, "Open"))
