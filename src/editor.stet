@@ -148,24 +148,26 @@ spec fn remembers(
     and now[before.size].step == step
 }
 
-// An edit that leaves the diagram as it was isn't a step to undo.
+// A step that leaves the diagram as it was isn't an edit.
 pub fn Editor.apply(edit self, step: Edit) {
-  claim if fails { identical(self, old self) }
   claim succeeds == (edited(old @current.diagram, step) returns _)
-  claim if succeeds {
-    @current.diagram == edited(old @current.diagram, step) and @lists_changes(old self, step)
-  }
+  claim if succeeds { @current.diagram == edited(old @current.diagram, step) }
 
-  // The next undo comes back across this edit, and there's nothing to redo.
-  claim if @current.diagram == old @current.diagram {
-    @past == old @past and @future == old @future
-  } else {
-    remembers(@past, old @past, old @current.diagram, step) and @future.is_empty()
+  // Whatever makes no edit leaves the last one's changes, and what can be undone and redone.
+  claim if fails or @current.diagram == old @current.diagram { identical(self, old self) }
+
+  // The next undo comes back across an edit, and there's nothing to redo.
+  claim if @current.diagram != old @current.diagram {
+    @lists_changes(old self, step)
+      and remembers(@past, old @past, old @current.diagram, step)
+      and @future.is_empty()
   }
 
   // A drop changes just what its preview said that it would.
   claim if succeeds and step is :move_state(at, parent) {
-    if (old self).preview_move(at, parent) returns preview { @changes.value == preview }
+    if (old self).preview_move(at, parent) returns preview {
+      if @current.diagram == old @current.diagram { preview.is_empty() } else { @changes.value == preview }
+    }
   }
 
   drawn = edited(@current.diagram, step)

@@ -325,7 +325,7 @@ fn Session.expect_current(self) {
 }
 
 fn Session.take_step(edit self, step: Step) {
-  before = copy @versions[@at]
+  (before, listed) = (copy @versions[@at], copy @editor.changes.value)
   var after = copy before.model
   after.take_step(step)
   is_same = after.outline() == before.model.outline() and after.events == before.model.events
@@ -338,15 +338,18 @@ fn Session.take_step(edit self, step: Step) {
 
     @editor.apply(wanted)
   } catch _ {
-    expect is_same
+    expect is_same and @editor.changes.value == listed
     return @expect_current()
   }
 
-  expect_changes(@editor.changes.value, before.model, after, step)
   drawn = copy @editor.current.diagram
-  if not is_same or (step is :slide(_, _, _) and drawn != before.diagram) {
+  is_slide = step is :slide(_, columns, rows) and (columns, rows) != (0, 0)
+  if not is_same or (is_slide and drawn != before.diagram) {
+    expect_changes(@editor.changes.value, before.model, after, step)
     @at += 1
     @versions = @versions[..@at] + [Version { model: after, diagram: drawn, step }]
+  } else {
+    expect @editor.changes.value == listed
   }
 
   @expect_current()
