@@ -19,6 +19,7 @@
 11. A merge lists exactly the entries that changed, and one undo brings both events back as they were.
 12. An export that I've changed is never replaced without a warning first.
 13. Every row of the table is in sight or counted.
+14. Page 4 and the `*` marks always show the last edit, undo or redo that really happened.
 
 ## Other rules
 - Each box has a start state, and an arrow to an outer box leads there. The top level's start state is where the protocol begins.
@@ -44,8 +45,9 @@
 - Renaming an event to another's name merges it into that one, in one edit. Its arrows keep their box, target, condition, action and age. Its column goes, and the others keep their order. The cursor stays in its row, on the merged column, and the notice is `Merged rst into RST; u undoes that.` A new event, or a state, still can't have a name that's taken.
 - The first state in a box is its start state, and one that's moved in comes last. A notice says so when a move or a deletion changes where the protocol begins.
 - An entry has changed just when it's added or removed, or some combination of facts gets a different answer, however its cases are split. Renaming changes no entry, unless it merges two events.
+- A step that leaves the diagram as it was makes no edit. The panel below doesn't list the last edit's changes again, and after `m` and a drop into the same box it says `0 entries changed`.
 - Deleting a box deletes what's inside it, and the arrows that lead there. Undo goes back to when the file was opened.
-- A state that the mouse drops in the box it's already in goes to the place under the pointer. One that's dropped outside the drawing stays where it was, and so does one whose drag is ended by a click of another button.
+- A state that the mouse drops in the box it's already in goes to the place under the pointer, which makes no edit if that's its own. One that's dropped outside the drawing stays where it was, and so does one whose drag is ended by a click of another button.
 - A key that comes within 50 ms of Esc is read as Alt with that key, which edits the name in a prompt and does nothing elsewhere. That's timed as the keys come, even during a redraw.
 - After SIGTERM, SIGHUP, SIGINT or SIGQUIT, the program saves or rescues its edits and then ends by that signal, and a second one doesn't hurry it. A name that wasn't confirmed with Enter makes no edit. If the terminal takes no output for 5 s after the last save, the program ends without it.
 - Keys that are typed ahead after `q`, Ctrl-C or Ctrl-Z were meant for the shell, and make no edits.

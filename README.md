@@ -117,7 +117,8 @@ Edits:
   order. Every event apart from those two keeps its answers. A merge that's refused changes nothing.
 - An edit, an undo or a redo lists just the entries that changed, once each: those that were added or
   removed, or that answer some combination of facts differently. A merge lists its changes too, but a
-  plain rename lists none.
+  plain rename lists none. A step that's refused, or leaves the diagram as it was, keeps the last
+  edit's list.
 - A drag's preview is never out of date, and a drop into another box lists the same changes.
 - Undo goes back one edit at a time, and redo comes forward again. After a new edit, there's nothing
   to redo.

@@ -65,7 +65,7 @@ pub type App {
   // This is shown until the next key.
   pub notice: Text = "",
   // After an edit, the panel lists the entries that changed, until the cursor moves.
-  pub shows_changes: Bool = false,
+  pub panel_changes: Frozen<List<Change>>? = none,
   // The top left of the part of the drawing that's shown, which follows the cursor until the user
   // scrolls.
   pub origin: Point = Point { x: 0, y: 0 },
@@ -106,7 +106,7 @@ pub fn App.cursor(self) -> Size? {
 
 pub fn App.point_at(edit self, at: Size) {
   @follows_cursor = true
-  @shows_changes = false
+  @panel_changes = none
   match @mode {
     :aiming(from, draft, _) => @mode = :aiming(from, draft, at)
     :dragging(drag) => @drag_over(drag.state, at)
@@ -122,7 +122,7 @@ pub fn App.shown_page(self) -> Page {
 pub fn App.turn_to(edit self, page: Page) {
   @page = page
   @list_row = 0
-  @shows_changes = false
+  @panel_changes = none
 }
 
 // Returns the cursor's column and row in the table, or none if the table has no entries. If an
@@ -194,10 +194,13 @@ pub fn App.scroll(edit self, direction: Direction, cells: Int, window: Extent) {
 fn App.start(self) -> Text? { @editor.current.grid.rows.first()?.state }
 
 fn App.try_edit(edit self, step: Edit) {
-  start = @start()
+  (start, before) = (@start(), copy @editor.current)
   @editor.apply(step)
   @mode = :browsing
   @after_edit()
+
+  // If that made no edit, the editor's changes are those of an earlier one.
+  if @editor.current.diagram == before.diagram { @panel_changes = none }
 
   // No entry shows this, and moving one state can cause it.
   if step is :move_state(_, _) | :make_start(_) | :remove_state(_)
@@ -210,7 +213,7 @@ fn App.try_edit(edit self, step: Edit) {
 fn App.after_edit(edit self) {
   @grabbed = none
   @follows_cursor = true
-  @shows_changes = not @editor.changes.value.is_empty()
+  @panel_changes = if @editor.changes.value.is_empty() { none } else { @editor.changes }
 }
 
 // If the edit is refused, the mode stays, so that the user can choose again.
@@ -219,7 +222,9 @@ pub fn App.perform(edit self, step: Edit) {
     @editor.current.diagram == after and @mode is :browsing
   }
 
-  claim if step is :move_state(at, parent) {
+  claim if @editor.current.diagram == old @editor.current.diagram {
+    @editor.changes.value == old @editor.changes.value
+  } else if step is :move_state(at, parent) {
     if (old @editor).preview_move(at, parent) returns preview { @editor.changes.value == preview }
   }
 
@@ -309,15 +314,20 @@ pub fn App.drop(edit self) {
     if (old @editor).preview_move(drag.state, drag.over) returns _ {
       @editor.current.diagram
           == editor.edited(old @editor.current.diagram, :move_state(drag.state, drag.over))
-        and @editor.changes.value == listed.value
-        and @shows_changes
+        and @panel_changes is some(shown)
+        and shown.value == listed.value
+        and if @editor.current.diagram == old @editor.current.diagram {
+          listed.value.is_empty() and @editor.changes.value == old @editor.changes.value
+        } else {
+          @editor.changes.value == listed.value
+        }
     }
   }
 
-  :dragging(drag) = @mode else panic("only a state that's being dragged is dropped")
+  :dragging(drag) = copy @mode else panic("only a state that's being dragged is dropped")
   if drag.preview is :over_itself { return @cancel() }
   @perform(:move_state(drag.state, drag.over))
 
   // After a drop, it's worth saying even that nothing changed.
-  if @mode is :browsing { @shows_changes = true }
+  if @mode is :browsing and drag.preview is :changes(listed) { @panel_changes = listed }
 }

@@ -51,6 +51,9 @@ pub fn between(before: Table, after: Table) -> List<Change> {
     }
   }
 
+  // A table doesn't differ from itself.
+  claim if before == after { result.is_empty() }
+
   // None is listed twice.
   claim if is_grid(before) and is_grid(after) {
     result.all_distinct(change => (change.state, change.event))

@@ -15,9 +15,8 @@ import ./transitions { Table }
 pub fn show(app: App, height: Size) {
   if app.mode is :dragging(drag) {
     drag_panel(app, drag, height)
-  } else if app.shows_changes {
-    changes = app.editor.changes.value
-    changes_panel("{entries(changes.size)} changed", changes, height)
+  } else if app.panel_changes is some(changes) {
+    changes_panel("{entries(changes.value.size)} changed", changes.value, height)
   } else if app.shown_page() is :entries and app.table_cursor() is some(cursor) {
     entry_panel(app.editor.current.grid, cursor, height)
   } else if app.editor.selected is some(at) {

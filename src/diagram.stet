@@ -275,6 +275,9 @@ pub fn Diagram.set_slot(edit self, at: Size, slot: Slot) {
 
 // Moves a state this many columns right and rows down, as they're drawn.
 pub fn Diagram.slide(edit self, at: Size, columns: Int, rows: Int) {
+  // Renumbering the slots would count as an edit.
+  if columns == 0 and rows == 0 { return }
+
   @pack(@parent(at))
   slot = @states[at].slot
   @set_slot(at, Slot { column: slot.column + columns, row: slot.row + rows })

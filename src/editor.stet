@@ -166,15 +166,16 @@ pub fn Editor.apply(edit self, step: Edit) {
   // A drop changes just what its preview said that it would.
   claim if succeeds and step is :move_state(at, parent) {
     if (old self).preview_move(at, parent) returns preview {
-      if @current.diagram == old @current.diagram { preview.is_empty() } else { @changes.value == preview }
+      if @current.diagram == old @current.diagram {
+        preview.is_empty()
+      } else {
+        @changes.value == preview
+      }
     }
   }
 
   drawn = edited(@current.diagram, step)
-  if drawn == @current.diagram {
-    @changes = Frozen.of([])
-    return
-  }
+  if drawn == @current.diagram { return }
 
   selected = @selection_after(step, drawn)
   @past.push(@go_to(Version { diagram: drawn, selected, step }))
