@@ -11,6 +11,10 @@ pub const right = "\x1b[C"
 pub const left = "\x1b[D"
 pub const page_up = "\x1b[5~"
 pub const page_down = "\x1b[6~"
+pub const home = "\x1b[H"
+pub const end = "\x1b[F"
+pub const wheel_up = "\x1b[<64;5;5M"
+pub const wheel_down = "\x1b[<65;5;5M"
 pub const escape = "\x1b"
 
 pub data Driver { app: App, session: ui.Session, frame: Frame }

@@ -1,4 +1,5 @@
-import ./driver { Driver, down }
+import ./diagram { Diagram }
+import ./driver { Driver, down, end, page_down, up, wheel_down }
 import ./samples { build, link }
 
 test "a problem leads to its box, or to its entry" {
@@ -61,4 +62,106 @@ test "a key that makes no edit leaves the last edit's changes and their marks" {
   expect screen.diagram() == samples.tcp()
   screen.press("1\t\tr\x15Listen\r4")
   expect screen.diagram().find("LISTEN") is none and screen.shows("The last edit changed 0 entries")
+}
+
+// Returns the list's lines that are in sight, without the border and the scroll bar.
+fn lines_in_sight(screen: Driver) -> List<Text> {
+  screen.frame.text().lines().filter(line => line.starts_with("│")).map(line => {
+    chars = line.char_list()
+    Text(chars[2..chars.size - 3].map(char => "{char}").join("").trim())
+  })
+}
+
+// Whether this is in sight, however it's wrapped.
+fn is_in_sight(screen: Driver, text: Str) -> Bool {
+  lines_in_sight(screen).join(" ").contains(text)
+}
+
+// Presses the key until each text has been in sight, in turn.
+fn expect_to_reach(edit screen: Driver, key: Str, texts: [Text]) {
+  var presses = 0
+  for text in texts {
+    while not is_in_sight(screen, text) {
+      expect presses < 60
+      screen.press(key)
+      presses += 1
+    }
+  }
+}
+
+// Returns the conditions of the 16 cases that P's arrows make, in order.
+fn guarded_cases() -> List<Text> {
+  checks = ["checksum valid", "seq in window", "ack acceptable", "security matches"]
+  List.filled_by(16, number => {
+    terms = List.filled_by(4, at => {
+      if (number >> (3 - at)) % 2 == 1 { "not {checks[at]}" } else { Text(checks[at]) }
+    })
+
+    "[" + terms.join(" and ") + "]"
+  })
+}
+
+fn guarded_box() -> Diagram {
+  build(
+    ["P/A", "P/A2", "Q/B"],
+    [
+      "P segment [not checksum valid] / drop",
+      "P segment [not seq in window] / drop",
+      "P segment [not ack acceptable] / drop",
+      "P segment [not security matches] / drop",
+      "Q segment B",
+    ],
+  )
+}
+
+const last_case =
+  "[not checksum valid and not seq in window and not ack acceptable and not security matches]"
+
+test "a change that's taller than the page can be read to its end, and back" {
+  var screen = Driver.new(guarded_box())
+  screen.press("\tm\t\t\r4")
+  key = each(down, page_down, wheel_down, end)
+  if key == end { screen.press(end) } else { expect_to_reach(edit screen, key, guarded_cases()) }
+  expect is_in_sight(screen, last_case)
+  expect_to_reach(edit screen, up, ["A on segment: → B (from Q)"])
+}
+
+test "no case of two such changes is skipped" {
+  var screen = Driver.new(guarded_box())
+  screen.press("d4")
+  cases = guarded_cases()
+  first: List<Text> = ["A on segment: not in the table"]
+  second: List<Text> = ["A2 on segment: not in the table"]
+  expect_to_reach(edit screen, each(down, page_down, wheel_down), first + cases + second + cases)
+}
+
+fn with_tall_problem() -> Driver {
+  var screen = Driver.new(
+    build(
+      ["A"],
+      [
+        "A segment [checksum valid and timestamp fresh]",
+        "A segment [seq in window and window open]",
+        "A segment [ack acceptable and syn set]",
+        "A segment [security matches and fin set]",
+      ],
+    )
+  )
+  screen.press("3")
+  screen
+}
+
+test "a problem that's taller than the page can be read to its end" {
+  var screen = with_tall_problem()
+  cases = screen.app.editor.current.problems.unanswered[0].conditions.map(gap => "[{gap.text()}]")
+  expect cases.size == 16 and cases[15] == last_case
+  expect_to_reach(edit screen, each(down, page_down, wheel_down), cases)
+}
+
+test "End shows the end of the last problem, and Enter goes to its entry" {
+  var screen = with_tall_problem()
+  screen.press(end)
+  expect is_in_sight(screen, last_case)
+  screen.press("\r")
+  expect screen.app.page is :entries and screen.shows("A on segment (event 1 of 1)")
 }
