@@ -1,5 +1,5 @@
 import ./diagram { Diagram }
-import ./driver { Driver, down, end, page_down, up, wheel_down }
+import ./driver { Driver, down, end, home, page_down, page_up, up, wheel_down, wheel_up }
 import ./samples { build, link }
 
 test "a problem leads to its box, or to its entry" {
@@ -164,4 +164,102 @@ test "End shows the end of the last problem, and Enter goes to its entry" {
   expect is_in_sight(screen, last_case)
   screen.press("\r")
   expect screen.app.page is :entries and screen.shows("A on segment (event 1 of 1)")
+}
+
+type WordCount = Int where 1 <= it <= 40
+type WordCounts = List<WordCount> where 1 <= it.size <= 8
+type Columns = Int where 20 <= it <= 50
+type Rows = Int where 6 <= it <= 20
+
+// Opens a page with an item for each count, which has that many words such as #2.0 and #2.1.
+fn with_items(counts: [WordCount], page: Str, size: (Int, Int)) -> Driver {
+  var drawn = build([])
+  for item, count in counts {
+    drawn.add_event(List.filled_by(count, word => "#{item}.{word}").join(" "))
+  }
+
+  var screen = Driver.new(drawn, size)
+  screen.press("nA\r{page}")
+  screen
+}
+
+fn marked_words(text: Str) -> List<Text> {
+  text.words().filter(word => word.starts_with("#")).map(word => Text(word.trim_suffix(":")))
+}
+
+fn words_in_sight(screen: Driver) -> List<Text> { marked_words(lines_in_sight(screen).join(" ")) }
+
+// Returns the words that are in sight at some time, as the key is pressed until it does nothing.
+fn words_seen(edit screen: Driver, key: Str) -> Set<Text> {
+  var seen = Set<Text>()
+  loop {
+    seen.extend(words_in_sight(screen))
+    before = (screen.frame.text(), screen.highlighted())
+    screen.press(key)
+    if (screen.frame.text(), screen.highlighted()) == before { return seen }
+  }
+}
+
+test "each way of scrolling reaches every line, in both directions" (
+  counts: WordCounts,
+  columns: Columns,
+  rows: Rows,
+) {
+  var screen = with_items(counts, each("3", "4"), (columns, rows))
+  (forward, back) = each((down, up), (page_down, page_up), (wheel_down, wheel_up))
+  top = screen.frame.text()
+  expect words_seen(edit screen, forward).size == counts.sum()
+  bottom = screen.frame.text()
+  expect words_seen(edit screen, back).size == counts.sum() and screen.frame.text() == top
+
+  screen.press(end)
+  expect screen.frame.text() == bottom
+  screen.press(home)
+  expect screen.frame.text() == top
+}
+
+type Motion = key(u8) | click(Rows) | resize(Columns, Rows)
+type Motions = List<Motion> where it.size <= 12
+
+test "the chosen item is always in sight, and Enter goes to it" (
+  counts: WordCounts,
+  motions: Motions,
+) {
+  keys = [down, up, page_down, page_up, wheel_down, wheel_up, home, end]
+  var screen = with_items(counts, each("3", "4"), (40, 12))
+  for motion in motions {
+    match motion {
+      :key(choice) => screen.press(keys[choice % keys.size])
+      :click(row) => screen.press("\x1b[<0;5;{row}M\x1b[<0;5;{row}m")
+      :resize(columns, rows) => screen.resize((columns, rows))
+    }
+
+    // No line is blank while another is out of sight.
+    expect not lines_in_sight(screen).has("") or words_in_sight(screen).size == counts.sum()
+    expect not screen.highlighted().is_blank()
+  }
+
+  chosen = marked_words(screen.highlighted())
+  screen.press("\r")
+  expect screen.app.page is :entries
+  expect chosen.all(word => word.starts_with("#{screen.app.table_column}."))
+}
+
+test "among short items, the keys, the wheel and a click move the choice" {
+  var screen = with_items(List.filled(50, 1), "3", (80, 24))
+  for (key, item) in [
+    (down, 1),
+    (page_down, 20),
+    (page_down, 39),
+    (wheel_down, 40),
+    (page_up, 21),
+    (up, 20),
+    ("\x1b[<0;5;8M", 25),
+    (end, 49),
+    (wheel_up, 48),
+    (home, 0),
+  ] {
+    screen.press(key)
+    expect marked_words(screen.highlighted()) == ["#{item}.0"] and screen.shows("┃")
+  }
 }
