@@ -127,8 +127,7 @@ What the proofs leave out:
 - They don't know what a fact means, and take it that any combination can hold at any time. So
   `n > 0` and `n = 0` count as able to hold together. Arrows with those conditions compete, and a
   state counts as reachable even if the only way there needs both.
-- They're about what the program works out, and not how it's drawn or put into words. One fault is
-  known there: a change that's taller than the Changes page can't be scrolled to its end.
+- They're about what the program works out, and not how it's drawn or put into words.
 - They rule out a panic only in building the table.
 
 Only tested:

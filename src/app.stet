@@ -5,6 +5,7 @@ import ./diagram { Arrow, Clauses, Diagram }
 import ./editor { Edit, Editor }
 import ./geometry { Direction, Extent, Point, Rect }
 import ./navigation
+import ./scrolling { Place }
 
 pub table Page | title: Str | key: Char {
   drawing      | "Drawing"  | '1'
@@ -75,7 +76,7 @@ pub type App {
   // The first column and row of the table that are shown, and the column of its cursor.
   pub table_origin: Point = Point { x: 0, y: 0 },
   pub table_column: Size = 0,
-  pub list_row: Size = 0,
+  pub list_place: Place = Place {},
 }
   // A preview is worked out once for each box that the state is over, but it's never out of date.
   claim if @mode is :dragging(drag) {
@@ -121,7 +122,7 @@ pub fn App.shown_page(self) -> Page {
 
 pub fn App.turn_to(edit self, page: Page) {
   @page = page
-  @list_row = 0
+  @list_place = Place {}
   @panel_changes = none
 }
 

@@ -13,9 +13,11 @@ pub const page_up = "\x1b[5~"
 pub const page_down = "\x1b[6~"
 pub const home = "\x1b[H"
 pub const end = "\x1b[F"
-pub const wheel_up = "\x1b[<64;5;5M"
-pub const wheel_down = "\x1b[<65;5;5M"
 pub const escape = "\x1b"
+
+// The pointer is on a row that even the lowest list covers.
+pub const wheel_up = "\x1b[<64;5;4M"
+pub const wheel_down = "\x1b[<65;5;4M"
 
 pub data Driver { app: App, session: ui.Session, frame: Frame }
 

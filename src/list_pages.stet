@@ -2,7 +2,7 @@
 import extra/term_ui as ui
 import ./app { App }
 import ./details
-import ./palette
+import ./phrase_list
 import ./report
 
 pub fn problems(edit app: App) {
@@ -12,10 +12,10 @@ pub fn problems(edit app: App) {
       return ui.label("Every event is answered once, and every state can be reached.")
     }
 
-    app.list_row =
-      ui.list("problems", findings.size, app.list_row, at => palette.show(findings[at].phrase))
+    phrase_list.show("problems", findings.size, edit app.list_place, at => findings[at].phrase)
     if ui.is_pressed(:enter) {
-      app.go_to(findings[app.list_row].state, findings[app.list_row].event)
+      chosen = findings[app.list_place.item]
+      app.go_to(chosen.state, chosen.event)
     }
   })
 }
@@ -26,14 +26,15 @@ pub fn changes(edit app: App) {
   ui.panel("The last edit changed {details.entries(count)}", height: :fill, padding: (1, 0), () => {
     if count == 0 { return }
 
-    app.list_row = ui.list(
+    phrase_list.show(
       "changes",
       count,
-      app.list_row,
-      at => palette.show(details.change_phrase(changed.value[at])),
+      edit app.list_place,
+      at => details.change_phrase(changed.value[at]),
     )
     if ui.is_pressed(:enter) {
-      app.go_to(changed.value[app.list_row].state, changed.value[app.list_row].event)
+      chosen = changed.value[app.list_place.item]
+      app.go_to(chosen.state, chosen.event)
     }
   })
 }

@@ -263,3 +263,9 @@ test "among short items, the keys, the wheel and a click move the choice" {
     expect marked_words(screen.highlighted()) == ["#{item}.0"] and screen.shows("┃")
   }
 }
+
+test "a list doesn't move while the keys are shown over it" {
+  var screen = with_items([1, 1, 1], "3", (80, 40))
+  screen.press("?" + each(down, wheel_down, "\x1b[<0;5;4M\x1b[<0;5;4m") + "?")
+  expect marked_words(screen.highlighted()) == ["#0.0"]
+}
