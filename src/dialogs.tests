@@ -129,3 +129,20 @@ test "the list of arrows shows how long labels differ" {
   screen.press(each("c", "x"))
   expect screen.shows("early] → B") and screen.shows("late] → A")
 }
+
+test "a label that's taller than the list of arrows can be read to its end" {
+  long = "send ACK, ".repeat(100)
+  drawn = build(["A", "B"], ["A go B / {long}early", "A go A / {long}late"])
+  var screen = Driver.new(drawn, each((80, 24), (40, 9)))
+  screen.press("x")
+  for ending in ["early", "late"] {
+    for _ in 0..40 {
+      if not screen.highlighted().contains(ending) { screen.press(down) }
+    }
+
+    expect screen.highlighted().contains(ending)
+  }
+
+  screen.press("\r")
+  expect screen.diagram().states[0].arrows == drawn.states[0].arrows[..1]
+}
