@@ -31,7 +31,7 @@
 - An answer is the result, with its actions, and the box that it comes from. Competing arrows are named oldest first, and in another order they're a different answer. An entry's facts are ordered as its arrows first name them, innermost box first, and then oldest arrow first. It's split into cases on the first fact that the answer depends on, yes before no, and each half likewise. `c` doesn't change an arrow's age.
 - A case in which several arrows apply names them all and picks none. It doesn't fall back on an outer arrow. A box's one problem for an event lists just the arrows that compete.
 - A line that's too long wraps in the lists of problems, changes and arrows. A change leaves out the cases that are the same before and after.
-- In a list of problems or changes, Up, Down and the wheel choose the next item, but first scroll a line at a time through one that's taller than the list. PgUp and PgDn go up to a page, and skip no line. End shows the last line.
+- In a list of problems, changes or arrows, Up, Down and the wheel choose the next item, but first scroll a line at a time through one that's taller than the list. PgUp and PgDn go up to a page, and skip no line. End shows the last line.
 - An entry with unanswered cases is one problem, which lists them, and counts once in its box and in the total.
 - In the table, `a` and `i` give the new arrow the condition of the entry's first unanswered case, if any. Enter shows the box of its first case that has one.
 - No row of the table is out of sight while there's room for it. The line below the rows counts any that are, as `▲ 5 more` and `▼ 5 more`, and PgUp and PgDn move by the rows in sight. On a page of one or two lines, the cursor's row comes first, then the marks, and then the events' names.

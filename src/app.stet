@@ -52,7 +52,7 @@ pub type Mode =
   | naming(Prompt)
   | aiming(from: Size, draft: Arrow, to: Size)
   | dragging(Drag)
-  | choosing_arrow(Errand, from: Size, index: Size)
+  | choosing_arrow(Errand, from: Size, Place)
   | reading_cases(cursor: Point)
   | reading_help
 

@@ -7,7 +7,9 @@ import ./diagram { Clauses }
 import ./editor { Editor }
 import ./geometry { Point }
 import ./palette
+import ./phrase_list
 import ./report
+import ./scrolling { Place }
 
 const help = """
   Anywhere   1 2 3 4  drawing, table, problems, changes
@@ -32,7 +34,7 @@ const help = """
 pub fn show(edit app: App) {
   match app.mode {
     :naming(prompt) => name_dialog(edit app, prompt)
-    :choosing_arrow(errand, from, index) => arrow_dialog(edit app, errand, from, index)
+    :choosing_arrow(errand, from, place) => arrow_dialog(edit app, errand, from, place)
     :reading_cases(cursor) => cases_dialog(edit app, cursor)
     :reading_help => help_dialog(edit app)
     :browsing | :aiming(_, _, _) | :dragging(_) => {}
@@ -93,7 +95,7 @@ fn clause_inputs(edit clauses: Clauses) -> Bool {
   in_condition or in_action
 }
 
-fn arrow_dialog(edit app: App, errand: Errand, from: Size, index: Size) {
+fn arrow_dialog(edit app: App, errand: Errand, from: Size, take place: Place) {
   current = copy app.editor.current
   state = current.diagram.states[from]
   phrases = List.filled_by(state.arrows.size, at => details.arrow_phrase(state, at))
@@ -101,16 +103,24 @@ fn arrow_dialog(edit app: App, errand: Errand, from: Size, index: Size) {
   // Two arrows may differ only at the end of a long label, so none is cut short.
   width = ((phrases.map(phrase => phrase.width()).max() else 0) + 6).clamp(50, 78)
   ui.dialog("arrows", "{errand.title} an arrow from {state.name}", width: :fixed(width), () => {
-    chosen =
-      ui.list("arrows", phrases.size, index, height: :at_most(10), at => palette.show(phrases[at]))
+    ui.with_size(height: :fit, (columns, _) => {
+      rows = min(phrases.sum(phrase => phrase_list.line_count(phrase, columns)), 10)
+      phrase_list.show(
+        "arrows",
+        phrases.size,
+        edit place,
+        height: :at_most(rows),
+        at => phrases[at],
+      )
+    })
 
-    app.set_mode(:choosing_arrow(errand, from, chosen))
+    app.set_mode(:choosing_arrow(errand, from, place))
     ui.label("Enter {errand.name}  Esc cancel", style: palette.muted)
 
     if ui.is_pressed(:enter) {
       match errand {
-        :remove => app.perform(:remove_arrow(from, chosen))
-        :change => app.ask_for_clauses(from, chosen)
+        :remove => app.perform(:remove_arrow(from, place.item))
+        :change => app.ask_for_clauses(from, place.item)
       }
     }
 

@@ -7,6 +7,7 @@ import ./geometry { Direction, Extent, Rect }
 import ./mouse
 import ./navigation
 import ./palette
+import ./scrolling { Place }
 
 pub table arrow_key(direction: Direction) -> Key {
   :right => :right
@@ -142,7 +143,7 @@ fn editing_keys(edit app: App) {
     if state.arrows.is_empty() {
       app.notice = "No arrow leaves {state.name}."
     } else {
-      app.set_mode(:choosing_arrow(errand, at, 0))
+      app.set_mode(:choosing_arrow(errand, at, Place {}))
     }
   }
 

@@ -9,15 +9,21 @@ import ./scrolling { Place, Window }
 data Line { item: Size, phrase: Phrase }
 
 // Leaves `place` at an item that's in the list.
-pub fn show(name: Str, count: Size, edit place: Place, phrase_at: fn(Size) -> Phrase) {
+pub fn show(
+  name: Str,
+  count: Size,
+  edit place: Place,
+  height: ui.Length = :fill,
+  phrase_at: fn(Size) -> Phrase,
+) {
   require count > 0
 
   place.item = min(place.item, count - 1)
-  ui.control(name, width: :fill, height: :fill, _ => ui.with_size((columns, rows) => {
+  ui.control(name, width: :fill, _ => ui.with_size(height: height, (columns, rows) => {
     chosen = place.item
     lines = lines_near(chosen, count, rows, at => wrapped(at, phrase_at(at), columns))
     window = Window.new(lines.map(line => line.item), rows, place)
-    ui.canvas((edit frame) => {
+    ui.canvas(height: height, (edit frame) => {
       paint(edit frame, lines[window.top..].first_items(rows), chosen)
       if window.thumb(count) is some((first, end)) {
         for row in first..end { frame.put(columns - 1, row, "┃", palette.muted) }
@@ -38,6 +44,8 @@ pub fn show(name: Str, count: Size, edit place: Place, phrase_at: fn(Size) -> Ph
     })
   }))
 }
+
+pub fn line_count(phrase: Phrase, columns: Size) -> Size { wrapped(0, phrase, columns).size }
 
 // The last column is left for the scroll bar.
 fn wrapped(item: Size, phrase: Phrase, columns: Size) -> List<Line> {
