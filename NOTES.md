@@ -1,9 +1,8 @@
 # Notes
 
 ## Open questions about the spec
-- What if a merge would leave a box with two copies of one arrow? For now they become one, the older, since they say the same thing and a file with a copy doesn't open (rule 7).
-- What if the two events' arrows name more than eight facts between them? For now the merge is refused, since that file wouldn't open either.
-- May `c` keep a fact with unpaired round brackets that came from a file? For now it may not: the prompt refuses it, even if only the action was changed.
+- Is a slide by `H` `J` `K` `L` that moves nothing on the screen an edit (rule 14)? For now it is if it changes the slots in the file, so `u` undoes it and page 4 lists no entries.
+- What if the export is changed again between the warning and the second `w` (rule 12)? For now it's replaced, since the warning is still shown.
 
 ## Rules that must always hold
 1. For every combination of facts, exactly one case of each entry applies, and it gives the answer of the innermost box with an arrow whose condition holds.
@@ -26,7 +25,7 @@
 - Any arrow may have a condition and an action. An action is any text, cleaned as names are. One that's blank is no action, and a blank condition means always.
 - A condition is facts joined by `and`, each with or without `not`. A fact is a name without square brackets or the words `and`, `or`, `not` and `else`, in any letter case. Only spaces separate words, so `not-ready` and `and/or` are facts. Any combination of facts may hold at any time.
 - Any other condition is refused with the reason, in the prompt or in a file. So is one that names a fact twice, and a ninth different fact among one event's arrows in the whole diagram. When `c` changes an arrow, its old condition doesn't count.
-- A prompt also refuses a fact whose round brackets don't pair up, and says that brackets can't group facts. A file may have such a fact, and `a` and `i` in the table, which have no prompt, still answer its cases.
+- A prompt also refuses a fact whose round brackets don't pair up, and says that brackets can't group facts. A file may have such a fact, and `a` and `i` in the table, which have no prompt, still answer its cases. `c` refuses it, even if only the action was changed.
 - A prompt refuses to give an event a new name that has `[`, `]`, or a `/` with a space on each side, once it's cleaned. A file may have such an event, which can still be used, renamed and merged, in either direction.
 - An answer is the result, with its actions, and the box that it comes from. Competing arrows are named oldest first, and in another order they're a different answer. An entry's facts are ordered as its arrows first name them, innermost box first, and then oldest arrow first. It's split into cases on the first fact that the answer depends on, yes before no, and each half likewise. `c` doesn't change an arrow's age.
 - A case in which several arrows apply names them all and picks none. It doesn't fall back on an outer arrow. A box's one problem for an event lists just the arrows that compete.
@@ -44,6 +43,7 @@
 - A state is reachable if cases lead to it from the start, by any of the arrows that compete. An outer box is reachable if anything inside it is. An unreachable state's unanswered events still count.
 - An event keeps its column after its last arrow is removed, until it's deleted or merged in the table.
 - Renaming an event to another's name merges it into that one, in one edit. Its arrows keep their box, target, condition, action and age. Its column goes, and the others keep their order. The cursor stays in its row, on the merged column, and the notice is `Merged rst into RST; u undoes that.` A new event, or a state, still can't have a name that's taken.
+- Copies of one arrow that a merge would leave in a box become one, the older. A merge is refused if the two events' arrows name more than eight facts between them.
 - The first state in a box is its start state, and one that's moved in comes last. A notice says so when a move or a deletion changes where the protocol begins.
 - An entry has changed just when it's added or removed, or some combination of facts gets a different answer, however its cases are split. Renaming changes no entry, unless it merges two events.
 - A step that leaves the diagram as it was makes no edit. The panel below doesn't list the last edit's changes again, and after `m` and a drop into the same box it says `0 entries changed`.

@@ -123,6 +123,10 @@ Edits:
 - Undo goes back one edit at a time, and redo comes forward again. After a new edit, there's nothing
   to redo.
 
+The screen:
+- The rows that are picked for the table's page include the cursor's, and are all of them if they fit
+  below the events' names. Drawing them, and counting the rest, is only tested.
+
 What the proofs leave out:
 - They don't know what a fact means, and take it that any combination can hold at any time. So
   `n > 0` and `n = 0` count as able to hold together. Arrows with those conditions compete, and a
@@ -147,6 +151,7 @@ Only tested:
   table and problems of large diagrams, and of events with eight facts, against a second model.
 - Saving and opening, including a crash during a save, a save that fails after it has replaced the
   file, a full disk, several editors on one file, and that other files are left alone.
+- That every line of a long change, problem or arrow can be scrolled into sight in its list.
 - That `w` warns before it replaces an export that may have been edited.
 - That the edits which were typed ahead are saved when the terminal closes or a signal comes.
 - That names which differ only in invisible characters, or in the kind of space, are one name. But
