@@ -1,4 +1,5 @@
 // An event's name that reads like a whole label, with a condition or an action.
+import ./captions
 import ./diagram { Diagram }
 import ./driver { Driver, down, right }
 import ./file_format
@@ -68,6 +69,13 @@ test "a prompt makes an event just when its name can't be taken for a label" (ch
   expect screen.shows(reason) == is_label
 
   // No two lines of the table seem to be about one case.
-  cases = table_lines(screen.diagram(), "A |").map(line => Text(line.split_text(" | ").list()[1]))
+  grid = screen.app.editor.current.grid
+  var cases = List<Text>()
+  for column, entry in grid.rows[0].entries {
+    cases.append(
+      entry.cases.map(case => captions.with_condition(grid.events[column], case.condition))
+    )
+  }
+
   expect Set.of(cases).size == cases.size
 }
