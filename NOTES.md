@@ -1,9 +1,5 @@
 # Notes
 
-## Open questions about the spec
-- Is a slide by `H` `J` `K` `L` that moves nothing on the screen an edit (rule 14)? For now it is if it changes the slots in the file, so `u` undoes it and page 4 lists no entries.
-- What if the export is changed again between the warning and the second `w` (rule 12)? For now it's replaced, since the warning is still shown.
-
 ## Rules that must always hold
 1. For every combination of facts, exactly one case of each entry applies, and it gives the answer of the innermost box with an arrow whose condition holds.
 2. Two arrows for one event from the same box that can apply together are always reported, and neither is silently chosen. Nothing else is called competing.
@@ -46,7 +42,7 @@
 - Copies of one arrow that a merge would leave in a box become one, the older. A merge is refused if the two events' arrows name more than eight facts between them.
 - The first state in a box is its start state, and one that's moved in comes last. A notice says so when a move or a deletion changes where the protocol begins.
 - An entry has changed just when it's added or removed, or some combination of facts gets a different answer, however its cases are split. Renaming changes no entry, unless it merges two events.
-- A step that leaves the diagram as it was makes no edit. The panel below doesn't list the last edit's changes again, and after `m` and a drop into the same box it says `0 entries changed`.
+- A step that leaves the diagram as it was makes no edit, but a slide that changes the file is one, even if nothing moves on the screen. After a step that makes none, the panel below doesn't list the last edit's changes again, and after `m` and a drop into the same box it says `0 entries changed`.
 - Deleting a box deletes what's inside it, and the arrows that lead there. Undo goes back to when the file was opened.
 - A state that the mouse drops in the box it's already in goes to the place under the pointer, which makes no edit if that's its own. One that's dropped outside the drawing stays where it was, and so does one whose drag is ended by a click of another button.
 - A key that comes within 50 ms of Esc is read as Alt with that key, which edits the name in a prompt and does nothing elsewhere. That's timed as the keys come, even during a redraw.
@@ -57,4 +53,4 @@
 - A save that fails may still have replaced the file. That isn't taken for someone else's change, and an undo after it is saved too.
 - While a save is failing, the screen says so. If it still fails at the end, the diagram goes to `FILE.unsaved1` (or the next free number) in the working folder, or else to standard output, and the exit code is 1, unless a signal ends the program.
 - An export is UTF-8, and has a line for each case. It's refused if a file that isn't an export has its name.
-- `w` replaces an export at once only if it's exactly what `w` last wrote in this run, or the export of the diagram as it was opened or as it is now. Any other gets the notice `d.json.txt may have been edited; press w again to replace it.`, and a `w` replaces it for as long as that's shown: until the next key, or a click on the drawing.
+- `w` replaces an export at once only if it's exactly what `w` last wrote in this run, or the export of the diagram as it was opened or as it is now. Any other gets the notice `d.json.txt may have been edited; press w again to replace it.`, and a `w` replaces it for as long as that's shown, even if it was changed again: until the next key, or a click on the drawing.
