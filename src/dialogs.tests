@@ -13,6 +13,24 @@ test "an arrow's condition and action are typed after its event" {
   expect screen.shows("5 unanswered") and not screen.shows("competing")
 }
 
+test "each prompt has its own title, and only the fields that it needs" {
+  (keys, title) = each(
+    ("n", "New state"),
+    ("N", "New state inside A"),
+    ("r", "Rename A"),
+    ("a", "Event for an arrow from A"),
+    ("i", "Event that A ignores"),
+    ("c\r", "Change A on go ignored"),
+    ("2e", "New event"),
+    ("2r", "Rename the event go"),
+  )
+  var screen = Driver.new(build(["A"], ["A go"]))
+  screen.press(keys)
+  expect screen.has_title(title)
+  for field in ["Condition", "Action"] { expect screen.shows(field) == (keys is "a" | "i" | "c\r") }
+  expect screen.shows("↑↓ go") == (keys is "a" | "i")
+}
+
 test "each prompt begins at its event, with the other fields empty" {
   var screen = Driver.new(build(["A"]))
   screen.press("igo\tx\tlog\ristop\ty\riwait\r")

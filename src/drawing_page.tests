@@ -1,4 +1,5 @@
 import ./driver { Driver, down, escape, right, up }
+import ./report
 import ./samples { build, link, paths }
 
 test "the drawing is shown with its problems, and the selected state's answers" {
@@ -153,4 +154,32 @@ test "a box can't be dropped inside itself, and a drag can be canceled" {
   expect screen.shows("A box can't go inside itself.") and screen.app.mode is :dragging(_)
   screen.press("\t\t{escape}")
   expect screen.diagram() == link() and screen.highlighted().contains("Open")
+}
+
+test "a deletion is announced, and the panel lists it and its undo until the cursor moves" {
+  var screen = Driver.new(samples.tcp_example())
+  keys = screen.footer()
+  screen.press("U")
+  expect screen.footer() == "Nothing to redo."
+  screen.press("d")
+  expect screen.footer() == "Deleted CLOSED; u undoes that. The protocol now starts in LISTEN."
+  expect screen.has_title("20 entries changed")
+  screen.press("u")
+  expect screen.footer() == keys and screen.has_title("20 entries changed")
+  screen.press("\t")
+  expect screen.has_title("Opening")
+}
+
+test "a slide that changes the file is an edit, even if nothing moves on the screen" {
+  var screen = Driver.new(build([]))
+  screen.press("nA\rnB\rigo\r4")
+  expect screen.has_title("The last edit changed 2 entries")
+  printed = report.export(screen.app.editor.current.value)
+  screen.press("1\tH4")
+  expect screen.has_title("The last edit changed 0 entries")
+  expect report.export(screen.app.editor.current.value) == printed
+  screen.press("u")
+  expect report.export(screen.app.editor.current.value) == printed
+  screen.press("u")
+  expect screen.diagram() == build(["A", "B"])
 }

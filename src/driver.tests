@@ -51,6 +51,12 @@ pub fn Driver.page_top(self) -> Size {
   if words.any(word => first_line.contains(word)) { 1 } else { 2 }
 }
 
+// Returns the last line, which has the notice if there is one.
+pub fn Driver.footer(self) -> Text { @frame.text().lines()[@frame.rows - 1].trim_end() }
+
+// Whether a panel or a dialog has just this title.
+pub fn Driver.has_title(self, title: Str) -> Bool { @shows("╭ {title} ─") }
+
 pub fn Driver.highlighted(self) -> Text { ui.highlighted_text(@frame) }
 
 pub fn Driver.diagram(self) -> Diagram { @app.editor.current.diagram }

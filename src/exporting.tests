@@ -3,6 +3,7 @@ import extra/tui
 import server/scenarios { HostProcess, read_file, start_command, wait, write_file }
 import ./analysis { Analysis }
 import ./diagram { Diagram }
+import ./driver
 import ./file_format
 import ./main
 import ./report
@@ -48,6 +49,25 @@ test "w warns before it replaces an export that was edited" with scenarios {
       expect press(running, keys) == warning and read_file("d.json.txt") == edited
     }
 
+    expect press(running, "w") == exported and read_file("d.json.txt") == text
+    quit(running)
+  })
+}
+
+test "a click ends the warning, but the wheel and a further change to the file don't"
+    with scenarios {
+  run_as_written()
+  text = export_of(build(["A"]))
+  scenarios.run(main.main, autostart: false, () => {
+    running = open("d.json")
+    expect press(running, "nA\rw") == exported
+    write_file("d.json.txt", text + "One line.\n")
+    expect press(running, "w") == warning
+    expect press(running, "\x1b[<0;61;13M\x1b[<0;61;13m") != warning
+    expect press(running, "w") == warning and read_file("d.json.txt") == text + "One line.\n"
+
+    expect press(running, driver.wheel_down) == warning
+    write_file("d.json.txt", text + "One line.\nAnother.\n")
     expect press(running, "w") == exported and read_file("d.json.txt") == text
     quit(running)
   })

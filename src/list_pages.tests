@@ -12,6 +12,19 @@ test "a problem leads to its box, or to its entry" {
   expect screen.app.page is :entries and screen.shows("Closed on send")
 }
 
+test "an outer box's competing arrows lead to that box, though an inner arrow hides them" {
+  var screen = Driver.new(build(["P/A", "P/B", "C"], ["P go C", "P go B", "A go B"]))
+  screen.press("\t\t\t")
+  expect screen.has_title("C")
+  screen.press("3")
+  expect lines_in_sight(screen)[0] == "P has competing arrows for go: → C or → B"
+  screen.press("\r")
+  expect screen.app.page is :drawing and screen.has_title("P")
+  expect screen.shows("✗go → C") and screen.shows("✗go → B")
+  screen.press("2")
+  expect screen.has_title("A on go (event 1 of 1)")
+}
+
 test "a finished diagram has nothing to list" {
   var screen = Driver.new(build(["A"], ["A go"]))
   screen.press("3\r")

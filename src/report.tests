@@ -1,4 +1,3 @@
-import ./file_format
 import ./samples { Step, build, table_lines }
 
 test "the export has the drawing, the table and the problems" {
@@ -123,11 +122,9 @@ test "the exported table has one line for each case of each innermost state and 
   expect lines == expected
 }
 
-const tcp_file: [u8] = embed "../examples/tcp.json"
-
 // This was printed before arrows had conditions or actions.
 const tcp_export: [u8] = embed "../examples/tcp.txt"
 
 test "the TCP sample prints as it always has" {
-  expect export(Analysis.of(file_format.decode(tcp_file))).bytes == tcp_export
+  expect export(Analysis.of(samples.tcp_example())).bytes == tcp_export
 }

@@ -3,6 +3,7 @@ import ./analysis { Analysis }
 import ./diagram { Clauses, Diagram }
 import ./editor { Edit }
 import ./entries { Entry, Outcome }
+import ./file_format
 import ./report
 import ./transitions { Table }
 
@@ -278,3 +279,8 @@ pub fn tcp() -> Diagram {
     ],
   )
 }
+
+const tcp_file: [u8] = embed "../examples/tcp.json"
+
+// The example that users get, whose slots and events are in another order than those of `tcp`.
+pub fn tcp_example() -> Diagram { file_format.decode(tcp_file) }

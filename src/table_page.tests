@@ -37,6 +37,17 @@ test "an event is added, renamed and deleted" {
   expect screen.diagram().events == ["go"] and screen.highlighted().contains("? unanswered")
 }
 
+test "the columns that are scrolled past are counted, and deleting an event is announced" {
+  var screen = Driver.new(samples.tcp_example())
+  screen.press("2" + right.repeat(8))
+  expect screen.frame.text().lines()[screen.page_top()].words().list().join(" ")
+    == "◄ 6 more FIN RST timeout"
+  expect screen.has_title("CLOSED on timeout (event 9 of 9)") and screen.shows("70 unanswered")
+  screen.press("d")
+  expect screen.footer() == "Deleted the event timeout and its arrows; u undoes that."
+  expect screen.has_title("11 entries changed") and screen.shows("60 unanswered")
+}
+
 test "Enter shows the box that an entry comes from" {
   var screen = Driver.new(link())
   screen.press("2{down}{right}\r")
@@ -108,6 +119,18 @@ test "the panel has the cases of the entry at the cursor, and Enter shows the fi
 
   screen.press("\r")
   expect screen.app.page is :drawing and screen.highlighted().trim() == "● P"
+}
+
+test "a long cell is cut short, and is whole in the panel and in the dialog that v or q closes" {
+  whole = "ignored / send a challenge ACK and drop the segment"
+  var screen = Driver.new(build(["A"], ["A go / send a challenge ACK and drop the segment"]))
+  screen.press("2")
+  expect screen.highlighted().trim() == "ignored / send a challenge ACK …" and screen.shows(whole)
+  closed = screen.frame.text()
+  screen.press("v")
+  expect rows_in_dialog(screen) == whole.replace(" ", "")
+  screen.press(each("v", "q"))
+  expect screen.frame.text() == closed and not screen.session.has_quit()
 }
 
 // Returns the rows of the dialog's list, with no spaces, since a line may wrap at any.
