@@ -195,13 +195,13 @@ pub fn App.scroll(edit self, direction: Direction, cells: Int, window: Extent) {
 fn App.start(self) -> Text? { @editor.current.grid.rows.first()?.state }
 
 fn App.try_edit(edit self, step: Edit) {
-  (start, before) = (@start(), copy @editor.current)
-  @editor.apply(step)
+  start = @start()
+  is_edit = @editor.apply(step)
   @mode = :browsing
-  @after_edit()
 
   // If that made no edit, the editor's changes are those of an earlier one.
-  if @editor.current.diagram == before.diagram { @panel_changes = none }
+  changed = if is_edit { copy @editor.changes } else { Frozen.of(List<Change>()) }
+  @finish_step(changed, is_drop: step is :move_state(_, _))
 
   // No entry shows this, and moving one state can cause it.
   if step is :move_state(_, _) | :make_start(_) | :remove_state(_)
@@ -211,10 +211,12 @@ fn App.try_edit(edit self, step: Edit) {
   }
 }
 
-fn App.after_edit(edit self) {
+// Puts the entries that a step, an undo or a redo changed in the panel. After a drop, it's worth
+// saying even that there are none.
+fn App.finish_step(edit self, changed: Frozen<List<Change>>, is_drop: Bool = false) {
   @grabbed = none
   @follows_cursor = true
-  @panel_changes = if @editor.changes.value.is_empty() { none } else { @editor.changes }
+  @panel_changes = if is_drop or not changed.value.is_empty() { changed } else { none }
 }
 
 // If the edit is refused, the mode stays, so that the user can choose again.
@@ -229,17 +231,24 @@ pub fn App.perform(edit self, step: Edit) {
     if (old @editor).preview_move(at, parent) returns preview { @editor.changes.value == preview }
   }
 
+  // After a move, the panel has the changes that its preview had, even if there are none.
+  claim if step is :move_state(at, parent) {
+    if (old @editor).preview_move(at, parent) returns preview {
+      @panel_changes is some(shown) and shown.value == preview
+    }
+  }
+
   @try_edit(step) catch refusal { @notice = refusal.message() }
 }
 
 pub fn App.undo(edit self) {
   @mode = :browsing
-  if @editor.undo() { @after_edit() } else { @notice = "Nothing to undo." }
+  if @editor.undo() { @finish_step(@editor.changes) } else { @notice = "Nothing to undo." }
 }
 
 pub fn App.redo(edit self) {
   @mode = :browsing
-  if @editor.redo() { @after_edit() } else { @notice = "Nothing to redo." }
+  if @editor.redo() { @finish_step(@editor.changes) } else { @notice = "Nothing to redo." }
 }
 
 pub fn App.ask(edit self, purpose: Purpose, typed: Str = "") {
@@ -326,9 +335,9 @@ pub fn App.drop(edit self) {
   }
 
   :dragging(drag) = copy @mode else panic("only a state that's being dragged is dropped")
-  if drag.preview is :over_itself { return @cancel() }
-  @perform(:move_state(drag.state, drag.over))
-
-  // After a drop, it's worth saying even that nothing changed.
-  if @mode is :browsing and drag.preview is :changes(listed) { @panel_changes = listed }
+  if drag.preview is :over_itself {
+    @cancel()
+  } else {
+    @perform(:move_state(drag.state, drag.over))
+  }
 }

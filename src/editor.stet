@@ -148,10 +148,11 @@ spec fn remembers(
     and now[before.size].step == step
 }
 
-// A step that leaves the diagram as it was isn't an edit.
-pub fn Editor.apply(edit self, step: Edit) {
+// Returns whether the step was an edit. One that leaves the diagram as it was isn't.
+pub fn Editor.apply(edit self, step: Edit) -> Bool {
   claim succeeds == (edited(old @current.diagram, step) returns _)
   claim if succeeds { @current.diagram == edited(old @current.diagram, step) }
+  claim if succeeds { result == (@current.diagram != old @current.diagram) }
 
   // Whatever makes no edit leaves the last one's changes, and what can be undone and redone.
   claim if fails or @current.diagram == old @current.diagram { identical(self, old self) }
@@ -175,11 +176,12 @@ pub fn Editor.apply(edit self, step: Edit) {
   }
 
   drawn = edited(@current.diagram, step)
-  if drawn == @current.diagram { return }
+  if drawn == @current.diagram { return false }
 
   selected = @selection_after(step, drawn)
   @past.push(@go_to(Version { diagram: drawn, selected, step }))
   @future.clear()
+  true
 }
 
 // Returns false if there's nothing to undo.

@@ -336,7 +336,8 @@ fn Session.take_step(edit self, step: Step) {
       expect_changes(@editor.preview_move(at, parent), before.model, after, step)
     }
 
-    @editor.apply(wanted)
+    is_edit = @editor.apply(wanted)
+    expect is_edit == (@editor.current.diagram != before.diagram)
   } catch _ {
     expect is_same and @editor.changes.value == listed
     return @expect_current()
