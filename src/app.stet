@@ -5,6 +5,7 @@ import ./diagram { Arrow, Clauses, Diagram }
 import ./editor { Edit, Editor }
 import ./geometry { Direction, Extent, Point, Rect }
 import ./navigation
+import ./notices
 import ./scrolling { Place }
 
 pub table Page | title: Str | key: Char {
@@ -191,24 +192,15 @@ pub fn App.scroll(edit self, direction: Direction, cells: Int, window: Extent) {
   @follow_pointer()
 }
 
-// Returns the innermost state in which the protocol begins.
-fn App.start(self) -> Text? { @editor.current.grid.rows.first()?.state }
-
 fn App.try_edit(edit self, step: Edit) {
-  start = @start()
+  before = copy @editor.current
   is_edit = @editor.apply(step)
   @mode = :browsing
 
   // If that made no edit, the editor's changes are those of an earlier one.
   changed = if is_edit { copy @editor.changes } else { Frozen.of(List<Change>()) }
   @finish_step(changed, is_drop: step is :move_state(_, _))
-
-  // No entry shows this, and moving one state can cause it.
-  if step is :move_state(_, _) | :make_start(_) | :remove_state(_)
-      and @start() is some(now)
-      and start != now {
-    @notice = "The protocol now starts in {now}."
-  }
+  if notices.after_edit(step, before.value, @editor.current.value) is some(text) { @notice = text }
 }
 
 // Puts the entries that a step, an undo or a redo changed in the panel. After a drop, it's worth
@@ -261,13 +253,10 @@ pub fn App.ask_for_clauses(edit self, from: Size, index: Size) {
 }
 
 fn App.name_event(edit self, index: Size, typed_name: Str) {
-  before = copy @editor.current
-  step = Edit.naming_event(before.diagram, index, typed_name)
+  step = Edit.naming_event(@editor.current.diagram, index, typed_name)
   @try_edit(step)
   if step is :merge_event(_, into) {
-    events = before.diagram.events
     @table_column = if into > index { into - 1 } else { into }
-    @notice = "Merged {events[index]} into {events[into]}; u undoes that."
   }
 }
 

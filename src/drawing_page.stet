@@ -133,10 +133,7 @@ fn editing_keys(edit app: App) {
   if ui.is_pressed(:char('i')) { app.ask(:ignored_event(at)) }
   if ui.is_pressed(:char('m')) { app.drag_over(at, at) }
   if ui.is_pressed(:char('s')) { app.perform(:make_start(at)) }
-  if ui.is_pressed(:char('d')) {
-    app.perform(:remove_state(at))
-    app.notice = "Deleted {state.name}; u undoes that. {app.notice}"
-  }
+  if ui.is_pressed(:char('d')) { app.perform(:remove_state(at)) }
 
   for errand in Errand.all {
     if not ui.is_pressed(:char(errand.key)) { continue }

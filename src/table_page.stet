@@ -166,10 +166,7 @@ fn editing_keys(edit app: App, analyzed: Analysis, cursor: Point) {
   if ui.is_pressed(:char('i')) { app.perform(:add_arrow(at, event, none, draft.clauses())) }
   if ui.is_pressed(:char('v')) { app.set_mode(:reading_cases(cursor)) }
   if ui.is_pressed(:char('r')) { app.ask(:event_name(cursor.x), event) }
-  if ui.is_pressed(:char('d')) {
-    app.perform(:remove_event(cursor.x))
-    app.notice = "Deleted the event {event} and its arrows; u undoes that."
-  }
+  if ui.is_pressed(:char('d')) { app.perform(:remove_event(cursor.x)) }
 
   if ui.is_pressed(:enter) {
     sources = row.entries[cursor.x].cases.filter_map(case => case.answer.source())
