@@ -5,7 +5,7 @@ import ./diagram { Arrow, Clauses, Diagram }
 import ./editor { Edit, Editor }
 import ./geometry { Direction, Extent, Point, Rect }
 import ./navigation
-import ./notices
+import ./notices { Notice }
 import ./scrolling { Place }
 
 pub table Page | title: Str | key: Char {
@@ -64,8 +64,8 @@ pub type App {
   pub save_problem: Text? = none,
   pub page: Page = :drawing,
   pub readonly mode: Mode = :browsing,
-  // This is shown until the next key.
-  pub notice: Text = "",
+  // This is shown until the next key, or a click on the drawing.
+  pub notice: Notice? = none,
   // After an edit, the panel lists the entries that changed, until the cursor moves.
   pub panel_changes: Frozen<List<Change>>? = none,
   // The top left of the part of the drawing that's shown, which follows the cursor until the user
@@ -89,6 +89,8 @@ pub type App {
   }
 
 pub fn App.new(take drawn: Diagram, title: Str) -> App { App { editor: Editor.new(drawn), title } }
+
+pub fn App.say(edit self, take text: Text) { @notice = :message(text) }
 
 // A drag is begun by `drag_over`, which works out its preview.
 pub fn App.set_mode(edit self, take mode: Mode) {
@@ -151,7 +153,7 @@ pub fn App.point_at_cell(edit self, cell: Point) {
 pub fn App.go_to(edit self, state: Str, event: Text?) {
   current = copy @editor.current
   at = current.diagram.find(state) else {
-    @notice = "{state} has been deleted."
+    @say("{state} has been deleted.")
     return
   }
 
@@ -200,7 +202,7 @@ fn App.try_edit(edit self, step: Edit) {
   // If that made no edit, the editor's changes are those of an earlier one.
   changed = if is_edit { copy @editor.changes } else { Frozen.of(List<Change>()) }
   @finish_step(changed, is_drop: step is :move_state(_, _))
-  if notices.after_edit(step, before.value, @editor.current.value) is some(text) { @notice = text }
+  if notices.after_edit(step, before.value, @editor.current.value) is some(text) { @say(text) }
 }
 
 // Puts the entries that a step, an undo or a redo changed in the panel. After a drop, it's worth
@@ -230,17 +232,17 @@ pub fn App.perform(edit self, step: Edit) {
     }
   }
 
-  @try_edit(step) catch refusal { @notice = refusal.message() }
+  @try_edit(step) catch refusal { @say(refusal.message()) }
 }
 
 pub fn App.undo(edit self) {
   @mode = :browsing
-  if @editor.undo() { @finish_step(@editor.changes) } else { @notice = "Nothing to undo." }
+  if @editor.undo() { @finish_step(@editor.changes) } else { @say("Nothing to undo.") }
 }
 
 pub fn App.redo(edit self) {
   @mode = :browsing
-  if @editor.redo() { @finish_step(@editor.changes) } else { @notice = "Nothing to redo." }
+  if @editor.redo() { @finish_step(@editor.changes) } else { @say("Nothing to redo.") }
 }
 
 pub fn App.ask(edit self, purpose: Purpose, typed: Str = "") {

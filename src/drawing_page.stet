@@ -138,7 +138,7 @@ fn editing_keys(edit app: App) {
   for errand in Errand.all {
     if not ui.is_pressed(:char(errand.key)) { continue }
     if state.arrows.is_empty() {
-      app.notice = "No arrow leaves {state.name}."
+      app.say("No arrow leaves {state.name}.")
     } else {
       app.set_mode(:choosing_arrow(errand, at, Place {}))
     }

@@ -34,7 +34,8 @@ pub fn Driver.new(take drawn: Diagram, size: (Int, Int) = (80, 24)) -> Driver {
 
 pub fn Driver.press(edit self, keys: Str) {
   @session.send_keys(keys)
-  @frame = @session.render((edit provider) => with ui.View = edit provider { view.show(edit @app) })
+  @frame =
+    @session.render((edit provider) => with ui.View = edit provider { _ = view.show(edit @app) })
 }
 
 pub fn Driver.resize(edit self, size: (Int, Int)) {

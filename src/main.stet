@@ -52,45 +52,36 @@ fn State.save_or_rescue(edit self, path: Path) {
 }
 
 // An export that may have been edited is replaced only while the warning about it is shown.
-fn State.export(edit self, path: Path) {
+fn State.export(edit self, path: Path, request: view.ExportRequest) {
   name = storage.export_name(path)
-  warning = "{name} may have been edited; press w again to replace it."
-  @exporter.export(path, @app.editor.current.value, has_warned: @app.notice == warning) catch e {
-    @app.notice = match e {
-      storage.MayBeEdited(_) => warning
-      storage.Failure(failure) => "Can't export: {failure.message}"
+  @exporter.export(path, @app.editor.current.value, request.has_warned) catch e {
+    match e {
+      storage.MayBeEdited(_) => @app.notice = :export_warning(name)
+      storage.Failure(failure) => @app.say("Can't export: {failure.message}")
     }
 
     return
   }
 
-  @app.notice = "Exported the drawing and the table to {name}"
+  @app.say("Exported the drawing and the table to {name}")
 }
 
-// The part of the screen's behavior that needs files.
-fn use_files(path: Path, edit state: State) {
+// The screen, with the part of its behavior that needs files.
+fn show(path: Path, edit state: State) {
   if not state.has_unsaved_edits() {
     state.app.save_problem = none
   } else if ui.every("save", save_interval) {
     state.save(path) catch failure { state.app.save_problem = failure.message }
   }
 
-  // This has to see the key before the view does, which clears the notice.
-  ui.intercept_keys(event => {
-    is_export = state.app.mode is :browsing and event is :key(:char('w'), :plain)
-    if is_export { state.export(path) }
-    is_export
-  })
+  if view.show(edit state.app) is some(request) { state.export(path, request) }
 }
 
 // The last edits are saved however the screen ends.
 fn run_on_screen(path: Path, edit state: State) -> ui.Ending {
   type_ahead.run(
     edit state,
-    (edit draft, edit provider) => with ui.View = edit provider {
-      use_files(path, edit draft)
-      view.show(edit draft.app)
-    },
+    (edit draft, edit provider) => with ui.View = edit provider { show(path, edit draft) },
     (edit last) => last.save_or_rescue(path),
   )
 }

@@ -43,7 +43,7 @@ pub fn handle_elsewhere(edit app: App, event: MouseEvent) -> Bool {
 
 fn press(edit app: App, pointer: Point) {
   box = app.box_under(pointer)
-  app.notice.clear()
+  app.notice = none
   match app.mode {
     :browsing => {
       if box is some(at) { app.point_at(at) }

@@ -2,6 +2,16 @@
 import ./analysis { Analysis }
 import ./editor { Edit }
 
+// The warning is a case of its own, since a `w` replaces the export for as long as it's shown.
+pub type Notice = message(Text) | export_warning(file_name: Text)
+
+pub fn Notice.text(self) -> Text {
+  match self {
+    :message(text) => text
+    :export_warning(name) => "{name} may have been edited; press w again to replace it."
+  }
+}
+
 // Returns what the panel's list of entries wouldn't tell the user, if there's anything.
 pub fn after_edit(step: Edit, before: Analysis, after: Analysis) -> Text? {
   (states, events) = (before.diagram.states, before.diagram.events)

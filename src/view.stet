@@ -16,13 +16,13 @@ import ./table_page
 // A file name of up to this many characters isn't shortened, from 80 columns up.
 const max_whole_name = 20
 
-// This runs again after every key, so it changes the state only inside a handler.
-pub fn show(edit app: App) {
-  ui.intercept_keys(_ => {
-    app.notice.clear()
-    false
-  })
+// `has_warned` is whether the warning about an edited export was shown when `w` was pressed.
+pub data ExportRequest { has_warned: Bool }
 
+// This runs again after every key, so it changes the state only inside a handler. It uses no files,
+// so it leaves an export to its caller, by returning a request once for each `w`.
+pub fn show(edit app: App) -> ExportRequest? {
+  request = answer_notice(edit app)
   ui.with_size((columns, rows) => {
     header(app, columns)
     if app.save_problem is some(reason) {
@@ -58,10 +58,27 @@ pub fn show(edit app: App) {
   }
 
   dialogs.show(edit app)
+  request
+}
+
+// Any key ends the notice. `w` is read here too, since what it does depends on the notice it ends.
+fn answer_notice(edit app: App) -> ExportRequest? {
+  var request: ExportRequest? = none
+  ui.intercept_keys(event => {
+    has_warned = app.notice.take() is some(:export_warning(_))
+    is_export = app.mode is :browsing and event is :key(:char('w'), :plain)
+    if is_export { request = ExportRequest { has_warned } }
+    is_export
+  })
+
+  request
 }
 
 fn footer(app: App) {
-  if not app.notice.is_empty() { return ui.label(app.notice, style: palette.style_of(:name)) }
+  if app.notice is some(notice) {
+    return ui.label(notice.text(), style: palette.style_of(:name))
+  }
+
   match app.mode {
     :aiming(from, draft, to) => {
       arrow = "{app.editor.name(from)} ─ {captions.arrow_text(draft)} ─► {app.editor.name(to)}"
