@@ -6,6 +6,7 @@ import ./editor { Edit, Editor }
 import ./geometry { Direction, Extent, Point, Rect }
 import ./navigation
 import ./notices { Notice }
+import ./prompts { Prompt, Purpose, form_for }
 import ./scrolling { Place }
 
 pub table Page | title: Str | key: Char {
@@ -14,24 +15,6 @@ pub table Page | title: Str | key: Char {
   problems     | "Problems" | '3'
   changes      | "Changes"  | '4'
 }
-
-// What a prompt is for.
-pub type Purpose =
-  | new_state(parent: Size?)
-  | state_name(Size)
-  | new_event
-  | event_name(Size)
-  | arrow_event(from: Size)
-  | ignored_event(from: Size)
-  | arrow_clauses(from: Size, index: Size)
-
-table names_event(purpose: Purpose) -> Bool {
-  :new_event or :event_name(_) or :arrow_event(_) or :ignored_event(_) => true
-  :new_state(_) or :state_name(_) or :arrow_clauses(_, _)              => false
-}
-
-// Only a prompt for an arrow shows `clauses`.
-pub data Prompt { purpose: Purpose, typed: Text, clauses: Clauses = Clauses {}, problem: Text = "" }
 
 // What would happen if the state were dropped here.
 pub type Preview = over_itself | refused(Text) | changes(Frozen<List<Change>>)
@@ -267,7 +250,7 @@ pub fn App.answer(edit self, prompt: Prompt) {
   name = prompt.typed
   {
     conditions.check_brackets(prompt.clauses.condition)
-    if names_event(prompt.purpose) { @editor.current.diagram.check_event_name(name) }
+    if form_for(prompt.purpose).is_event_name { @editor.current.diagram.check_event_name(name) }
     match prompt.purpose {
       :new_state(parent) => @try_edit(:add_state(name, parent))
       :state_name(at) => @try_edit(:rename_state(at, name))

@@ -1,6 +1,6 @@
 // The dialogs that open over a page.
 import extra/term_ui as ui
-import ./app { App, Errand, Prompt, Purpose }
+import ./app { App, Errand }
 import ./captions
 import ./details
 import ./diagram { Clauses }
@@ -8,6 +8,7 @@ import ./editor { Editor }
 import ./geometry { Point }
 import ./palette
 import ./phrase_list
+import ./prompts { Prompt, Purpose, form_for }
 import ./report
 import ./scrolling { Place }
 
@@ -58,12 +59,10 @@ fn title(editor: Editor, purpose: Purpose) -> Text {
 }
 
 fn name_dialog(edit app: App, take prompt: Prompt) {
-  wants_event = prompt.purpose is :arrow_event(_) | :ignored_event(_)
-  wants_name = prompt.purpose is not :arrow_clauses(_, _)
-  wants_clauses = wants_event or not wants_name
-  known: List<Text> = if wants_event { copy app.editor.current.diagram.events } else { [] }
+  form = form_for(prompt.purpose)
+  known: List<Text> = if form.recalls_events { copy app.editor.current.diagram.events } else { [] }
   ui.dialog("name", title(app.editor, prompt.purpose), () => {
-    var is_entered = wants_name and ui.text_input("name", edit prompt.typed, history: known)
+    var is_entered = form.has_name and ui.text_input("name", edit prompt.typed, history: known)
     if not known.is_empty() {
       ui.label("↑↓ {known.reversed().join(", ")}", style: palette.muted)
     }
@@ -71,13 +70,13 @@ fn name_dialog(edit app: App, take prompt: Prompt) {
     // With no event to recall, the dialog would take these to move the focus.
     if ui.has_focus("name") { _ = ui.is_pressed(:up) or ui.is_pressed(:down) }
 
-    if wants_clauses and clause_inputs(edit prompt.clauses) { is_entered = true }
+    if form.has_clauses and clause_inputs(edit prompt.clauses) { is_entered = true }
 
     if not prompt.problem.is_empty() {
       ui.text(prompt.problem, style: palette.style_of(:competing))
     }
 
-    tab = if wants_clauses { "Tab next field  " } else { "" }
+    tab = if form.has_clauses { "Tab next field  " } else { "" }
     ui.label("{tab}Enter accept  Esc cancel", style: palette.muted)
 
     if is_entered { app.answer(prompt) } else { app.set_mode(:naming(prompt)) }
