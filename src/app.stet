@@ -1,7 +1,7 @@
 // All that the screen remembers between keys.
 import ./changes { Change }
 import ./conditions
-import ./diagram { Arrow, Clauses, Diagram }
+import ./diagram { Diagram, Draft }
 import ./editor { Edit, Editor }
 import ./geometry { Direction, Extent, Point, Rect }
 import ./navigation
@@ -34,7 +34,7 @@ pub table Errand | title: Str | key: Char {
 pub type Mode =
   | browsing
   | naming(Prompt)
-  | aiming(from: Size, draft: Arrow, to: Size)
+  | aiming(from: Size, draft: Draft, to: Size)
   | dragging(Drag)
   | choosing_arrow(Errand, from: Size, Place)
   | reading_cases(cursor: Point)
@@ -247,10 +247,10 @@ fn App.name_event(edit self, index: Size, typed_name: Str) {
 
 // Whatever is refused stays in the prompt, to be corrected.
 pub fn App.answer(edit self, prompt: Prompt) {
-  name = prompt.typed
+  (name, current) = (prompt.typed, copy @editor.current)
   {
     conditions.check_brackets(prompt.clauses.condition)
-    if form_for(prompt.purpose).is_event_name { @editor.current.diagram.check_event_name(name) }
+    if form_for(prompt.purpose).is_event_name { current.diagram.check_event_name(name) }
     match prompt.purpose {
       :new_state(parent) => @try_edit(:add_state(name, parent))
       :state_name(at) => @try_edit(:rename_state(at, name))
@@ -260,9 +260,11 @@ pub fn App.answer(edit self, prompt: Prompt) {
       }
       :event_name(index) => @name_event(index, name)
       :arrow_event(from) => {
-        @mode = :aiming(from, @editor.current.diagram.draft_arrow(name, prompt.clauses), from)
+        @mode = :aiming(from, current.diagram.draft_arrow(name, prompt.clauses), from)
       }
-      :ignored_event(from) => @try_edit(:add_arrow(from, name, none, prompt.clauses))
+      :ignored_event(from) => {
+        @try_edit(:finish_arrow(from, current.diagram.draft_arrow(name, prompt.clauses), none))
+      }
       :arrow_clauses(from, index) => @try_edit(:amend_arrow(from, index, prompt.clauses))
     }
   } catch refusal {

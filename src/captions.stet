@@ -2,7 +2,7 @@
 // survives in plain text.
 import unicode
 import ./conditions { Condition }
-import ./diagram { Arrow, Diagram, State }
+import ./diagram { Diagram, State }
 import ./geometry { Extent }
 import ./problems { Problems, is_competing }
 
@@ -27,12 +27,13 @@ pub fn with_action(text: Str, action: Text?) -> Text {
   if action is some(done) { "{text} / {done}" } else { text }
 }
 
-pub fn arrow_text(arrow: Arrow) -> Text {
-  with_action(with_condition(arrow.event, arrow.condition), arrow.action)
+pub fn label_text(event: Str, condition: Condition, action: Text?) -> Text {
+  with_action(with_condition(event, condition), action)
 }
 
 pub fn label(state: State, index: Size) -> Phrase {
-  text = arrow_text(state.arrows[index])
+  arrow = state.arrows[index]
+  text = label_text(arrow.event, arrow.condition, arrow.action)
   if is_competing(state, index) {
     return Phrase { text: "{competing_mark}{text}", role: :competing }
   }

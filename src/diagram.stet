@@ -23,6 +23,14 @@ pub data Arrow {
 // An arrow's optional parts, as they're typed. One that's blank is left out.
 pub data Clauses { condition: Text = "", action: Text = "" }
 
+// An arrow that has no target yet. Only a diagram makes one, which checks its parts. Like a
+// position, it's good until that diagram's next edit.
+pub type Draft {
+  pub readonly event: Text,
+  pub readonly condition: Condition,
+  pub readonly action: Text?,
+}
+
 // The most that one event's arrows may name, in the whole diagram.
 const max_facts = 8
 
@@ -332,8 +340,8 @@ fn Diagram.facts_for(self, event: Str) -> Set<Text> {
   facts
 }
 
-// Returns an arrow that has no target yet, or refuses what was typed for it.
-pub fn Diagram.draft_arrow(self, typed_event: Str, typed: Clauses) -> Arrow {
+// Reads what was typed for an arrow, or refuses it.
+pub fn Diagram.draft_arrow(self, typed_event: Str, typed: Clauses) -> Draft {
   event = clean_name(typed_event)
   condition = conditions.parse(typed.condition)
   if not condition.is_always()
@@ -341,11 +349,28 @@ pub fn Diagram.draft_arrow(self, typed_event: Str, typed: Clauses) -> Arrow {
     fail Refusal.too_many_facts(event)
   }
 
-  Arrow { event, target: :ignored, condition, action: clean_optional(typed.action) }
+  Draft { event, condition, action: clean_optional(typed.action) }
+}
+
+// Returns a draft that answers one of the cases in this column of the table.
+pub fn Diagram.draft_for_case(self, column: Size, condition: Condition) -> Draft {
+  require @facts_for(@events[column]).has_all(Set.of(condition.facts()))
+
+  Draft { event: @events[column], condition, action: none }
 }
 
 // Adds the event too, if it's new. With no `to`, the state ignores the event. An arrow that
-// competes with another is accepted, since a draft may have mistakes for the table to report.
+// competes with another is accepted, so that the table can report the mistake.
+pub fn Diagram.finish_arrow(edit self, from: Size, draft: Draft, to: Size?) {
+  target: Target = if to is some(at) { :state(@states[at].name) } else { :ignored }
+  arrow = Arrow { event: draft.event, target, condition: draft.condition, action: draft.action }
+  if @states[from].arrows.any(other => other.is_copy_of(arrow)) { fail Refusal.arrow_exists }
+
+  @events.push_unique(arrow.event)
+  @states[from].arrows.push(arrow)
+}
+
+// Drafts an arrow and finishes it, for when its target is known from the start.
 pub fn Diagram.add_arrow(
   edit self,
   from: Size,
@@ -353,12 +378,7 @@ pub fn Diagram.add_arrow(
   to: Size?,
   typed: Clauses = Clauses {},
 ) {
-  target: Target = if to is some(at) { :state(@states[at].name) } else { :ignored }
-  arrow = Arrow { ..@draft_arrow(typed_event, typed), target }
-  if @states[from].arrows.any(other => other.is_copy_of(arrow)) { fail Refusal.arrow_exists }
-
-  @events.push_unique(arrow.event)
-  @states[from].arrows.push(arrow)
+  @finish_arrow(from, @draft_arrow(typed_event, typed), to)
 }
 
 // Changes an arrow's condition and action. It keeps its place among the box's arrows, since that

@@ -44,7 +44,7 @@ pub fn show(edit app: App) {
   match app.mode {
     :browsing => editing_keys(edit app)
     :aiming(from, draft, to) => if ui.is_pressed(:enter) {
-      app.perform(:add_arrow(from, draft.event, to, draft.clauses()))
+      app.perform(:finish_arrow(from, draft, to))
     }
     :dragging(drag) => if ui.is_pressed(:char('t')) {
       app.drag_over(drag.state, none)

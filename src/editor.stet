@@ -1,7 +1,7 @@
 // The diagram that's being edited. This knows nothing about the screen.
 import ./analysis { Analysis }
 import ./changes { Change }
-import ./diagram { Clauses, Diagram }
+import ./diagram { Clauses, Diagram, Draft }
 import ./transitions { Table }
 
 // States, events and arrows are given by their positions.
@@ -16,7 +16,7 @@ pub type Edit =
   | rename_event(Size, name: Text)
   | merge_event(Size, into: Size)
   | remove_event(Size)
-  | add_arrow(from: Size, event: Text, to: Size?, Clauses)
+  | finish_arrow(from: Size, Draft, to: Size?)
   | amend_arrow(from: Size, index: Size, Clauses)
   | remove_arrow(from: Size, index: Size)
 
@@ -72,7 +72,7 @@ pub fn edited(take drawn: Diagram, step: Edit) -> Diagram {
     :rename_event(index, name) => drawn.rename_event(index, name)
     :merge_event(index, into) => drawn.merge_event(index, into)
     :remove_event(index) => drawn.remove_event(index)
-    :add_arrow(from, event, to, typed) => drawn.add_arrow(from, event, to, typed)
+    :finish_arrow(from, draft, to) => drawn.finish_arrow(from, draft, to)
     :amend_arrow(from, index, typed) => drawn.amend_arrow(from, index, typed)
     :remove_arrow(from, index) => drawn.remove_arrow(from, index)
   }

@@ -49,9 +49,7 @@ fn press(edit app: App, pointer: Point) {
       if box is some(at) { app.point_at(at) }
       app.grabbed = box.map(state => Grab { state, pointer })
     }
-    :aiming(from, draft, _) => if box is some(to) {
-      app.perform(:add_arrow(from, draft.event, to, draft.clauses()))
-    }
+    :aiming(from, draft, _) => if box is some(to) { app.perform(:finish_arrow(from, draft, to)) }
     :dragging(drag) => {
       app.grabbed = Grab { state: drag.state, pointer }
       app.follow_pointer()

@@ -162,10 +162,8 @@ pub fn edit_for(drawn: Diagram, step: Step) -> Edit? {
       :add(state, box) => Edit.add_state(state.name, place(drawn, box))
       :move(state, box) => Edit.move_state(found(drawn, state), place(drawn, box))
       :make_start(state) => Edit.make_start(found(drawn, state))
-      :connect(from, event, to) =>
-        Edit.add_arrow(found(drawn, from), event.name, place(drawn, to), Clauses {})
-      :connect_if(from, event, to, extras) =>
-        Edit.add_arrow(found(drawn, from), event.name, place(drawn, to), extras.typed())
+      :connect(from, event, to) => connecting(drawn, from, event, to, Clauses {})
+      :connect_if(from, event, to, extras) => connecting(drawn, from, event, to, extras.typed())
       :remove(state) => Edit.remove_state(found(drawn, state))
       :slide(state, columns, rows) => Edit.slide(found(drawn, state), columns, rows)
       :rename(state, to) => Edit.rename_state(found(drawn, state), to.name)
@@ -177,7 +175,7 @@ pub fn edit_for(drawn: Diagram, step: Step) -> Edit? {
       :rename_event(event, to) => Edit.naming_event(drawn, column(drawn, event), to.name)
       :remove_event(event) => Edit.remove_event(column(drawn, event))
     }
-  } catch _ {
+  } catch Missing(_) {
     none
   }
 }
@@ -231,6 +229,16 @@ type Missing {}
 fn found(drawn: Diagram, state: StateName) -> Size { drawn.find(state.name) else fail Missing {} }
 
 fn place(drawn: Diagram, state: StateName?) -> Size? { found(drawn, try state) }
+
+fn connecting(
+  drawn: Diagram,
+  from: StateName,
+  event: EventName,
+  to: StateName?,
+  typed: Clauses,
+) -> Edit {
+  :finish_arrow(found(drawn, from), drawn.draft_arrow(event.name, typed), place(drawn, to))
+}
 
 fn column(drawn: Diagram, event: EventName) -> Size {
   drawn.events.find_where(each => each == event.name) else fail Missing {}

@@ -6,7 +6,7 @@ import ./app { App }
 import ./captions { Phrase }
 import ./details
 import ./conditions
-import ./diagram { Arrow }
+import ./diagram { Draft }
 import ./drawing_page { arrow_key }
 import ./geometry { Direction, Extent, Point }
 import ./palette
@@ -157,13 +157,20 @@ fn cursor_keys(edit app: App, cursor: Point, page_rows: Int) {
   if ui.is_pressed(:page_down) { app.point_at_cell(cursor.toward(:down, page_rows)) }
 }
 
+// A new arrow answers the entry's first unanswered case, if it has one.
+fn draft_at(analyzed: Analysis, cursor: Point) -> Draft {
+  gaps = analyzed.grid.rows[cursor.y].entries[cursor.x].gaps()
+  analyzed.diagram.draft_for_case(cursor.x, gaps.first() else conditions.always)
+}
+
 fn editing_keys(edit app: App, analyzed: Analysis, cursor: Point) {
   (row, event) = (analyzed.grid.rows[cursor.y], analyzed.grid.events[cursor.x])
   at = analyzed.diagram.position(row.state)
-  condition = row.entries[cursor.x].gaps().first() else conditions.always
-  draft = Arrow { event, target: :ignored, condition }
-  if ui.is_pressed(:char('a')) { app.set_mode(:aiming(at, draft, at)) }
-  if ui.is_pressed(:char('i')) { app.perform(:add_arrow(at, event, none, draft.clauses())) }
+  if ui.is_pressed(:char('a')) { app.set_mode(:aiming(at, draft_at(analyzed, cursor), at)) }
+  if ui.is_pressed(:char('i')) {
+    app.perform(:finish_arrow(at, draft_at(analyzed, cursor), none))
+  }
+
   if ui.is_pressed(:char('v')) { app.set_mode(:reading_cases(cursor)) }
   if ui.is_pressed(:char('r')) { app.ask(:event_name(cursor.x), event) }
   if ui.is_pressed(:char('d')) { app.perform(:remove_event(cursor.x)) }

@@ -81,7 +81,8 @@ fn footer(app: App) {
 
   match app.mode {
     :aiming(from, draft, to) => {
-      arrow = "{app.editor.name(from)} ─ {captions.arrow_text(draft)} ─► {app.editor.name(to)}"
+      label = captions.label_text(draft.event, draft.condition, draft.action)
+      arrow = "{app.editor.name(from)} ─ {label} ─► {app.editor.name(to)}"
       ui.label("{arrow}   ←↑↓→ Tab choose  Enter draw  Esc cancel", style: palette.selection)
     }
     :dragging(_) => ui.label(
