@@ -1,5 +1,6 @@
 // When an arrow applies: yes-or-no facts joined by `and`, each with or without `not`.
-import ./diagram { Refusal, clean_name }
+import ./names { clean_name, clean_optional }
+import ./refusals { Refusal }
 
 pub data Term { fact: Text, is_true: Bool }
 
@@ -79,20 +80,6 @@ pub fn Condition.text(self) -> Text {
   @terms.map(term => if term.is_true { term.fact } else { "not {term.fact}" }).join(" and ")
 }
 
-// Why a text isn't a condition.
-pub type Mistake = missing_fact | bracket | grouping | reserved_word(Text) | repeated_fact(Text)
-
-pub fn Mistake.message(self) -> Text {
-  match self {
-    :missing_fact => "A fact is missing beside \"and\" or after \"not\"."
-    :bracket => "A fact can't have square brackets."
-    :grouping => "Brackets can't group facts. A fact's round brackets have to pair up."
-    :reserved_word(word) =>
-      "A fact can't have the word \"{word}\". Write a condition like: x and not y"
-    :repeated_fact(fact) => "The condition names {fact} twice."
-  }
-}
-
 pub fn parse(typed: Str) -> Condition {
   var condition = always
   for text in term_texts(typed) {
@@ -125,7 +112,7 @@ fn has_paired_brackets(text: Str) -> Bool {
 
 // Returns what's between each "and" and the next.
 fn term_texts(typed: Str) -> List<Text> {
-  cleaned = diagram.clean_optional(typed) else return []
+  cleaned = clean_optional(typed) else return []
   cleaned.split(' ').list().split_where(word => word == "and").map(words => words.join(" "))
 }
 

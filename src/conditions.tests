@@ -1,3 +1,5 @@
+import ./refusals { Mistake }
+
 fn terms_of(typed: Str) -> List<(Text, Bool)> {
   parse(typed).terms.map(term => (term.fact, term.is_true))
 }

@@ -4,8 +4,9 @@
 // deeper. So a box can't be inside itself, and the state right after a box is its start state.
 // Functions take a state's position in the outline. An edit may change positions, so whatever has
 // to outlast one, such as an arrow, holds the state's name.
-import unicode
-import ./conditions { Combination, Condition, Mistake }
+import ./conditions { Combination, Condition }
+import ./names { clean_name, clean_optional }
+import ./refusals { Refusal, max_facts }
 import ./slots { Slot }
 
 part moving_proofs
@@ -30,9 +31,6 @@ pub type Draft {
   pub readonly condition: Condition,
   pub readonly action: Text?,
 }
-
-// The most that one event's arrows may name, in the whole diagram.
-const max_facts = 8
 
 // `slot` is where it's drawn in the box around it, and `arrows` are those that leave it.
 pub data State { name: Text, depth: Size, slot: Slot, arrows: List<Arrow> = [] }
@@ -70,65 +68,7 @@ pub spec fn has_target(states: [State], target: Target) -> Bool {
   }
 }
 
-// Why an edit was refused. A refused edit changes nothing.
-pub type Refusal =
-  | bad_name
-  | bad_condition(Mistake)
-  | state_exists(Text)
-  | event_exists(Text)
-  | label_as_event
-  | arrow_exists
-  | too_many_facts(event: Text)
-  | inside_itself
-
-pub fn Refusal.message(self) -> Text {
-  match self {
-    :bad_name => "A name has to be visible text on one line."
-    :bad_condition(mistake) => mistake.message()
-    :state_exists(name) => "There's already a state named {name}."
-    :event_exists(name) => "There's already an event named {name}."
-    :label_as_event =>
-      `Conditions and actions have their own fields. An event's name can't have [, ] or " / ".`
-    :arrow_exists => "That arrow is already there."
-    :too_many_facts(event) => "The arrows for {event} can name at most {max_facts} different facts."
-    :inside_itself => "A box can't go inside itself."
-  }
-}
-
 pub fn Diagram.new() -> Diagram { Diagram {} }
-
-// Returns the name as it's stored, so that two spellings that look the same are one name.
-pub fn clean_name(typed: Str) -> Text {
-  trimmed = unicode.trim(typed)
-  if trimmed.chars.any(char => char.is_unsafe_to_print()) { fail Refusal.bad_name }
-
-  var spaced = ""
-  for char in trimmed.chars {
-    spaced.push_char(if char.is_space() { ' ' } else { char })
-  }
-
-  visible = unicode.graphemes(unicode.nfc(spaced)).map(without_invisibles).join("")
-
-  // What's left may have a space at one end, or an accent that's now next to its letter.
-  name = unicode.nfc(unicode.trim(visible))
-  if unicode.display_width(unicode.first_graphemes(name, 1)) == 0 { fail Refusal.bad_name }
-  name
-}
-
-// For a field that may be left blank.
-pub fn clean_optional(typed: Str) -> Text? {
-  if unicode.trim(typed).is_empty() { none } else { clean_name(typed) }
-}
-
-// Outside ASCII, a joiner or a selector can change how a letter or an emoji looks, so it stays.
-fn without_invisibles(grapheme: Str) -> Text {
-  var visible = ""
-  for char in grapheme.chars {
-    if not unicode.is_default_ignorable(char) { visible.push_char(char) }
-  }
-
-  if visible.is_ascii() { visible } else { grapheme }
-}
 
 // Whether `inner` is `outer` itself, or is inside it at any depth.
 pub spec fn is_within(states: [State], inner: Int, outer: Int) -> Bool {

@@ -2,6 +2,7 @@
 import ./analysis { Analysis }
 import ./changes { Change }
 import ./diagram { Clauses, Diagram, Draft }
+import ./names
 import ./transitions { Table }
 
 // States, events and arrows are given by their positions.
@@ -25,7 +26,7 @@ fn Edit.is_renaming(self) -> Bool { self is :rename_state(_, _) | :rename_event(
 
 // Returns the edit that gives an event this name, which is a merge if another event has it.
 pub fn Edit.naming_event(drawn: Diagram, index: Size, typed_name: Str) -> Edit {
-  if drawn.events.find(diagram.clean_name(typed_name)) is some(into) and into != index {
+  if drawn.events.find(names.clean_name(typed_name)) is some(into) and into != index {
     return :merge_event(index, into)
   }
 

@@ -1,7 +1,9 @@
 // A diagram as JSON. It's read by making the same edits that a user would, so a file that was
 // changed by hand can't hold anything that an edit would refuse.
 import json { Json }
-import ./diagram { Clauses, Diagram, Refusal }
+import ./diagram { Clauses, Diagram }
+import ./names
+import ./refusals { Refusal }
 import ./slots { Slot }
 
 data SavedDiagram { events: List<Text>, states: List<SavedState>, arrows: List<SavedArrow> }
@@ -75,7 +77,7 @@ fn rebuild(saved: SavedDiagram) -> Diagram {
 }
 
 fn find(drawn: Diagram, spelled: Str) -> Size {
-  name = diagram.clean_name(spelled)
+  name = names.clean_name(spelled)
   drawn.find(name) else fail Unreadable { reason: "The state {name} is used before it's listed." }
 }
 
