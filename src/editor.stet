@@ -5,6 +5,8 @@ import ./diagram { Clauses, Diagram, Draft }
 import ./names
 import ./transitions { Table }
 
+part merging_proofs
+
 // States, events and arrows are given by their positions.
 pub type Edit =
   | add_state(name: Text, parent: Size?)
@@ -79,33 +81,6 @@ pub fn edited(take drawn: Diagram, step: Edit) -> Diagram {
   }
 
   drawn
-}
-
-// A merge leaves every other event's entries as they were.
-pub proof fn merge_changes_no_other_event(drawn: Diagram, index: Size, into: Size) {
-  require index < drawn.events.size and into < drawn.events.size and index != into
-
-  spec former = drawn.events[index]
-  spec event = drawn.events[into]
-  claim if edited(drawn, :merge_event(index, into)) returns after {
-    every change in changes.between(Table.of(drawn), Table.of(after)) {
-      change.event == former or change.event == event
-    }
-  }
-
-  if edited(drawn, :merge_event(index, into)) returns after {
-    (was, now) = (Table.of(drawn), Table.of(after))
-
-    prove every change in changes.between(was, now) {
-      change.event == former or change.event == event
-    } by {
-      if change.event != former and change.event != event {
-        transitions.merge_keeps_other_entry(
-          drawn, after, was, now, former, event, change.state, change.event,
-        )
-      }
-    }
-  }
 }
 
 // Returns the state to select once `step` has turned the current diagram into `after`.

@@ -1,6 +1,37 @@
-part of transitions
+part of editor
 
-// Why merging two events leaves every other event's entries as they were.
+import ./conditions { Combination }
+import ./diagram { Arrow, State, is_merge, is_within }
+import ./entries { Answer, Outcome }
+import ./transitions { applies, fires, is_answer, is_outcome, is_own_answer, is_table_of, wins }
+
+// Why merging two events leaves every other event's entries as they were. This starts from
+// `is_merge`, which `Diagram.merge_event` claims of the arrows.
+
+// A merge leaves every other event's entries as they were.
+pub proof fn merge_changes_no_other_event(drawn: Diagram, index: Size, into: Size) {
+  require index < drawn.events.size and into < drawn.events.size and index != into
+
+  spec former = drawn.events[index]
+  spec event = drawn.events[into]
+  claim if edited(drawn, :merge_event(index, into)) returns after {
+    every change in changes.between(Table.of(drawn), Table.of(after)) {
+      change.event == former or change.event == event
+    }
+  }
+
+  if edited(drawn, :merge_event(index, into)) returns after {
+    (was, now) = (Table.of(drawn), Table.of(after))
+
+    prove every change in changes.between(was, now) {
+      change.event == former or change.event == event
+    } by {
+      if change.event != former and change.event != event {
+        merge_keeps_other_entry(drawn, after, was, now, former, event, change.state, change.event)
+      }
+    }
+  }
+}
 
 pub proof fn merge_keeps_other_entry(
   before: Diagram,

@@ -1,9 +1,7 @@
 // The table of what every event does in every innermost state.
 import ./conditions { Combination }
-import ./diagram { Arrow, Diagram, State, Target, are_levels, is_merge, is_within }
+import ./diagram { Arrow, Diagram, State, Target, are_levels, is_within }
 import ./entries { Answer, Entry, Outcome }
-
-part merging_proofs
 
 // Whether this is where the answer leads, or where one of its competing arrows does.
 pub spec fn goes_to(answer: Answer, state: Str) -> Bool {
@@ -42,7 +40,7 @@ pub spec fn applies(states: [State], box: Int, at: Int, event: Str, now: Combina
 }
 
 // Whether this box's arrow applies, and it's inside every other box whose arrow does.
-spec fn wins(states: [State], box: Int, at: Int, event: Str, now: Combination) -> Bool {
+pub spec fn wins(states: [State], box: Int, at: Int, event: Str, now: Combination) -> Bool {
   applies(states, box, at, event, now) and every other in 0..states.size {
     if applies(states, other, at, event, now) { is_within(states, box, other) }
   }
@@ -70,7 +68,7 @@ fn deciding_box(drawn: Diagram, at: Size, levels: [Size], event: Str, true_facts
 }
 
 // Whether the outcome has the arrow's action, and the innermost state that the arrow leads to.
-spec fn is_outcome(drawn: Diagram, arrow: Arrow, outcome: Outcome) -> Bool {
+pub spec fn is_outcome(drawn: Diagram, arrow: Arrow, outcome: Outcome) -> Bool {
   outcome.action == arrow.action and match arrow.target {
     :state(name) => outcome.target is :state(reached)
       and drawn.find(name) is some(box)
@@ -92,7 +90,7 @@ fn outcome(drawn: Diagram, arrow: Arrow) -> Outcome {
 }
 
 // Whether the answer has all of one box's own arrows that apply, and no others.
-spec fn is_own_answer(
+pub spec fn is_own_answer(
   drawn: Diagram,
   box: State,
   event: Str,
