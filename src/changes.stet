@@ -27,7 +27,7 @@ spec fn lists(changes: [Change], state: Str, event: Str) -> Bool {
 }
 
 // Returns the names in `first`, followed by those that are only in `second`.
-fn merged(first: [Text], second: [Text]) -> List<Text> {
+fn names_in_either(first: [Text], second: [Text]) -> List<Text> {
   claim every name: Text { result.has(name) == (first.has(name) or second.has(name)) }
   claim if first.all_distinct(name => name) and second.all_distinct(name => name) {
     result.all_distinct(name => name)
@@ -59,8 +59,8 @@ pub fn between(before: Table, after: Table) -> List<Change> {
     result.all_distinct(change => (change.state, change.event))
   }
 
-  states = merged(after.rows.map(row => row.state), before.rows.map(row => row.state))
-  events = merged(after.events, before.events)
+  states = names_in_either(after.rows.map(row => row.state), before.rows.map(row => row.state))
+  events = names_in_either(after.events, before.events)
   var changes = List<Change>()
   for done, state in states {
     invariant every earlier in states[..done] {

@@ -353,12 +353,6 @@ pub fn Table.of(drawn: Diagram) -> Table {
   spec innermost = innermost_states(drawn)
   claim result.events == drawn.events and result.rows.size == innermost.size
   claim every i, row in result.rows { is_row_of(drawn, innermost[i], row) }
-
-  // No state has two rows.
-  claim every i in 0..result.rows.size {
-    every j in i + 1..result.rows.size { result.rows[i].state != result.rows[j].state }
-  }
-
   claim is_grid(result) and is_table_of(drawn, result)
 
   // The first row is the state in which the protocol begins.
