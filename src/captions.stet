@@ -1,45 +1,11 @@
-// The words in a drawing. Whatever the screen shows by a color is also written here, so that it
-// survives in plain text.
-import unicode
-import ./conditions { Condition }
+// What's written inside each box of the drawing.
 import ./diagram { Diagram, State }
 import ./geometry { Extent }
-import ./problems { Problems, is_competing }
-
-// What a piece of the drawing is, which decides its color.
-pub type Role = border | name | arrow | competing | unanswered | unreachable
-
-pub data Phrase { text: Text, role: Role }
+import ./problems { Problems }
+import ./wording { Phrase, label }
 
 // The title is one line, and each note is a line below it.
 pub data Caption { title: List<Phrase>, notes: List<Phrase> }
-
-// This isn't ASCII, since protocols begin their events' names with signs such as ! and ?.
-pub const competing_mark = "✗"
-
-pub const legend = "● start state   ?2 two unanswered events   {competing_mark} competing arrow"
-
-pub fn with_condition(event: Str, condition: Condition) -> Text {
-  if condition.is_always() { event } else { "{event} [{condition.text()}]" }
-}
-
-pub fn with_action(text: Str, action: Text?) -> Text {
-  if action is some(done) { "{text} / {done}" } else { text }
-}
-
-pub fn label_text(event: Str, condition: Condition, action: Text?) -> Text {
-  with_action(with_condition(event, condition), action)
-}
-
-pub fn label(state: State, index: Size) -> Phrase {
-  arrow = state.arrows[index]
-  text = label_text(arrow.event, arrow.condition, arrow.action)
-  if is_competing(state, index) {
-    return Phrase { text: "{competing_mark}{text}", role: :competing }
-  }
-
-  Phrase { text, role: :arrow }
-}
 
 // Returns a caption for each state.
 pub fn of(drawn: Diagram, found: Problems) -> List<Caption> {
@@ -79,8 +45,6 @@ fn own_answers(state: State) -> List<Phrase> {
 
   notes
 }
-
-pub fn Phrase.width(self) -> Int { unicode.display_width(@text) }
 
 pub fn Caption.title_width(self) -> Int { @title.sum(phrase => phrase.width()) }
 

@@ -3,20 +3,17 @@ import extra/term_ui as ui
 import extra/tui
 import ./analysis { Analysis }
 import ./app { App, Drag }
-import ./captions { Phrase, Role }
 import ./changes { Change }
-import ./diagram { State }
-import ./entries { Answer, Case, Entry }
 import ./geometry { Point }
 import ./palette
-import ./report
 import ./transitions { Table }
+import ./wording { Phrase, arrow_phrase, case_in, change_phrase, entry_count }
 
 pub fn show(app: App, height: Size) {
   if app.mode is :dragging(drag) {
     drag_panel(app, drag, height)
   } else if app.panel_changes is some(changes) {
-    changes_panel("{entries(changes.value.size)} changed", changes.value, height)
+    changes_panel("{entry_count(changes.value.size)} changed", changes.value, height)
   } else if app.shown_page() is :entries and app.table_cursor() is some(cursor) {
     entry_panel(app.editor.current.grid, cursor, height)
   } else if app.editor.selected is some(at) {
@@ -24,58 +21,6 @@ pub fn show(app: App, height: Size) {
   } else {
     message_panel("No states yet", "Press n to add the first.", height)
   }
-}
-
-// Says which box an answer comes from, unless it's the state's own.
-fn answer_in(state: Str, answer: Answer) -> Phrase {
-  phrase = report.answer_phrase(answer)
-  if answer.source() is some(box) and box != state {
-    return Phrase { ..phrase, text: "{phrase.text} (from {box})" }
-  }
-
-  phrase
-}
-
-pub fn case_in(state: Str, case: Case) -> Phrase {
-  Phrase { text, role } = answer_in(state, case.answer)
-  Phrase { text: report.under(case.condition, text), role }
-}
-
-// Returns the role of the most serious.
-fn role_of(cases: [Case]) -> Role {
-  if cases.any(case => case.answer is :competing(_, _)) { return :competing }
-  if cases.any(case => case.answer is :unanswered) { :unanswered } else { :arrow }
-}
-
-// An entry that's split is summed up, with a mark for each kind of problem that it has.
-pub fn entry_in(state: Str, entry: Entry) -> Phrase {
-  if entry.cases is [only] { return answer_in(state, only.answer) }
-
-  role = role_of(entry.cases)
-  competing = if role is :competing { "{captions.competing_mark} " } else { "" }
-  unanswered = if entry.gaps().is_empty() { "" } else { "? " }
-  Phrase { text: "{competing}{unanswered}{entry.cases.size} cases", role }
-}
-
-pub fn entries(count: Size) -> Text { count.with_noun("entry", "entries") }
-
-pub fn change_phrase(change: Change) -> Phrase {
-  (before, after) = (
-    side_of(change.state, change.before, change.after),
-    side_of(change.state, change.after, change.before),
-  )
-  Phrase {
-    text: "{change.state} on {change.event}: {after.text}, was {before.text}",
-    role: after.role,
-  }
-}
-
-// Leaves out the cases that the other side has too.
-fn side_of(state: Str, side: Entry?, other: Entry?) -> Phrase {
-  entry = side else return Phrase { text: "not in the table", role: :arrow }
-  kept = if other is some(theirs) { Set.of(theirs.cases) } else { Set<Case>() }
-  cases = entry.cases.filter(case => not kept.has(case))
-  Phrase { text: cases.map(case => case_in(state, case).text).join("; "), role: role_of(cases) }
 }
 
 fn message_panel(title: Str, message: Str, height: Size) {
@@ -103,7 +48,11 @@ fn drag_panel(app: App, drag: Drag, height: Size) {
     :over_itself => message_panel(moving, "Choose the box to drop it into.", height)
     :refused(reason) => message_panel("{moving} {place}", reason, height)
     :changes(changes) => {
-      changes_panel("{moving} {place} changes {entries(changes.value.size)}", changes.value, height)
+      changes_panel(
+        "{moving} {place} changes {entry_count(changes.value.size)}",
+        changes.value,
+        height,
+      )
     }
   }
 }
@@ -130,11 +79,6 @@ fn answers(analyzed: Analysis, at: Size) -> List<Phrase> {
   }
 
   List.filled_by(state.arrows.size, index => arrow_phrase(state, index))
-}
-
-pub fn arrow_phrase(state: State, index: Size) -> Phrase {
-  Phrase { text, role } = captions.label(state, index)
-  Phrase { text: "{text} {report.target_text(state.arrows[index].target)}", role }
 }
 
 fn state_panel(app: App, at: Size, height: Size) {

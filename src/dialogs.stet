@@ -1,16 +1,14 @@
 // The dialogs that open over a page.
 import extra/term_ui as ui
 import ./app { App, Errand }
-import ./captions
-import ./details
 import ./diagram { Clauses }
 import ./editor { Editor }
 import ./geometry { Point }
 import ./palette
 import ./phrase_list
 import ./prompts { Prompt, Purpose, form_for }
-import ./report
 import ./scrolling { Place }
+import ./wording
 
 const help = """
   Anywhere   1 2 3 4  drawing, table, problems, changes
@@ -53,7 +51,7 @@ fn title(editor: Editor, purpose: Purpose) -> Text {
     :ignored_event(from) => "Event that {editor.name(from)} ignores"
     :arrow_clauses(from, index) => {
       arrow = editor.current.diagram.states[from].arrows[index]
-      "Change {editor.name(from)} on {arrow.event} {report.target_text(arrow.target)}"
+      "Change {editor.name(from)} on {arrow.event} {wording.target_text(arrow.target)}"
     }
   }
 }
@@ -97,7 +95,7 @@ fn clause_inputs(edit clauses: Clauses) -> Bool {
 fn arrow_dialog(edit app: App, errand: Errand, from: Size, take place: Place) {
   current = copy app.editor.current
   state = current.diagram.states[from]
-  phrases = List.filled_by(state.arrows.size, at => details.arrow_phrase(state, at))
+  phrases = List.filled_by(state.arrows.size, at => wording.arrow_phrase(state, at))
 
   // Two arrows may differ only at the end of a long label, so none is cut short.
   width = ((phrases.map(phrase => phrase.width()).max() else 0) + 6).clamp(50, 78)
@@ -136,7 +134,7 @@ fn cases_dialog(edit app: App, cursor: Point) {
       "cases",
       cases.size,
       height: :at_most(18),
-      at => palette.show(details.case_in(row.state, cases[at])),
+      at => palette.show(wording.case_in(row.state, cases[at])),
     )
     ui.label("↑↓ PgUp PgDn scroll  Esc close", style: palette.muted)
     if ui.is_pressed(:escape) or ui.is_pressed(:char('v')) or ui.is_pressed(:char('q')) {
@@ -149,7 +147,7 @@ fn help_dialog(edit app: App) {
   ui.dialog("help", "Keys (Esc closes)", width: :fixed(78), () => {
     for line in help.lines() { ui.label(line) }
     ui.label("")
-    ui.label(captions.legend, style: palette.muted)
+    ui.label(wording.legend, style: palette.muted)
     if ui.is_pressed(:escape) or ui.is_pressed(:char('?')) or ui.is_pressed(:char('q')) {
       app.cancel()
     }

@@ -1,5 +1,6 @@
 import ./driver { Driver, down, escape, left, right, up }
 import ./samples { build, table_lines }
+import ./report
 
 test "an arrow's condition and action are typed after its event" {
   states = ["CLOSED", "Opening/LISTEN", "Opening/SYN-RCVD"]

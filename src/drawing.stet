@@ -1,12 +1,13 @@
 // The picture of a diagram, as pieces of text at places on a page. The screen and the export both
 // paint these.
 import extra/tui { Frame, Style }
-import ./captions { Caption, Phrase, Role }
+import ./captions { Caption }
 import ./diagram { Diagram }
 import ./geometry { Direction, Extent, Point, Rect }
 import ./layout { Layout, Link }
 import ./problems { Problems }
 import ./routing { Board, Request, Route }
+import ./wording { Phrase, Role }
 
 // `owner` is the state that this is part of, or whose arrow it's part of.
 pub data Mark { at: Point, phrase: Phrase, owner: Size }
@@ -145,7 +146,7 @@ fn route_marks(
   lines: Set<Point>,
 ) -> List<Mark> {
   source = drawn.states[link.from]
-  Phrase { text, role } = captions.label(source, link.index)
+  Phrase { text, role } = wording.label(source, link.index)
   var marks = List<Mark>()
   for index, at in route.path {
     direction = route.direction_at(index)
@@ -216,7 +217,7 @@ fn footnotes(drawn: Diagram, links: [Link], picture: Rect) -> List<Mark> {
   var marks = List<Mark>()
   for index, link in links {
     source = drawn.states[link.from]
-    Phrase { text, role } = captions.label(source, link.index)
+    Phrase { text, role } = wording.label(source, link.index)
     note = "No room to draw: {source.name} -- {text} --> {drawn.states[link.to].name}"
     marks.push(mark(picture.left, picture.bottom + 2 + index, note, role, link.from))
   }

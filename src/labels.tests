@@ -1,10 +1,10 @@
 // An event's name that reads like a whole label, with a condition or an action.
-import ./captions
 import ./diagram { Diagram }
 import ./driver { Driver, down, right }
 import ./file_format
 import ./report
 import ./samples { build, table_lines }
+import ./wording
 
 const reason = "Conditions and actions have their own fields."
 
@@ -73,7 +73,7 @@ test "a prompt makes an event just when its name can't be taken for a label" (ch
   var cases = List<Text>()
   for column, entry in grid.rows[0].entries {
     cases.append(
-      entry.cases.map(case => captions.with_condition(grid.events[column], case.condition))
+      entry.cases.map(case => wording.with_condition(grid.events[column], case.condition))
     )
   }
 

@@ -1,8 +1,8 @@
 // Works out each box's size and place, from its slot and from the room that the arrows need.
-import ./captions
 import ./diagram { Diagram }
 import ./geometry { Extent, Point, Rect }
 import ./slots { Slot }
+import ./wording
 
 // The arrow at `index` among those of `from`, which leads to another box.
 pub data Link { from: Size, index: Size, to: Size, label_width: Int }
@@ -34,7 +34,7 @@ pub fn links(drawn: Diagram) -> List<Link> {
     for index, arrow in state.arrows {
       :state(name) = arrow.target else continue
       if name == state.name { continue }
-      label_width = captions.label(state, index).width()
+      label_width = wording.label(state, index).width()
       found.push(Link { from, index, to: drawn.position(name), label_width })
     }
   }

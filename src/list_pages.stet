@@ -1,9 +1,9 @@
 // The pages that list the problems, and the entries that the last edit changed.
 import extra/term_ui as ui
 import ./app { App }
-import ./details
 import ./phrase_list
 import ./report
+import ./wording
 
 pub fn problems(edit app: App) {
   findings = report.findings(app.editor.current.value)
@@ -23,18 +23,23 @@ pub fn problems(edit app: App) {
 pub fn changes(edit app: App) {
   changed = copy app.editor.changes
   count = changed.value.size
-  ui.panel("The last edit changed {details.entries(count)}", height: :fill, padding: (1, 0), () => {
-    if count == 0 { return }
+  ui.panel(
+    "The last edit changed {wording.entry_count(count)}",
+    height: :fill,
+    padding: (1, 0),
+    () => {
+      if count == 0 { return }
 
-    phrase_list.show(
-      "changes",
-      count,
-      edit app.list_place,
-      at => details.change_phrase(changed.value[at]),
-    )
-    if ui.is_pressed(:enter) {
-      chosen = changed.value[app.list_place.item]
-      app.go_to(chosen.state, chosen.event)
-    }
-  })
+      phrase_list.show(
+        "changes",
+        count,
+        edit app.list_place,
+        at => wording.change_phrase(changed.value[at]),
+      )
+      if ui.is_pressed(:enter) {
+        chosen = changed.value[app.list_place.item]
+        app.go_to(chosen.state, chosen.event)
+      }
+    },
+  )
 }

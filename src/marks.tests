@@ -4,6 +4,7 @@ import ./diagram { Diagram }
 import ./driver { Driver, escape }
 import ./report
 import ./samples { Sign, Step, build }
+import ./wording
 
 fn handshake(more: [Str] = []) -> Text {
   arrows = ["Idle !req Wait", "Wait ?ack Done", "Wait req Idle", "Wait req Done", "Done !req"]
@@ -58,7 +59,7 @@ test "the tables, the panel and the list of arrows mark just what competes" (
     if not state.arrows.is_empty() {
       screen.press("x")
       for arrow in state.arrows.first_items(10) {
-        listed = "✗{samples.wording(arrow)} {report.target_text(arrow.target)} "
+        listed = "✗{samples.wording(arrow)} {wording.target_text(arrow.target)} "
         expect screen.shows(listed) == samples.has_rival(state, arrow)
       }
 

@@ -1,7 +1,7 @@
 // The screen's colors.
 import extra/term_ui as ui
 import extra/tui { Style }
-import ./captions { Phrase, Role }
+import ./wording { Phrase, Role }
 
 pub const muted = Style { dim: true }
 pub const selection = Style { color: :cyan, bold: true }

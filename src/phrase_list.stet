@@ -2,9 +2,9 @@
 // only the top of an item that's taller than the list.
 import extra/term_ui as ui
 import extra/tui { Frame, MouseEvent, Run, Style }
-import ./captions { Phrase }
 import ./palette
 import ./scrolling { Place, Window }
+import ./wording { Phrase }
 
 data Line { item: Size, phrase: Phrase }
 

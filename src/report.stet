@@ -1,41 +1,13 @@
-// The words for entries and problems, and the plain text that's exported.
+// The list of problems with its totals, and the plain text that's exported.
 import unicode
 import ./analysis { Analysis }
-import ./captions { Phrase, with_action, with_condition }
-import ./conditions { Condition }
-import ./diagram { Arrow, Target }
-import ./entries { Answer, Outcome }
+import ./conditions
+import ./diagram { Arrow }
 import ./problems { Gap, Problems }
+import ./wording { Phrase, Role, answer_phrase, target_text, under, with_action, with_condition }
 
 // A problem, and the state that it's in.
 pub data Finding { state: Text, event: Text?, phrase: Phrase }
-
-pub fn target_text(target: Target) -> Text {
-  match target {
-    :state(name) => "→ {name}"
-    :ignored => "ignored"
-  }
-}
-
-fn outcome_text(outcome: Outcome) -> Text {
-  with_action(target_text(outcome.target), outcome.action)
-}
-
-// Puts a result after its condition, for where the event is named already.
-pub fn under(condition: Condition, text: Str) -> Text {
-  if condition.is_always() { text } else { "[{condition.text()}] {text}" }
-}
-
-pub fn answer_phrase(answer: Answer) -> Phrase {
-  match answer {
-    :unanswered => Phrase { text: "? unanswered", role: :unanswered }
-    :answered(_, only) => Phrase { text: outcome_text(only), role: :arrow }
-    :competing(_, rivals) => Phrase {
-      text: "{captions.competing_mark} " + rivals.map(outcome_text).join(" or "),
-      role: :competing,
-    }
-  }
-}
 
 fn rival_text(arrow: Arrow) -> Text {
   under(arrow.condition, with_action(target_text(arrow.target), arrow.action))
@@ -44,7 +16,7 @@ fn rival_text(arrow: Arrow) -> Text {
 fn gap_text(gap: Gap) -> Text {
   text = "{gap.state} doesn't answer {gap.event}"
   if gap.conditions == [conditions.always] { return text }
-  "{text} " + gap.conditions.map(condition => "[{condition.text()}]").join(" or ")
+  "{text} " + gap.conditions.map(wording.bracketed).join(" or ")
 }
 
 // The most serious come first.
@@ -85,9 +57,9 @@ pub fn findings(analyzed: Analysis) -> List<Finding> {
 // Returns a count for each kind of problem that there is.
 pub fn totals(found: Problems) -> List<Phrase> {
   counts = [
-    (found.competing.size, captions.Role.competing),
-    (found.unreachable.size, captions.Role.unreachable),
-    (found.unanswered.size, captions.Role.unanswered),
+    (found.competing.size, Role.competing),
+    (found.unreachable.size, Role.unreachable),
+    (found.unanswered.size, Role.unanswered),
   ]
   counts.filter_map(((count, role)) => if count > 0 {
     Phrase { text: "{count} {role.name}", role }
@@ -118,7 +90,7 @@ pub fn export(analyzed: Analysis) -> Text {
   sections: List<Text> = [
     "DRAWING",
     analyzed.drawing.text(),
-    captions.legend,
+    wording.legend,
     "TABLE",
     table_text(analyzed),
     "PROBLEMS",

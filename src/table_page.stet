@@ -3,14 +3,13 @@ import extra/term_ui as ui
 import extra/tui { Frame, Style }
 import ./analysis { Analysis }
 import ./app { App }
-import ./captions { Phrase }
-import ./details
 import ./conditions
 import ./diagram { Draft }
 import ./drawing_page { arrow_key }
 import ./geometry { Direction, Extent, Point }
 import ./palette
 import ./transitions { Row }
+import ./wording { Phrase }
 
 // A wider cell is cut short, and the panel below shows the whole of the one at the cursor.
 const max_cell_width = 32
@@ -62,7 +61,7 @@ fn heading_width(analyzed: Analysis, columns: Int) -> Size {
 }
 
 fn cell_width(analyzed: Analysis, column: Int) -> Size {
-  widths = analyzed.grid.rows.map(row => details.entry_in(row.state, row.entries[column]).width())
+  widths = analyzed.grid.rows.map(row => wording.entry_in(row.state, row.entries[column]).width())
   min(max(widths.max() else 0, tui.display_width(analyzed.grid.events[column])), max_cell_width)
 }
 
@@ -123,7 +122,7 @@ fn paint(edit frame: Frame, app: App, cursor: Point, sight: Sight) {
     width = min(cell_width(analyzed, column), frame.columns - x)
     frame.put(x, names_line, tui.truncate(event, width), Style { bold: true, underline: true })
     for index, row in rows {
-      Phrase { text, role } = details.entry_in(row.state, row.entries[column])
+      Phrase { text, role } = wording.entry_in(row.state, row.entries[column])
       is_cursor = cursor == Point { x: column, y: sight.first + index }
       frame.put(x, sight.top + index, tui.truncate(text, width), Style {
         ..palette.style_of(role),

@@ -1,7 +1,7 @@
-import ./captions
 import ./diagram
 import ./driver { Driver, down, escape, left, page_down, page_up, right, up }
 import ./samples { build, link }
+import ./wording
 
 test "the table has every entry, and says which are inherited or unreachable" {
   var screen = Driver.new(link(), (100, 24))
@@ -99,15 +99,15 @@ test "a drag can leave a case unanswered, and i then ignores just that case" {
 
 test "a split entry is one cell, with the color and the marks of its problems" {
   (drawn, text, role) = each(
-    (samples.overlapping(), "✗ 4 cases", captions.Role.competing),
-    (samples.half_answered(), "? 4 cases", captions.Role.unanswered),
-    (build(["A"], ["A go [x]", "A go A [x]"]), "✗ ? 2 cases", captions.Role.competing),
-    (build(["A"], ["A go [x]", "A go A [not x]"]), "2 cases", captions.Role.arrow),
+    (samples.overlapping(), "✗ 4 cases", wording.Role.competing),
+    (samples.half_answered(), "? 4 cases", wording.Role.unanswered),
+    (build(["A"], ["A go [x]", "A go A [x]"]), "✗ ? 2 cases", wording.Role.competing),
+    (build(["A"], ["A go [x]", "A go A [not x]"]), "2 cases", wording.Role.arrow),
   )
   var screen = Driver.new(drawn)
   screen.press("2")
   expect screen.highlighted().trim() == text
-  expect details.entry_in("A", screen.app.editor.current.grid.rows[0].entries[0]).role == role
+  expect wording.entry_in("A", screen.app.editor.current.grid.rows[0].entries[0]).role == role
 }
 
 test "the panel has the cases of the entry at the cursor, and Enter shows the first one's box" {
@@ -155,7 +155,7 @@ test "all 256 cases of an entry can be read in full at 80 by 24" {
 
   var screen = Driver.new(drawn)
   var unseen = screen.app.editor.current.grid.rows[0].entries[0].cases.map(
-    case => details.case_in("A", case).text.replace(" ", "")
+    case => wording.case_in("A", case).text.replace(" ", "")
   )
   expect unseen.size == 256
   screen.press("2v")

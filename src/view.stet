@@ -3,7 +3,6 @@ import unicode
 import extra/term_ui as ui
 import extra/tui { Style }
 import ./app { App, Page }
-import ./captions
 import ./details
 import ./dialogs
 import ./drawing_page
@@ -12,6 +11,7 @@ import ./mouse
 import ./palette
 import ./report
 import ./table_page
+import ./wording
 
 // A file name of up to this many characters isn't shortened, from 80 columns up.
 const max_whole_name = 20
@@ -81,7 +81,7 @@ fn footer(app: App) {
 
   match app.mode {
     :aiming(from, draft, to) => {
-      label = captions.label_text(draft.event, draft.condition, draft.action)
+      label = wording.label_text(draft.event, draft.condition, draft.action)
       arrow = "{app.editor.name(from)} ─ {label} ─► {app.editor.name(to)}"
       ui.label("{arrow}   ←↑↓→ Tab choose  Enter draw  Esc cancel", style: palette.selection)
     }
