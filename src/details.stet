@@ -48,11 +48,8 @@ fn drag_panel(app: App, drag: Drag, height: Size) {
     :over_itself => message_panel(moving, "Choose the box to drop it into.", height)
     :refused(reason) => message_panel("{moving} {place}", reason, height)
     :changes(changes) => {
-      changes_panel(
-        "{moving} {place} changes {entry_count(changes.value.size)}",
-        changes.value,
-        height,
-      )
+      title = "{moving} {place} changes {entry_count(changes.value.size)}"
+      changes_panel(title, changes.value, height)
     }
   }
 }

@@ -130,12 +130,12 @@ fn cases_dialog(edit app: App, cursor: Point) {
   row = current.grid.rows[cursor.y]
   cases = row.entries[cursor.x].cases
   ui.dialog("cases", "{row.state} on {current.grid.events[cursor.x]}", width: :fixed(78), () => {
-    ui.scroll_list(
-      "cases",
-      cases.size,
-      height: :at_most(18),
-      at => palette.show(wording.case_in(row.state, cases[at])),
-    )
+    ui.scroll_list("cases", cases.size, height: :at_most(18), at => {
+      // A case that's too long for its line goes on to the next.
+      phrase = wording.case_in(row.state, cases[at])
+      ui.text(phrase.text, style: palette.style_of(phrase.role))
+    })
+
     ui.label("↑↓ PgUp PgDn scroll  Esc close", style: palette.muted)
     if ui.is_pressed(:escape) or ui.is_pressed(:char('v')) or ui.is_pressed(:char('q')) {
       app.cancel()

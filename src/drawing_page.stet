@@ -1,27 +1,14 @@
 // The page that shows the drawing, and its keys.
 import extra/term_ui as ui
-import extra/tui { Frame, Key, Style }
+import extra/tui { Frame, Style }
 import ./app { App, Errand }
 import ./drawing { Mark }
 import ./geometry { Direction, Extent, Rect }
+import ./keys { arrow_key, letter_key }
 import ./mouse
 import ./navigation
 import ./palette
 import ./scrolling { Place }
-
-pub table arrow_key(direction: Direction) -> Key {
-  :right => :right
-  :down  => :down
-  :left  => :left
-  :up    => :up
-}
-
-table letter_key(direction: Direction) -> Char {
-  :left  => 'h'
-  :down  => 'j'
-  :up    => 'k'
-  :right => 'l'
-}
 
 table scroll_step(direction: Direction) -> Int {
   :left or :right => 8

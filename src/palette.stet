@@ -1,5 +1,4 @@
 // The screen's colors.
-import extra/term_ui as ui
 import extra/tui { Style }
 import ./wording { Phrase, Role }
 
@@ -14,9 +13,6 @@ pub table style_of(role: Role) -> Style {
   :unanswered       => Style { color: :yellow, bold: true }
   :unreachable      => Style { color: :magenta, bold: true }
 }
-
-// A phrase that's too long for its line goes on to the next, since it may list many cases.
-pub fn show(phrase: Phrase) { ui.text(phrase.text, style: style_of(phrase.role)) }
 
 pub fn runs(phrases: [Phrase], separator: Str) -> List<tui.Run> {
   var joined = List<tui.Run>()

@@ -5,8 +5,8 @@ import ./analysis { Analysis }
 import ./app { App }
 import ./conditions
 import ./diagram { Draft }
-import ./drawing_page { arrow_key }
 import ./geometry { Direction, Extent, Point }
+import ./keys { arrow_key }
 import ./palette
 import ./transitions { Row }
 import ./wording { Phrase }
