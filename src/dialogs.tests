@@ -1,4 +1,4 @@
-import ./driver { Driver, down, escape, left, right, up }
+import ./driver { Driver, backspace, ctrl_e, ctrl_u, down, escape, left, right, shift_tab, up }
 import ./samples { build, table_lines }
 import ./report
 
@@ -9,7 +9,7 @@ test "an arrow's condition and action are typed after its event" {
   expect screen.shows("Condition") and screen.shows("Action")
   screen.press("\r\t")
   expect screen.shows("LISTEN ─ SYN / send SYN+ACK ─► SYN-RCVD")
-  screen.press("\r\taRST\tpassive\r\x1b[Z\r")
+  screen.press("\r\taRST\tpassive\r{shift_tab}\r")
   expect screen.diagram() == samples.opening()
   expect screen.shows("5 unanswered") and not screen.shows("competing")
 }
@@ -41,7 +41,7 @@ test "each prompt begins at its event, with the other fields empty" {
 test "no arrow key leaves the event's field, whether or not there are events to recall" {
   var screen = Driver.new(each(build(["A"]), build(["A"], ["A stop"])))
   screen.press(
-    each("i", "a") + each(up, down, left, right).repeat(each(1, 2, 4)) + "\x05\x15go\r\r"
+    each("i", "a") + each(up, down, left, right).repeat(each(1, 2, 4)) + "{ctrl_e}{ctrl_u}go\r\r"
   )
   expect screen.diagram().states[0].arrows.last().map(samples.wording) == "go"
 }
@@ -66,7 +66,7 @@ test "a condition that's refused stays in the prompt, with the reason" {
     and prompt.typed == "go"
     and prompt.clauses == Clauses { condition: typed, action: "log" }
 
-  screen.press("\x1b[Z\x15f1\r\r")
+  screen.press("{shift_tab}{ctrl_u}f1\r\r")
   expect screen.diagram().states[0].arrows.map(samples.wording) == ["go [f1] / log"]
 }
 
@@ -103,7 +103,7 @@ test "c reorders a condition without changing an entry, and a new action changes
   before = report.export(screen.app.editor.current.value)
   screen.press("c{down}\r")
   expect screen.shows("Change A on go → B")
-  screen.press("\x15not x and y and z\r")
+  screen.press("{ctrl_u}not x and y and z\r")
   reordered: List<Text> = [
     "A | go [z and x] | ? unanswered",
     "A | go [z and not x and y] | → B | A",
@@ -113,7 +113,7 @@ test "c reorders a condition without changing an entry, and a new action changes
   expect screen.app.editor.changes.value.is_empty()
     and table_lines(screen.diagram(), "A |") == reordered
 
-  screen.press("c\r\t\x7f\x7f\x7fRST\r")
+  screen.press("c\r\t{backspace.repeat(3)}RST\r")
   expect screen.shows("1 entry changed")
   expect table_lines(screen.diagram(), "A |") == reordered.map(line => line.replace("ACK", "RST"))
   screen.press("uu")
@@ -136,7 +136,7 @@ test "c changes both parts in one edit, and makes none if it's refused, canceled
   screen.press(escape)
   screen.press("c\r\ru")
   expect screen.shows("Nothing to undo.")
-  screen.press("c{down}\r\x15\t\x15\r")
+  screen.press("c{down}\r{ctrl_u}\t{ctrl_u}\r")
   expect screen.diagram().states[0].arrows[1] == diagram.Arrow { event: "go", target: :state("C") }
   screen.press("u\tc")
   expect screen.diagram() == samples.overlapping() and screen.shows("No arrow leaves B.")

@@ -1,4 +1,4 @@
-import ./driver { Driver, down, escape, right, up }
+import ./driver { Driver, ctrl_u, down, escape, right, shift_tab, up }
 import ./report
 import ./samples { build, link, paths }
 
@@ -16,7 +16,7 @@ test "the arrow keys and Tab select a box" {
   expect screen.highlighted().contains("Lost")
   screen.press("\t{right}")
   expect screen.highlighted().contains("Open")
-  screen.press("\x1b[Z\x1b[Z")
+  screen.press("{shift_tab}{shift_tab}")
   expect screen.highlighted().contains("Lost")
 }
 
@@ -79,7 +79,7 @@ test "every character of the drawing can be scrolled into sight" (
 test "a diagram is drawn from nothing, by keys" {
   var screen = Driver.new(build([]))
   screen.press("nClosed\rnOpen\rNIdle\rnBusy\r")
-  screen.press("adone\r\x1b[Z\r")
+  screen.press("adone\r{shift_tab}\r")
   screen.press("iping\r")
   screen.press("\taopen\r{right}\r")
   expect screen.diagram() == build(
@@ -116,7 +116,7 @@ test "Esc cancels, and letters in a prompt aren't commands" {
 
 test "a state is renamed, made the start, slid and deleted, and all of it is undone" {
   var screen = Driver.new(link())
-  screen.press("\tr\x15Up\rs")
+  screen.press("\tr{ctrl_u}Up\rs")
   expect screen.shows("The protocol now starts in Idle.")
   screen.press("H")
   expect screen.diagram().states[0].slot.column == 0

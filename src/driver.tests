@@ -1,8 +1,9 @@
-// Runs the screen with no terminal, for the tests of each page.
+// Runs the screen with no terminal, for the tests of each page, and names what a terminal sends.
 import extra/term_ui as ui
-import extra/tui { Frame }
+import extra/tui { Button, Frame, MouseAction }
 import ./app { App }
 import ./diagram { Diagram }
+import ./geometry { Point }
 import ./view
 
 pub const up = "\x1b[A"
@@ -14,10 +15,39 @@ pub const page_down = "\x1b[6~"
 pub const home = "\x1b[H"
 pub const end = "\x1b[F"
 pub const escape = "\x1b"
+pub const shift_tab = "\x1b[Z"
+pub const backspace = "\x7f"
+pub const ctrl_c = "\x03"
+pub const ctrl_e = "\x05"  // goes to the end of a field
+pub const ctrl_u = "\x15"  // clears a field up to its cursor
+pub const ctrl_z = "\x1a"
 
-// The pointer is on a row that even the lowest list covers.
-pub const wheel_up = "\x1b[<64;5;4M"
-pub const wheel_down = "\x1b[<65;5;4M"
+pub fn alt(key: Str) -> Text { escape + key }
+
+// Returns what a terminal sends when the mouse does this. It counts columns and rows from 1.
+pub fn mouse_report(act: MouseAction, at: Point) -> Text {
+  code = match act {
+    :press(:left) | :release(some(:left)) => 0
+    :press(:right) | :release(some(:right)) => 2
+    :drag(:left) => 32
+    :scroll_up => 64
+    :scroll_down => 65
+    else => panic("no test does that with the mouse")
+  }
+
+  ending = if act is :release(_) { "m" } else { "M" }
+  "\x1b[<{code};{at.x + 1};{at.y + 1}{ending}"
+}
+
+pub fn click(at: Point, button: Button = :left) -> Text {
+  mouse_report(:press(button), at) + mouse_report(:release(button), at)
+}
+
+// This is on a row that even the lowest list covers.
+pub const on_page = Point { x: 4, y: 3 }
+
+pub const wheel_up = mouse_report(:scroll_up, on_page)
+pub const wheel_down = mouse_report(:scroll_down, on_page)
 
 pub data Driver { app: App, session: ui.Session, frame: Frame }
 
@@ -37,6 +67,8 @@ pub fn Driver.press(edit self, keys: Str) {
   @frame =
     @session.render((edit provider) => with ui.View = edit provider { _ = view.show(edit @app) })
 }
+
+pub fn Driver.mouse(edit self, act: MouseAction, at: Point) { @press(mouse_report(act, at)) }
 
 pub fn Driver.resize(edit self, size: (Int, Int)) {
   @session.resize(size)

@@ -3,8 +3,9 @@ import extra/tui
 import server/scenarios { HostProcess, read_file, start_command, wait, write_file }
 import ./analysis { Analysis }
 import ./diagram { Diagram }
-import ./driver
+import ./driver { click, wheel_down }
 import ./file_format
+import ./geometry { Point }
 import ./main
 import ./report
 import ./samples { build }
@@ -63,10 +64,10 @@ test "a click ends the warning, but the wheel and a further change to the file d
     expect press(running, "nA\rw") == exported
     write_file("d.json.txt", text + "One line.\n")
     expect press(running, "w") == warning
-    expect press(running, "\x1b[<0;61;13M\x1b[<0;61;13m") != warning
+    expect press(running, click(Point { x: 60, y: 12 })) != warning
     expect press(running, "w") == warning and read_file("d.json.txt") == text + "One line.\n"
 
-    expect press(running, driver.wheel_down) == warning
+    expect press(running, wheel_down) == warning
     write_file("d.json.txt", text + "One line.\nAnother.\n")
     expect press(running, "w") == exported and read_file("d.json.txt") == text
     quit(running)

@@ -1,6 +1,6 @@
 // An event's name that reads like a whole label, with a condition or an action.
 import ./diagram { Diagram }
-import ./driver { Driver, down, right }
+import ./driver { Driver, ctrl_u, down, right }
 import ./file_format
 import ./report
 import ./samples { build, table_lines }
@@ -9,7 +9,7 @@ import ./wording
 const reason = "Conditions and actions have their own fields."
 
 // The keys that open each prompt for an event's name, and leave it empty.
-const prompts: List<Text> = ["a", "i", "2e", "2r\x15"]
+const prompts: List<Text> = ["a", "i", "2e", "2r{ctrl_u}"]
 
 fn one_arrow() -> Diagram { build(["A", "B", "C"], ["A go B [x]"]) }
 
@@ -47,9 +47,9 @@ test "a file's event with such a name can still be used, renamed and merged" {
   var screen = Driver.new(from_older_file())
   screen.press("\tigo [x]\r")
   expect screen.diagram().states[1].arrows.map(arrow => arrow.event) == ["go [x]"]
-  screen.press("2{right}r\x15went\r")
+  screen.press("2{right}r{ctrl_u}went\r")
   expect screen.diagram().events == ["go", "went"]
-  screen.press("ur\x15go\r")
+  screen.press("ur{ctrl_u}go\r")
   expect report.findings(screen.app.editor.current.value)[0].phrase.text
     == "A has competing arrows for go: [x] → B or → C"
 }

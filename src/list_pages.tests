@@ -1,5 +1,9 @@
 import ./diagram { Diagram }
-import ./driver { Driver, down, end, home, page_down, page_up, up, wheel_down, wheel_up }
+import ./driver {
+  Driver, click, ctrl_u, down, end, home, mouse_report, on_page, page_down, page_up, up, wheel_down,
+  wheel_up,
+}
+import ./geometry { Point }
 import ./samples { build, link }
 
 test "a problem leads to its box, or to its entry" {
@@ -73,7 +77,7 @@ test "a key that makes no edit leaves the last edit's changes and their marks" {
 
   screen.press("u")
   expect screen.diagram() == samples.tcp()
-  screen.press("1\t\tr\x15Listen\r4")
+  screen.press("1\t\tr{ctrl_u}Listen\r4")
   expect screen.diagram().find("LISTEN") is none and screen.shows("The last edit changed 0 entries")
 }
 
@@ -243,7 +247,7 @@ test "the chosen item is always in sight, and Enter goes to it" (
   for motion in motions {
     match motion {
       :key(choice) => screen.press(keys[choice % keys.size])
-      :click(row) => screen.press("\x1b[<0;5;{row}M\x1b[<0;5;{row}m")
+      :click(row) => screen.press(click(Point { x: 4, y: row - 1 }))
       :resize(columns, rows) => screen.resize((columns, rows))
     }
 
@@ -267,7 +271,7 @@ test "among short items, the keys, the wheel and a click move the choice" {
     (wheel_down, 40),
     (page_up, 21),
     (up, 20),
-    ("\x1b[<0;5;8M", 25),
+    (mouse_report(:press(:left), Point { x: 4, y: 7 }), 25),
     (end, 49),
     (wheel_up, 48),
     (home, 0),
@@ -279,6 +283,6 @@ test "among short items, the keys, the wheel and a click move the choice" {
 
 test "a list doesn't move while the keys are shown over it" {
   var screen = with_items([1, 1, 1], "3", (80, 40))
-  screen.press("?" + each(down, wheel_down, "\x1b[<0;5;4M\x1b[<0;5;4m") + "?")
+  screen.press("?" + each(down, wheel_down, click(on_page)) + "?")
   expect marked_words(screen.highlighted()) == ["#0.0"]
 }

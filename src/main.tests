@@ -3,6 +3,7 @@ import sockets { FakeSignals }
 import system { FakeDisk, FakeEnv, FakeLog, FakeStdin, FakeStdout }
 import tasks
 import unix { FakeTerminal }
+import ./driver { alt, backspace, ctrl_c }
 import ./samples { paths }
 
 with Env = FakeEnv { vars: Map(), arguments: ["link.json"] },
@@ -23,7 +24,7 @@ test "q quits, and the terminal is put back" {
 
 test "Ctrl-C isn't a success" {
   run_as_written()
-  Stdin.after(1s, "\x03")
+  Stdin.after(1s, ctrl_c)
   expect main() == 130
 }
 
@@ -74,7 +75,7 @@ test "edits are saved however the program ends, and are there the next time" {
   Stdin.after(1s, "nA\rNB\r")
   match each(0..3) {
     0 => Stdin.after(1010ms, "q")
-    1 => Stdin.after(1010ms, "\x03")
+    1 => Stdin.after(1010ms, ctrl_c)
     else => Signals.after(1010ms, :hup)
   }
 
@@ -218,10 +219,10 @@ test "a second w replaces an export that marks competing arrows with !" {
 test "Alt-B and Alt-D edit the name in a prompt" {
   run_as_written()
   Stdin.after(1s, "nA\rnhalf open")
-  Stdin.after(2s, "\x1bb")
-  Stdin.after(3s, "\x1bd")
+  Stdin.after(2s, alt("b"))
+  Stdin.after(3s, alt("d"))
   Stdin.after(4s, "shut\r")
-  Stdin.after(5s, "\x03")
+  Stdin.after(5s, ctrl_c)
   expect main() == 130 and states_in("link.json") == ["A", "half shut"]
 }
 
@@ -233,9 +234,9 @@ type Chords = List<Chord> where it.size <= 8
 fn Chord.bytes(self) -> Text? {
   match self {
     :plain(key) => "{Char(key)}"
-    :alt(key) => if "[]OPX^_".has(key) { none } else { "\x1b{Char(key)}" }
-    :backspace => "\x7f"
-    :alt_backspace => "\x1b\x7f"
+    :alt(key) => if "[]OPX^_".has(key) { none } else { alt("{Char(key)}") }
+    :backspace => backspace
+    :alt_backspace => alt(backspace)
   }
 }
 
@@ -248,6 +249,6 @@ test "nothing that's typed in a prompt is taken for a command" (chords: Chords) 
     Stdin.after(2s + 1s * index, keys)
   }
 
-  Stdin.after(20s, "\x03")
+  Stdin.after(20s, ctrl_c)
   expect main() == 130 and Fs.files["link.json"] == saved and not Fs.files.has("link.json.txt")
 }

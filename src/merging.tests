@@ -1,6 +1,6 @@
 // Merging two events from the table, by the keys.
 import ./diagram { Diagram }
-import ./driver { Driver, down, escape, left, right }
+import ./driver { Driver, ctrl_u, down, escape, left, right }
 import ./geometry { Point }
 import ./report
 import ./samples { build, table_lines }
@@ -19,7 +19,7 @@ const merged_resets: List<Text> = [
 const changed_resets: List<Text> = ["A on RST", "A on rst", "B on rst", "C on rst"]
 
 // Returns the keys that give the event at the cursor this name.
-fn renaming(name: Str) -> Text { "r\x15{name}\r" }
+fn renaming(name: Str) -> Text { "r{ctrl_u}{name}\r" }
 
 fn after_merging_resets() -> Driver {
   var screen = Driver.new(two_resets())

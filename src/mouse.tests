@@ -1,5 +1,5 @@
 import ./diagram { Diagram }
-import ./driver { Driver, escape }
+import ./driver { Driver, click, escape }
 import ./samples { link, paths }
 import ./slots
 
@@ -12,24 +12,19 @@ fn find(screen: Driver, text: Str) -> Point {
   panic("it isn't on the screen")
 }
 
-fn send(edit screen: Driver, act: tui.MouseAction, at: Point) {
-  screen.session.send_event(:mouse(MouseEvent { act, column: at.x, row: at.y, mods: :plain }))
-  screen.press("")
-}
-
 fn drag(edit screen: Driver, from: Point, to: Point) {
-  send(edit screen, :press(:left), from)
-  send(edit screen, :drag(:left), to)
-  send(edit screen, :release(:left), to)
+  screen.mouse(:press(:left), from)
+  screen.mouse(:drag(:left), to)
+  screen.mouse(:release(:left), to)
 }
 
 test "a state is dragged into a box, and the changes are shown on the way" {
   var screen = Driver.new(link())
   (lost, open) = (find(screen, "Lost"), find(screen, "Open"))
-  send(edit screen, :press(:left), lost)
-  send(edit screen, :drag(:left), open)
+  screen.mouse(:press(:left), lost)
+  screen.mouse(:drag(:left), open)
   expect screen.shows("Moving Lost into Open changes 1 entry") and screen.diagram() == link()
-  send(edit screen, :release(:left), open)
+  screen.mouse(:release(:left), open)
   expect screen.shows("1 entry changed") and paths(screen.diagram()).last() == "Open/Lost"
 }
 
@@ -75,20 +70,20 @@ test "a state that's dropped where it was makes no edit" {
 test "Esc ends a drag even while the button is held" {
   var screen = Driver.new(link())
   (lost, open) = (find(screen, "Lost"), find(screen, "Open"))
-  send(edit screen, :press(:left), lost)
-  send(edit screen, :drag(:left), open)
+  screen.mouse(:press(:left), lost)
+  screen.mouse(:drag(:left), open)
   screen.press(escape)
-  send(edit screen, :drag(:left), open.toward(:right))
-  send(edit screen, :release(:left), open)
+  screen.mouse(:drag(:left), open.toward(:right))
+  screen.mouse(:release(:left), open)
   expect screen.diagram() == link()
 }
 
 test "a state isn't dragged after its button was let go on another page" {
   var screen = Driver.new(link())
   (lost, open) = (find(screen, "Lost"), find(screen, "Open"))
-  send(edit screen, :press(:left), lost)
+  screen.mouse(:press(:left), lost)
   screen.press(each("2", "3", "4"))
-  send(edit screen, :release(:left), lost)
+  screen.mouse(:release(:left), lost)
   screen.press("1")
   drag(edit screen, Point { x: 60, y: each(0, 12) }, open)
   expect screen.diagram() == link()
@@ -97,12 +92,11 @@ test "a state isn't dragged after its button was let go on another page" {
 test "a click of another button doesn't drop the state that's being held" {
   var screen = Driver.new(link())
   (lost, open) = (find(screen, "Lost"), find(screen, "Open"))
-  send(edit screen, :press(:left), lost)
-  send(edit screen, :drag(:left), open)
+  screen.mouse(:press(:left), lost)
+  screen.mouse(:drag(:left), open)
   at = each(open, Point { x: 0, y: 0 })
-  send(edit screen, :press(:right), at)
-  send(edit screen, :release(:right), at)
-  send(edit screen, :release(:left), at)
+  screen.press(click(at, :right))
+  screen.mouse(:release(:left), at)
   expect screen.diagram() == link() and screen.app.mode is :browsing
 }
 
@@ -114,22 +108,22 @@ fn tall() -> Diagram {
 test "a state is dropped in the box that has scrolled under the pointer" {
   var screen = Driver.new(tall())
   pointer = find(screen, "● F")
-  send(edit screen, :press(:left), find(screen, "│ D"))
-  send(edit screen, :drag(:left), pointer)
+  screen.mouse(:press(:left), find(screen, "│ D"))
+  screen.mouse(:drag(:left), pointer)
   uses_wheel = each(true, false)
   for _ in 0..3 {
-    if uses_wheel { send(edit screen, :scroll_down, pointer) } else { screen.press("j") }
+    if uses_wheel { screen.mouse(:scroll_down, pointer) } else { screen.press("j") }
   }
 
   expect state_under(screen, pointer) == "H" and screen.shows("Moving D into H")
-  send(edit screen, :release(:left), pointer)
+  screen.mouse(:release(:left), pointer)
   expect paths(screen.diagram()).has("H/D")
 }
 
 test "a click chooses an arrow's target" {
   var screen = Driver.new(link())
   screen.press("alose\r")
-  send(edit screen, :press(:left), find(screen, "Lost"))
+  screen.mouse(:press(:left), find(screen, "Lost"))
   expect screen.diagram().states[0].arrows[1].target == :state("Lost")
 }
 
@@ -142,10 +136,10 @@ test "no mix of mouse and keys breaks the screen" (inputs: List<Input>) {
   var screen = Driver.new(link())
   for input in inputs.first_items(60) {
     match input {
-      :press(x, y) => send(edit screen, :press(:left), Point { x, y })
-      :move(x, y) => send(edit screen, :drag(:left), Point { x, y })
-      :release(x, y) => send(edit screen, :release(:left), Point { x, y })
-      :wheel => send(edit screen, :scroll_down, Point { x: 5, y: 5 })
+      :press(x, y) => screen.mouse(:press(:left), Point { x, y })
+      :move(x, y) => screen.mouse(:drag(:left), Point { x, y })
+      :release(x, y) => screen.mouse(:release(:left), Point { x, y })
+      :wheel => screen.mouse(:scroll_down, Point { x: 5, y: 5 })
       :key(choice) => screen.press(keys[choice % keys.size])
     }
   }
@@ -215,24 +209,21 @@ test "the mouse moves only the state that it holds, and only when it lets go" (g
     before = screen.diagram()
     var pointer = place_of(screen, gesture.from)
     held = state_under(screen, pointer)
-    send(edit screen, :press(:left), pointer)
+    screen.mouse(:press(:left), pointer)
     for aside in gesture.asides {
       match aside {
         :wander(spot) => {
           pointer = place_of(screen, spot)
-          send(edit screen, :drag(:left), pointer)
+          screen.mouse(:drag(:left), pointer)
         }
-        :right_click => {
-          send(edit screen, :press(:right), pointer)
-          send(edit screen, :release(:right), pointer)
-        }
+        :right_click => screen.press(click(pointer, :right))
         :other_page => screen.press("2")
         :help => screen.press("?")
       }
     }
 
     expect screen.diagram() == before
-    send(edit screen, :release(:left), pointer)
+    screen.mouse(:release(:left), pointer)
     if screen.app.mode is :reading_help { screen.press(escape) }
     screen.press("1")
     expect screen.app.mode is :browsing
@@ -253,14 +244,14 @@ test "a state lands in the box that's under the pointer, however it got there" (
 ) {
   var screen = Driver.new(tall()), pointer = place_of(screen, :on_box(choice))
   held = state_under(screen, pointer) else return
-  send(edit screen, :press(:left), pointer)
+  screen.mouse(:press(:left), pointer)
   for motion in [Motion.wander(first)] + motions {
     match motion {
       :wander(spot) => {
         pointer = place_of(screen, spot)
-        send(edit screen, :drag(:left), pointer)
+        screen.mouse(:drag(:left), pointer)
       }
-      :wheel(is_down) => send(edit screen, if is_down { :scroll_down } else { :scroll_up }, pointer)
+      :wheel(is_down) => screen.mouse(if is_down { :scroll_down } else { :scroll_up }, pointer)
       :scroll_key(is_down) => screen.press(if is_down { "j" } else { "k" })
     }
   }
@@ -270,7 +261,7 @@ test "a state lands in the box that's under the pointer, however it got there" (
   is_own = box is some(name) and tall().contains(tall().position(held), tall().position(name))
   if drawing_area(screen).has(pointer) and not is_own { expected[held] = box }
 
-  send(edit screen, :release(:left), pointer)
+  screen.mouse(:release(:left), pointer)
   expect parents(screen.diagram()) == expected
 }
 
@@ -286,8 +277,8 @@ test "a click picks the box that's drawn under it, however many lines are above 
 
   // B's top border is on the row above its name, and there's no box above that.
   name = find(screen, "B ?1")
-  send(edit screen, :press(:left), name.toward(:up, 2))
+  screen.mouse(:press(:left), name.toward(:up, 2))
   expect screen.app.editor.selected == 0
-  send(edit screen, :press(:left), name.toward(:up))
+  screen.mouse(:press(:left), name.toward(:up))
   expect screen.app.editor.selected == 1
 }

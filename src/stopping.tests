@@ -1,7 +1,7 @@
 // These tests stop the whole program, on a simulated machine, while keys are waiting for it.
 import unix { SignalKind }
 import server/scenarios { main_host, read_file, start_command, wait, write_file }
-import ./driver { Driver }
+import ./driver { Driver, alt, ctrl_c, ctrl_z, escape, left }
 import ./file_format
 import ./main
 import ./samples
@@ -67,7 +67,7 @@ test "however far behind the screen is when it's stopped, all that was typed is 
 test "the keys before q, Ctrl-C or Ctrl-Z make their edits, and those after it don't"
     with scenarios {
   run_as_written()
-  key = each("q", "\x03", "\x1a")
+  key = each("q", ctrl_c, ctrl_z)
   scenarios.run(main.main, autostart: false, () => {
     write_file("link.json.txt", "")
     running = start_command("link.json", has_terminal: true)
@@ -109,7 +109,7 @@ fn saved_after(bursts: [Text]) -> Text? {
 test "Esc cancels a name that's typed ahead" with scenarios {
   run_as_written()
   scenarios.run(main.main, autostart: false, () => {
-    expect saved_after(["nOops\x1b", "nB\r"]) == file_format.encode(samples.build(["B"]))
+    expect saved_after(["nOops{escape}", "nB\r"]) == file_format.encode(samples.build(["B"]))
   })
 }
 
@@ -121,10 +121,10 @@ table pieces_of(burst: Burst) -> List<Text> {
   :rename      => ["r"]
   :letter      => ["z"]
   :enter       => ["\r"]
-  :escape      => ["\x1b"]
-  :two_escapes => ["\x1b\x1b"]
-  :alt_b       => ["\x1bb"]
-  :left        => [driver.left]
+  :escape      => [escape]
+  :two_escapes => [escape + escape]
+  :alt_b       => [alt("b")]
+  :left        => [left]
   :slow_paste  => ["\x1b[200~pasted\x1b", "[201~"]
 }
 

@@ -174,7 +174,7 @@ test "a case that's taller than the screen can be read to its end" {
   var screen = Driver.new(build(["A"], ["A go / " + "send ACK, ".repeat(300) + "then close"]))
   screen.press("2v")
   expect not screen.shows("then")
-  screen.press("\x1b[6~".repeat(3))
+  screen.press(page_down.repeat(3))
   expect rows_in_dialog(screen).ends_with("thenclose")
 }
 

@@ -8,6 +8,8 @@ import settings
 import tasks
 import extra/tui
 
+const shift_tab = "\x1b[Z"
+
 // Plays the program's output on `screen`, which is a terminal emulator, until that shows `text`.
 fn wait_for(terminal: net.Conn, edit screen: tui.Pane, text: Str) {
   while not screen.frame(0).text().contains(text) {
@@ -30,7 +32,7 @@ fn main() {
   terminal = Exec.stream(child, :input) else panic("it has no terminal")
   var screen = tui.Pane.new(80, 24, 0)
   wait_for(terminal, edit screen, "No states yet")
-  terminal.add("nClosed\rnOpen\rNIdle\r\x1b[Zaclose\r\x1b[Z\rnLost\r".bytes)
+  terminal.add("nClosed\rnOpen\rNIdle\r{shift_tab}aclose\r{shift_tab}\rnLost\r".bytes)
   wait_for(terminal, edit screen, "─ close ─")
   terminal.add("m\t\t".bytes)
   wait_for(terminal, edit screen, "Lost on close: → Closed (from Open), was ? unanswered")
