@@ -1,5 +1,8 @@
+import ./generated
 import ./problems
-import ./samples { build, link, paths }
+import ./readback { paths }
+import ./samples { build, link }
+import ./slow_checks
 
 test "a new state goes last in its box" {
   nested = build(["A/B/C", "D", "A/E", "A/B/F"])
@@ -71,7 +74,7 @@ test "an arrow that's amended is checked against the other arrows alone" {
   expect edited == before
   edited.amend_arrow(0, 0, Clauses { condition: "f9 and f2 and f3 and f4", action: "log" })
   edited.amend_arrow(0, 1, Clauses {})
-  expect edited.states[0].arrows.map(samples.wording)
+  expect edited.states[0].arrows.map(slow_checks.plain_label)
     == ["go [f9 and f2 and f3 and f4] / log", "go"]
 }
 
@@ -177,8 +180,8 @@ test "a state slides into a free slot, or changes places with its neighbor" {
   expect paths(edited) == ["A", "B", "C"]
 }
 
-test "no two states in a box share a slot" (steps: List<samples.Step>) {
-  edited = samples.after_steps(steps)
+test "no two states in a box share a slot" (steps: List<generated.Step>) {
+  edited = generated.after_steps(steps)
   places = List.filled_by(edited.states.size, at => (edited.parent(at), edited.states[at].slot))
   expect Set.of(places).size == places.size
 }

@@ -1,6 +1,8 @@
 import ./driver { Driver, backspace, ctrl_e, ctrl_u, down, escape, left, right, shift_tab, up }
-import ./samples { build, table_lines }
+import ./readback { table_lines }
 import ./report
+import ./samples { build }
+import ./slow_checks
 
 test "an arrow's condition and action are typed after its event" {
   states = ["CLOSED", "Opening/LISTEN", "Opening/SYN-RCVD"]
@@ -43,7 +45,7 @@ test "no arrow key leaves the event's field, whether or not there are events to 
   screen.press(
     each("i", "a") + each(up, down, left, right).repeat(each(1, 2, 4)) + "{ctrl_e}{ctrl_u}go\r\r"
   )
-  expect screen.diagram().states[0].arrows.last().map(samples.wording) == "go"
+  expect screen.diagram().states[0].arrows.last().map(slow_checks.plain_label) == "go"
 }
 
 test "a condition that's refused stays in the prompt, with the reason" {
@@ -67,7 +69,7 @@ test "a condition that's refused stays in the prompt, with the reason" {
     and prompt.clauses == Clauses { condition: typed, action: "log" }
 
   screen.press("{shift_tab}{ctrl_u}f1\r\r")
-  expect screen.diagram().states[0].arrows.map(samples.wording) == ["go [f1] / log"]
+  expect screen.diagram().states[0].arrows.map(slow_checks.plain_label) == ["go [f1] / log"]
 }
 
 test "brackets that would group facts are refused in each prompt, which keeps what was typed" {

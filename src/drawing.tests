@@ -1,5 +1,7 @@
 import ./file_format
-import ./samples { Step, build }
+import ./generated { Step }
+import ./samples { build }
+import ./slow_checks
 import ./tangles
 import ./transitions { Table }
 
@@ -109,12 +111,12 @@ fn Page.of(shown: Drawing, text: Str) -> Page {
 }
 
 fn expected_label(state: diagram.State, arrow: diagram.Arrow) -> Text {
-  (if samples.has_rival(state, arrow) { "✗" } else { "" }) + samples.wording(arrow)
+  (if slow_checks.has_rival(state, arrow) { "✗" } else { "" }) + slow_checks.plain_label(arrow)
 }
 
 // Makes each arrow's label one word, by putting _ for its spaces.
 fn with_labels_joined(drawn: Diagram, take text: Text) -> Text {
-  labels = drawn.states.flat_map(state => state.arrows.map(samples.wording))
+  labels = drawn.states.flat_map(state => state.arrows.map(slow_checks.plain_label))
   for label in labels.sorted_by(label => -label.size) {
     text = text.replace(label, label.replace(" ", "_"))
   }
@@ -182,22 +184,23 @@ test "all 60 arrows in a ring of 20, with three to a row, have lines" {
 test "every arrow of TCP can be followed to its target" { expect_every_arrow_drawn(samples.tcp()) }
 
 test "every arrow can be followed to its target" (steps: List<Step>) {
-  drawn = samples.after_steps(steps)
+  drawn = generated.after_steps(steps)
   expect_every_arrow_drawn(drawn, max_notes: notes_allowed(drawn))
 }
 
 test "a line or a note has the mark just if its arrow competes, whatever the event is called" (
   steps: List<Step>,
-  sign: samples.Sign,
+  sign: generated.Sign,
 ) {
-  drawn = samples.with_signs(samples.after_steps(steps), sign)
+  drawn = generated.with_signs(generated.after_steps(steps), sign)
   expect_every_arrow_drawn(drawn, max_notes: notes_allowed(drawn))
-  rivals = drawn.states.sum(state => state.arrows.count(arrow => samples.has_rival(state, arrow)))
+  rivals =
+    drawn.states.sum(state => state.arrows.count(arrow => slow_checks.has_rival(state, arrow)))
   expect picture(drawn).count("✗") == rivals
 }
 
 test "long labels between a box and a state inside it all find room" {
-  expect_every_arrow_drawn(samples.after_steps([
+  expect_every_arrow_drawn(generated.after_steps([
     :connect(:e, :retransmit_timeout, :c),
     :connect(:c, :stop, :e),
     :connect(:c, :retransmit_timeout, :e),
@@ -250,11 +253,11 @@ test "every arrow can be followed where each box has one to every other" {
 }
 
 test "an arrow that the others shut out gets its line on a later try" {
-  expect_every_arrow_drawn(samples.after_steps(each(tangles.shut_out, tangles.shut_out_of_many)))
+  expect_every_arrow_drawn(generated.after_steps(each(tangles.shut_out, tangles.shut_out_of_many)))
 }
 
 test "no arrow is left out where there's no room for all the lines" {
-  expect_every_arrow_drawn(samples.after_steps(tangles.crowded), max_notes: 1)
+  expect_every_arrow_drawn(generated.after_steps(tangles.crowded), max_notes: 1)
 }
 
 test "an arrow that has no line is written below the picture" {
@@ -287,7 +290,7 @@ fn expected_caption(drawn: Diagram, found: Problems, at: Size) -> List<Text> {
 }
 
 test "each box shows its own problems and answers, and no others" (steps: List<Step>) {
-  drawn = samples.after_steps(steps)
+  drawn = generated.after_steps(steps)
   found = Problems.of(drawn, Table.of(drawn))
   shown = Drawing.of(drawn, found)
   page = Page.of(shown, shown.text())

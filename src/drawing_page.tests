@@ -1,6 +1,8 @@
 import ./driver { Driver, ctrl_u, down, escape, right, shift_tab, up }
+import ./generated
+import ./readback { paths }
 import ./report
-import ./samples { build, link, paths }
+import ./samples { build, link }
 
 test "the drawing is shown with its problems, and the selected state's answers" {
   var screen = Driver.new(link())
@@ -43,14 +45,14 @@ test "the scroll hint doesn't hide a label in the last row" {
 
 type Columns = Int where 30 <= it <= 80
 type Rows = Int where 10 <= it <= 24
-type FewSteps = List<samples.Step> where it.size <= 8
+type FewSteps = List<generated.Step> where it.size <= 8
 
 test "every character of the drawing can be scrolled into sight" (
   steps: FewSteps,
   columns: Columns,
   rows: Rows,
 ) {
-  var screen = Driver.new(samples.after_steps(steps), (columns, rows))
+  var screen = Driver.new(generated.after_steps(steps), (columns, rows))
   shown = copy screen.app.editor.current.drawing
   var unseen = shown.text().lines().map(line => line.char_list())
 

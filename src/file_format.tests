@@ -1,4 +1,6 @@
-import ./samples { Step, after_steps, build, paths }
+import ./generated { Step, after_steps }
+import ./readback { paths }
+import ./samples { build }
 
 fn file(states: Str, arrows: Str = "") -> Text {
   `{"events":[],"states":[` + states + `],"arrows":[` + arrows + "]}"
@@ -72,7 +74,7 @@ test "a file with a text that isn't a condition is refused" {
 
 test "a file still opens with a fact whose round brackets don't pair up" {
   drawn = decode(file(state_a, arrow_json("go", "not (x and y)")))
-  expect samples.table_lines(drawn, "A |") == [
+  expect readback.table_lines(drawn, "A |") == [
     "A | go [(x] | ? unanswered",
     "A | go [not (x and y)] | → A | A",
     "A | go [not (x and not y)] | ? unanswered",
@@ -94,5 +96,5 @@ test "a file with a copy of an arrow, or a ninth fact for one event, is refused"
 test "an event's name is only a name, whatever it looks like" {
   drawn = decode(file(state_a, `{"from":"A","event":"SYN/ACK [old]"}`))
   expect drawn.states[0].arrows == [diagram.Arrow { event: "SYN/ACK [old]", target: :ignored }]
-  expect samples.table_lines(drawn, "A |") == ["A | SYN/ACK [old] | ignored | A"]
+  expect readback.table_lines(drawn, "A |") == ["A | SYN/ACK [old] | ignored | A"]
 }

@@ -2,8 +2,9 @@
 import ./diagram { Diagram }
 import ./driver { Driver, ctrl_u, down, right }
 import ./file_format
+import ./readback { table_lines }
 import ./report
-import ./samples { build, table_lines }
+import ./samples { build }
 import ./wording
 
 const reason = "Conditions and actions have their own fields."

@@ -1,4 +1,5 @@
-import ./samples { Step, after_steps, build }
+import ./generated { Step, after_steps }
+import ./samples { build }
 
 fn arranged(drawn: Diagram, slack: Int = 0, has_detours: Bool = false) -> Layout {
   texts = drawn.states.map(state => Extent { width: state.name.size, height: 1 })

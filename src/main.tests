@@ -4,7 +4,8 @@ import system { FakeDisk, FakeEnv, FakeLog, FakeStdin, FakeStdout }
 import tasks
 import unix { FakeTerminal }
 import ./driver { alt, backspace, ctrl_c }
-import ./samples { paths }
+import ./readback { paths }
+import ./samples
 
 with Env = FakeEnv { vars: Map(), arguments: ["link.json"] },
   Fs, Disk, FileInfo, FileControl = FakeDisk.new(),

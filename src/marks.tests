@@ -2,8 +2,11 @@
 import ./analysis { Analysis }
 import ./diagram { Diagram }
 import ./driver { Driver, escape }
+import ./generated { Sign, Step }
+import ./readback
 import ./report
-import ./samples { Sign, Step, build }
+import ./samples { build }
+import ./slow_checks
 import ./wording
 
 fn handshake(more: [Str] = []) -> Text {
@@ -28,11 +31,11 @@ test "an event named !req is marked where it does compete" {
 
 // Returns, for each of an innermost state's entries, the number of cases in which arrows compete.
 fn clashes_in(drawn: Diagram, at: Size) -> List<Size> {
-  drawn.events.map(event => samples.entry_at(drawn, at, event).cases.count(case => {
+  drawn.events.map(event => readback.entry_at(drawn, at, event).cases.count(case => {
     facts = case.condition.terms.filter(term => term.is_true).map(term => term.fact)
     counts = drawn.levels(at).map(
       box => drawn.states[box].arrows.count(
-        arrow => arrow.event == event and samples.holds(arrow, facts)
+        arrow => arrow.event == event and slow_checks.holds(arrow, facts)
       )
     )
     (counts.first_where(count => count > 0) else 0) > 1
@@ -45,10 +48,10 @@ test "the tables, the panel and the list of arrows mark just what competes" (
   steps: FewSteps,
   sign: Sign,
 ) {
-  drawn = samples.with_signs(samples.after_steps([Step.connect(:a, :go, :e)] + steps), sign)
+  drawn = generated.with_signs(generated.after_steps([Step.connect(:a, :go, :e)] + steps), sign)
   var screen = Driver.new(drawn, (400, 60)), all_clashes = 0, cells = 0
   for at, state in drawn.states {
-    rivals = state.arrows.count(arrow => samples.has_rival(state, arrow))
+    rivals = state.arrows.count(arrow => slow_checks.has_rival(state, arrow))
     clashes: List<Size> = if drawn.is_innermost(at) { clashes_in(drawn, at) } else { [] }
     in_panel = if drawn.is_innermost(at) { clashes.sum() } else { rivals }
     all_clashes += clashes.sum()
@@ -59,8 +62,8 @@ test "the tables, the panel and the list of arrows mark just what competes" (
     if not state.arrows.is_empty() {
       screen.press("x")
       for arrow in state.arrows.first_items(10) {
-        listed = "✗{samples.wording(arrow)} {wording.target_text(arrow.target)} "
-        expect screen.shows(listed) == samples.has_rival(state, arrow)
+        listed = "✗{slow_checks.plain_label(arrow)} {wording.target_text(arrow.target)} "
+        expect screen.shows(listed) == slow_checks.has_rival(state, arrow)
       }
 
       screen.press(escape)

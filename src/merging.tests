@@ -2,8 +2,9 @@
 import ./diagram { Diagram }
 import ./driver { Driver, ctrl_u, down, escape, left, right }
 import ./geometry { Point }
+import ./readback { table_lines }
 import ./report
-import ./samples { build, table_lines }
+import ./samples { build }
 
 fn two_resets() -> Diagram { build(["A", "B", "C"], ["A rst B", "B go C", "C RST A"]) }
 

@@ -6,8 +6,9 @@ import ./diagram { Diagram, Target }
 import ./editor { Editor }
 import ./entries { Answer, Entry, Outcome }
 import ./file_format
+import ./generated { Extras, StateName, Step, take_step }
 import ./problems { Problems }
-import ./samples { Extras, StateName, Step, all_combinations, take_step }
+import ./slow_checks { all_combinations }
 import ./transitions { Table }
 
 // Each fact, and whether it has to be true.
@@ -263,7 +264,7 @@ fn expect_agreement(drawn: Diagram, grid: Table, found: Problems, model: Model) 
 
 test "any edits give the table and the problems that the model does" (steps: List<Step>) {
   var drawn = Diagram.new(), model = Model {}
-  for step in samples.first_steps + steps {
+  for step in generated.first_steps + steps {
     take_step(edit drawn, step)
     model.take_step(step)
     grid = Table.of(drawn)
@@ -284,8 +285,8 @@ fn expect_changes(listed: [Change], before: Model, after: Model, step: Step) {
   }
 
   var expected = List<(Text, Text, Cases?, Cases?)>()
-  for state in samples.StateName.all {
-    for event in samples.EventName.all {
+  for state in generated.StateName.all {
+    for event in generated.EventName.all {
       (was, now) = (before.cell(state.name, event.name), after.cell(state.name, event.name))
       has_changed = if was is none or now is none {
         was != now
@@ -312,9 +313,9 @@ data Session { editor: Editor, versions: List<Version>, at: Size = 0 }
 
 fn Session.new() -> Session {
   var model = Model {}
-  for step in samples.first_steps { model.take_step(step) }
-  drawn = samples.after_steps([])
-  first = Version { model, diagram: drawn, step: samples.first_steps[0] }
+  for step in generated.first_steps { model.take_step(step) }
+  drawn = generated.after_steps([])
+  first = Version { model, diagram: drawn, step: generated.first_steps[0] }
   Session { editor: Editor.new(drawn), versions: [first] }
 }
 
@@ -331,7 +332,7 @@ fn Session.take_step(edit self, step: Step) {
   is_same = after.outline() == before.model.outline() and after.events == before.model.events
 
   {
-    wanted = samples.edit_for(before.diagram, step) else return
+    wanted = generated.edit_for(before.diagram, step) else return
     if wanted is :move_state(at, parent) {
       expect_changes(@editor.preview_move(at, parent), before.model, after, step)
     }
@@ -395,8 +396,8 @@ test "any edits, undos and redos give the diagram and the changes that the model
 
 test "every move of one state previews and lists the changes that the model does" {
   var session = Session.new()
-  box: samples.StateName? = each(none, :a, :b, :c, :d, :e)
-  session.take_step(:move(each(samples.StateName.all), box))
+  box: generated.StateName? = each(none, :a, :b, :c, :d, :e)
+  session.take_step(:move(each(generated.StateName.all), box))
   session.undo()
   session.redo()
 }
@@ -424,7 +425,7 @@ test "arrows with conditions give the cases that the model does, and a drag or c
 }
 
 // These leave two boxes and have two targets, so that a merge often makes copies and rivals.
-type Leaving = List<(Bool, samples.EventName, Bool, Extras)> where it.size <= 10
+type Leaving = List<(Bool, generated.EventName, Bool, Extras)> where it.size <= 10
 
 test "a merge, its undo and its redo do what the model does, and its file opens" (arrows: Leaving) {
   var session = Session.new()

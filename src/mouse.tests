@@ -1,6 +1,7 @@
 import ./diagram { Diagram }
 import ./driver { Driver, click, escape }
-import ./samples { link, paths }
+import ./readback { paths }
+import ./samples { link }
 import ./slots
 
 // Returns the place on the screen where this text begins.

@@ -1,4 +1,6 @@
-import ./samples { Step, build, table_lines }
+import ./generated { Step }
+import ./readback { table_lines }
+import ./samples { build }
 
 test "the export has the drawing, the table and the problems" {
   analyzed = Analysis.of(build(["Open/Idle", "Lost"], ["Open ping", "Lost go Open", "Lost go"]))
@@ -97,7 +99,7 @@ test "a finished diagram says that it has no problems" {
 test "the exported table has one line for each case of each innermost state and event" (
   steps: List<Step>,
 ) {
-  drawn = samples.after_steps(steps)
+  drawn = generated.after_steps(steps)
   lines = table_text(Analysis.of(drawn))
     .lines()[1..]
     .map(
@@ -110,7 +112,7 @@ test "the exported table has one line for each case of each innermost state and 
   for at, state in drawn.states {
     if not drawn.children(at).is_empty() { continue }
     for event in drawn.events {
-      cases = samples.entry_at(drawn, at, event).cases
+      cases = readback.entry_at(drawn, at, event).cases
       for case in cases {
         expected.push(
           "{state.name} {event}" + if cases.size > 1 { " [{case.condition.text()}]" } else { "" }

@@ -1,6 +1,7 @@
 import ./diagram
 import ./driver { Driver, down, escape, left, page_down, page_up, right, up }
 import ./samples { build, link }
+import ./slow_checks
 import ./wording
 
 test "the table has every entry, and says which are inherited or unreachable" {
@@ -70,14 +71,14 @@ test "a and i answer the entry's first unanswered case" {
   screen.press("\t\r")
   expect screen.diagram().states[0].arrows.last()?.target == :state("B")
   screen.press("ii")
-  expect screen.diagram().states[0].arrows[2..].map(samples.wording)
+  expect screen.diagram().states[0].arrows[2..].map(slow_checks.plain_label)
     == ["go [z and y and x]", "go [z and not y]", "go"]
 }
 
 test "a and i still answer the cases of a file's facts whose brackets don't pair up" {
   var screen = Driver.new(build(["A"], ["A go [not (x and y)]"]))
   screen.press("2a\ri")
-  expect screen.diagram().states[0].arrows.map(samples.wording)
+  expect screen.diagram().states[0].arrows.map(slow_checks.plain_label)
     == ["go [not (x and y)]", "go [(x]", "go [not (x and not y)]"]
   expect screen.shows("no problems")
 }

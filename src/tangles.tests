@@ -1,5 +1,5 @@
 // Steps that a long search found, which make diagrams that are hard to draw.
-import ./samples { EventName, Step }
+import ./generated { EventName, Step }
 
 const long = EventName.retransmit_timeout
 

@@ -1,9 +1,10 @@
 import ./entries { Answer }
+import ./readback
 import ./samples { build, going_to, ignoring, link }
 
 fn entry(drawn: Diagram, state: Str, event: Str) -> Answer {
   [only] =
-    samples.entry_at(drawn, drawn.position(state), event).cases else panic("the entry is split")
+    readback.entry_at(drawn, drawn.position(state), event).cases else panic("the entry is split")
   only.answer
 }
 
