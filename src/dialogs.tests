@@ -1,6 +1,5 @@
 import ./driver { Driver, backspace, ctrl_e, ctrl_u, down, escape, left, right, shift_tab, up }
-import ./readback { table_lines }
-import ./report
+import ./readback { export_of, table_lines }
 import ./samples { build }
 import ./slow_checks
 
@@ -102,7 +101,7 @@ test "a copy is refused when its target is chosen, and with an action it compete
 
 test "c reorders a condition without changing an entry, and a new action changes one" {
   var screen = Driver.new(samples.half_answered())
-  before = report.export(screen.app.editor.current.value)
+  before = export_of(screen.diagram())
   screen.press("c{down}\r")
   expect screen.shows("Change A on go → B")
   screen.press("{ctrl_u}not x and y and z\r")
@@ -119,7 +118,7 @@ test "c reorders a condition without changing an entry, and a new action changes
   expect screen.shows("1 entry changed")
   expect table_lines(screen.diagram(), "A |") == reordered.map(line => line.replace("ACK", "RST"))
   screen.press("uu")
-  expect report.export(screen.app.editor.current.value) == before
+  expect export_of(screen.diagram()) == before
 }
 
 test "narrowing a condition lets an outer arrow through" {

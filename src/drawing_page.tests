@@ -1,7 +1,6 @@
 import ./driver { Driver, ctrl_u, down, escape, right, shift_tab, up }
 import ./generated
-import ./readback { paths }
-import ./report
+import ./readback { export_of, paths }
 import ./samples { build, link }
 
 test "the drawing is shown with its problems, and the selected state's answers" {
@@ -176,12 +175,12 @@ test "a slide that changes the file is an edit, even if nothing moves on the scr
   var screen = Driver.new(build([]))
   screen.press("nA\rnB\rigo\r4")
   expect screen.has_title("The last edit changed 2 entries")
-  printed = report.export(screen.app.editor.current.value)
+  printed = export_of(screen.diagram())
   screen.press("1\tH4")
   expect screen.has_title("The last edit changed 0 entries")
-  expect report.export(screen.app.editor.current.value) == printed
+  expect export_of(screen.diagram()) == printed
   screen.press("u")
-  expect report.export(screen.app.editor.current.value) == printed
+  expect export_of(screen.diagram()) == printed
   screen.press("u")
   expect screen.diagram() == build(["A", "B"])
 }

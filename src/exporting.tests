@@ -1,13 +1,12 @@
 // These tests press w in the whole program, on a simulated machine, and change its files meanwhile.
 import extra/tui
 import server/scenarios { HostProcess, read_file, start_command, wait, write_file }
-import ./analysis { Analysis }
 import ./diagram { Diagram }
 import ./driver { click, wheel_down }
 import ./file_format
 import ./geometry { Point }
 import ./main
-import ./report
+import ./readback { export_of }
 import ./samples { build }
 
 const exported = "Exported the drawing and the table to d.json.txt"
@@ -33,8 +32,6 @@ fn press(running: HostProcess, keys: Str) -> Text {
   _ = screen.push(running.terminal_output().bytes)
   screen.frame(0).text().lines()[23].trim_end()
 }
-
-fn export_of(drawn: Diagram) -> Text { report.export(Analysis.of(drawn)) }
 
 test "w warns before it replaces an export that was edited" with scenarios {
   run_as_written()

@@ -4,7 +4,7 @@ import system { FakeDisk, FakeEnv, FakeLog, FakeStdin, FakeStdout }
 import tasks
 import unix { FakeTerminal }
 import ./driver { alt, backspace, ctrl_c }
-import ./readback { paths }
+import ./readback { export_of, paths }
 import ./samples
 
 with Env = FakeEnv { vars: Map(), arguments: ["link.json"] },
@@ -45,7 +45,7 @@ test "--print writes the export, and needs no terminal" {
   Fs.files["link.json"] = file_format.encode(samples.link()).into_bytes()
   Env.arguments.push("--print")
   Terminal.attached = false
-  expect main() == 0 and Stdout.out == report.export(Analysis.of(samples.link()))
+  expect main() == 0 and Stdout.out == export_of(samples.link())
 }
 
 test "--print says so if the file is missing" {
@@ -152,7 +152,7 @@ test "w exports the drawing and the table" {
   Fs.files["link.json"] = file_format.encode(samples.link()).into_bytes()
   Stdin.after(1s, "w")
   Stdin.after(2s, "q")
-  expect main() == 0 and Fs.files["link.json.txt"] == report.export(Analysis.of(samples.link()))
+  expect main() == 0 and Fs.files["link.json.txt"] == export_of(samples.link())
 }
 
 test "w doesn't replace a file that isn't an export" {
@@ -173,7 +173,7 @@ fn Bystander.contents(self) -> List<u8> {
     :text(text) => copy text.bytes
     :bytes(bytes) => bytes
     :diagram => file_format.encode(samples.link()).into_bytes()
-    :quoted_export => concat(["Minutes\n\n", report.export(Analysis.of(samples.link()))])
+    :quoted_export => concat(["Minutes\n\n", export_of(samples.link())])
   }
 }
 
@@ -202,19 +202,19 @@ test "whatever else is in the working folder is left as it was" (
 test "a second w replaces any previous export" {
   run_as_written()
   earlier = each(samples.link(), Diagram.new())
-  Fs.files["link.json.txt"] = report.export(Analysis.of(earlier)).into_bytes()
+  Fs.files["link.json.txt"] = export_of(earlier).into_bytes()
   Stdin.after(1s, "nA\rwwq")
   expect main() == 0
-  expect Fs.files["link.json.txt"] == report.export(Analysis.of(samples.build(["A"])))
+  expect Fs.files["link.json.txt"] == export_of(samples.build(["A"]))
 }
 
 test "a second w replaces an export that marks competing arrows with !" {
   run_as_written()
   rivals = samples.build(["A", "B"], ["A go A", "A go B"])
-  Fs.files["link.json.txt"] = report.export(Analysis.of(rivals)).replace("✗", "!").into_bytes()
+  Fs.files["link.json.txt"] = export_of(rivals).replace("✗", "!").into_bytes()
   Stdin.after(1s, "nA\rwwq")
   expect main() == 0
-  expect Fs.files["link.json.txt"] == report.export(Analysis.of(samples.build(["A"])))
+  expect Fs.files["link.json.txt"] == export_of(samples.build(["A"]))
 }
 
 test "Alt-B and Alt-D edit the name in a prompt" {

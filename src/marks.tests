@@ -1,17 +1,15 @@
 // The mark for competing arrows, beside names that begin with punctuation.
-import ./analysis { Analysis }
 import ./diagram { Diagram }
 import ./driver { Driver, escape }
 import ./generated { Sign, Step }
-import ./readback
-import ./report
+import ./readback { export_of }
 import ./samples { build }
 import ./slow_checks
 import ./wording
 
 fn handshake(more: [Str] = []) -> Text {
   arrows = ["Idle !req Wait", "Wait ?ack Done", "Wait req Idle", "Wait req Done", "Done !req"]
-  report.export(Analysis.of(build(["Idle", "Wait", "Done"], arrows + more)))
+  export_of(build(["Idle", "Wait", "Done"], arrows + more))
 }
 
 test "an event named !req doesn't read as a competing arrow" {
@@ -74,6 +72,6 @@ test "the tables, the panel and the list of arrows mark just what competes" (
 
   screen.press("2")
   expect screen.frame.text().lines()[..49].join("").count("✗ ") == cells
-  (_, below_drawing) = report.export(Analysis.of(drawn)).cut_text("\nTABLE\n")
+  (_, below_drawing) = export_of(drawn).cut_text("\nTABLE\n")
   expect below_drawing?.count("✗") == all_clashes
 }

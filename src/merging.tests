@@ -2,7 +2,7 @@
 import ./diagram { Diagram }
 import ./driver { Driver, ctrl_u, down, escape, left, right }
 import ./geometry { Point }
-import ./readback { table_lines }
+import ./readback { export_of, table_lines }
 import ./report
 import ./samples { build }
 
@@ -36,8 +36,6 @@ fn changed(screen: Driver) -> List<Text> {
   screen.app.editor.changes.value.map(change => "{change.state} on {change.event}")
 }
 
-fn exported(screen: Driver) -> Text { report.export(screen.app.editor.current.value) }
-
 test "renaming an event to another's name merges the two" {
   var screen = Driver.new(two_resets())
   expect screen.shows("6 unanswered")
@@ -54,7 +52,7 @@ test "one undo brings both events back, and it and the redo list the same entrie
   var screen = after_merging_resets()
   screen.press("u")
   expect screen.shows("4 entries changed") and changed(screen).sorted() == changed_resets
-  expect exported(screen) == exported(Driver.new(two_resets()))
+  expect export_of(screen.diagram()) == export_of(two_resets())
   expect screen.diagram().events == ["rst", "go", "RST"]
   screen.press("U")
   expect screen.shows("4 entries changed") and changed(screen) == changed_resets

@@ -19,9 +19,11 @@ pub fn entry_at(drawn: Diagram, at: Size, event: Str) -> Entry {
   Table.of(drawn).get(drawn.states[at].name, event) else panic("the table has no such entry")
 }
 
+pub fn export_of(drawn: Diagram) -> Text { report.export(Analysis.of(drawn)) }
+
 // Returns the lines of the export's table that begin with `start`, with " | " between the columns.
 pub fn table_lines(drawn: Diagram, start: Str) -> List<Text> {
-  (_, rest) = report.export(Analysis.of(drawn)).cut_text("\nTABLE\n")
+  (_, rest) = export_of(drawn).cut_text("\nTABLE\n")
   (grid, _) = (rest else panic("an export has a table")).cut_text("\nPROBLEMS\n")
   grid.lines()
     .map(

@@ -1,5 +1,5 @@
 import ./generated { Step }
-import ./readback { table_lines }
+import ./readback { export_of, table_lines }
 import ./samples { build }
 
 test "the export has the drawing, the table and the problems" {
@@ -28,7 +28,7 @@ test "the export has the drawing, the table and the problems" {
 }
 
 test "an action is in its arrow's label, its entry and its problem" {
-  printed = export(Analysis.of(build(["A", "B"], ["A go B / log", "A go", "B go / send ACK"])))
+  printed = export_of(build(["A", "B"], ["A go B / log", "A go", "B go / send ACK"]))
   expect printed.contains("─ ✗go / log ─") and printed.contains("│ go / send ACK: ignored │")
   expect printed.ends_with("""
     A      go     ✗ → B / log or ignored  A
@@ -93,7 +93,7 @@ test "arrows that give one answer make one case, and an arrow that's left no cas
 }
 
 test "a finished diagram says that it has no problems" {
-  expect export(Analysis.of(build(["A"], ["A go A"]))).ends_with("PROBLEMS\n\nNone\n")
+  expect export_of(build(["A"], ["A go A"])).ends_with("PROBLEMS\n\nNone\n")
 }
 
 test "the exported table has one line for each case of each innermost state and event" (
@@ -128,5 +128,5 @@ test "the exported table has one line for each case of each innermost state and 
 const tcp_export: [u8] = embed "../examples/tcp.txt"
 
 test "the TCP sample prints as it always has" {
-  expect export(Analysis.of(samples.tcp_example())).bytes == tcp_export
+  expect export_of(samples.tcp_example()).bytes == tcp_export
 }
