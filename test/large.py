@@ -1,10 +1,9 @@
 #!/usr/bin/env python3
 """Prints large and odd diagrams with the built program, and checks the table and the problems of each."""
-import json
-import os
 import random
 import re
-import subprocess
+
+from harness import diagram, printed, saved_arrow, sections, write
 
 
 def expected_table(parents, events, arrows):
@@ -63,23 +62,12 @@ def expected_problems(parents, arrows, table):
 
 
 def check(parents, events, arrows):
-    states, counts = [], {}
-    for name, parent in parents.items():
-        row, column = divmod(counts.get(parent, 0), 3)
-        counts[parent] = counts.get(parent, 0) + 1
-        states.append({"name": name, "inside": parent, "column": column, "row": row})
-    saved_arrows = [{"from": a, "event": event, "to": b} for a, event, b in arrows]
-    with open("large.json", "w") as file:
-        json.dump({"events": events, "states": states, "arrows": saved_arrows}, file)
-
-    command = [os.environ["PROGRAM"], "large.json", "--print"]
-    printed = subprocess.run(command, check=True, capture_output=True, timeout=120).stdout.decode()
-    drawing, table, problems = re.split("\nTABLE\n|\nPROBLEMS\n", printed)
-    entries = [re.split(r" {2,}", line) for line in table.strip().splitlines()[1:]]
+    write("large.json", diagram(parents, events, [saved_arrow(*arrow) for arrow in arrows]))
+    drawing, entries, problems = sections(printed("large.json"))
     expected = list(expected_table(parents, events, arrows))
     assert sorted(entries) == sorted(expected)
     findings = sorted(expected_problems(parents, arrows, expected))
-    assert sorted(problems.strip().splitlines()) == (findings or ["None"])
+    assert sorted(problems) == (findings or ["None"])
 
     # Every arrow is in the drawing once: as a line, inside its box, or written below.
     heads = len(re.findall("[►◄▲▼]", drawing))

@@ -1,12 +1,10 @@
 #!/usr/bin/env python3
 """Prints diagrams with eight facts for each event, and checks every case and problem against a model."""
 import itertools
-import json
-import os
 import random
-import re
-import subprocess
 from collections import namedtuple
+
+from harness import diagram, printed, saved_arrow, sections, write
 
 # `terms` maps each fact to whether it has to be true.
 Arrow = namedtuple("Arrow", "source event target terms action")
@@ -81,23 +79,14 @@ def expected(parents, events, arrows):
 
 
 def check(parents, events, arrows):
-    states = [{"name": name, "inside": parents[name], "column": at % 5, "row": at // 5} for at, name in enumerate(parents)]
-    saved = [
-        {"from": a.source, "event": a.event, "to": a.target, "condition": bracketed(a.terms)[1:-1], "action": a.action}
-        for a in arrows
-    ]
-    with open("cases.json", "w") as file:
-        json.dump({"events": events, "states": states, "arrows": saved}, file)
-
-    command = [os.environ["PROGRAM"], "cases.json", "--print"]
-    printed = subprocess.run(command, check=True, capture_output=True, timeout=120).stdout.decode()
-    drawing, table, problems = re.split("\nTABLE\n|\nPROBLEMS\n", printed)
+    saved = [saved_arrow(a.source, a.event, a.target, condition=bracketed(a.terms)[1:-1], action=a.action) for a in arrows]
+    write("cases.json", diagram(parents, events, saved, columns=5))
+    _, printed_lines, problems = sections(printed("cases.json"))
     lines, findings = expected(parents, events, arrows)
 
     # The sort is stable, so each state's cases have to be in order.
-    printed_lines = [re.split(r" {2,}", line) for line in table.strip().splitlines()[1:]]
     assert sorted(printed_lines, key=lambda line: line[0]) == sorted(lines, key=lambda line: line[0])
-    assert sorted(line for line in problems.strip().splitlines() if "unreachable" not in line) == sorted(findings)
+    assert sorted(line for line in problems if "unreachable" not in line) == sorted(findings)
 
 
 def tangled(seed):

@@ -1,63 +1,26 @@
 #!/usr/bin/env python3
 """Types ahead of the built program's redraws on a real terminal, stops it, and reads its file."""
-import json
 import os
-import select
 import signal
-import subprocess
 import termios
 import time
 from concurrent.futures import ThreadPoolExecutor
 
-PROGRAM = os.environ["PROGRAM"]
+from harness import Editor, diagram, read, saved_arrow, write
 
 
 def ring(count):
-    states = [{"name": f"S{at + 1}", "inside": None, "column": at % 3, "row": at // 3} for at in range(count)]
     arrows = [
-        {"from": f"S{at + 1}", "event": event, "to": f"S{(at + step) % count + 1}"}
+        saved_arrow(f"S{at + 1}", event, f"S{(at + step) % count + 1}")
         for at in range(count)
         for event, step in zip("abc", (1, 7, 31))
     ]
-    return {"events": list("abc"), "states": states, "arrows": arrows}
+    return diagram({f"S{at + 1}": None for at in range(count)}, list("abc"), arrows)
 
 
-def write(name, diagram):
-    with open(name, "w") as file:
-        json.dump(diagram, file)
-
-
-def read(name):
-    with open(name) as file:
-        return json.load(file)
-
-
-class Editor:
-    """The program, once it has drawn the ring of 100 on a terminal of its own."""
-
-    def __init__(self, name):
-        write(name, ring(100))
-        self.terminal, self.its_end = os.openpty()
-        # The first terminal that a new session opens is the one whose closing sends it SIGHUP.
-        command = ["sh", "-c", 'exec "$0" "$1" <>"$2" >&0 2>&0', PROGRAM, name, os.ttyname(self.its_end)]
-        self.process = subprocess.Popen(command, start_new_session=True)
-        shown = b""
-        while b"q quit" not in shown:
-            assert select.select([self.terminal], [], [], 60)[0], "it drew nothing"
-            shown += os.read(self.terminal, 65536)
-
-    def type(self, keys):
-        os.write(self.terminal, keys.encode())
-
-    def stop(self, how):
-        if how == signal.SIGHUP:
-            os.close(self.terminal)
-        else:
-            self.process.send_signal(how)
-        try:
-            assert self.process.wait(240) == -how, f"it ended with {self.process.returncode}"
-        finally:
-            self.process.kill()
+def editing_ring(name):
+    write(name, ring(100))
+    return Editor(name)
 
 
 def new_states(count):
@@ -77,7 +40,7 @@ def expect_added(name, added):
 
 def twenty_states(how, has_rival):
     name = f"{how.name}-{has_rival}.json"
-    editor = Editor(name)
+    editor = editing_ring(name)
     if has_rival:
         write(name, ring(40))
     editor.type(keys_for(new_states(20)) + "nHalf")
@@ -89,7 +52,7 @@ def twenty_states(how, has_rival):
 
 def keys_during_a_redraw(how):
     name = f"{how.name}-during.json"
-    editor = Editor(name)
+    editor = editing_ring(name)
     for state in new_states(4):
         editor.type(keys_for([state]))
         time.sleep(0.3)
@@ -98,7 +61,7 @@ def keys_during_a_redraw(how):
 
 
 def second_interrupt():
-    editor = Editor("signals.json")
+    editor = editing_ring("signals.json")
     editor.type(keys_for(new_states(3)))
     editor.process.send_signal(signal.SIGINT)
     time.sleep(0.3)
@@ -107,7 +70,7 @@ def second_interrupt():
 
 
 def terminal_that_takes_no_output():
-    editor = Editor("stuck.json")
+    editor = editing_ring("stuck.json")
     termios.tcflow(editor.its_end, termios.TCOOFF)
     editor.type(keys_for(new_states(2)))
     editor.stop(signal.SIGTERM)
