@@ -7,11 +7,12 @@ import ./file_format
 import ./geometry { Point }
 import ./main
 import ./readback { export_of }
-import ./samples { build }
+import ./samples { build, link }
 
 const exported = "Exported the drawing and the table to d.json.txt"
 const warning = "d.json.txt may have been edited; press w again to replace it."
-const refusal = "Can't export: d.json.txt is there already, and isn't an export"
+
+fn refusal(name: Str) -> Text { "Can't export: {name} is there already, and isn't an export" }
 
 fn open(file: Str) -> HostProcess {
   running = start_command(file, has_terminal: true)
@@ -31,6 +32,17 @@ fn press(running: HostProcess, keys: Str) -> Text {
   var screen = tui.Pane.new(80, 24, 0)
   _ = screen.push(running.terminal_output().bytes)
   screen.frame(0).text().lines()[23].trim_end()
+}
+
+test "w exports the drawing and the table" with scenarios {
+  run_as_written()
+  scenarios.run(main.main, autostart: false, () => {
+    write_file("d.json", file_format.encode(link()))
+    running = open("d.json")
+    expect press(running, "w") == exported
+    quit(running)
+    expect read_file("d.json.txt") == export_of(link())
+  })
 }
 
 test "w warns before it replaces an export that was edited" with scenarios {
@@ -97,16 +109,30 @@ test "w warns before it replaces the export of another folder's diagram" with sc
   })
 }
 
-test "a second w doesn't replace a file that isn't an export" with scenarios {
+test "a second w replaces any export, however it marks competing arrows" with scenarios {
   run_as_written()
+  rivals = build(["A", "B"], ["A go A", "A go B"])
+  found = each(export_of(link()), export_of(Diagram.new()), export_of(rivals).replace("✗", "!"))
   scenarios.run(main.main, autostart: false, () => {
-    write_file("d.json.txt", "my notes")
+    write_file("d.json.txt", found)
     running = open("d.json")
+    running.type_text("nA\rwwq")
+    expect running.wait_for_exit(10s) == 0 and read_file("d.json.txt") == export_of(build(["A"]))
+  })
+}
+
+test "no w replaces a file that isn't an export" with scenarios {
+  run_as_written()
+  name = each("d.json", "draft")
+  scenarios.run(main.main, autostart: false, () => {
+    write_file("{name}.txt", "my notes")
+    running = open(name)
     for keys in ["nA\rw", "w"] {
-      expect press(running, keys) == refusal and read_file("d.json.txt") == "my notes"
+      expect press(running, keys) == refusal("{name}.txt") and read_file("{name}.txt") == "my notes"
     }
 
     quit(running)
+    expect read_file("{name}.txt") == "my notes"
   })
 }
 
@@ -158,7 +184,7 @@ test "w replaces only its own export, or an export that it has just warned of" (
       is_confirmed = was_warned and action is none
       notice = press(running, "w")
       if found == "my notes" {
-        expect notice == refusal and read_file("d.json.txt") == found
+        expect notice == refusal("d.json.txt") and read_file("d.json.txt") == found
       } else if is_own or is_confirmed {
         expect notice == exported and read_file("d.json.txt") == text
         last_written = text

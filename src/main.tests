@@ -147,24 +147,6 @@ test "with a full disk, the diagram is printed at the end" {
   expect Stdout.out.contains(file_format.encode(samples.build(["A"])))
 }
 
-test "w exports the drawing and the table" {
-  run_as_written()
-  Fs.files["link.json"] = file_format.encode(samples.link()).into_bytes()
-  Stdin.after(1s, "w")
-  Stdin.after(2s, "q")
-  expect main() == 0 and Fs.files["link.json.txt"] == export_of(samples.link())
-}
-
-test "w doesn't replace a file that isn't an export" {
-  run_as_written()
-  Env.arguments = ["draft"]
-  Fs.files["draft.txt"] = copy "The working group's draft".bytes
-  Stdin.after(1s, "nA\rw")
-  Stdin.after(2s, "q")
-  expect main() == 0 and Fs.files["draft.txt"] == "The working group's draft"
-  expect Stdout.out.contains("Can't export")
-}
-
 type Bystander = text(Text) | bytes(List<u8>) | diagram | quoted_export
 type Trouble = no_trouble | outside_change | full_disk
 
@@ -197,24 +179,6 @@ test "whatever else is in the working folder is left as it was" (
     },
   )
   for name in names { expect Fs.files[name] == other.contents() }
-}
-
-test "a second w replaces any previous export" {
-  run_as_written()
-  earlier = each(samples.link(), Diagram.new())
-  Fs.files["link.json.txt"] = export_of(earlier).into_bytes()
-  Stdin.after(1s, "nA\rwwq")
-  expect main() == 0
-  expect Fs.files["link.json.txt"] == export_of(samples.build(["A"]))
-}
-
-test "a second w replaces an export that marks competing arrows with !" {
-  run_as_written()
-  rivals = samples.build(["A", "B"], ["A go A", "A go B"])
-  Fs.files["link.json.txt"] = export_of(rivals).replace("✗", "!").into_bytes()
-  Stdin.after(1s, "nA\rwwq")
-  expect main() == 0
-  expect Fs.files["link.json.txt"] == export_of(samples.build(["A"]))
 }
 
 test "Alt-B and Alt-D edit the name in a prompt" {
