@@ -1,6 +1,6 @@
 import ./driver { Driver, backspace, ctrl_e, ctrl_u, down, escape, left, right, shift_tab, up }
-import ./readback { export_of, table_lines }
-import ./samples { build }
+import ./readback { export_of, paths, table_lines }
+import ./samples { build, link }
 import ./slow_checks
 
 test "an arrow's condition and action are typed after its event" {
@@ -45,6 +45,30 @@ test "no arrow key leaves the event's field, whether or not there are events to 
     each("i", "a") + each(up, down, left, right).repeat(each(1, 2, 4)) + "{ctrl_e}{ctrl_u}go\r\r"
   )
   expect screen.diagram().states[0].arrows.last().map(slow_checks.plain_label) == "go"
+}
+
+test "Up recalls an event, and a competing arrow is reported at once" {
+  var screen = Driver.new(build(["A", "B"], ["A go B"]))
+  screen.press("i{up}\r")
+  expect screen.shows("1 competing") and screen.shows("✗go: ignored")
+  screen.press("x\r")
+  expect screen.diagram() == build(["A", "B"], ["A go"]) and not screen.shows("competing")
+}
+
+test "a name that's refused stays in the prompt" {
+  var screen = Driver.new(link())
+  screen.press("nIdle\r")
+  expect screen.shows("There's already a state named Idle.")
+  screen.press("2\r")
+  expect paths(screen.diagram()).last() == "Idle2"
+}
+
+test "Esc cancels, and letters in a prompt aren't commands" {
+  var screen = Driver.new(link())
+  screen.press(each("nqdu", "rx", "ago\r\tdq", "x") + escape)
+  expect screen.diagram() == link()
+    and screen.app.mode is :browsing
+    and not screen.session.has_quit()
 }
 
 test "a condition that's refused stays in the prompt, with the reason" {

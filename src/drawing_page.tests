@@ -1,4 +1,4 @@
-import ./driver { Driver, ctrl_u, down, escape, right, shift_tab, up }
+import ./driver { Driver, ctrl_u, down, escape, right, shift_tab }
 import ./generated
 import ./readback { export_of, paths }
 import ./samples { build, link }
@@ -89,30 +89,6 @@ test "a diagram is drawn from nothing, by keys" {
   )
   expect screen.shows("3 entries changed")
     and screen.shows("Closed on open: → Idle, was not in the table")
-}
-
-test "Up recalls an event, and a competing arrow is reported at once" {
-  var screen = Driver.new(build(["A", "B"], ["A go B"]))
-  screen.press("i{up}\r")
-  expect screen.shows("1 competing") and screen.shows("✗go: ignored")
-  screen.press("x\r")
-  expect screen.diagram() == build(["A", "B"], ["A go"]) and not screen.shows("competing")
-}
-
-test "a name that's refused stays in the prompt" {
-  var screen = Driver.new(link())
-  screen.press("nIdle\r")
-  expect screen.shows("There's already a state named Idle.")
-  screen.press("2\r")
-  expect paths(screen.diagram()).last() == "Idle2"
-}
-
-test "Esc cancels, and letters in a prompt aren't commands" {
-  var screen = Driver.new(link())
-  screen.press(each("nqdu", "rx", "ago\r\tdq", "x") + escape)
-  expect screen.diagram() == link()
-    and screen.app.mode is :browsing
-    and not screen.session.has_quit()
 }
 
 test "a state is renamed, made the start, slid and deleted, and all of it is undone" {

@@ -72,7 +72,7 @@ test "a file with a text that isn't a condition is refused" {
   expect decode(file(state_a, arrow_json("go", typed))) fails Unreadable { .. }
 }
 
-test "a file still opens with a fact whose round brackets don't pair up" {
+test "a file opens with a fact whose round brackets don't pair up" {
   drawn = decode(file(state_a, arrow_json("go", "not (x and y)")))
   expect readback.table_lines(drawn, "A |") == [
     "A | go [(x] | ? unanswered",

@@ -117,7 +117,7 @@ test "an event's own name makes no edit, and a free one is a plain rename" {
   expect changed(screen).is_empty() and not screen.shows("Merged")
 }
 
-test "a new event or a state still can't have a name that's taken" {
+test "a new event or a state can't have a name that's taken" {
   (keys, reason) = each(
     ("eRST\r", "There's already an event named RST."),
     ("1" + renaming("B"), "There's already a state named B."),

@@ -124,9 +124,8 @@ test "the exported table has one line for each case of each innermost state and 
   expect lines == expected
 }
 
-// This was printed before arrows had conditions or actions.
 const tcp_export: [u8] = embed "../examples/tcp.txt"
 
-test "the TCP sample prints as it always has" {
+test "the TCP example prints as examples/tcp.txt" {
   expect export_of(samples.tcp_example()).bytes == tcp_export
 }

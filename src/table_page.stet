@@ -5,7 +5,7 @@ import ./analysis { Analysis }
 import ./app { App }
 import ./conditions
 import ./diagram { Draft }
-import ./geometry { Direction, Extent, Point }
+import ./geometry { Direction, Point }
 import ./keys { arrow_key }
 import ./palette
 import ./transitions { Row }

@@ -75,7 +75,7 @@ test "a and i answer the entry's first unanswered case" {
     == ["go [z and y and x]", "go [z and not y]", "go"]
 }
 
-test "a and i still answer the cases of a file's facts whose brackets don't pair up" {
+test "a and i answer the cases of a file's facts whose brackets don't pair up" {
   var screen = Driver.new(build(["A"], ["A go [not (x and y)]"]))
   screen.press("2a\ri")
   expect screen.diagram().states[0].arrows.map(slow_checks.plain_label)

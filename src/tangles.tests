@@ -1,4 +1,4 @@
-// Steps that a long search found, which make diagrams that are hard to draw.
+// Steps that make diagrams that are hard to draw.
 import ./generated { EventName, Step }
 
 const long = EventName.retransmit_timeout

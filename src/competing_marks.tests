@@ -1,4 +1,4 @@
-// The mark for competing arrows, beside names that begin with punctuation.
+// The mark ✗ is on just the arrows that compete, even beside names that begin with punctuation.
 import ./diagram { Diagram }
 import ./driver { Driver, escape }
 import ./generated { Sign, Step }

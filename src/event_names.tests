@@ -1,6 +1,6 @@
-// An event's name that reads like a whole label, with a condition or an action.
+// The prompts refuse an event's name that reads like a label, with a condition or an action.
 import ./diagram { Diagram }
-import ./driver { Driver, ctrl_u, down, right }
+import ./driver { Driver, ctrl_u, right }
 import ./file_format
 import ./readback { table_lines }
 import ./report
@@ -31,7 +31,7 @@ test "an event may have a slash or round brackets, and a state may have square o
   expect screen.diagram().find("Wait [2]") is not none
 }
 
-fn from_older_file() -> Diagram {
+fn file_with_label_as_event() -> Diagram {
   file_format.decode("""
     \{"events": ["go", "go [x]"],
      "states": [\{"name": "A", "column": 0, "row": 0}, \{"name": "B", "column": 1, "row": 0},
@@ -41,11 +41,11 @@ fn from_older_file() -> Diagram {
     """)
 }
 
-test "a file's event with such a name can still be used, renamed and merged" {
-  expect table_lines(from_older_file(), "A |")
+test "a file's event with such a name can be used, renamed and merged" {
+  expect table_lines(file_with_label_as_event(), "A |")
     == ["A | go [x] | → B | A", "A | go [not x] | ? unanswered", "A | go [x] | → C | A"]
 
-  var screen = Driver.new(from_older_file())
+  var screen = Driver.new(file_with_label_as_event())
   screen.press("\tigo [x]\r")
   expect screen.diagram().states[1].arrows.map(arrow => arrow.event) == ["go [x]"]
   screen.press("2{right}r{ctrl_u}went\r")
