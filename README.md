@@ -1,9 +1,35 @@
 # statenest
 
-Draw a protocol's states inside one another, join them with arrows named for events, and get the
-table of what every event does in every state. An arrow from an outer box applies to everything
-inside it, unless an inner arrow overrides it. Unanswered events, unreachable states and competing
-arrows are highlighted as you draw.
+statenest is a terminal program for finding the cases that a protocol's diagram forgot. You draw
+states as boxes, nest related ones inside larger boxes, and join them with arrows named for events.
+It builds the table of what every event does in every state, and highlights unanswered events,
+unreachable states and competing arrows as you draw. An arrow from an outer box applies to everything
+inside it, unless an inner arrow overrides it.
+
+## A first diagram
+
+Build the program, and open a file that doesn't exist yet:
+
+    stet build
+    tmp/main link.json
+
+Then type these keys, with no spaces between them. Capital letters matter.
+
+| Keys | What they do |
+|-|-|
+| `n` `Closed` Enter `n` `Open` Enter | Add two states. |
+| `N` `Idle` Enter | Add a state inside Open. |
+| Tab `a` `open` Enter Tab Enter | Select Closed, and draw the arrow `open` to Open. |
+| Tab `a` `close` Enter Shift-Tab Enter | Select Open, and draw `close` back to Closed. |
+| `n` `Busy` Enter | Add a state beside Open. |
+| `m` Tab Tab | Drag Busy over Open. The panel says `Busy on close: → Closed (from Open), was ? unanswered`. |
+| Enter | Drop it there. |
+| `a` `done` Enter Shift-Tab Enter | Draw `done` from Busy to Idle. |
+| `i` `close` Enter | Make Busy ignore `close`, which overrides Open's arrow. |
+| Shift-Tab `a` `send` Enter Tab Enter | Select Idle, and draw `send` to Busy. |
+| `w` `q` | Export, and quit. |
+
+The diagram is saved in `link.json`, and its export, `link.json.txt`, begins with this drawing:
 
 ```
                              ╔ Open ══════════════════════════════════════╗
@@ -14,41 +40,30 @@ arrows are highlighted as you draw.
                              ╚════════════════════════════════════════════╝
 ```
 
-`●` marks a box's start state, `?2` counts unanswered events, and `✗` marks a competing arrow.
-No name is refused for looking like one of those, so one such as `✗go` or `B ?2` can mislead in the
-drawing. The list of problems decides.
+`●` marks a box's start state, where an arrow to that box leads, and `?2` counts unanswered events.
+`✗` would mark a competing arrow. The table comes next, and then a list of the problems, which here
+are the seven unanswered entries.
 
-## Conditions and actions
+```
+State   Event  Result        Arrow from
+Closed  open   → Idle        Closed
+Closed  close  ? unanswered
+Closed  done   ? unanswered
+Closed  send   ? unanswered
+Idle    open   ? unanswered
+Idle    close  → Closed      Open
+Idle    done   ? unanswered
+Idle    send   → Busy        Idle
+Busy    open   ? unanswered
+Busy    close  ignored       Busy
+Busy    done   → Idle        Busy
+Busy    send   ? unanswered
+```
 
-An arrow may have a condition and an action, and is then labeled `RST [passive] / send ACK`. A
-condition is yes-or-no facts joined by `and`, each with or without `not`. One event's arrows can
-name up to eight facts. Where an inner condition fails, an outer arrow applies, so an entry is split
-into cases, and the other half of an "if" shows up as unanswered if nothing covers it:
+`--print` writes the same text without opening the editor. For a larger example, run
+`tmp/main examples/tcp.json --print`.
 
-    SYN-RCVD  RST [passive]      → LISTEN  SYN-RCVD
-    SYN-RCVD  RST [not passive]  → CLOSED  Opening
-
-Round brackets are only part of a fact's name, as in `len(data) > 0`, and can't group facts. So a
-prompt refuses a fact whose round brackets don't pair up, as in `not (x and y)`. A file that already
-has one still opens, and that condition is still the facts `(x` and `y)`.
-
-A condition and an action have their own fields, so a prompt refuses a new event whose name has `[`,
-`]` or ` / `, as in `go [x]`. A file that already has one still opens. There it's an event apart from
-`go`, and its arrows don't compete with those of `go` until you merge the two.
-
-Two arrows from one box compete just when their conditions can hold together. On the screen, a split
-entry is one cell, such as `2 cases`, with `?` if any is unanswered and `✗` if arrows compete in any.
-In the file, an arrow has the optional texts `condition` and `action`.
-
-## Running it
-
-    stet build
-    tmp/main session.json                  # edits this diagram, which may be new
-    tmp/main examples/tcp.json --print     # prints the drawing, the table and the problems
-
-Every edit is saved as you go. `w` exports the same text as `--print`, to `session.json.txt` in the
-working folder, unless a file that isn't an export has that name. If the export that's there may
-have been edited, or is another diagram's, `w` only warns, and a second `w` replaces it.
+## Using the editor
 
 | Where | Keys |
 |-|-|
@@ -61,34 +76,60 @@ have been edited, or is another diagram's, `w` only warns, and a second `w` repl
 | Table | Arrows choose an entry, `a` answers it with an arrow, `i` ignores it, Enter shows its source |
 | | `v` read all of its cases, `e` new event, `r` rename the event or merge it, `d` delete it |
 
-If the table's rows don't all fit, `▲ 5 more` and `▼ 5 more` count those above and below.
+**Dragging.** Press `m`, choose a box (or `t` for the top level), and press Enter. The mouse drags
+too. The entries that would change are listed on the way, and those that did are marked `*` in the
+table.
 
-To drag, press `m`, choose a box (or `t` for the top level), and press Enter. The mouse drags too.
-The entries that would change are listed on the way, and those that did are marked `*` in the table.
+**Conditions and actions.** An arrow may have a condition and an action, and is then labeled
+`RST [passive] / send ACK`. Each has its own field in the prompt, and in the file they're an arrow's
+optional texts `condition` and `action`. A condition is yes-or-no facts joined by `and`, each with or
+without `not`. Two arrows from one box compete just when their conditions can hold together. Where an
+inner condition fails, an outer arrow applies, so an entry is split into cases, and the other half of
+an "if" shows up as unanswered if nothing covers it:
 
-To merge two events, such as `rst` and `RST`, rename one to the other in the table. Its arrows go to
-the other event, and its column goes. That's one edit, which lists the entries that it changed or
-removed. Two arrows that would be exact copies become one, the older. A merge is refused if the two
-events name more than eight facts between them.
+    SYN-RCVD  RST [passive]      → LISTEN  SYN-RCVD
+    SYN-RCVD  RST [not passive]  → CLOSED  Opening
 
-Redrawing after an edit takes about 0.2 s with 30 states and 80 arrows, 1 to 2 s with 100 and 300,
-and 5 to 10 s with 300 and 900, where an export needs about 700 MB. Eight facts can split an entry
-into 256 cases. If 300 states all inherit those, that adds about 0.5 s and 120 MB for each such event.
+On the screen, a split entry is one cell, such as `2 cases`, with `?` if any is unanswered and `✗` if
+arrows compete in any.
 
-You can type ahead of the redraws. If the terminal closes, or a signal such as SIGTERM comes, the
-program makes and saves all the edits that are waiting before it ends, which takes a redraw for
-each. Keys can still be lost before they reach it: those typed before the first drawing appears,
-those on their way as the terminal closes (over SSH, say), and those that come more than 0.1 s after
-a signal. SIGKILL or a power cut loses the edits that are waiting. If the last save fails, the
-diagram goes to `FILE.unsaved1` in the working folder, so look there after closing the terminal.
+**Merging.** To merge two events, such as `rst` and `RST`, rename one to the other in the table. Its
+arrows go to the other event, and its column goes. Two arrows that would be exact copies become one,
+the older.
 
-In a crowded drawing, an arrow that finds no room is written below it. With short labels, that
-happens to few arrows up to 60 in all. With long conditions and actions it's common at that size, and
-can happen with as few as six arrows.
+**Saving and exporting.** Every edit is saved as you go, and you can type ahead of the redraws. If the
+terminal closes, or a signal such as SIGTERM comes, the program makes and saves the edits that are
+waiting before it ends, which takes a redraw for each. If the last save fails, the diagram goes to
+`FILE.unsaved1` in the working folder, so look there after closing the terminal. `w` exports to
+`FILE.txt` in the working folder, unless a file that isn't an export has that name. If the export
+that's there may have been edited, or is another diagram's, `w` only warns, and a second `w` replaces
+it.
 
-## How sure it is
+## Limits
 
-These rules are proved, for every diagram.
+- A diagram can be any size, but redrawing after an edit takes about 0.2 s with 30 states and 80
+  arrows, 1 to 2 s with 100 and 300, and 5 to 10 s with 300 and 900, where an export needs about 700 MB.
+- One event's arrows can name up to eight facts, so a merge that would give it more is refused. Eight
+  can split an entry into 256 cases, which adds about 0.5 s and 120 MB if 300 states inherit them.
+- An arrow that gets no line is written below the drawing. That happens to many arrows between one
+  pair of states, where 39 of 60 lose their lines. With long conditions and actions, it can happen
+  with as few as six arrows.
+- Round brackets can't group facts, and are only part of a name, as in `len(data) > 0`. A prompt
+  refuses `not (x and y)`, but `(x) and (not y)` names the facts `(x)` and `(not y)`.
+- A name such as `✗go` or `B ?2` can mislead in the drawing, and the list of problems decides. An
+  invisible joiner or selector after a character outside ASCII makes a different name.
+- A change can list an unchanged case whose facts come in another order.
+- In the table, `◄ 5 more` covers the start of an event's name if the states' names are short.
+- Keys are lost if they come before the first drawing, are on their way as the terminal closes, or
+  come more than 0.1 s after a signal. SIGKILL or a power cut loses the edits that are waiting.
+- Ctrl-Z doesn't first save the last 0.3 s of edits, and `kill` after it paints over the shell.
+- If neither the file nor the working folder can be written, closing the terminal loses the edits,
+  where `q` prints them.
+- A save parts the file from its hard links.
+
+## What is proved
+
+These rules are proved for every diagram.
 
 The table:
 - It has exactly one entry for each innermost state and event, and every state that an entry leads
@@ -97,6 +138,8 @@ The table:
   innermost box with an arrow whose condition holds. It's unanswered just when no box at or around
   the state has such an arrow.
 - If several of that box's arrows apply, the case holds them all, with their actions, and picks none.
+- The rows that are picked for the table's page include the cursor's, and are all of them if they fit
+  below the events' names. Drawing them, and counting the rest, is only tested.
 
 The problems:
 - An arrow competes just when another from its box, for its event, can apply together with it.
@@ -123,39 +166,35 @@ Edits:
 - Undo goes back one edit at a time, and redo comes forward again. After a new edit, there's nothing
   to redo.
 
-The screen:
-- The rows that are picked for the table's page include the cursor's, and are all of them if they fit
-  below the events' names. Drawing them, and counting the rest, is only tested.
+The proofs are about what the program works out, and not how it's drawn or put into words. They rule
+out a panic only in building the table. They don't know what a fact means, and take it that any
+combination can hold at any time. So arrows with the conditions `n > 0` and `n = 0` compete, and a
+state counts as reachable even if the only way there needs both.
 
-What the proofs leave out:
-- They don't know what a fact means, and take it that any combination can hold at any time. So
-  `n > 0` and `n = 0` count as able to hold together. Arrows with those conditions compete, and a
-  state counts as reachable even if the only way there needs both.
-- They're about what the program works out, and not how it's drawn or put into words.
-- They rule out a panic only in building the table.
+## What is only tested
 
-Only tested:
-- That each of the other edits does what it says, and that the editor makes the edit that it's
-  asked for. Generated runs of every kind of edit, with undos and redos, are compared with a plain
-  model: the states, arrows, table, problems and changes.
-- That an entry is split on just the facts that its answer depends on, and in the right order.
-- Reading a condition from its text, and refusing a bad one, a ninth fact or a copy of an arrow.
-- That a prompt refuses a label as a new event's name.
-- That a rename becomes a merge just when another event has the name, that merged arrows keep their
-  age and leave no copies, and that a merge is refused just for a ninth fact.
-- The drawing. Tests follow each arrow through the text and read each box's marks, and compare what
-  they read with the diagram and its problems. In a fixed set of random diagrams with short
-  labels, one of each size from 20 to 80 arrows, at most 1 arrow in 100 may lack a line, and at most
-  1 in 10 in any one.
-- The keys, the mouse, and the words on the screen and in the export. Scripts check the printed
-  table and problems of large diagrams, and of events with eight facts, against a second model.
-- Saving and opening, including a crash during a save, a save that fails after it has replaced the
-  file, a full disk, several editors on one file, and that other files are left alone.
-- That every line of a long change, problem or arrow can be scrolled into sight in its list.
-- That `w` warns before it replaces an export that may have been edited.
-- That the edits which were typed ahead are saved when the terminal closes or a signal comes.
-- That names which differ only in invisible characters, or in the kind of space, are one name. But
-  a joiner or a selector that follows a character outside ASCII is kept, and makes a different name.
+- Each of the other edits does what it says, and the editor makes the edit that it's asked for.
+  Generated runs of every kind of edit, with undos and redos, are compared with a plain model of the
+  states, arrows, table, problems and changes.
+- An entry is split on just the facts that its answer depends on, and in the right order.
+- A condition is read from its text. A bad condition, a ninth fact and a copy of an arrow are refused,
+  and so is a label that's typed as a new event's name.
+- Names that differ only in invisible characters, or in the kind of space, are one name, apart from
+  the limit above.
+- A rename becomes a merge just when another event has the name. Merged arrows keep their age and
+  leave no copies, and a merge is refused just for a ninth fact.
+- The drawing shows every arrow and each box's problems. Tests follow each arrow through the text and
+  read each box's marks. In a fixed set of random diagrams with short labels, one of each size from 20
+  to 80 arrows, at most 1 arrow in 100 may lack a line, and at most 1 in 10 in any one.
+- The keys and the mouse do what this page says, and the screen and the export have the right words.
+  Scripts check the printed table and problems of large diagrams, and of events with eight facts,
+  against a second model.
+- Every line of a long change, problem or arrow can be scrolled into sight in its list.
+- A saved diagram opens as it was left, and other files are left alone. The tests include a crash
+  during a save, a save that fails after it has replaced the file, a full disk, and several editors on
+  one file.
+- `w` warns before it replaces an export that may have been edited.
+- The edits that were typed ahead are saved when the terminal closes or a signal comes.
 
-Checked as it runs: a file is opened by making the edits that would build it, so one that breaks a
+A file is checked each time it's opened, by making the edits that would build it, so one that breaks a
 rule is refused. The rules about round brackets and an event's name are for prompts alone.
