@@ -7,7 +7,7 @@ import ./scrolling { Place }
 import ./wording { Phrase }
 
 // `name` identifies the list's control.
-data Listing { name: Str, title: Str, count: Size, when_empty: Str = "" }
+data Listing { name: Str, title: Str, count: Size, when_empty: Str? = none }
 
 pub fn problems(edit app: App) {
   findings = report.findings(app.editor.current.value)
@@ -35,7 +35,10 @@ pub fn changes(edit app: App) {
 fn choose(listing: Listing, edit place: Place, phrase_at: fn(Size) -> Phrase) -> Size? {
   var chosen: Size? = none
   ui.panel(listing.title, height: :fill, padding: (1, 0), () => {
-    if listing.count == 0 { return ui.label(listing.when_empty) }
+    if listing.count == 0 {
+      if listing.when_empty is some(message) { ui.label(message) }
+      return
+    }
 
     phrase_list.show(listing.name, listing.count, edit place, phrase_at)
     if ui.is_pressed(:enter) { chosen = place.item }
